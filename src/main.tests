@@ -1,0 +1,55 @@
+// These tests run the real server beside an empty database, on a simulated network and clock.
+import json
+import keys { FakeKeys }
+import server/db { Schema }
+import server/scenarios { Reply, TestClient, anonymous, as_user }
+import server/test_db
+
+with scenarios
+
+const admin_token: Str = "the admin's token for tests"
+
+// The test database accepts any client, so its password is empty.
+with Keys, KeyChecks =
+  FakeKeys.with_keys([("DATABASE_URL", "".bytes), ("ADMIN_TOKEN", admin_token.bytes)])
+
+fn with_server(scene: fn()) { test_db.run(main, database.Migrations.steps, scene) }
+
+// ## Accounts
+
+fn with_token(name: Str, token: Str) -> TestClient {
+  as_user(name).with_header("authorization", "Bearer {token}")
+}
+
+fn admin() -> TestClient { with_token("admin", admin_token) }
+
+fn add_account(name: Str, role: Str) -> TestClient {
+  var body = json.object().text("name", name).text("role", role)
+  if role == "merchant" { body = body.text("merchant", name) }
+  with_token(name, admin().post("/accounts", body.finish()).text_at("token"))
+}
+
+test "only the admin adds accounts" {
+  with_server(() => {
+    body = `{"name":"eve","role":"engineer"}`
+    for role in ["merchant", "collector", "engineer"] {
+      expect add_account("a {role}", role).post("/accounts", body).status() == 403
+    }
+
+    expect anonymous().post("/accounts", body).status() == 401
+    expect with_token("eve", "a guess").post("/accounts", body).status() == 401
+  })
+}
+
+test "an account has a merchant label only if it's a merchant's" {
+  with_server(() => {
+    for body in [
+      `{"name":"ann","role":"merchant"}`,
+      `{"name":"ann","role":"merchant","merchant":""}`,
+      `{"name":"ann","role":"engineer","merchant":"acme"}`,
+      `{"name":"ann","role":"admin"}`,
+    ] {
+      expect admin().post("/accounts", body).status() == 400
+    }
+  })
+}
