@@ -53,3 +53,23 @@ test "an account has a merchant label only if it's a merchant's" {
     }
   })
 }
+
+test "the admin lists accounts, and a token stops working once it's replaced or revoked" {
+  with_server(() => {
+    first = add_account("acme", "merchant")
+    expect admin().get("/accounts").json_at("items")
+      == `[{"id":1,"name":"acme","role":"merchant","merchant":"acme"}]`
+
+    // A 403 shows that the server knows the token, and a 401 that it doesn't.
+    expect first.get("/accounts").status() == 403
+    expect first.post("/accounts/1/token", "").status() == 403
+    expect first.delete("/accounts/1/token").status() == 403
+
+    second = with_token("acme", admin().post("/accounts/1/token", "").text_at("token"))
+    expect first.get("/accounts").status() == 401 and second.get("/accounts").status() == 403
+
+    expect admin().delete("/accounts/1/token").status() == 204
+    expect second.get("/accounts").status() == 401
+    expect admin().post("/accounts/2/token", "").status() == 404
+  })
+}
