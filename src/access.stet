@@ -1,12 +1,16 @@
 // Who is calling, and which rows they may reach. A statement takes each table from one of these
 // functions, so a handler can't forget the rule.
 
+import error
 import json { Json }
 import keys
 import sql { Row }
 import server/auth
-import server/http { Staff }
+import server/db { Tx }
+import server/http { SignedIn, Staff }
+import server/row
 import server/tables
+import server/verbs
 
 // ## Callers
 
@@ -38,6 +42,27 @@ pub fn sign_in(request: http.SignInRequest, admin_token: keys.Key) -> auth.SignI
   })
 }
 
+data Account is Row { id: Int, role: Role }
+
+// The admin has no account, so is refused.
+fn account_of(caller: SignedIn<Text>, edit tx: Tx) -> Account {
+  if caller.id == admin_id { fail error.forbidden() }
+  row.required(tx.one<Account>("select * from {Accounts.readable(caller.owner())}"))
+}
+
+// Someone who may upload counts.
+pub check Collector { pub readonly id: Int }
+
+pub Collector is verbs.Caller<Text> {
+  checks = ["collector"]
+
+  fn admit(take by: SignedIn<Text>, _: (), edit tx: Tx) -> Collector {
+    account = account_of(by, edit tx)
+    if account.role != :collector { fail error.forbidden() }
+    Collector { id: account.id }
+  }
+}
+
 // ## Tables
 
 pub type Accounts {}
@@ -49,4 +74,11 @@ Accounts is tables.OfMember {
 
 pub fn accounts_for_admin(admin: Staff<Text>) -> sql.Writable<Accounts, sql.Everyone> {
   Accounts.whole().for_staff(admin)
+}
+
+pub type MinuteCounts {}
+MinuteCounts is tables.Shared { name = "minute_count" }
+
+pub fn counts_from(collector: Collector) -> sql.Writable<MinuteCounts, sql.Everyone> {
+  MinuteCounts.rows().restrict_to("collector_id = {collector.id}")
 }

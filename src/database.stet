@@ -22,5 +22,24 @@ pub Migrations is db.Schema {
           constraint only_merchants_have_a_label check ((role = 'merchant') = (merchant is not null)))
         """,
     ),
+    // The labels are compared as bytes, which is the quickest way to index and group them.
+    db.step(
+      "create_minute_count",
+      """
+        create table minute_count (
+          minute timestamptz not null,
+          collector_id bigint not null references account,
+          method text collate "C" not null,
+          bank text collate "C" not null,
+          region text collate "C" not null,
+          app_version text collate "C" not null,
+          merchant text collate "C" not null,
+          attempts bigint not null,
+          failures bigint not null,
+          primary key (minute, collector_id, method, bank, region, app_version, merchant),
+          constraint failures_are_attempts check (0 <= failures and failures <= attempts));
+        create index minute_count_by_merchant on minute_count (merchant, minute)
+        """,
+    ),
   ]
 }

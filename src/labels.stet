@@ -1,4 +1,11 @@
 // The labels that payments are counted by.
+import json { Json }
+import sql { Row }
 
 // A label's value, such as "upi" or "HDFC". Values are compared exactly as they're spelled.
 pub type Value = Text where 1 <= it.size <= 100
+
+pub data Labels { method: Value, bank: Value, region: Value, app_version: Value, merchant: Value }
+pub Labels is Json
+pub Labels is Row
+pub Labels is Ordered
