@@ -1,0 +1,65 @@
+// A slice is the traffic that has one label, or a pair of labels.
+import ./labels { Labels }
+
+// Where slices explain the failures equally well, the one that's earlier here is listed.
+pub type Dimension = method | bank | region | app_version | merchant
+
+pub data Label { dimension: Dimension, value: Text }
+pub data Slice { first: Label, second: Label? }
+
+pub fn Dimension.value_in(self, labels: Labels) -> Str {
+  match self {
+    :method => labels.method
+    :bank => labels.bank
+    :region => labels.region
+    :app_version => labels.app_version
+    :merchant => labels.merchant
+  }
+}
+
+fn Label.is_in(self, labels: Labels) -> Bool { @dimension.value_in(labels) == @value }
+
+pub fn Slice.covers(self, labels: Labels) -> Bool {
+  second = @second else return @first.is_in(labels)
+  @first.is_in(labels) and second.is_in(labels)
+}
+
+// One way to cut up the traffic, such as by bank, or by method and bank. Its slices don't overlap.
+pub data Shape { first: Dimension, second: Dimension? }
+
+// The five single labels, and then the ten pairs.
+pub const shapes: List<Shape> = all_shapes()
+
+fn all_shapes() -> List<Shape> {
+  var all = Dimension.all.map(first => Shape { first, second: none })
+  for at, first in Dimension.all {
+    for second in Dimension.all[at + 1..] { all.push(Shape { first, second }) }
+  }
+
+  all
+}
+
+// Tells one shape's slices apart, without copying their text. A single label's `second` is empty.
+pub data SliceKey { first: Str, second: Str }
+
+pub fn Shape.key_of(self, labels: Labels) -> SliceKey {
+  first = @first.value_in(labels)
+  second = @second else return SliceKey { first, second: "" }
+  SliceKey { first, second: second.value_in(labels) }
+}
+
+pub fn Shape.slice_at(self, key: SliceKey) -> Slice {
+  first = Label { dimension: @first, value: key.first }
+  dimension = @second else return Slice { first, second: none }
+  Slice { first, second: Label { dimension, value: key.second } }
+}
+
+expect shapes.size == 15 and Set.of(shapes).size == 15
+
+test "a slice covers just the labels that have its key" (a: Labels, b: Labels) {
+  shape = each(shapes)
+  near = Labels { ..b, method: a.method, bank: a.bank }
+  slice = shape.slice_at(shape.key_of(a))
+  expect slice.covers(a)
+  expect slice.covers(near) == (shape.key_of(near) == shape.key_of(a))
+}
