@@ -1,5 +1,6 @@
 // Traffic for tests.
 import ./labels { Labels }
+import ./slices { Slice }
 import ./traffic { Cell, Counts }
 
 // Reads labels such as "upi HDFC MH 5.1 acme". Those that are left off the end are the same in
@@ -22,4 +23,10 @@ pub fn cell(words: Str, window: (Int, Int), history: (Int, Int)) -> Cell {
     window: Counts { failures: window.0, attempts: window.1 },
     history: Counts { failures: history.0, attempts: history.1 },
   }
+}
+
+// Such as "HDFC" or "upi+HDFC".
+pub fn name_of(slice: Slice) -> Text {
+  second = slice.second else return slice.first.value
+  "{slice.first.value}+{second.value}"
 }

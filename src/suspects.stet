@@ -1,0 +1,73 @@
+// Decides which slices may be blamed. A slice has to pass two tests:
+// - As a whole, its failure rate has risen.
+// - The part of it that no listed slice has claimed has more failures than its cells' usual rates
+//   and chance can account for.
+import ./baseline { as_failures }
+import ./slices { Slice }
+import ./tallies { RatedCell, Tally }
+import ./traffic { Counts }
+
+// `unclaimed` is the slice's traffic outside the slices that are already listed.
+pub data Suspect { slice: Slice, unclaimed: Tally }
+
+// The outcome of the first test, which is the same however many slices are listed.
+pub type Shortlist { risen: Set<Slice>, slices_tried: Int }
+
+pub fn shortlist(cells: [RatedCell]) -> Shortlist {
+  var risen = Set<Slice>(), slices_tried = 0
+  for shape in slices.shapes {
+    for key, tally in tallies.by_slice(cells, shape) {
+      if tally.window.attempts == 0 { continue }
+      slices_tried += 1
+      if has_risen(tally.window, tally.history) { risen.add(shape.slice_at(key)) }
+    }
+  }
+
+  Shortlist { risen, slices_tried }
+}
+
+// Single labels come first.
+pub fn Shortlist.suspects_in(self, unclaimed: [RatedCell]) -> List<Suspect> {
+  var suspects = List<Suspect>()
+  for shape in slices.shapes {
+    for key, tally in tallies.by_slice(unclaimed, shape) {
+      if not stands_out(tally, @slices_tried) { continue }
+      slice = shape.slice_at(key)
+      if @risen.has(slice) { suspects.push(Suspect { slice, unclaimed: tally }) }
+    }
+  }
+
+  suspects
+}
+
+// A slice with no history, such as a new app version, has no usual rate to excuse it.
+fn has_risen(window: Counts, history: Counts) -> Bool {
+  if history.attempts == 0 { return true }
+  if i128(window.failures) * history.attempts <= i128(history.failures) * window.attempts {
+    return false
+  }
+
+  if history.attempts < baseline.enough_for_a_slice { return true }
+  usual = baseline.measure(window, history)
+  F64(window.failures) - as_failures(usual.failures) >= 2.0 * usual.variance.sqrt()
+}
+
+// Real rates drift from week to week, so in a large slice even a harmless rise is beyond chance.
+// These are the shares of its expected failures by which a slice has to exceed them.
+const measured_drift = 0.1
+const estimated_drift = 0.5
+
+// How often chance alone may put some slice on a window's list.
+const false_alarm_rate = 0.05
+
+fn stands_out(tally: Tally, slices_tried: Int) -> Bool {
+  if tally.extra_failures() <= 0 { return false }
+  extra = F64(tally.extra_failures())
+  estimated = as_failures(tally.expected.estimated)
+  measured = as_failures(tally.expected.failures) - estimated
+  if extra < measured * measured_drift + estimated * estimated_drift { return false }
+
+  // Chance exceeds z standard deviations less often than exp(-z² / 2), in each slice that's tried.
+  z_squared = 2.0 * (F64(slices_tried) / false_alarm_rate).ln()
+  extra * extra >= z_squared * tally.expected.variance
+}

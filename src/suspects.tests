@@ -1,0 +1,49 @@
+import ./samples { cell, name_of }
+import ./traffic { Cell }
+
+fn suspect_names(cells: [Cell]) -> List<Text> {
+  rated = tallies.rate(cells)
+  shortlist(rated).suspects_in(rated).map(suspect => name_of(suspect.slice))
+}
+
+test "every single label and pair of a failing cell is a suspect" {
+  names = suspect_names([
+    cell("upi HDFC", (400, 1_000), (200, 4_000)),
+    cell("card SBI", (50, 1_000), (200, 4_000)),
+  ])
+  expect names.size == 15 and names.has("HDFC") and names.has("upi+HDFC")
+  expect not names.any(name => name.contains("card") or name.contains("SBI"))
+}
+
+test "a shift toward traffic that always fails more makes no suspect" {
+  expect suspect_names([
+    cell("upi HDFC", (50, 1_000), (200, 4_000)),
+    cell("upi SBI", (30_000, 100_000), (120, 400)),
+  ]) == []
+}
+
+test "a slice at its usual rate overall isn't a suspect, even if part of it is" {
+  names = suspect_names([
+    cell("upi HDFC", (1_000, 10_000), (200, 4_000)),
+    cell("card HDFC", (400, 2_000), (800, 4_000)),
+    cell("upi SBI", (50, 1_000), (200, 4_000)),
+  ])
+  expect names.has("upi+HDFC") and not names.has("HDFC")
+}
+
+test "a handful of failures could be chance" {
+  expect suspect_names([cell("upi", (4, 10), (0, 40))]) == []
+  expect suspect_names([cell("upi", (10, 10), (0, 40))]) != []
+}
+
+test "a large slice has to fail a tenth more than usual" {
+  history = (200_000, 4_000_000)
+  expect suspect_names([cell("upi", (54_900, 1_000_000), history)]) == []
+  expect suspect_names([cell("upi", (55_100, 1_000_000), history)]) != []
+}
+
+test "a slice with no history has to fail half as much again as its estimate" {
+  before = cell("upi HDFC MH 5.1", (0, 0), (50_000, 1_000_000))
+  expect suspect_names([before, cell("upi HDFC MH 5.2", (7_400, 100_000), (0, 0))]) == []
+  expect suspect_names([before, cell("upi HDFC MH 5.2", (7_600, 100_000), (0, 0))]).has("5.2")
+}
