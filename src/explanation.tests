@@ -1,0 +1,125 @@
+import ./labels { Labels }
+import ./samples { cell, name_of }
+
+// Each cause, as its name and the failures that it explains.
+fn listed(cells: [Cell], max_causes: Size = 5) -> List<Text> {
+  explain(cells, max_causes).causes.map(cause => "{name_of(cause.slice)} {cause.explained}")
+}
+
+// 36 cells, with 1,000 attempts each, of which 50 usually fail.
+fn grid(extra_failures: fn(Labels) -> Int) -> List<Cell> {
+  var cells = List<Cell>()
+  for method in ["upi", "card", "wallet"] {
+    for bank in ["HDFC", "SBI", "ICICI"] {
+      for rest in ["MH 5.1", "MH 5.2", "KA 5.1", "KA 5.2"] {
+        words = "{method} {bank} {rest}"
+        extra = extra_failures(cell(words, (0, 0), (0, 0)).labels)
+        cells.push(cell(words, (50 + extra, 1_000), (200, 4_000)))
+      }
+    }
+  }
+
+  cells
+}
+
+test "a usual window has no causes, and all of its failures are left over" {
+  explanation = explain(grid(_ => 0), 5)
+  expect explanation.causes.is_empty()
+  expect explanation.leftover == 1_800 and explanation.total.extra_failures() == 0
+}
+
+test "an outage is named by a single label or a pair, whichever fits it" {
+  expect listed(grid(labels => if labels.bank == "SBI" { 300 } else { 0 })) == ["SBI 3600"]
+  expect listed(grid(labels => if labels.bank == "SBI" and labels.method == "upi" {
+    300
+  } else {
+    0
+  })) == ["upi+SBI 1200"]
+}
+
+test "failures in two slices go to the one that's listed first" {
+  cells = grid(labels => {
+    if labels.bank == "SBI" { 500 } else if labels.method == "card" { 200 } else { 0 }
+  })
+
+  explanation = explain(cells, 5)
+  expect listed(cells) == ["SBI 6000", "card 1600"]
+  expect explanation.causes[1].window == Counts { attempts: 8_000, failures: 2_000 }
+  expect explanation.leftover == 1_800
+
+  expect listed(cells, max_causes: 1) == ["SBI 6000"]
+  expect explain(cells, 1).leftover == 3_400
+}
+
+test "a single label is listed rather than a pair with the same traffic" {
+  expect listed([
+    cell("upi SBI", (500, 1_000), (50, 1_000)),
+    cell("upi HDFC", (50, 1_000), (50, 1_000)),
+  ]) == ["SBI 450"]
+}
+
+test "an outage is found beside a slice that grew at its usual rate" {
+  expect listed([
+    cell("upi HDFC", (50, 1_000), (200, 4_000)),
+    cell("upi SBI", (30_000, 100_000), (1_200, 4_000)),
+    cell("upi ICICI", (350, 1_000), (200, 4_000)),
+  ]) == ["ICICI 300"]
+}
+
+test "an outage is found even if other slices did better by as much" {
+  cells = [cell("upi HDFC", (400, 1_000), (200, 1_000)), cell("upi SBI", (0, 1_000), (200, 1_000))]
+  expect listed(cells) == ["HDFC 200"]
+  expect explain(cells, 5).total.extra_failures() == 0
+}
+
+test "a window needs history, but needn't have traffic" {
+  expect explain([], 5) fails NoHistory {}
+  expect explain([cell("upi", (500, 1_000), (0, 0))], 5) fails NoHistory {}
+  expect explain([cell("upi", (0, 0), (5, 100))], 5).leftover == 0
+}
+
+// ## Generated traffic
+
+type Choice = Int where 0 <= it <= 2
+type Percent = Int where 0 <= it <= 100
+
+data Drawn {
+  labels: [Choice; 5],
+  attempts: u16,
+  rate: Percent,
+  earlier: u16,
+  earlier_rate: Percent,
+}
+
+fn Drawn.words(self) -> Text { @labels.map(choice => "{choice}").join(" ") }
+
+fn Drawn.to_cell(self) -> Cell {
+  (attempts, earlier) = (Int(@attempts), Int(@earlier))
+  cell(@words(), (attempts * @rate / 100, attempts), (earlier * @earlier_rate / 100, earlier))
+}
+
+test "every failure is explained once or left over" (first: Drawn, others: List<Drawn>) {
+  var cells = ([first] + others).map(drawn => drawn.to_cell())
+  cells.push(cell("upi", (1, 10), (4, 40)))
+  explanation = explain(cells, 10)
+  expect explanation.causes.sum(cause => cause.explained) + explanation.leftover
+    == cells.sum(each => each.window.failures)
+
+  for cause in explanation.causes {
+    inside = cells.filter(each => cause.slice.covers(each.labels))
+    expect cause.window.attempts == inside.sum(each => each.window.attempts)
+    expect 0 < cause.explained <= inside.sum(each => each.window.failures)
+    cells.retain(each => not cause.slice.covers(each.labels))
+  }
+}
+
+test "growth at the usual rates is never blamed" (first: Drawn, others: List<(Drawn, u8)>) {
+  var cells = List<Cell>()
+  for (drawn, growth) in [(first, u8(200))] + others {
+    earlier = Int(drawn.earlier) + 1
+    failures = earlier * drawn.earlier_rate / 100
+    cells.push(cell(drawn.words(), (failures * growth, earlier * growth), (failures, earlier)))
+  }
+
+  expect listed(cells) == []
+}
