@@ -58,6 +58,24 @@ test "a single label is listed rather than a pair with the same traffic" {
   ]) == ["SBI 450"]
 }
 
+test "a label that's healthy elsewhere gives way to its failing pairs" {
+  cells = grid(labels => if labels.method == "upi" and labels.bank != "ICICI" { 300 } else { 0 })
+  expect listed(cells) == ["upi+HDFC 1200", "upi+SBI 1200"]
+}
+
+test "two failing banks are named, and not a label that all of the traffic has" {
+  cells = grid(labels => if labels.bank != "ICICI" { 300 } else { 0 })
+  expect listed(cells) == ["HDFC 3600", "SBI 3600"]
+}
+
+test "a label that fails everywhere isn't split, though some parts fail more" {
+  cells = grid(labels => {
+    if labels.method != "upi" { 0 } else if labels.bank == "ICICI" { 200 } else { 300 }
+  })
+
+  expect listed(cells) == ["upi 3200"]
+}
+
 test "an outage is found beside a slice that grew at its usual rate" {
   expect listed([
     cell("upi HDFC", (50, 1_000), (200, 4_000)),

@@ -1,15 +1,56 @@
 // Chooses which suspect to list next.
+import ./slices { Dimension, Label, Slice }
 import ./suspects { Suspect }
 
 // Returns the suspect's position, or none if there are no suspects.
 pub fn choose(suspects: [Suspect]) -> Int? {
   // The first of equals is chosen, so a single label wins over a pair with the same traffic.
-  suspects.find_max_by(suspect => strength(suspect))
+  strongest = try suspects.find_max_by(suspect => strength([suspect]))
+  narrow(suspects, strongest) else strongest
 }
 
-// Extra failures, times the rise in the failure rate. A slice that's too wide has a smaller rise,
-// and one that's too narrow has fewer extra failures.
-fn strength(suspect: Suspect) -> F64 {
-  extra = F64(suspect.unclaimed.extra_failures())
-  extra * extra / F64(suspect.unclaimed.window.attempts)
+// Extra failures, times the rise in the failure rate, of slices that don't overlap. A slice that's
+// too wide has a smaller rise, and one that's too narrow has fewer extra failures.
+fn strength(together: [Suspect]) -> F64 {
+  extra = F64(together.sum(suspect => suspect.unclaimed.extra_failures()))
+  extra * extra / F64(together.sum(suspect => suspect.unclaimed.window.attempts))
+}
+
+// A label gives way to at most this many of its pairs, if together they're this much stronger.
+const most_pairs = 3
+const pairs_advantage = 1.1
+
+// If UPI fails at two large banks, all of UPI can be stronger than either pair, though it's healthy
+// elsewhere. In such a case, returns the position of the strongest of those pairs.
+fn narrow(suspects: [Suspect], wide: Int) -> Int? {
+  Slice { first: label, second } = suspects[wide].slice
+  if second is not none { return none }
+
+  var best: Int? = none, to_beat = strength([suspects[wide]]) * pairs_advantage
+  for dimension in Dimension.all {
+    var pairs = suspects.filter(suspect => partner(suspect.slice, label)?.dimension == dimension)
+    pairs.sort_by(pair => -strength([pair]))
+    for count in 2..=min(pairs.size, most_pairs) {
+      if strength(pairs[..count]) <= to_beat { continue }
+      to_beat = strength(pairs[..count])
+      best = position_of_simplest(suspects, pairs[0], label)
+    }
+  }
+
+  best
+}
+
+// The pair's other label is listed by itself if `label` adds nothing to it.
+fn position_of_simplest(suspects: [Suspect], pair: Suspect, label: Label) -> Int {
+  other = partner(pair.slice, label) else panic("the pair has that label")
+  alone = Slice { first: other, second: none }
+  suspects.find_where(suspect => suspect.slice == alone and strength([suspect]) >= strength([pair]))
+    else suspects.find_where(suspect => suspect.slice == pair.slice)
+    else panic("the pair is a suspect")
+}
+
+// The label that `slice` pairs with `label`, if it does.
+fn partner(slice: Slice, label: Label) -> Label? {
+  second = try slice.second
+  if slice.first == label { second } else if second == label { slice.first } else { none }
 }
