@@ -9,14 +9,14 @@ pub const million = 1_000_000
 
 pub data Expectation {
   failures: Millionths = 0,
-  estimated: Millionths = 0,  // The part of `failures` that comes from estimated rates.
+  margin: F64 = 0.0,    // The extra failures that a harmless error in the rate could account for.
   variance: F64 = 0.0,  // Of the difference that chance makes between actual and expected failures.
 }
 
 pub fn Expectation.plus(self, other: Expectation) -> Expectation {
   Expectation {
     failures: @failures + other.failures,
-    estimated: @estimated + other.estimated,
+    margin: @margin + other.margin,
     variance: @variance + other.variance,
   }
 }
@@ -27,19 +27,19 @@ pub fn as_failures(amount: Millionths) -> F64 { F64(amount) / F64(million) }
 pub fn expectations(cells: [Cell]) -> List<Expectation> {
   require cells.any(cell => cell.history.attempts > 0)
 
-  rates = estimate_rates(cells)
-  List.filled_by(cells.size, at => expectation_of(cells[at], rates[at]))
+  estimates = estimate_rates(cells)
+  List.filled_by(cells.size, at => expectation_of(cells[at], estimates[at]))
 }
 
 // With fewer earlier attempts than this, a cell's rate is too rough to apply to more traffic.
 const enough_for_a_cell = 100
 
-fn expectation_of(cell: Cell, estimated_rate: F64) -> Expectation {
+fn expectation_of(cell: Cell, estimate: Estimate) -> Expectation {
   Cell { window, history, .. } = cell
   if window.attempts == 0 { return Expectation {} }
   if history.attempts >= min(window.attempts, enough_for_a_cell) { return measure(window, history) }
 
-  var failures = to_millionths(estimated_rate * F64(window.attempts))
+  var failures = to_millionths(estimate.rate * F64(window.attempts))
 
   // Even a short history excuses failures up to its own rate. It mustn't expect more than happened,
   // or one failure in two earlier attempts would hide other cells' extra failures.
@@ -48,8 +48,12 @@ fn expectation_of(cell: Cell, estimated_rate: F64) -> Expectation {
     failures = max(failures, excused)
   }
 
-  Expectation { failures, estimated: failures, variance: count_variance(window, failures) }
+  margin = as_failures(failures) * estimate.error
+  Expectation { failures, margin, variance: count_variance(window, failures) }
 }
+
+// Real rates drift from week to week, so in a large slice even a harmless rise is beyond chance.
+const drift = 0.1
 
 // What to expect of `window` at the rate in `history`. A shorter history makes that less certain.
 pub fn measure(window: Counts, history: Counts) -> Expectation {
@@ -57,7 +61,8 @@ pub fn measure(window: Counts, history: Counts) -> Expectation {
 
   failures = i128(window.attempts) * history.failures * million / history.attempts
   growth = F64(window.attempts) / F64(history.attempts)
-  Expectation { failures, variance: count_variance(window, failures) * (1.0 + growth) }
+  variance = count_variance(window, failures) * (1.0 + growth)
+  Expectation { failures, margin: as_failures(failures) * drift, variance }
 }
 
 // A count's variance is about its mean. Taking the mean halfway between the expected and the actual
@@ -80,32 +85,43 @@ fn to_millionths(failures: F64) -> Millionths {
 // With fewer earlier attempts than this, a slice's rate says next to nothing.
 pub const enough_for_a_slice = 30
 
-// Added to both sides of a ratio of failures, so that a small count moves an estimate less.
-const smoothing = 2.0
+// `error` is how far the true rate may be above `rate`, as a share of it.
+data Estimate { rate: F64, error: F64 = 0.5 }
 
 data Fit { history: Counts = Counts {}, predicted: F64 = 0.0 }
 
 // Starts every cell at the overall rate. Then, for each slice in turn, scales its cells' rates to
 // predict the failures that the slice really had. This is one round of iterative proportional
 // fitting.
-fn estimate_rates(cells: [Cell]) -> List<F64> {
+fn estimate_rates(cells: [Cell]) -> List<Estimate> {
   failures = cells.sum(cell => cell.history.failures)
-  var rates = List.filled(cells.size, F64(failures) / F64(cells.sum(cell => cell.history.attempts)))
+  rate = F64(failures) / F64(cells.sum(cell => cell.history.attempts))
+  var estimates = List.filled(cells.size, Estimate { rate })
   for shape in slices.shapes {
     var fits = Map<SliceKey, Fit>()
     for at, cell in cells {
       edit fit = fits.get_or_insert(shape.key_of(cell.labels), Fit {})
       fit.history = fit.history.plus(cell.history)
-      fit.predicted += rates[at] * F64(cell.history.attempts)
+      fit.predicted += estimates[at].rate * F64(cell.history.attempts)
     }
 
     for at, cell in cells {
-      fit = fits[shape.key_of(cell.labels)]
-      if fit.history.attempts < enough_for_a_slice { continue }
-      scale = (F64(fit.history.failures) + smoothing) / (fit.predicted + smoothing)
-      rates[at] = min(rates[at] * scale, 1.0)
+      estimates[at].adjust(fits[shape.key_of(cell.labels)], is_pair: shape.second is not none)
     }
   }
 
-  rates
+  estimates
+}
+
+fn Estimate.adjust(edit self, fit: Fit, is_pair: Bool) {
+  if fit.history.attempts < enough_for_a_slice { return }
+
+  // Adding to both sides of the ratio keeps a small count from moving the rate far. A pair usually
+  // behaves as its two labels predict, so it takes more failures to show otherwise.
+  smoothing = if is_pair { 20.0 } else { 1.0 }
+  failures = F64(fit.history.failures) + smoothing
+  @rate = min(@rate * failures / (fit.predicted + smoothing), 1.0)
+
+  // Four standard errors, since all of this label's cells share the error and it won't average out.
+  if not is_pair { @error = max(@error, 4.0 / failures.sqrt()) }
 }

@@ -1,3 +1,4 @@
+import ./company { Change }
 import ./labels { Labels }
 import ./samples { cell, name_of }
 
@@ -140,4 +141,68 @@ test "growth at the usual rates is never blamed" (first: Drawn, others: List<(Dr
   }
 
   expect listed(cells) == []
+}
+
+// ## Noisy traffic
+// Each test draws the same twenty companies every time.
+
+fn names_in_each_company(change: fn(Labels) -> Change) -> List<Text> {
+  List.filled_by(20, seed => {
+    causes = explain(company.draw(seed, change), 5).causes
+    causes.map(cause => name_of(cause.slice)).sorted().join(" ")
+  })
+}
+
+fn every_time(names: Text) -> List<Text> { List.filled(20, names) }
+
+fn outage(is_hit: Bool, share: F64) -> Change {
+  Change { outage: if is_hit { share } else { 0.0 } }
+}
+
+test "noise is not blamed" {
+  expect names_in_each_company(_ => Change {}) == every_time("")
+}
+
+test "a bank's outage is found in noise" {
+  expect names_in_each_company(labels => outage(labels.bank == "SBI", 0.1)) == every_time("SBI")
+}
+
+test "a small pair's outage is found in noise" {
+  expect names_in_each_company(
+    labels => outage(labels.method == "wallet" and labels.region == "AS", 0.4)
+  ) == every_time("wallet+AS")
+}
+
+test "overlapping outages are both found in noise" {
+  expect names_in_each_company(labels => {
+    outage(labels.merchant == "chai" or (labels.method == "upi" and labels.bank == "HDFC"), 0.3)
+  }) == every_time("chai upi+HDFC")
+}
+
+test "UPI's outage at the two largest banks is found in noise" {
+  expect names_in_each_company(labels => {
+    outage(labels.method == "upi" and labels.bank is "HDFC" | "SBI", 0.3)
+  }) == every_time("upi+HDFC upi+SBI")
+}
+
+test "a new app version is blamed only if it's broken" {
+  (earlier_traffic, share) = (each(0.0, 0.002), each(0.0, 0.3))
+  expect names_in_each_company(labels => {
+    if labels.app_version == "5.2" { Change { earlier_traffic, outage: share } } else { Change {} }
+  }) == every_time(if share == 0.0 { "" } else { "5.2" })
+}
+
+test "a bank's outage is found while a new app version rolls out" {
+  expect names_in_each_company(labels => Change {
+    ..outage(labels.bank == "SBI", 0.2),
+    earlier_traffic: if labels.app_version == "5.2" { 0.002 } else { 1.0 },
+  }) == every_time("SBI")
+}
+
+test "a sale at a small merchant whose payments often fail is not blamed on anything" {
+  earlier_traffic = each(0.01, 0.1, 1.0)
+  expect names_in_each_company(labels => {
+    if labels.merchant != "fab" { return Change {} }
+    Change { traffic: 20.0, earlier_traffic, usual_risk: 4.0 }
+  }) == every_time("")
 }

@@ -52,22 +52,13 @@ fn has_risen(window: Counts, history: Counts) -> Bool {
   F64(window.failures) - as_failures(usual.failures) >= 2.0 * usual.variance.sqrt()
 }
 
-// Real rates drift from week to week, so in a large slice even a harmless rise is beyond chance.
-// These are the shares of its expected failures by which a slice has to exceed them.
-const measured_drift = 0.1
-const estimated_drift = 0.5
-
 // How often chance alone may put some slice on a window's list.
 const false_alarm_rate = 0.05
 
 fn stands_out(tally: Tally, slices_tried: Int) -> Bool {
   if tally.extra_failures() <= 0 { return false }
-  extra = F64(tally.extra_failures())
-  estimated = as_failures(tally.expected.estimated)
-  measured = as_failures(tally.expected.failures) - estimated
-  if extra < measured * measured_drift + estimated * estimated_drift { return false }
 
   // Chance exceeds z standard deviations less often than exp(-z² / 2), in each slice that's tried.
-  z_squared = 2.0 * (F64(slices_tried) / false_alarm_rate).ln()
-  extra * extra >= z_squared * tally.expected.variance
+  z = (2.0 * (F64(slices_tried) / false_alarm_rate).ln()).sqrt()
+  F64(tally.extra_failures()) >= tally.expected.margin + z * tally.expected.variance.sqrt()
 }

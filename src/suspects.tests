@@ -36,14 +36,14 @@ test "a handful of failures could be chance" {
   expect suspect_names([cell("upi", (10, 10), (0, 40))]) != []
 }
 
-test "a large slice has to fail a tenth more than usual" {
+test "a large slice has to fail a tenth more than usual, beyond chance" {
   history = (200_000, 4_000_000)
-  expect suspect_names([cell("upi", (54_900, 1_000_000), history)]) == []
-  expect suspect_names([cell("upi", (55_100, 1_000_000), history)]) != []
+  expect suspect_names([cell("upi", (55_800, 1_000_000), history)]) == []
+  expect suspect_names([cell("upi", (55_900, 1_000_000), history)]) != []
 }
 
-test "a slice with no history has to fail half as much again as its estimate" {
+test "a slice with no history has to fail half as much again as its estimate, beyond chance" {
   before = cell("upi HDFC MH 5.1", (0, 0), (50_000, 1_000_000))
-  expect suspect_names([before, cell("upi HDFC MH 5.2", (7_400, 100_000), (0, 0))]) == []
-  expect suspect_names([before, cell("upi HDFC MH 5.2", (7_600, 100_000), (0, 0))]).has("5.2")
+  expect suspect_names([before, cell("upi HDFC MH 5.2", (7_700, 100_000), (0, 0))]) == []
+  expect suspect_names([before, cell("upi HDFC MH 5.2", (7_800, 100_000), (0, 0))]).has("5.2")
 }

@@ -1,0 +1,75 @@
+// Draws a payments company's traffic at random. A few labels have most of it, many cells have only
+// an attempt or two, and each label has its own effect on the failure rate.
+import random { Rng }
+import ./labels { Labels }
+import ./samples { cell }
+import ./traffic { Cell }
+
+// A label's share of the traffic, and what it multiplies the failure rate by.
+data Habit { value: Str, share: F64, risk: F64 }
+
+fn habits(edit rng: Rng, values: Str) -> List<Habit> {
+  var drawn = List<Habit>()
+  count = values.words().count()
+  whole = List.filled_by(count, rank => 1.0 / F64(rank + 1)).sum()
+  for rank, value in values.words().list() {
+    drawn.push(Habit { value, share: 1.0 / F64(rank + 1) / whole, risk: 0.6 + rng.float() })
+  }
+
+  drawn
+}
+
+// How a cell differs in the window from the four earlier weeks.
+pub data Change {
+  traffic: F64 = 1.0,  // The multiple of its normal traffic in the window.
+  earlier_traffic: F64 = 1.0,
+  usual_risk: F64 = 1.0,  // Multiplies its failure rate, both in the window and earlier.
+  outage: F64 = 0.0,      // The share of the window's other attempts that fail too.
+}
+
+// A normal window has about 30,000 attempts.
+pub fn draw(seed: Int, change: fn(Labels) -> Change) -> List<Cell> {
+  var rng = random.new(seed), mixes: List<(Text, F64, F64)> = [("", 30_000.0, 0.05)]
+  for values in [
+    "upi card netbanking wallet",
+    "HDFC SBI ICICI Axis Kotak Yes",
+    "MH KA DL TN AS",
+    "5.2 5.1 5.0",
+    "acme bolt chai dosa eko fab",
+  ] {
+    var drawn = habits(edit rng, values)
+
+    // A new version that fails more than the old ones is broken, so only an outage makes one
+    // differ.
+    if values.starts_with("5.2") {
+      for edit habit in drawn { habit.risk = 1.0 }
+    }
+
+    mixes = mixes.flat_map(((words, size, rate)) => {
+      drawn.map(habit => ("{words} {habit.value}", size * habit.share, rate * habit.risk))
+    })
+  }
+
+  var cells = List<Cell>()
+  for (words, size, normal_rate) in mixes {
+    changed = change(cell(words, (0, 0), (0, 0)).labels)
+    rate = min(normal_rate * changed.usual_risk, 1.0)
+    window = draw_counts(edit rng, size * changed.traffic, rate + (1.0 - rate) * changed.outage)
+    cells.push(
+      cell(words, window, draw_counts(edit rng, 4.0 * size * changed.earlier_traffic, rate))
+    )
+  }
+
+  cells
+}
+
+// Returns (failures, attempts), where attempts arrive at random.
+fn draw_counts(edit rng: Rng, mean_attempts: F64, rate: F64) -> (Int, Int) {
+  var failures = 0, attempts = 0, elapsed = 0.0
+  loop {
+    elapsed -= (1.0 - rng.float()).ln()
+    if elapsed >= mean_attempts { return (failures, attempts) }
+    attempts += 1
+    if rng.chance(rate) { failures += 1 }
+  }
+}
