@@ -42,7 +42,7 @@ pub fn sign_in(request: http.SignInRequest, admin_token: keys.Key) -> auth.SignI
   })
 }
 
-data Account is Row { id: Int, role: Role }
+data Account is Row { id: Int, role: Role, merchant: Text? }
 
 // The admin has no account, so is refused.
 fn account_of(caller: SignedIn<Text>, edit tx: Tx) -> Account {
@@ -60,6 +60,25 @@ pub Collector is verbs.Caller<Text> {
     account = account_of(by, edit tx)
     if account.role != :collector { fail error.forbidden() }
     Collector { id: account.id }
+  }
+}
+
+// Someone who may examine traffic. An engineer may examine all of it, and a merchant their own.
+pub check Analyst { only_merchant: Text? }
+
+pub Analyst is verbs.Caller<Text> {
+  checks = ["engineer or merchant"]
+
+  fn admit(take by: SignedIn<Text>, _: (), edit tx: Tx) -> Analyst {
+    account = account_of(by, edit tx)
+    match account.role {
+      :engineer => Analyst { only_merchant: none }
+      :merchant => {
+        merchant = account.merchant else panic("a constraint gives each merchant a label")
+        Analyst { only_merchant: merchant }
+      }
+      :collector => fail error.forbidden()
+    }
   }
 }
 
@@ -81,4 +100,14 @@ MinuteCounts is tables.Shared { name = "minute_count" }
 
 pub fn counts_from(collector: Collector) -> sql.Writable<MinuteCounts, sql.Everyone> {
   MinuteCounts.rows().restrict_to("collector_id = {collector.id}")
+}
+
+// The counts of the merchant that was asked for, or else all that the analyst may examine.
+pub fn counts_for(analyst: Analyst, asked_for: Text?) -> sql.Rows<MinuteCounts> {
+  merchant = analyst.only_merchant else asked_for else return MinuteCounts.rows().read_only()
+  if asked_for is some(other) and other != merchant {
+    fail error.forbidden("a merchant can only examine their own traffic")
+  }
+
+  MinuteCounts.rows().where("merchant = {merchant}").read_only()
 }

@@ -2,6 +2,7 @@
 import json
 import keys { FakeKeys }
 import tasks
+import server/access_test { Customer }
 import server/db { Schema }
 import server/scenarios { Reply, TestClient, anonymous, as_user }
 import server/test_db
@@ -187,4 +188,175 @@ test "a late retry under an idempotency key doesn't undo a correction" {
     expect upload(keyed, [count(noon, "HDFC", 10, 1)]).status() == 200
     expect stored() == ["3/12"]
   })
+}
+
+// ## Explanations
+
+const noon_hour: Str = "/explanation?from=2027-02-26T12:00:00Z&to=2027-02-26T13:00:00Z"
+const last_week: Str = "2027-02-19T12:00:00Z"
+
+// SBI fails for acme, and ICICI for bolt.
+fn upload_two_outages() {
+  expect upload(add_account("east", "collector"), [
+    count(last_week, "HDFC", 1_000, 50),
+    count(last_week, "SBI", 1_000, 50),
+    count(last_week, "HDFC", 2_000, 200, "bolt"),
+    count(last_week, "ICICI", 1_000, 100, "bolt"),
+    count(noon, "HDFC", 1_000, 60),
+    count(noon, "SBI", 1_000, 550),
+    count(noon, "HDFC", 6_000, 600, "bolt"),
+    count(noon, "ICICI", 1_000, 400, "bolt"),
+  ]).status() == 200
+}
+
+test "an engineer gets a ranked explanation of all of the traffic" {
+  with_server(() => {
+    upload_two_outages()
+    eve = add_account("eve", "engineer")
+    expect eve.get(noon_hour).body
+      == `{"attempts":9000,"failures":1610,"expected_failures":800,"extra_failures":810,"slices":[`
+        + `{"labels":{"bank":"SBI"},"attempts":1000,"failures":550,`
+        + `"expected_failures":50,"explained_failures":500},`
+        + `{"labels":{"bank":"ICICI"},"attempts":1000,"failures":400,`
+        + `"expected_failures":100,"explained_failures":300}],`
+        + `"explained_failures":800,"leftover_failures":810,"leftover_extra_failures":10}`
+
+    short = eve.get("{noon_hour}&limit=1")
+    expect short.int_at("slices.size") == 1 and short.int_at("leftover_failures") == 1_110
+  })
+}
+
+test "a pair is listed with both of its labels" {
+  with_server(() => {
+    var counts = List<Text>()
+    for (bank, merchant) in [("SBI", "acme"), ("SBI", "bolt"), ("HDFC", "acme"), ("HDFC", "bolt")] {
+      failures = if bank == "SBI" and merchant == "bolt" { 500 } else { 50 }
+      counts.push(count(last_week, bank, 1_000, 50, merchant))
+      counts.push(count(noon, bank, 1_000, failures, merchant))
+    }
+
+    _ = upload(add_account("east", "collector"), counts)
+    expect add_account("eve", "engineer").get(noon_hour).json_at("slices.0.labels")
+      == `{"bank":"SBI","merchant":"bolt"}`
+  })
+}
+
+test "a merchant examines their own traffic, and nobody else's" {
+  with_server(() => {
+    upload_two_outages()
+    (bolt, eve) = (add_account("bolt", "merchant"), add_account("eve", "engineer"))
+    own = bolt.get(noon_hour)
+    expect own.int_at("attempts") == 7_000 and own.int_at("slices.size") == 1
+    expect own.json_at("slices.0.labels") == `{"bank":"ICICI"}`
+    expect bolt.get("{noon_hour}&merchant=bolt").body == own.body
+    expect bolt.get("{noon_hour}&merchant=").body == own.body
+    expect eve.get("{noon_hour}&merchant=bolt").body == own.body
+
+    expect bolt.get("{noon_hour}&merchant=acme").status() == 403
+    expect bolt.get("{noon_hour}&merchant=nobody").status() == 403
+
+    // Another merchant's history isn't borrowed either.
+    expect add_account("chai", "merchant").get(noon_hour).text_at("code") == "no_history"
+  })
+}
+
+test "only engineers and merchants get explanations" {
+  with_server(() => {
+    expect add_account("east", "collector").get(noon_hour).status() == 403
+    expect admin().get(noon_hour).status() == 403 and anonymous().get(noon_hour).status() == 401
+  })
+}
+
+test "a window is compared with just the same minutes of the earlier weeks" {
+  with_server(() => {
+    _ = upload(add_account("west", "collector"), [count(noon, "HDFC", 4_000, 0)])
+    _ = upload(
+      add_account("east", "collector"),
+      [
+        count(noon, "HDFC", 1_000, 0),
+        count("2027-02-26T12:59:00Z", "HDFC", 1_000, 0),
+        count(last_week, "HDFC", 500, 40),
+        count("2027-02-19T12:59:00Z", "HDFC", 500, 60),
+        count("2027-01-29T12:30:00Z", "HDFC", 1_000, 300),  // Four weeks earlier.
+        count("2027-01-22T12:30:00Z", "HDFC", 1_000, 800),
+      ]
+        + [
+          "02-26T11:59", "02-26T13:00", "02-25T12:30", "02-19T11:59", "02-19T13:00", "03-05T12:30",
+        ].map(outside => count("2027-{outside}:00Z", "HDFC", 777, 777)),
+    )
+
+    eve = add_account("eve", "engineer")
+    for (weeks, expected) in [
+      ("&weeks=1", 600),
+      ("&weeks=3", 600),
+      ("", 1_200),
+      ("&weeks=5", 2_400),
+    ] {
+      reply = eve.get("{noon_hour}{weeks}")
+      expect reply.int_at("attempts") == 6_000 and reply.int_at("expected_failures") == expected
+    }
+
+    in_india = "/explanation?from=2027-02-26T17:30:00%2B05:30&to=2027-02-26T18:30:00%2B05:30"
+    expect eve.get(in_india).body == eve.get(noon_hour).body
+  })
+}
+
+test "a window has to be whole minutes, and a week at most" {
+  with_server(() => {
+    eve = add_account("eve", "engineer")
+    for (query, status) in [
+      ("from={noon}", 400),
+      ("from={noon}&to={noon}", 400),
+      ("from={noon}&to={last_week}", 400),
+      ("from={noon}&to=2027-02-26T12:30:01Z", 400),
+      ("from={last_week}&to=2027-02-26T12:01:00Z", 400),
+      ("from={last_week}&to={noon}&weeks=0", 400),
+      ("from={last_week}&to={noon}&weeks=13", 400),
+      ("from={last_week}&to={noon}&limit=11", 400),
+      // These are allowed, but have no history.
+      ("from={last_week}&to={noon}&weeks=12&limit=10", 422),
+      ("from=0000-01-01T00:00:00Z&to=0000-01-02T00:00:00Z", 422),
+      ("from=9999-12-31T00:00:00Z&to=9999-12-31T23:59:00Z", 422),
+    ] {
+      expect eve.get("/explanation?{query}").status() == status
+    }
+  })
+}
+
+test "an explanation that races an upload sees all of it or none" {
+  set_time_limit(120s)
+  with_server(() => {
+    (east, eve) = (add_account("east", "collector"), add_account("eve", "engineer"))
+    _ = upload(east, [count(last_week, "HDFC", 100, 10)])
+    counts = [count(last_week, "HDFC", 100, 20), count(noon, "HDFC", 50, 0)]
+    replies =
+      tasks.map_index(2, i => if i == 0 { upload(east, counts) } else { eve.get(noon_hour) })
+    expect replies[0].status() == 200
+    expect (replies[1].int_at("attempts"), replies[1].int_at("expected_failures")) is (0, 0)
+      | (50, 10)
+  })
+}
+
+fn set_up_merchant(name: Str) -> Customer {
+  (merchant, collector) = (add_account(name, "merchant"), add_account("{name}'s feed", "collector"))
+  _ = upload(collector, [
+    count(last_week, "{name} bank", 1_000, 50, name),
+    count(last_week, "HDFC", 1_000, 50, name),
+    count(noon, "{name} bank", 1_000, 500, name),
+    count(noon, "HDFC", 1_000, 50, name),
+  ])
+  _ = add_account("{name}'s engineer", "engineer")
+  _ = merchant.get("{noon_hour}&merchant={name}")
+  _ = merchant.get(noon_hour)
+  Customer {
+    people: [merchant],
+    staff: [admin(), collector],
+    staff_only: ["/accounts/*", "/counts"],
+  }
+}
+
+// This finds each route by itself, including any that's added later.
+test "each route keeps merchants apart" {
+  set_time_limit(5m)
+  access_test.run(with_server, set_up_merchant)
 }

@@ -1,0 +1,84 @@
+// Engineers and merchants ask why payments failed in a window.
+import error
+import sql { Row }
+import server/db
+import server/http
+import server/verbs { Verbs }
+import ./access { Analyst, MinuteCounts }
+import ./explanation { NoHistory }
+import ./labels { Labels }
+import ./minutes { Minute }
+import ./report { Report }
+import ./traffic { Cell, Counts }
+
+pub fn add_routes(edit router: http.Router<Text>) {
+  router.read("GET /explanation", explain_window)
+}
+
+type Weeks = Int where 1 <= it <= 12
+type MaxSlices = Int where 1 <= it <= 10
+
+// The window includes the minute `from`, and stops before `to`.
+data Question is http.Query {
+  from: Minute,
+  to: Minute,
+  weeks: Weeks = 4,
+  limit: MaxSlices = 5,
+  merchant: labels.Value?,
+}
+
+// India's clocks don't change, so the same hours are always this far apart.
+const week = 168h
+
+fn explain_window(analyst: Analyst, request: http.Request, question: Question) -> Report {
+  counts = access.counts_for(analyst, question.merchant)
+  error.check(question.from < question.to, "the window has to end after it starts")
+
+  // A longer one would be part of its own history.
+  error.check(question.to - question.from <= week, "the window can't be longer than a week")
+
+  cells = read_cells(counts, question)
+  request.compute(() => {
+    report.of(cells, question.limit) catch NoHistory(_) {
+      fail error.new(422, "the earlier weeks have no attempts in these hours", code: "no_history")
+    }
+  })
+}
+
+data CellRow is Row {
+  labels: Labels,
+  attempts: Int,
+  failures: Int,
+  earlier_attempts: Int,
+  earlier_failures: Int,
+}
+
+// It's one statement, so it sees each upload whole or not at all.
+fn read_cells(counts: sql.Rows<MinuteCounts>, question: Question) -> List<Cell> {
+  var cells = List<Cell>()
+  db.each_batch<CellRow>(
+    """
+      select method, bank, region, app_version, merchant,
+        sum(case when weeks_ago = 0 then attempts else 0 end)::bigint as attempts,
+        sum(case when weeks_ago = 0 then failures else 0 end)::bigint as failures,
+        sum(case when weeks_ago > 0 then attempts else 0 end)::bigint as earlier_attempts,
+        sum(case when weeks_ago > 0 then failures else 0 end)::bigint as earlier_failures
+      from generate_series(0, {question.weeks}::int) weeks_ago
+      join {counts}
+        on minute >= {question.from}::timestamptz - weeks_ago * {week}::interval
+        and minute < {question.to}::timestamptz - weeks_ago * {week}::interval
+      group by method, bank, region, app_version, merchant
+      """,
+    rows => {
+      for row in take rows {
+        window = Counts { attempts: row.attempts, failures: row.failures }
+        history = Counts { attempts: row.earlier_attempts, failures: row.earlier_failures }
+        cells.push(Cell { labels: row.labels, window, history })
+      }
+    },
+  )
+
+  // Ties go by this order, so that the same counts always get the same answer.
+  cells.sort_with((a, b) => a.labels < b.labels)
+  cells
+}
