@@ -337,6 +337,19 @@ test "an explanation that races an upload sees all of it or none" {
   })
 }
 
+test "callers who ask at once each get their own answer" {
+  with_server(() => {
+    upload_two_outages()
+    callers = [
+      add_account("acme", "merchant"),
+      add_account("bolt", "merchant"),
+      add_account("eve", "engineer"),
+    ]
+    attempts = tasks.map_index(12, i => callers[i % 3].get(noon_hour).int_at("attempts"))
+    for i, seen in attempts { expect seen == [2_000, 7_000, 9_000][i % 3] }
+  })
+}
+
 fn set_up_merchant(name: Str) -> Customer {
   (merchant, collector) = (add_account(name, "merchant"), add_account("{name}'s feed", "collector"))
   _ = upload(collector, [

@@ -3,6 +3,7 @@ import error
 import sql { Row }
 import server/db
 import server/http
+import server/slots
 import server/verbs { Verbs }
 import ./access { Analyst, MinuteCounts }
 import ./explanation { NoHistory }
@@ -12,8 +13,17 @@ import ./report { Report }
 import ./traffic { Cell, Counts }
 
 pub fn add_routes(edit router: http.Router<Text>) {
-  router.read("GET /explanation", explain_window)
+  router.with(http.Options { time_limit: 120s, cpu: 30s, memory: 1 << 30 }, group => {
+    group.read("GET /explanation", explain_window)
+  })
 }
+
+// An explanation holds all of its cells in memory, so these two bound what the server needs.
+const max_cells = 500_000
+const max_running = 4
+
+// So that one merchant can't keep the engineers waiting during an outage.
+const max_running_per_caller = 2
 
 type Weeks = Int where 1 <= it <= 12
 type MaxSlices = Int where 1 <= it <= 10
@@ -37,12 +47,22 @@ fn explain_window(analyst: Analyst, request: http.Request, question: Question) -
   // A longer one would be part of its own history.
   error.check(question.to - question.from <= week, "the window can't be longer than a week")
 
-  cells = read_cells(counts, question)
-  request.compute(() => {
-    report.of(cells, question.limit) catch NoHistory(_) {
-      fail error.new(422, "the earlier weeks have no attempts in these hours", code: "no_history")
-    }
-  })
+  slots.run_when_free(
+    "explanations",
+    () => max_running,
+    30s,
+    max_per_tenant: max_running_per_caller,
+    () => {
+      cells = read_cells(counts, question)
+      request.compute(() => explain_cells(cells, question.limit))
+    },
+  ) else fail error.unavailable("too many explanations are running", code: "busy")
+}
+
+fn explain_cells(cells: [Cell], limit: MaxSlices) -> Report {
+  report.of(cells, limit) catch NoHistory(_) {
+    fail error.new(422, "the earlier weeks have no attempts in these hours", code: "no_history")
+  }
 }
 
 data CellRow is Row {
@@ -70,6 +90,14 @@ fn read_cells(counts: sql.Rows<MinuteCounts>, question: Question) -> List<Cell> 
       group by method, bank, region, app_version, merchant
       """,
     rows => {
+      if cells.size + rows.size > max_cells {
+        fail error.new(
+          422,
+          "there are over {max_cells} combinations of labels, so ask about less time or one merchant",
+          code: "too_many_combinations",
+        )
+      }
+
       for row in take rows {
         window = Counts { attempts: row.attempts, failures: row.failures }
         history = Counts { attempts: row.earlier_attempts, failures: row.earlier_failures }

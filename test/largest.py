@@ -1,0 +1,102 @@
+#!/usr/bin/env python3
+"""Sends the built server the largest uploads, and asks for the largest explanation."""
+import itertools
+import json
+import os
+import subprocess
+import time
+import urllib.error
+import urllib.request
+from concurrent.futures import ThreadPoolExecutor
+
+ADMIN_TOKEN = "the-admin-token-for-this-script"
+BATCH = 10_000
+NOON, LAST_WEEK = "2027-02-26T12:00:00Z", "2027-02-19T12:00:00Z"
+QUESTION = f"/explanation?from={NOON}&to=2027-03-05T12:00:00Z&weeks=12&limit=10"
+
+
+def call(path, token, body=None):
+    request = urllib.request.Request(
+        os.environ["URL"] + path,
+        data=None if body is None else json.dumps(body).encode(),
+        headers={"authorization": f"Bearer {token}", "content-type": "application/json"},
+    )
+    try:
+        with urllib.request.urlopen(request, timeout=150) as reply:
+            return reply.status, json.load(reply)
+    except urllib.error.HTTPError as refusal:
+        return refusal.code, json.load(refusal)
+
+
+def wait_until_up():
+    for _ in range(300):
+        try:
+            return urllib.request.urlopen(os.environ["URL"] + "/healthz").close()
+        except OSError:
+            time.sleep(0.1)
+    raise SystemExit("the server didn't start")
+
+
+def add_account(role):
+    return call("/accounts", ADMIN_TOKEN, {"name": role, "role": role})[1]["token"]
+
+
+def count(minute, values, attempts, failures):
+    names = ["method", "bank", "region", "app_version", "merchant"]
+    labels = dict(zip(names, values))
+    return {"minute": minute, "labels": labels, "attempts": attempts, "failures": failures}
+
+
+def check_largest_upload(collector):
+    """Every label and number is as large as it may be. The day is outside QUESTION."""
+    counts = [
+        count("2020-01-01T00:00:00Z", [str(n).rjust(100, "x")] * 5, 10**9, 10**9)
+        for n in range(BATCH + 1)
+    ]
+    assert call("/counts", collector, {"counts": counts})[0] == 400
+    assert call("/counts", collector, {"counts": counts[:BATCH]}) == (200, {"saved": BATCH})
+
+
+def check_largest_explanation(collector, engineer):
+    """500,000 combinations, in which ten banks fail, each a little less than the one before."""
+    sizes = {"method": 5, "bank": 50, "region": 10, "version": 4, "merchant": 50}
+    cells = list(itertools.product(*([f"{name}-{n}" for n in range(size)] for name, size in sizes.items())))
+    extra = {f"bank-{n}": (30 - n) * 10**7 for n in range(10)}
+
+    def upload(start):
+        counts = []
+        for values in cells[start : start + BATCH // 2]:
+            counts.append(count(LAST_WEEK, values, 10**9, 10**7))
+            counts.append(count(NOON, values, 10**9, 10**7 + extra.get(values[1], 0)))
+        return call("/counts", collector, {"counts": counts})
+
+    started = time.time()
+    with ThreadPoolExecutor(3) as pool:
+        for reply in pool.map(upload, range(0, len(cells), BATCH // 2)):
+            assert reply == (200, {"saved": BATCH}), reply
+    print(f"uploaded {2 * len(cells)} counts in {time.time() - started:.1f} s")
+
+    started = time.time()
+    status, report = call(QUESTION, engineer)
+    print(f"explained them in {time.time() - started:.1f} s")
+    assert status == 200, report
+    listed = [(each["labels"], each["explained_failures"]) for each in report["slices"]]
+    assert listed == [({"bank": bank}, more * 10_000) for bank, more in extra.items()], listed
+    assert report["leftover_failures"] == len(cells) * 10**7
+    assert report["explained_failures"] + report["leftover_failures"] == report["failures"]
+
+    call("/counts", collector, {"counts": [count(NOON, ["one more"] * 5, 1, 0)]})
+    status, refusal = call(QUESTION, engineer)
+    assert (status, refusal["code"]) == (422, "too_many_combinations"), refusal
+    assert call(QUESTION + "&merchant=merchant-7", engineer)[1]["attempts"] == 10_000 * 10**9
+
+
+server = subprocess.Popen([os.environ["PROGRAM"]], env={**os.environ, "ADMIN_TOKEN": ADMIN_TOKEN})
+try:
+    wait_until_up()
+    collector, engineer = add_account("collector"), add_account("engineer")
+    check_largest_upload(collector)
+    check_largest_explanation(collector, engineer)
+finally:
+    server.terminate()
+    server.wait()
