@@ -23,9 +23,21 @@ pub fn Expectation.plus(self, other: Expectation) -> Expectation {
 
 pub fn as_failures(amount: Millionths) -> F64 { F64(amount) / F64(million) }
 
+// The cell had no failures, or failed no more often than it did in the earlier weeks.
+pub spec fn is_no_worse(cell: Cell) -> Bool {
+  cell.window.failures == 0
+    or (cell.history.attempts > 0
+      and cell.window.failures * cell.history.attempts
+        <= cell.history.failures * cell.window.attempts)
+}
+
 // Returns an expectation for each cell, in the same order.
 pub fn expectations(cells: [Cell]) -> List<Expectation> {
   require cells.any(cell => cell.history.attempts > 0)
+  claim result.size == cells.size
+  claim every at, cell in cells {
+    if is_no_worse(cell) { result[at].failures >= cell.window.failures * million }
+  }
 
   estimates = estimate_rates(cells)
   List.filled_by(cells.size, at => expectation_of(cells[at], estimates[at]))
@@ -35,6 +47,8 @@ pub fn expectations(cells: [Cell]) -> List<Expectation> {
 const enough_for_a_cell = 100
 
 fn expectation_of(cell: Cell, estimate: Estimate) -> Expectation {
+  claim if is_no_worse(cell) { result.failures >= cell.window.failures * million }
+
   Cell { window, history, .. } = cell
   if window.attempts == 0 { return Expectation {} }
   if history.attempts >= min(window.attempts, enough_for_a_cell) { return measure(window, history) }

@@ -1,8 +1,10 @@
 // Lists the slices that explain a window's extra failures, and accounts for every failure.
+import ./baseline
+import ./labels { Labels }
 import ./ranking
 import ./slices { Slice }
 import ./suspects
-import ./tallies { Tally }
+import ./tallies { RatedCell, Tally }
 import ./traffic { Cell, Counts }
 
 // A listed slice. `window` leaves out the traffic of the slices that are listed before it, and
@@ -15,29 +17,152 @@ pub data Explanation { total: Tally, causes: List<Cause>, leftover: Int }
 // The earlier weeks have no attempts, so nothing can be called usual.
 pub data NoHistory {}
 
+spec fn is_in_any(causes: [Cause], labels: Labels) -> Bool {
+  causes.any(cause => cause.slice.covers(labels))
+}
+
+// The failures that are in `slice`, and in none of the `earlier` causes.
+spec fn failures_left(cells: [Cell], slice: Slice, earlier: [Cause]) -> Int {
+  cells.sum(cell => {
+    if slice.covers(cell.labels) and not is_in_any(earlier, cell.labels) {
+      cell.window.failures
+    } else {
+      0
+    }
+  })
+}
+
+spec fn sum_in(cells: [Cell], slice: Slice, amount: fn(Cell) -> Int) -> Int {
+  cells.sum(cell => if slice.covers(cell.labels) { amount(cell) } else { 0 })
+}
+
+// The slice has a usual failure rate, and the window's is no higher, whatever its traffic did.
+spec fn is_at_usual_rate(cells: [Cell], slice: Slice) -> Bool {
+  attempts = sum_in(cells, slice, cell => cell.window.attempts)
+  failures = sum_in(cells, slice, cell => cell.window.failures)
+  earlier_attempts = sum_in(cells, slice, cell => cell.history.attempts)
+  earlier_failures = sum_in(cells, slice, cell => cell.history.failures)
+  earlier_attempts > 0 and failures * earlier_attempts <= earlier_failures * attempts
+}
+
+// Some of the slice's traffic got worse, so it isn't only its mix that changed.
+spec fn has_worse_cell(cells: [Cell], slice: Slice) -> Bool {
+  any cell in cells { slice.covers(cell.labels) and not baseline.is_no_worse(cell) }
+}
+
 pub fn explain(cells: [Cell], max_causes: Size) -> Explanation {
+  claim fails == cells.all(cell => cell.history.attempts == 0)
+  claim if succeeds { result.causes.size <= max_causes }
+
+  // No failure is claimed twice.
+  claim if succeeds {
+    every at, cause in result.causes {
+      0 < cause.explained <= cause.window.failures
+        and cause.window.failures == failures_left(cells, cause.slice, result.causes[..at])
+    }
+  }
+
+  // Explained and leftover failures add up to the window's total.
+  claim if succeeds {
+    result.total.window.failures == cells.sum(cell => cell.window.failures)
+      and result.causes.sum(cause => cause.explained) + result.leftover
+        == result.total.window.failures
+      and result.leftover >= 0
+  }
+
+  // A slice whose traffic grew at its usual failure rate is never blamed.
+  claim if succeeds {
+    every cause in result.causes { not is_at_usual_rate(cells, cause.slice) }
+  }
+
+  claim if succeeds {
+    every cause in result.causes { has_worse_cell(cells, cause.slice) }
+  }
+
   if not cells.any(cell => cell.history.attempts > 0) { fail NoHistory {} }
 
   var unclaimed = tallies.rate(cells)
+  spec all = unclaimed
   total = tallies.total(unclaimed)
   shortlist = suspects.shortlist(unclaimed)
 
   var causes = List<Cause>(), expected_in_causes = 0
   while causes.size < max_causes {
+    invariant identical(unclaimed, all.filter(rated => not is_in_any(causes, rated.cell.labels)))
+    invariant causes.sum(cause => cause.explained)
+        + expected_in_causes
+        + unclaimed.sum(rated => rated.cell.window.failures)
+      == total.window.failures
+    invariant every at, cause in causes {
+      0 < cause.explained <= cause.window.failures
+        and cause.window.failures == failures_left(cells, cause.slice, causes[..at])
+    }
+
+    invariant every cause in causes { not is_at_usual_rate(cells, cause.slice) }
+    invariant every cause in causes { has_worse_cell(cells, cause.slice) }
+
     candidates = shortlist.suspects_in(unclaimed)
     chosen = candidates[ranking.choose(candidates) else break]
     tally = chosen.unclaimed
 
-    causes.push(Cause {
-      slice: chosen.slice,
-      window: tally.window,
-      explained: tally.extra_failures(),
-    })
+    proof unclaimed_failures_are_left(cells, all, causes, chosen.slice)
+    proof sums_ignore_ratings(cells, all, chosen.slice)
+    proof extra_failures_need_a_worse_cell(cells, unclaimed, chosen.slice)
 
+    cause = Cause { slice: chosen.slice, window: tally.window, explained: tally.extra_failures() }
+    proof removal_matches_the_list(all, causes, cause)
+    proof removal_loses_no_failure(unclaimed, cause.slice)
+
+    causes.push(cause)
     expected_in_causes += tally.expected_failures()
     unclaimed.retain(rated => not chosen.slice.covers(rated.cell.labels))
   }
 
   leftover = expected_in_causes + tallies.total(unclaimed).window.failures
   Explanation { total, causes, leftover }
+}
+
+// ## Lemmas
+
+proof fn unclaimed_failures_are_left(
+  cells: [Cell],
+  all: [RatedCell],
+  earlier: [Cause],
+  slice: Slice,
+) {
+  require all.map(rated => rated.cell) == cells
+  claim failures_left(cells, slice, earlier) == tallies.sum_in(
+    all.filter(rated => not is_in_any(earlier, rated.cell.labels)),
+    slice,
+    rated => rated.cell.window.failures,
+  )
+}
+
+proof fn sums_ignore_ratings(cells: [Cell], all: [RatedCell], slice: Slice) {
+  require all.map(rated => rated.cell) == cells
+  claim suspects.is_above_usual(all, slice) == not is_at_usual_rate(cells, slice)
+}
+
+proof fn extra_failures_need_a_worse_cell(cells: [Cell], unclaimed: [RatedCell], slice: Slice) {
+  require every rated in unclaimed { cells.has(rated.cell) and rated.excuses_usual_failures() }
+  claim has_worse_cell(cells, slice)
+    or tallies.sum_in(unclaimed, slice, rated => rated.cell.window.failures) * baseline.million
+      <= tallies.sum_in(unclaimed, slice, rated => rated.expected.failures)
+}
+
+proof fn removal_matches_the_list(all: [RatedCell], earlier: [Cause], cause: Cause) {
+  claim identical(
+    all
+      .filter(rated => not is_in_any(earlier, rated.cell.labels))
+      .filter(rated => not cause.slice.covers(rated.cell.labels)),
+    all.filter(rated => not is_in_any(earlier + [cause], rated.cell.labels)),
+  )
+}
+
+proof fn removal_loses_no_failure(cells: [RatedCell], slice: Slice) {
+  claim cells
+        .filter(rated => not slice.covers(rated.cell.labels))
+        .sum(rated => rated.cell.window.failures)
+      + tallies.sum_in(cells, slice, rated => rated.cell.window.failures)
+    == cells.sum(rated => rated.cell.window.failures)
 }

@@ -26,6 +26,15 @@ pub data ListedSlice {
 }
 
 pub fn of(cells: [Cell], max_slices: Size) -> Report {
+  // The numbers that the caller gets add up, both for all failures and for the extra ones.
+  claim if succeeds {
+    result.failures == cells.sum(cell => cell.window.failures)
+      and result.explained_failures == result.slices.sum(slice => slice.explained_failures)
+      and result.explained_failures + result.leftover_failures == result.failures
+      and result.explained_failures + result.leftover_extra_failures == result.extra_failures
+      and result.expected_failures + result.extra_failures == result.failures
+  }
+
   explained = explanation.explain(cells, max_slices)
   total = explained.total
   Report {

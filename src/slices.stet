@@ -42,7 +42,11 @@ fn all_shapes() -> List<Shape> {
 // Tells one shape's slices apart, without copying their text. A single label's `second` is empty.
 pub data SliceKey { first: Str, second: Str }
 
+pub spec fn Shape.fits(self, key: SliceKey) -> Bool { @second is not none or key.second == "" }
+
 pub fn Shape.key_of(self, labels: Labels) -> SliceKey {
+  claim @fits(result)
+
   first = @first.value_in(labels)
   second = @second else return SliceKey { first, second: "" }
   SliceKey { first, second: second.value_in(labels) }
@@ -52,6 +56,11 @@ pub fn Shape.slice_at(self, key: SliceKey) -> Slice {
   first = Label { dimension: @first, value: key.first }
   dimension = @second else return Slice { first, second: none }
   Slice { first, second: Label { dimension, value: key.second } }
+}
+
+pub proof fn covers_its_key(shape: Shape, key: SliceKey, labels: Labels) {
+  require shape.fits(key)
+  claim shape.slice_at(key).covers(labels) == (shape.key_of(labels) == key)
 }
 
 expect shapes.size == 15 and Set.of(shapes).size == 15

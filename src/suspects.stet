@@ -2,9 +2,9 @@
 // - As a whole, its failure rate has risen.
 // - The part of it that no listed slice has claimed has more failures than its cells' usual rates
 //   and chance can account for.
-import ./baseline { as_failures }
+import ./baseline { as_failures, million }
 import ./slices { Slice }
-import ./tallies { RatedCell, Tally }
+import ./tallies { RatedCell, Tally, sum_in }
 import ./traffic { Counts }
 
 // `unclaimed` is the slice's traffic outside the slices that are already listed.
@@ -13,7 +13,21 @@ pub data Suspect { slice: Slice, unclaimed: Tally }
 // The outcome of the first test, which is the same however many slices are listed.
 pub type Shortlist { risen: Set<Slice>, slices_tried: Int }
 
+pub spec fn Shortlist.has(self, slice: Slice) -> Bool { @risen.has(slice) }
+
+pub spec fn is_above_usual(cells: [RatedCell], slice: Slice) -> Bool {
+  earlier_attempts = sum_in(cells, slice, rated => rated.cell.history.attempts)
+  earlier_attempts == 0
+    or sum_in(cells, slice, rated => rated.cell.window.failures) * earlier_attempts
+      > sum_in(cells, slice, rated => rated.cell.history.failures)
+        * sum_in(cells, slice, rated => rated.cell.window.attempts)
+}
+
 pub fn shortlist(cells: [RatedCell]) -> Shortlist {
+  claim every slice: Slice {
+    if result.has(slice) { is_above_usual(cells, slice) }
+  }
+
   var risen = Set<Slice>(), slices_tried = 0
   for shape in slices.shapes {
     for key, tally in tallies.by_slice(cells, shape) {
@@ -28,6 +42,13 @@ pub fn shortlist(cells: [RatedCell]) -> Shortlist {
 
 // Single labels come first.
 pub fn Shortlist.suspects_in(self, unclaimed: [RatedCell]) -> List<Suspect> {
+  claim every suspect in result {
+    @has(suspect.slice)
+      and suspect.unclaimed.is_of(unclaimed, suspect.slice)
+      and suspect.unclaimed.window.failures * million > suspect.unclaimed.expected.failures
+      and suspect.unclaimed.extra_failures() > 0
+  }
+
   var suspects = List<Suspect>()
   for shape in slices.shapes {
     for key, tally in tallies.by_slice(unclaimed, shape) {

@@ -1,11 +1,18 @@
 // Adds up cells, slice by slice.
 import ./baseline { Expectation, million }
-import ./slices { Shape, SliceKey }
+import ./slices { Shape, Slice, SliceKey }
 import ./traffic { Cell, Counts }
 
 pub data RatedCell { cell: read Cell, expected: Expectation }
 
+pub spec fn RatedCell.excuses_usual_failures(self) -> Bool {
+  not baseline.is_no_worse(@cell) or @expected.failures >= @cell.window.failures * million
+}
+
 pub fn rate(cells: [Cell]) -> List<RatedCell> {
+  claim result.map(rated => rated.cell) == cells
+  claim every rated in result { rated.excuses_usual_failures() }
+
   expectations = baseline.expectations(cells)
   var rated = List<RatedCell>()
   for at, cell in cells { rated.push(RatedCell { cell, expected: expectations[at] }) }
@@ -33,14 +40,38 @@ pub fn Tally.expected_failures(self) -> Int { Int((@expected.failures + million 
 pub fn Tally.extra_failures(self) -> Int { @window.failures - @expected_failures() }
 
 pub fn total(cells: [RatedCell]) -> Tally {
+  claim result.window.failures == cells.sum(rated => rated.cell.window.failures)
+
   var tally = Tally {}
   for rated in cells { tally = tally.plus(rated) }
   tally
 }
 
+// Adds up `amount` over the cells in a slice.
+pub spec fn sum_in(cells: [RatedCell], slice: Slice, amount: fn(RatedCell) -> Int) -> Int {
+  cells.sum(rated => if slice.covers(rated.cell.labels) { amount(rated) } else { 0 })
+}
+
+pub spec fn Tally.is_of(self, cells: [RatedCell], slice: Slice) -> Bool {
+  @window.attempts == sum_in(cells, slice, rated => rated.cell.window.attempts)
+    and @window.failures == sum_in(cells, slice, rated => rated.cell.window.failures)
+    and @history.attempts == sum_in(cells, slice, rated => rated.cell.history.attempts)
+    and @history.failures == sum_in(cells, slice, rated => rated.cell.history.failures)
+    and @expected.failures == sum_in(cells, slice, rated => rated.expected.failures)
+}
+
 pub fn by_slice(cells: [RatedCell], shape: Shape) -> Map<SliceKey, Tally> {
+  claim every key, tally in result { tally.is_of(cells, shape.slice_at(key)) }
+
   var tallies = Map<SliceKey, Tally>()
-  for rated in cells {
+  for at, rated in cells {
+    invariant every key, _ in tallies { shape.fits(key) }
+    invariant every key: SliceKey {
+      if shape.fits(key) {
+        (tallies.get(key) else Tally {}).is_of(cells[..at], shape.slice_at(key))
+      }
+    }
+
     edit tally = tallies.get_or_insert(shape.key_of(rated.cell.labels), Tally {})
     tally = tally.plus(rated)
   }
