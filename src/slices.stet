@@ -65,6 +65,19 @@ pub proof fn covers_its_key(shape: Shape, key: SliceKey, labels: Labels) {
 
 expect shapes.size == 15 and Set.of(shapes).size == 15
 
+test "each dimension reads the label of its name" {
+  labels = Labels {
+    method: "method",
+    bank: "bank",
+    region: "region",
+    app_version: "app_version",
+    merchant: "merchant",
+  }
+
+  dimension = each(Dimension.all)
+  expect dimension.value_in(labels) == dimension.name
+}
+
 test "a slice covers just the labels that have its key" (a: Labels, b: Labels) {
   shape = each(shapes)
   near = Labels { ..b, method: a.method, bank: a.bank }
