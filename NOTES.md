@@ -13,3 +13,21 @@
 4. A merchant sees nothing of another merchant's traffic.
 5. An upload is counted whole or not at all, and only once, however often it's sent.
 6. A real outage is named by the slice where it happened, and chance alone seldom names one.
+
+## Other rules
+- A collector's count replaces the one that it sent for the same minute and labels. Different collectors' counts add up, so each payment has to be reported by one collector's account.
+- An upload is refused whole if any count is bad, or if two have the same minute and labels. A retry that could arrive after a correction needs an `Idempotency-Key` header, or it undoes the correction.
+- Counts may be for any minute, past or future. A minute that was never uploaded counts as no traffic.
+- Labels are compared exactly as they're spelled, so "upi" and "UPI" differ.
+- Weeks are 168 hours apart, since India's clocks don't change.
+- Each combination of all five labels is expected to fail at its own earlier rate, if it has 100 earlier attempts or as many as in the window. Otherwise its rate is estimated from its labels' histories.
+- A slice is listed only if its extra failures exceed a margin plus what chance allows for the number of slices tried. The margin is a tenth of its expected failures, or at least half of those that are estimated.
+- A slice with 30 or more earlier attempts also needs its overall failure rate to have risen by two standard deviations. With fewer, any rise will do.
+- A label with no history, such as a new app version or merchant, has no usual rate. It's blamed if it fails much more than similar traffic did.
+- A single label gives way to two or three of its pairs if the rest of it is healthy. Among equals, single labels come before pairs, in the order method, bank, region, app version, merchant.
+- Expected failures are rounded up to a whole number.
+- A merchant's explanation uses only their own history, and names the merchant itself if all of their traffic failed alike. Asking about another merchant gets 403.
+- The admin only manages accounts. A revoked collector's counts stay.
+- If the earlier weeks have no attempts in those hours, the reply is 422 `no_history`, and not an empty list.
+- A window and its history may have 500,000 combinations of labels. With more, the reply is 422 `too_many_combinations`. One that needs over 1 GiB, as when nearly all of its labels are distinct, gets 507.
+- A server runs four explanations at once, and two for one account. One that has waited 30 seconds gets 503 `busy`.

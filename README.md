@@ -1,3 +1,71 @@
 # Where payments started failing
 
-An HTTP service on Postgres that finds the few slices of traffic that explain a drop in successful payments. SPEC.md describes it.
+An HTTP service on Postgres that finds the few slices of traffic behind a drop in successful payments. Collectors upload attempts and failures per minute, labeled by method, bank, region, app version and merchant. Ask about a window, and the service compares it with the same hours in earlier weeks, tests every single label and pair, and lists those that explain the extra failures.
+
+## Running it
+
+It needs Postgres 14 or later, and creates its own tables. Point `DATABASE_URL` at an empty database, and then:
+
+    stet build
+    export ADMIN_TOKEN=$(openssl rand -hex 16)
+    tmp/main &
+
+It listens on 127.0.0.1:8080, unless you set `HOST` or `PORT`. Add a collector and an engineer, upload some counts, and ask about an hour:
+
+    token() { curl -s 127.0.0.1:8080/accounts -H "Authorization: Bearer $ADMIN_TOKEN" --json "$1" | sed 's/.*"token":"\([^"]*\)".*/\1/'; }
+    COLLECTOR=$(token '{"name": "gateway-1", "role": "collector"}')
+    ENGINEER=$(token '{"name": "asha", "role": "engineer"}')
+
+    REST='"method": "upi", "region": "MH", "app_version": "5.1", "merchant": "acme"'
+    curl -s 127.0.0.1:8080/counts -H "Authorization: Bearer $COLLECTOR" --json '{"counts": [
+      {"minute": "2026-12-25T12:00:00Z", "labels": {"bank": "HDFC", '"$REST"'}, "attempts": 1000, "failures": 100},
+      {"minute": "2026-12-25T12:00:00Z", "labels": {"bank": "SBI", '"$REST"'}, "attempts": 1000, "failures": 50},
+      {"minute": "2027-01-01T12:00:00Z", "labels": {"bank": "HDFC", '"$REST"'}, "attempts": 9000, "failures": 900},
+      {"minute": "2027-01-01T12:00:00Z", "labels": {"bank": "SBI", '"$REST"'}, "attempts": 1000, "failures": 450}]}'
+
+    curl -s '127.0.0.1:8080/explanation?from=2027-01-01T12:00:00Z&to=2027-01-01T13:00:00Z' -H "Authorization: Bearer $ENGINEER"
+
+HDFC has the most failures, but only because its traffic grew. So the reply names SBI:
+
+    {"attempts": 10000, "failures": 1350, "expected_failures": 950, "extra_failures": 400,
+     "slices": [{"labels": {"bank": "SBI"}, "attempts": 1000, "failures": 450,
+                 "expected_failures": 50, "explained_failures": 400}],
+     "explained_failures": 400, "leftover_failures": 950, "leftover_extra_failures": 0}
+
+- `explained_failures` + `leftover_failures` = `failures`.
+- `explained_failures` + `leftover_extra_failures` = `extra_failures`. The two extra counts are negative if the traffic that they cover did better than usual.
+- A slice's numbers leave out the traffic of the slices above it.
+- Slices are ranked by extra failures times the rise in failure rate, so a sharp outage can come before a wider, milder one that explains more.
+
+## Routes
+
+| Route | Who | What it does |
+|-|-|-|
+| `POST /counts` | Collector | Saves up to 10,000 counts in 8 MiB. A count has up to a billion attempts, and each label has 1 to 100 bytes |
+| `GET /explanation` | Engineer, merchant | Explains the minutes from `from` up to `to`, which is left out. A merchant gets only their own traffic |
+| `POST /accounts` | Admin | Takes a `name` and a `role` of `collector`, `engineer` or `merchant`, and returns an `id` and a `token`. A merchant's also takes the `merchant` label |
+| `GET /accounts` | Admin | Lists accounts. Pass a page's `next` as `after` |
+| `POST /accounts/:id/token` | Admin | Replaces the account's token |
+| `DELETE /accounts/:id/token` | Admin | Revokes it |
+| `GET /healthz` | Anyone | Says that the server is up |
+
+Times are RFC 3339, on a whole minute. In a query, write India's offset as `%2B05:30`. A window is a week at most. `/explanation` also takes `weeks` of history (1 to 12, 4 by default), a `limit` on slices (1 to 10, 5 by default), and a `merchant`, with which an engineer sees what that merchant would.
+
+NOTES.md has the finer rules, such as when a slice may be blamed.
+
+## What's proved, and what's tested
+
+Proved, for any counts that are read from the database, whenever an explanation is returned:
+- No failure is claimed twice. A slice's failures are exactly those that are in it and in no slice above it, and it explains at least one and at most all of them.
+- Explained and leftover failures add up exactly to the window's total, and so do the extra ones.
+- A slice with any history is never listed if its failure rate is no higher than in the earlier weeks, however much its traffic grew.
+- Nor is a slice listed if only its mix changed, so that each combination of labels in it failed at no more than its own earlier rate.
+
+Those would also hold of an empty list. That the right slices are found, and that noise isn't blamed, is only tested, on worked examples and on randomly drawn traffic with planted outages. These are only tested too:
+- Which labels a slice matches, the expected failures, and copying each slice into the reply.
+- The SQL that picks out the window and the earlier weeks.
+- Who may call what, and that merchants are kept apart.
+- That an upload is saved whole and counted once, through races, crashes and retries.
+- The largest upload, and an explanation of 500,000 combinations, which took about 6 seconds. With 100,000 merchants among them, one took about 17.
+
+The database checks on every write that a count has no more failures than attempts.

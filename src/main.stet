@@ -1,5 +1,9 @@
 // An HTTP service that explains a drop in successful payments. Any number of copies can share the
 // database. NOTES.md lists the rules that must always hold.
+//
+// accounts, uploads and queries have the routes, and access says who may reach which rows. The rest
+// of an explanation is pure: baseline says what's usual, suspects which slices may be blamed,
+// ranking which comes next, and explanation accounts for the failures.
 
 import cores
 import keys
@@ -42,8 +46,7 @@ fn main() {
   opened.migrate<database.Migrations>()
 
   // Up to four cores serve requests. They share what's created above, and the database's
-  // connections. Each has its own copy of anything that's created inside this call
-  // (`stet doc SERVICE.cores`).
+  // connections.
   cores.each(config.core_count(port), _ => {
     with Db = opened {
       http.serve(
