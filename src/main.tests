@@ -6,6 +6,7 @@ import server/access_test { Customer }
 import server/db { Schema }
 import server/scenarios { Reply, TestClient, anonymous, as_user }
 import server/test_db
+import ./labels { Labels }
 
 with scenarios
 
@@ -82,12 +83,16 @@ const noon: Str = "2027-02-26T12:00:00Z"
 
 // One count of UPI payments, as JSON.
 fn count(minute: Str, bank: Str, attempts: Int, failures: Int, merchant: Str = "acme") -> Text {
+  count_of(minute, ["upi", bank, "MH", "5.1", merchant], attempts, failures)
+}
+
+fn count_of(minute: Str, values: [Str], attempts: Int, failures: Int) -> Text {
   labels = json.object()
-    .text("method", "upi")
-    .text("bank", bank)
-    .text("region", "MH")
-    .text("app_version", "5.1")
-    .text("merchant", merchant)
+    .text("method", values[0])
+    .text("bank", values[1])
+    .text("region", values[2])
+    .text("app_version", values[3])
+    .text("merchant", values[4])
   json.object()
     .text("minute", minute)
     .object("labels", labels)
@@ -372,4 +377,54 @@ fn set_up_merchant(name: Str) -> Customer {
 test "each route keeps merchants apart" {
   set_time_limit(5m)
   access_test.run(with_server, set_up_merchant)
+}
+
+// ## Wide outages
+
+// 48 combinations, of which 5% failed last week. Each had 4,000 attempts on 5.2, or 1,000 on 5.1.
+fn upload_grid(percent_failing: fn(Labels) -> Int, growth: Int = 1) {
+  var counts = List<Text>()
+  for method in ["upi", "card"] {
+    for bank in ["HDFC", "SBI", "ICICI"] {
+      for region in ["MH", "KA"] {
+        for (app_version, attempts) in [("5.1", 1_000), ("5.2", 4_000)] {
+          for merchant in ["acme", "bolt"] {
+            values = [method, bank, region, app_version, merchant]
+            percent = percent_failing(Labels { method, bank, region, app_version, merchant })
+            counts.push(count_of(last_week, values, attempts, attempts * 5 / 100))
+            counts.push(
+              count_of(noon, values, attempts * growth, attempts * growth * percent / 100)
+            )
+          }
+        }
+      }
+    }
+  }
+
+  expect upload(add_account("east", "collector"), counts).status() == 200
+}
+
+// Each entry's labels, and then its attempts, failures, expected failures and explained failures.
+fn entries(reply: Reply) -> List<Text> {
+  List.filled_by(reply.int_at("slices.size"), at => {
+    ["labels", "attempts", "failures", "expected_failures", "explained_failures"]
+      .map(field => reply.json_at("slices.{at}.{field}"))
+      .join(" ")
+  })
+}
+
+test "an outage that hits every payment is listed as all of the traffic" {
+  with_server(() => {
+    upload_grid(_ => 35)
+    eve = add_account("eve", "engineer")
+    reply = eve.get(noon_hour)
+    expect entries(reply) == [`{} 120000 42000 6000 36000`]
+    expect reply.int_at("leftover_failures") == 6_000
+    expect reply.int_at("leftover_extra_failures") == 0
+    expect eve.get("{noon_hour}&limit=1").body == reply.body
+
+    own = add_account("acme", "merchant").get(noon_hour)
+    expect entries(own) == [`{} 60000 21000 3000 18000`]
+    expect own.int_at("leftover_extra_failures") == 0
+  })
 }
