@@ -143,6 +143,44 @@ test "growth at the usual rates is never blamed" (first: Drawn, others: List<(Dr
   expect listed(cells) == []
 }
 
+// An outage adds the same points to every failure rate, or takes the same share of the payments
+// that would have succeeded.
+type Worsening = by_points | by_share
+
+// The cell in such an outage. Its attempts are multiples of 10,000, so that the rates are exact.
+fn Drawn.worsened(self, how: Worsening, percent: Percent) -> Cell {
+  (attempts, earlier) = ((Int(@attempts) + 1) * 10_000, (Int(@earlier) + 1) * 10_000)
+
+  // In hundredths of a percent. Added points mustn't take a rate past 100%.
+  usual = @earlier_rate * if how is :by_points { 100 - percent } else { 100 }
+  rate = usual + percent * if how is :by_points { 100 } else { 100 - @earlier_rate }
+  cell(@words(), (attempts * rate / 10_000, attempts), (earlier * usual / 10_000, earlier))
+}
+
+test "when all of the traffic gets worse alike, no label or pair is blamed" (
+  first: Drawn,
+  others: List<Drawn>,
+  how: Worsening,
+  percent: Percent,
+) {
+  cells = ([first] + others).map(drawn => drawn.worsened(how, percent))
+  expect explain(cells, 10).causes.all(cause => name_of(cause.slice) == "all")
+}
+
+type ClearRise = Int where 20 <= it <= 100
+
+test "a clear rise in all of the traffic is one cause, which explains every extra failure" (
+  first: Drawn,
+  others: List<Drawn>,
+  points: ClearRise,
+) {
+  cells = ([first] + others).map(drawn => {
+    Drawn { ..drawn, earlier: drawn.attempts }.worsened(:by_points, points)
+  })
+
+  expect listed(cells) == ["all {cells.sum(each => each.window.attempts) * points / 100}"]
+}
+
 // ## Noisy traffic
 // Each test draws the same twenty companies every time.
 
@@ -161,6 +199,11 @@ fn outage(is_hit: Bool, share: F64) -> Change {
 
 test "noise is not blamed" {
   expect names_in_each_company(_ => Change {}) == every_time("")
+}
+
+test "an outage of all of the traffic is found in noise" {
+  share = each(0.05, 0.3, 1.0)
+  expect names_in_each_company(_ => outage(true, share)) == every_time("all")
 }
 
 test "a bank's outage is found in noise" {
