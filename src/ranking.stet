@@ -23,8 +23,7 @@ const pairs_advantage = 1.1
 // If UPI fails at two large banks, all of UPI can be stronger than either pair, though it's healthy
 // elsewhere. In such a case, returns the position of the strongest of those pairs.
 fn narrow(suspects: [Suspect], wide: Int) -> Int? {
-  Slice { first: label, second } = suspects[wide].slice
-  if second is not none { return none }
+  :single(label) = suspects[wide].slice else return none
 
   var best: Int? = none, to_beat = strength([suspects[wide]]) * pairs_advantage
   for dimension in Dimension.all {
@@ -43,7 +42,7 @@ fn narrow(suspects: [Suspect], wide: Int) -> Int? {
 // The pair's other label is listed by itself if `label` adds nothing to it.
 fn position_of_simplest(suspects: [Suspect], pair: Suspect, label: Label) -> Int {
   other = partner(pair.slice, label) else panic("the pair has that label")
-  alone = Slice { first: other, second: none }
+  alone = Slice.single(other)
   suspects.find_where(suspect => suspect.slice == alone and strength([suspect]) >= strength([pair]))
     else suspects.find_where(suspect => suspect.slice == pair.slice)
     else panic("the pair is a suspect")
@@ -51,6 +50,6 @@ fn position_of_simplest(suspects: [Suspect], pair: Suspect, label: Label) -> Int
 
 // The label that `slice` pairs with `label`, if it does.
 fn partner(slice: Slice, label: Label) -> Label? {
-  second = try slice.second
-  if slice.first == label { second } else if second == label { slice.first } else { none }
+  :pair(first, second) = slice else return none
+  if first == label { second } else if second == label { first } else { none }
 }

@@ -61,7 +61,6 @@ fn listed(cause: Cause) -> ListedSlice {
 
 fn labels_of(slice: Slice) -> Map<Text, Text> {
   var labels = Map<Text, Text>()
-  labels[slice.first.dimension.name] = slice.first.value
-  if slice.second is some(second) { labels[second.dimension.name] = second.value }
+  for label in slice.labels() { labels[label.dimension.name] = label.value }
   labels
 }

@@ -26,7 +26,4 @@ pub fn cell(words: Str, window: (Int, Int), history: (Int, Int)) -> Cell {
 }
 
 // Such as "HDFC" or "upi+HDFC".
-pub fn name_of(slice: Slice) -> Text {
-  second = slice.second else return slice.first.value
-  "{slice.first.value}+{second.value}"
-}
+pub fn name_of(slice: Slice) -> Text { slice.labels().map(label => label.value).join("+") }

@@ -5,7 +5,7 @@ import ./labels { Labels }
 pub type Dimension = method | bank | region | app_version | merchant
 
 pub data Label { dimension: Dimension, value: Text }
-pub data Slice { first: Label, second: Label? }
+pub type Slice = single(Label) | pair(Label, Label)
 
 pub fn Dimension.value_in(self, labels: Labels) -> Str {
   match self {
@@ -20,8 +20,17 @@ pub fn Dimension.value_in(self, labels: Labels) -> Str {
 fn Label.is_in(self, labels: Labels) -> Bool { @dimension.value_in(labels) == @value }
 
 pub fn Slice.covers(self, labels: Labels) -> Bool {
-  second = @second else return @first.is_in(labels)
-  @first.is_in(labels) and second.is_in(labels)
+  match self {
+    :single(label) => label.is_in(labels)
+    :pair(first, second) => first.is_in(labels) and second.is_in(labels)
+  }
+}
+
+pub fn Slice.labels(self) -> List<Label> {
+  match self {
+    :single(label) => [label]
+    :pair(first, second) => [first, second]
+  }
 }
 
 // One way to cut up the traffic, such as by bank, or by method and bank. Its slices don't overlap.
@@ -54,8 +63,8 @@ pub fn Shape.key_of(self, labels: Labels) -> SliceKey {
 
 pub fn Shape.slice_at(self, key: SliceKey) -> Slice {
   first = Label { dimension: @first, value: key.first }
-  dimension = @second else return Slice { first, second: none }
-  Slice { first, second: Label { dimension, value: key.second } }
+  dimension = @second else return :single(first)
+  :pair(first, Label { dimension, value: key.second })
 }
 
 pub proof fn covers_its_key(shape: Shape, key: SliceKey, labels: Labels) {
