@@ -21,6 +21,14 @@ pub fn Expectation.plus(self, other: Expectation) -> Expectation {
   }
 }
 
+pub fn Expectation.minus(self, part: Expectation) -> Expectation {
+  Expectation {
+    failures: @failures - part.failures,
+    margin: @margin - part.margin,
+    variance: max(@variance - part.variance, 0.0),  // Rounding can leave it just below 0.
+  }
+}
+
 pub fn as_failures(amount: Millionths) -> F64 { F64(amount) / F64(million) }
 
 // The cell had no failures, or failed no more often than it did in the earlier weeks.
@@ -67,7 +75,7 @@ fn expectation_of(cell: Cell, estimate: Estimate) -> Expectation {
 }
 
 // Real rates drift from week to week, so in a large slice even a harmless rise is beyond chance.
-const drift = 0.1
+pub const drift = 0.1
 
 // What to expect of `window` at the rate in `history`. A shorter history makes that less certain.
 pub fn measure(window: Counts, history: Counts) -> Expectation {

@@ -3,7 +3,8 @@ import ./baseline
 import ./labels { Labels }
 import ./ranking
 import ./slices { Slice }
-import ./suspects
+import ./spread
+import ./suspects { Shortlist, Suspect }
 import ./tallies { RatedCell, Tally }
 import ./traffic { Cell, Counts }
 
@@ -101,8 +102,7 @@ pub fn explain(cells: [Cell], max_causes: Size) -> Explanation {
     invariant every cause in causes { not is_at_usual_rate(cells, cause.slice) }
     invariant every cause in causes { has_worse_cell(cells, cause.slice) }
 
-    candidates = shortlist.suspects_in(unclaimed)
-    chosen = candidates[ranking.choose(candidates) else break]
+    chosen = choose_next(shortlist, unclaimed) else break
     tally = chosen.unclaimed
 
     proof unclaimed_failures_are_left(cells, all, causes, chosen.slice)
@@ -120,6 +120,14 @@ pub fn explain(cells: [Cell], max_causes: Size) -> Explanation {
 
   leftover = expected_in_causes + tallies.total(unclaimed).window.failures
   Explanation { total, causes, leftover }
+}
+
+// All of the traffic is only blamed if no label or pair is singled out.
+fn choose_next(shortlist: Shortlist, unclaimed: [RatedCell]) -> Suspect? {
+  all = tallies.total(unclaimed)
+  found = spread.of(shortlist.suspects_in(unclaimed), all, shortlist.z())
+  at = ranking.choose(found.singled_out, found.shared_rise) else return shortlist.everything_in(all)
+  found.singled_out[at]
 }
 
 // ## Lemmas

@@ -97,6 +97,60 @@ test "a window needs history, but needn't have traffic" {
   expect explain([cell("upi", (0, 0), (5, 100))], 5).leftover == 0
 }
 
+// ## Outages of all of the traffic
+
+test "a slice that's hit clearly harder comes before all of the traffic" {
+  cells = grid(labels => if labels.bank == "SBI" { 500 } else { 300 })
+  expect listed(cells) == ["SBI 6000", "all 7200"]
+  expect listed(cells, max_causes: 1) == ["SBI 6000"]
+
+  expect listed(grid(labels => if labels.bank == "SBI" { 330 } else { 300 })) == ["all 11160"]
+}
+
+test "a pair that's hit harder isn't widened to its label by the rise that everything shares" {
+  cells = grid(labels => if labels.bank == "SBI" and labels.method == "upi" { 600 } else { 300 })
+  expect listed(cells) == ["upi+SBI 2400", "all 9600"]
+}
+
+test "all of the traffic is listed in place of a label that the whole window has" {
+  expect listed([
+    cell("upi HDFC", (350, 1_000), (50, 1_000)),
+    cell("card SBI KA 5.0 bolt", (0, 0), (50, 1_000)),
+  ]) == ["all 300"]
+}
+
+test "a label with nearly all of the traffic is named, unless the rest is too thin to tell" {
+  (attempts, name) = each((1, "all"), (20, "all"), (40, "upi"), (1_000, "upi"))
+  causes = explain(
+    [
+      cell("upi", (350_000, 1_000_000), (50_000, 1_000_000)),
+      cell("card", (attempts / 20, attempts), (50, 1_000)),
+    ],
+    5,
+  ).causes
+  expect causes.map(cause => name_of(cause.slice)) == [name]
+}
+
+test "traffic that hardly ever fails isn't called spared for one lucky attempt" {
+  expect listed([cell("upi", (3_000, 10_000), (0, 10_000)), cell("card", (0, 1), (0, 10_000))])
+    == ["all 3000"]
+}
+
+test "a rise too small to blame on all of the traffic isn't blamed on a label that seldom fails" {
+  expect listed([
+    cell("upi", (15_000, 1_000_000), (10_000, 1_000_000)),
+    cell("card", (205_000, 1_000_000), (200_000, 1_000_000)),
+  ]) == []
+}
+
+test "the rest of the traffic isn't blamed for growing beside an outage" {
+  expect listed([
+    cell("upi SBI", (900, 1_000), (50, 1_000)),
+    cell("upi HDFC", (50, 1_000), (50, 1_000)),
+    cell("card HDFC", (30_000, 100_000), (300, 1_000)),
+  ]) == ["SBI 850"]
+}
+
 // ## Generated traffic
 
 type Choice = Int where 0 <= it <= 2
@@ -208,6 +262,12 @@ test "an outage of all of the traffic is found in noise" {
 
 test "a bank's outage is found in noise" {
   expect names_in_each_company(labels => outage(labels.bank == "SBI", 0.1)) == every_time("SBI")
+}
+
+test "a pair that's hit harder than the rest is found in noise" {
+  expect names_in_each_company(labels => {
+    outage(true, if labels.method == "upi" and labels.bank == "HDFC" { 0.6 } else { 0.3 })
+  }) == every_time("all upi+HDFC")
 }
 
 test "a small pair's outage is found in noise" {

@@ -428,3 +428,52 @@ test "an outage that hits every payment is listed as all of the traffic" {
     expect own.int_at("leftover_extra_failures") == 0
   })
 }
+
+test "a bank that's hit harder is listed before the rest of the traffic" {
+  with_server(() => {
+    upload_grid(labels => if labels.bank == "ICICI" { 90 } else { 15 })
+    reply = add_account("eve", "engineer").get(noon_hour)
+    expect entries(reply) == [`{"bank":"ICICI"} 40000 36000 2000 34000`, `{} 80000 12000 4000 8000`]
+    expect reply.int_at("leftover_extra_failures") == 0
+  })
+}
+
+test "an app version with most of the payments is named if the other is spared" {
+  with_server(() => {
+    upload_grid(labels => if labels.app_version == "5.2" { 35 } else { 5 })
+    reply = add_account("eve", "engineer").get(noon_hour)
+    expect entries(reply) == [`{"app_version":"5.2"} 96000 33600 4800 28800`]
+    expect reply.int_at("leftover_extra_failures") == 0
+  })
+}
+
+test "two banks with most of the payments are named if the third is spared" {
+  with_server(() => {
+    upload_grid(labels => if labels.bank == "ICICI" { 5 } else { 35 })
+    reply = add_account("eve", "engineer").get(noon_hour)
+    expect entries(reply)
+      == [`{"bank":"HDFC"} 40000 14000 2000 12000`, `{"bank":"SBI"} 40000 14000 2000 12000`]
+    expect reply.int_at("leftover_extra_failures") == 0
+  })
+}
+
+test "one merchant's outage is named, and another merchant sees nothing wrong" {
+  with_server(() => {
+    upload_grid(labels => if labels.merchant == "acme" { 35 } else { 5 })
+    reply = add_account("eve", "engineer").get(noon_hour)
+    expect entries(reply) == [`{"merchant":"acme"} 60000 21000 3000 18000`]
+    expect reply.int_at("leftover_extra_failures") == 0
+
+    other = add_account("bolt", "merchant").get(noon_hour)
+    expect entries(other) == [] and other.int_at("leftover_extra_failures") == 0
+  })
+}
+
+test "all of the traffic isn't blamed for growing" {
+  with_server(() => {
+    upload_grid(_ => 5, growth: 3)
+    reply = add_account("eve", "engineer").get(noon_hour)
+    expect entries(reply) == [] and reply.int_at("leftover_failures") == 18_000
+    expect reply.int_at("leftover_extra_failures") == 0
+  })
+}

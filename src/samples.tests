@@ -25,5 +25,7 @@ pub fn cell(words: Str, window: (Int, Int), history: (Int, Int)) -> Cell {
   }
 }
 
-// Such as "HDFC" or "upi+HDFC".
-pub fn name_of(slice: Slice) -> Text { slice.labels().map(label => label.value).join("+") }
+// Such as "HDFC", "upi+HDFC" or "all".
+pub fn name_of(slice: Slice) -> Text {
+  if slice is :everything { "all" } else { slice.labels().map(label => label.value).join("+") }
+}

@@ -1,11 +1,11 @@
-// A slice is the traffic that has one label, or a pair of labels.
+// A slice is the traffic that has one label or a pair of labels, or else all of the traffic.
 import ./labels { Labels }
 
 // Where slices explain the failures equally well, the one that's earlier here is listed.
 pub type Dimension = method | bank | region | app_version | merchant
 
 pub data Label { dimension: Dimension, value: Text }
-pub type Slice = single(Label) | pair(Label, Label)
+pub type Slice = everything | single(Label) | pair(Label, Label)
 
 pub fn Dimension.value_in(self, labels: Labels) -> Str {
   match self {
@@ -21,6 +21,7 @@ fn Label.is_in(self, labels: Labels) -> Bool { @dimension.value_in(labels) == @v
 
 pub fn Slice.covers(self, labels: Labels) -> Bool {
   match self {
+    :everything => true
     :single(label) => label.is_in(labels)
     :pair(first, second) => first.is_in(labels) and second.is_in(labels)
   }
@@ -28,6 +29,7 @@ pub fn Slice.covers(self, labels: Labels) -> Bool {
 
 pub fn Slice.labels(self) -> List<Label> {
   match self {
+    :everything => []
     :single(label) => [label]
     :pair(first, second) => [first, second]
   }

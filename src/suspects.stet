@@ -1,4 +1,4 @@
-// Decides which slices may be blamed. A slice has to pass two tests:
+// Decides which slices got worse. A slice has to pass two tests:
 // - As a whole, its failure rate has risen.
 // - The part of it that no listed slice has claimed has more failures than its cells' usual rates
 //   and chance can account for.
@@ -29,6 +29,8 @@ pub fn shortlist(cells: [RatedCell]) -> Shortlist {
   }
 
   var risen = Set<Slice>(), slices_tried = 0
+  all = tallies.total(cells)
+  if has_risen(all.window, all.history) { risen.add(:everything) }
   for shape in slices.shapes {
     for key, tally in tallies.by_slice(cells, shape) {
       if tally.window.attempts == 0 { continue }
@@ -40,7 +42,7 @@ pub fn shortlist(cells: [RatedCell]) -> Shortlist {
   Shortlist { risen, slices_tried }
 }
 
-// Single labels come first.
+// The labels and pairs that pass both tests. Single labels come first.
 pub fn Shortlist.suspects_in(self, unclaimed: [RatedCell]) -> List<Suspect> {
   claim every suspect in result {
     @has(suspect.slice)
@@ -52,13 +54,19 @@ pub fn Shortlist.suspects_in(self, unclaimed: [RatedCell]) -> List<Suspect> {
   var suspects = List<Suspect>()
   for shape in slices.shapes {
     for key, tally in tallies.by_slice(unclaimed, shape) {
-      if not stands_out(tally, @slices_tried) { continue }
+      if not @stands_out(tally) { continue }
       slice = shape.slice_at(key)
       if @risen.has(slice) { suspects.push(Suspect { slice, unclaimed: tally }) }
     }
   }
 
   suspects
+}
+
+// All of the unclaimed traffic, if it passes the same two tests.
+pub fn Shortlist.everything_in(self, unclaimed: Tally) -> Suspect? {
+  if not (@risen.has(:everything) and @stands_out(unclaimed)) { return none }
+  Suspect { slice: :everything, unclaimed }
 }
 
 // A slice with no history, such as a new app version, has no usual rate to excuse it.
@@ -76,10 +84,11 @@ fn has_risen(window: Counts, history: Counts) -> Bool {
 // How often chance alone may put some slice on a window's list.
 const false_alarm_rate = 0.05
 
-fn stands_out(tally: Tally, slices_tried: Int) -> Bool {
-  if tally.extra_failures() <= 0 { return false }
+// How many standard deviations chance can account for. It exceeds z of them less often than
+// exp(-z² / 2), in each slice that's tried.
+pub fn Shortlist.z(self) -> F64 { (2.0 * (F64(@slices_tried) / false_alarm_rate).ln()).sqrt() }
 
-  // Chance exceeds z standard deviations less often than exp(-z² / 2), in each slice that's tried.
-  z = (2.0 * (F64(slices_tried) / false_alarm_rate).ln()).sqrt()
-  F64(tally.extra_failures()) >= tally.expected.margin + z * tally.expected.variance.sqrt()
+fn Shortlist.stands_out(self, tally: Tally) -> Bool {
+  if tally.extra_failures() <= 0 { return false }
+  F64(tally.extra_failures()) >= tally.expected.margin + @z() * tally.expected.variance.sqrt()
 }

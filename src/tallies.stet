@@ -33,6 +33,15 @@ pub fn Tally.plus(self, rated: RatedCell) -> Tally {
   }
 }
 
+// The traffic outside `part`, which has to be some of this tally's cells.
+pub fn Tally.minus(self, part: Tally) -> Tally {
+  Tally {
+    window: @window.minus(part.window),
+    history: @history.minus(part.history),
+    expected: @expected.minus(part.expected),
+  }
+}
+
 // Rounded up, so that a part of a failure is never blamed on a slice.
 pub fn Tally.expected_failures(self) -> Int { Int((@expected.failures + million - 1) / million) }
 
@@ -41,6 +50,7 @@ pub fn Tally.extra_failures(self) -> Int { @window.failures - @expected_failures
 
 pub fn total(cells: [RatedCell]) -> Tally {
   claim result.window.failures == cells.sum(rated => rated.cell.window.failures)
+  claim result.is_of(cells, :everything)
 
   var tally = Tally {}
   for rated in cells { tally = tally.plus(rated) }

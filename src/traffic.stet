@@ -7,5 +7,9 @@ pub fn Counts.plus(self, other: Counts) -> Counts {
   Counts { attempts: @attempts + other.attempts, failures: @failures + other.failures }
 }
 
+pub fn Counts.minus(self, part: Counts) -> Counts {
+  Counts { attempts: @attempts - part.attempts, failures: @failures - part.failures }
+}
+
 // One combination of all five labels. Its `history` is from the same hours of the earlier weeks.
 pub data Cell { labels: Labels, window: Counts, history: Counts }
