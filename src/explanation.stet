@@ -125,7 +125,7 @@ pub fn explain(cells: [Cell], max_causes: Size) -> Explanation {
 // All of the traffic is only blamed if no label or pair is singled out.
 fn choose_next(shortlist: Shortlist, unclaimed: [RatedCell]) -> Suspect? {
   all = tallies.total(unclaimed)
-  found = spread.of(shortlist.suspects_in(unclaimed), all, shortlist.z())
+  found = spread.of(shortlist.suspects_in(unclaimed), unclaimed, all, shortlist.z())
   at = ranking.choose(found.singled_out, found.shared_rise) else return shortlist.everything_in(all)
   found.singled_out[at]
 }

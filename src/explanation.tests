@@ -131,6 +131,47 @@ test "a label with nearly all of the traffic is named, unless the rest is too th
   expect causes.map(cause => name_of(cause.slice)) == [name]
 }
 
+test "banks with nearly all of the traffic are named if a small one is spared" {
+  var cells = List<Cell>()
+  for method in ["upi", "card"] {
+    for (bank, failures, attempts) in [("HDFC", 350, 1_000), ("SBI", 350, 1_000), ("Yes", 3, 60)] {
+      cells.push(cell("{method} {bank}", (failures, attempts), (50, 1_000)))
+    }
+  }
+
+  expect listed(cells) == ["HDFC 600", "SBI 600"]
+}
+
+test "pairs with nearly all of the traffic are named if the other pairs are spared" {
+  expect listed([
+    cell("upi HDFC", (3_500, 10_000), (50, 1_000)),
+    cell("upi SBI", (5, 100), (50, 1_000)),
+    cell("card HDFC", (5, 100), (50, 1_000)),
+    cell("card SBI", (3_500, 10_000), (50, 1_000)),
+  ]) == ["upi+HDFC 3000", "card+SBI 3000"]
+}
+
+test "a method and a bank that both fail mildly are named, if what has neither is spared" {
+  var cells = List<Cell>()
+  for method in ["upi", "card"] {
+    for bank in 0..20 {
+      attempts = if bank == 0 { 4_000 } else { 200 }
+      percent = if method == "upi" or bank == 0 { 9 } else { 5 }
+      cells.push(cell("{method} {bank}", (attempts * percent / 100, attempts), (50, 1_000)))
+    }
+  }
+
+  expect listed(cells) == ["0 320", "upi 152"]
+}
+
+test "up to ten labels are named for sparing one other, and more are all of the traffic" {
+  failing = each(10, 11)
+  var cells = List.filled_by(failing, bank => cell("upi {bank}", (350, 1_000), (50, 1_000)))
+  cells.push(cell("upi Yes", (50, 1_000), (50, 1_000)))
+  expect listed(cells, max_causes: 10)
+    == if failing == 10 { List.filled_by(10, bank => "{bank} 300") } else { ["all 3300"] }
+}
+
 test "traffic that hardly ever fails isn't called spared for one lucky attempt" {
   expect listed([cell("upi", (3_000, 10_000), (0, 10_000)), cell("card", (0, 1), (0, 10_000))])
     == ["all 3000"]
@@ -268,6 +309,11 @@ test "a pair that's hit harder than the rest is found in noise" {
   expect names_in_each_company(labels => {
     outage(true, if labels.method == "upi" and labels.bank == "HDFC" { 0.6 } else { 0.3 })
   }) == every_time("all upi+HDFC")
+}
+
+test "an outage at every bank but the smallest is found in noise" {
+  expect names_in_each_company(labels => outage(labels.bank != "Yes", 0.3))
+    == every_time("Axis HDFC ICICI Kotak SBI")
 }
 
 test "a small pair's outage is found in noise" {

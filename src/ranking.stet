@@ -12,7 +12,7 @@ pub fn choose(suspects: [Suspect], shared_rise: F64) -> Int? {
 // Extra failures, times the rise in the failure rate, of slices that don't overlap. A slice that's
 // too wide has a smaller rise, and one that's too narrow has fewer extra failures.
 // The rise that all of the traffic shares is left out, since it would favor the widest slice.
-fn strength(together: [Suspect], shared_rise: F64) -> F64 {
+pub fn strength(together: [Suspect], shared_rise: F64) -> F64 {
   attempts = F64(together.sum(suspect => suspect.unclaimed.window.attempts))
   extra = F64(together.sum(suspect => suspect.unclaimed.extra_failures())) - shared_rise * attempts
   extra * extra / attempts

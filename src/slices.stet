@@ -35,6 +35,8 @@ pub fn Slice.labels(self) -> List<Label> {
   }
 }
 
+pub fn Slice.dimensions(self) -> List<Dimension> { @labels().map(label => label.dimension) }
+
 // One way to cut up the traffic, such as by bank, or by method and bank. Its slices don't overlap.
 pub data Shape { first: Dimension, second: Dimension? }
 

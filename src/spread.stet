@@ -1,18 +1,21 @@
 // When every payment fails more, every large slice is a suspect. So a label or pair is only singled
 // out if other traffic was spared, or the rest was hit clearly less.
 import ./contrast { is_hit_harder, is_spared, rise }
+import ./ranking
+import ./slices { Slice }
 import ./suspects { Suspect }
-import ./tallies { Tally }
+import ./tallies { RatedCell, Tally }
 
 // `shared_rise` is the rise in failure rate that all of the traffic had, or 0 if some was spared.
 pub data Spread { singled_out: List<Suspect>, shared_rise: F64 }
 
-// `all` is the unclaimed traffic, and `z` is how many standard deviations chance can account for.
-pub fn of(take suspects: List<Suspect>, all: Tally, z: F64) -> Spread {
-  var shared_rise = rise(all)
+// `all` is the total of `cells`, and `z` is how many standard deviations chance can account for.
+pub fn of(take suspects: List<Suspect>, cells: [RatedCell], all: Tally, z: F64) -> Spread {
+  confining = confining_slices(suspects, cells, all)
+  var shared_rise = if confining.is_empty() { rise(all) } else { 0.0 }
   suspects.retain(suspect => {
     outside = all.minus(suspect.unclaimed)
-    if is_spared(outside, suspect.unclaimed) {
+    if is_within(suspect.slice, confining) or is_spared(outside, suspect.unclaimed) {
       shared_rise = 0.0
     } else if is_hit_harder(suspect.unclaimed, outside, z) {
       shared_rise = min(shared_rise, max(rise(outside), 0.0))
@@ -24,4 +27,67 @@ pub fn of(take suspects: List<Suspect>, all: Tally, z: F64) -> Spread {
   })
 
   Spread { singled_out: suspects, shared_rise }
+}
+
+fn is_within(slice: Slice, confining: Set<Slice>) -> Bool {
+  confining.has(slice) or slice.labels().any(label => confining.has(:single(label)))
+}
+
+// ## Groups
+// If most banks fail, little is healthy outside any one of them. So slices are also tried in
+// groups, and a group confines an outage if the traffic outside all of it was spared.
+
+// No explanation can list more. Without a bound, one spared merchant would get all the others
+// blamed.
+const largest_group = 10
+
+fn confining_slices(suspects: [Suspect], cells: [RatedCell], all: Tally) -> Set<Slice> {
+  var confining = Set<Slice>()
+  for same_shape in suspects.chunks_by(suspect => suspect.slice.dimensions()) {
+    group = strongest(same_shape)
+    size = count_to_confine(group.map(suspect => suspect.unclaimed), all) else continue
+    confining.extend(group[..size].map(suspect => suspect.slice))
+  }
+
+  // One more group mixes dimensions, as when UPI and a bank both fail. It leaves out the labels
+  // that are only suspects for their size.
+  labels = strongest(suspects.filter(suspect => {
+    suspect.slice is :single(_)
+      and is_hit_harder(suspect.unclaimed, all.minus(suspect.unclaimed), z: 0.0)
+  })).map(suspect => suspect.slice)
+
+  if count_to_confine(split_among(labels, cells), all) is some(size) {
+    confining.extend(labels[..size])
+  }
+
+  confining
+}
+
+// Sorts positions, since a shape can have a suspect for every cell.
+fn strongest(suspects: [Suspect]) -> List<Suspect> {
+  var order = List.filled_by(suspects.size, at => (-ranking.strength(suspects[at..=at], 0.0), at))
+  order.sort()
+  order.first_items(largest_group).map(((_, at)) => suspects[at])
+}
+
+// Adds each cell to the first slice that covers it.
+fn split_among(group: [Slice], cells: [RatedCell]) -> List<Tally> {
+  var parts = List.filled(group.size, Tally {})
+  for rated in cells {
+    at = group.find_where(slice => slice.covers(rated.cell.labels)) else continue
+    parts[at] = parts[at].plus(rated)
+  }
+
+  parts
+}
+
+// How many of the first `parts`, which don't overlap, it takes to leave only spared traffic.
+fn count_to_confine(parts: [Tally], all: Tally) -> Int? {
+  var outside = all
+  for at, part in parts {
+    outside = outside.minus(part)
+    if is_spared(outside, all.minus(outside)) { return at + 1 }
+  }
+
+  none
 }

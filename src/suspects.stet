@@ -42,7 +42,8 @@ pub fn shortlist(cells: [RatedCell]) -> Shortlist {
   Shortlist { risen, slices_tried }
 }
 
-// The labels and pairs that pass both tests. Single labels come first.
+// The labels and pairs that pass both tests. Single labels come first, and each shape's
+// suspects are together.
 pub fn Shortlist.suspects_in(self, unclaimed: [RatedCell]) -> List<Suspect> {
   claim every suspect in result {
     @has(suspect.slice)
