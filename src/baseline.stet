@@ -54,12 +54,17 @@ pub fn expectations(cells: [Cell]) -> List<Expectation> {
 // With fewer earlier attempts than this, a cell's rate is too rough to apply to more traffic.
 const enough_for_a_cell = 100
 
+// The cell is expected to fail at its own earlier rate, and not at an estimate.
+pub fn is_measured(cell: Cell) -> Bool {
+  cell.history.attempts >= min(cell.window.attempts, enough_for_a_cell)
+}
+
 fn expectation_of(cell: Cell, estimate: Estimate) -> Expectation {
   claim if is_no_worse(cell) { result.failures >= cell.window.failures * million }
 
   Cell { window, history, .. } = cell
   if window.attempts == 0 { return Expectation {} }
-  if history.attempts >= min(window.attempts, enough_for_a_cell) { return measure(window, history) }
+  if is_measured(cell) { return measure(window, history) }
 
   var failures = to_millionths(estimate.rate * F64(window.attempts))
 

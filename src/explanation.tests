@@ -177,6 +177,20 @@ test "traffic that hardly ever fails isn't called spared for one lucky attempt" 
     == ["all 3000"]
 }
 
+test "an old version's outage is named though only a new one, with no history, is spared" {
+  expect listed([
+    cell("upi HDFC MH 5.1", (3_500, 10_000), (500, 10_000)),
+    cell("upi HDFC MH 5.2", (500, 10_000), (0, 0)),
+  ]) == ["5.1 3000"]
+}
+
+test "an old version isn't blamed for a shared rise because a new one beats its estimate" {
+  expect listed([
+    cell("upi HDFC MH 5.1", (100_000, 1_000_000), (50_000, 1_000_000)),
+    cell("upi HDFC MH 5.2", (88_000, 1_000_000), (0, 0)),
+  ]) == ["all 88000"]
+}
+
 test "a rise too small to blame on all of the traffic isn't blamed on a label that seldom fails" {
   expect listed([
     cell("upi", (15_000, 1_000_000), (10_000, 1_000_000)),
@@ -346,6 +360,31 @@ test "a bank's outage is found while a new app version rolls out" {
     ..outage(labels.bank == "SBI", 0.2),
     earlier_traffic: if labels.app_version == "5.2" { 0.002 } else { 1.0 },
   }) == every_time("SBI")
+}
+
+test "a rough estimate doesn't get a label blamed for an outage of all of the traffic" {
+  (share, is_sale) = (each(0.05, 0.3), each(false, true))
+  names = names_in_each_company(labels => {
+    change = outage(true, share)
+    if is_sale and labels.merchant == "fab" { return sale(change) }
+    if not is_sale and labels.app_version == "5.2" {
+      return Change { ..change, earlier_traffic: 0.002 }
+    }
+
+    change
+  })
+
+  expect names.filter(name => name != "" and name != "all") == []
+}
+
+fn sale(change: Change) -> Change {
+  Change { ..change, traffic: 20.0, earlier_traffic: 0.01, usual_risk: 4.0 }
+}
+
+test "a merchant's outage is found beside a sale whose usual rate is a rough estimate" {
+  expect names_in_each_company(labels => {
+    if labels.merchant == "fab" { sale(Change {}) } else { outage(labels.merchant == "acme", 0.1) }
+  }) == every_time("acme")
 }
 
 test "a sale at a small merchant whose payments often fail is not blamed on anything" {

@@ -23,14 +23,23 @@ pub data Tally {
   window: Counts = Counts {},
   history: Counts = Counts {},
   expected: Expectation = Expectation {},
+
+  // The same, of just the cells whose usual rates were measured and not estimated.
+  measured_window: Counts = Counts {},
+  measured_expected: Expectation = Expectation {},
 }
 
 pub fn Tally.plus(self, rated: RatedCell) -> Tally {
-  Tally {
-    window: @window.plus(rated.cell.window),
-    history: @history.plus(rated.cell.history),
-    expected: @expected.plus(rated.expected),
+  var sum = self
+  sum.window = @window.plus(rated.cell.window)
+  sum.history = @history.plus(rated.cell.history)
+  sum.expected = @expected.plus(rated.expected)
+  if baseline.is_measured(rated.cell) {
+    sum.measured_window = @measured_window.plus(rated.cell.window)
+    sum.measured_expected = @measured_expected.plus(rated.expected)
   }
+
+  sum
 }
 
 // The traffic outside `part`, which has to be some of this tally's cells.
@@ -39,6 +48,8 @@ pub fn Tally.minus(self, part: Tally) -> Tally {
     window: @window.minus(part.window),
     history: @history.minus(part.history),
     expected: @expected.minus(part.expected),
+    measured_window: @measured_window.minus(part.measured_window),
+    measured_expected: @measured_expected.minus(part.measured_expected),
   }
 }
 
