@@ -46,9 +46,14 @@ spec fn is_at_usual_rate(cells: [Cell], slice: Slice) -> Bool {
   earlier_attempts > 0 and failures * earlier_attempts <= earlier_failures * attempts
 }
 
-// Some of the slice's traffic got worse, so it isn't only its mix that changed.
-spec fn has_worse_cell(cells: [Cell], slice: Slice) -> Bool {
-  any cell in cells { slice.covers(cell.labels) and not baseline.is_no_worse(cell) }
+// Some of the slice's traffic outside the `earlier` causes got worse, so it isn't only its size or
+// its mix that changed.
+spec fn has_worse_cell(cells: [Cell], slice: Slice, earlier: [Cause]) -> Bool {
+  any cell in cells {
+    slice.covers(cell.labels)
+      and not is_in_any(earlier, cell.labels)
+      and not baseline.is_no_worse(cell)
+  }
 }
 
 pub fn explain(cells: [Cell], max_causes: Size) -> Explanation {
@@ -77,7 +82,14 @@ pub fn explain(cells: [Cell], max_causes: Size) -> Explanation {
   }
 
   claim if succeeds {
-    every cause in result.causes { has_worse_cell(cells, cause.slice) }
+    every at, cause in result.causes { has_worse_cell(cells, cause.slice, result.causes[..at]) }
+  }
+
+  // Nothing is listed after all of the traffic.
+  claim if succeeds {
+    every at, cause in result.causes {
+      if cause.slice is :everything { at == result.causes.size - 1 }
+    }
   }
 
   if not cells.any(cell => cell.history.attempts > 0) { fail NoHistory {} }
@@ -100,14 +112,17 @@ pub fn explain(cells: [Cell], max_causes: Size) -> Explanation {
     }
 
     invariant every cause in causes { not is_at_usual_rate(cells, cause.slice) }
-    invariant every cause in causes { has_worse_cell(cells, cause.slice) }
+    invariant every at, cause in causes { has_worse_cell(cells, cause.slice, causes[..at]) }
+    invariant every at, cause in causes {
+      if cause.slice is :everything { at == causes.size - 1 and unclaimed.is_empty() }
+    }
 
     chosen = choose_next(shortlist, unclaimed) else break
     tally = chosen.unclaimed
 
     proof unclaimed_failures_are_left(cells, all, causes, chosen.slice)
     proof sums_ignore_ratings(cells, all, chosen.slice)
-    proof extra_failures_need_a_worse_cell(cells, unclaimed, chosen.slice)
+    proof extra_failures_need_a_worse_cell(cells, unclaimed, causes, chosen.slice)
 
     cause = Cause { slice: chosen.slice, window: tally.window, explained: tally.extra_failures() }
     proof removal_matches_the_list(all, causes, cause)
@@ -124,6 +139,8 @@ pub fn explain(cells: [Cell], max_causes: Size) -> Explanation {
 
 // All of the traffic is only blamed if no label or pair is singled out.
 fn choose_next(shortlist: Shortlist, unclaimed: [RatedCell]) -> Suspect? {
+  claim if result is some(chosen) { shortlist.accuses(chosen, unclaimed) }
+
   all = tallies.total(unclaimed)
   found = spread.of(shortlist.suspects_in(unclaimed), unclaimed, all, shortlist.z())
   at = ranking.choose(found.singled_out, found.shared_rise) else return shortlist.everything_in(all)
@@ -151,9 +168,19 @@ proof fn sums_ignore_ratings(cells: [Cell], all: [RatedCell], slice: Slice) {
   claim suspects.is_above_usual(all, slice) == not is_at_usual_rate(cells, slice)
 }
 
-proof fn extra_failures_need_a_worse_cell(cells: [Cell], unclaimed: [RatedCell], slice: Slice) {
-  require every rated in unclaimed { cells.has(rated.cell) and rated.excuses_usual_failures() }
-  claim has_worse_cell(cells, slice)
+proof fn extra_failures_need_a_worse_cell(
+  cells: [Cell],
+  unclaimed: [RatedCell],
+  earlier: [Cause],
+  slice: Slice,
+) {
+  require every rated in unclaimed {
+    cells.has(rated.cell)
+      and not is_in_any(earlier, rated.cell.labels)
+      and rated.excuses_usual_failures()
+  }
+
+  claim has_worse_cell(cells, slice, earlier)
     or tallies.sum_in(unclaimed, slice, rated => rated.cell.window.failures) * baseline.million
       <= tallies.sum_in(unclaimed, slice, rated => rated.expected.failures)
 }

@@ -238,6 +238,9 @@ test "every failure is explained once or left over" (first: Drawn, others: List<
     expect cause.window.attempts == inside.sum(each => each.window.attempts)
     expect 0 < cause.explained <= inside.sum(each => each.window.failures)
     cells.retain(each => not cause.slice.covers(each.labels))
+
+    // A label that all of the traffic has says nothing.
+    expect (cause.slice is :everything) == cells.all(each => each.window.attempts == 0)
   }
 }
 

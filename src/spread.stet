@@ -11,6 +11,10 @@ pub data Spread { singled_out: List<Suspect>, shared_rise: F64 }
 
 // `all` is the total of `cells`, and `z` is how many standard deviations chance can account for.
 pub fn of(take suspects: List<Suspect>, cells: [RatedCell], all: Tally, z: F64) -> Spread {
+  claim every suspect in result.singled_out {
+    any given in old suspects { identical(given, suspect) }
+  }
+
   confining = confining_slices(suspects, cells, all)
   var shared_rise = if confining.is_empty() { rise(all) } else { 0.0 }
   suspects.retain(suspect => {

@@ -42,15 +42,17 @@ pub fn shortlist(cells: [RatedCell]) -> Shortlist {
   Shortlist { risen, slices_tried }
 }
 
+pub spec fn Shortlist.accuses(self, suspect: Suspect, unclaimed: [RatedCell]) -> Bool {
+  @has(suspect.slice)
+    and suspect.unclaimed.is_of(unclaimed, suspect.slice)
+    and suspect.unclaimed.window.failures * million > suspect.unclaimed.expected.failures
+    and suspect.unclaimed.extra_failures() > 0
+}
+
 // The labels and pairs that pass both tests. Single labels come first, and each shape's
 // suspects are together.
 pub fn Shortlist.suspects_in(self, unclaimed: [RatedCell]) -> List<Suspect> {
-  claim every suspect in result {
-    @has(suspect.slice)
-      and suspect.unclaimed.is_of(unclaimed, suspect.slice)
-      and suspect.unclaimed.window.failures * million > suspect.unclaimed.expected.failures
-      and suspect.unclaimed.extra_failures() > 0
-  }
+  claim every suspect in result { @accuses(suspect, unclaimed) }
 
   var suspects = List<Suspect>()
   for shape in slices.shapes {
