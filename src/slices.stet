@@ -35,7 +35,19 @@ pub fn Slice.labels(self) -> List<Label> {
   }
 }
 
-pub fn Slice.dimensions(self) -> List<Dimension> { @labels().map(label => label.dimension) }
+pub fn Slice.shape(self) -> Shape? {
+  match self {
+    :everything => none
+    :single(label) => Shape { first: label.dimension, second: none }
+    :pair(first, second) => Shape { first: first.dimension, second: second.dimension }
+  }
+}
+
+// `other` is the same slice, or a pair that has this one's label.
+pub fn Slice.includes(self, other: Slice) -> Bool {
+  if self is :single(label) and other is :pair(first, second) { return label == first or label == second }
+  self == other
+}
 
 // One way to cut up the traffic, such as by bank, or by method and bank. Its slices don't overlap.
 pub data Shape { first: Dimension, second: Dimension? }

@@ -19,7 +19,8 @@ pub fn of(take suspects: List<Suspect>, cells: [RatedCell], all: Tally, z: F64) 
   var shared_rise = if confining.is_empty() { rise(all) } else { 0.0 }
   suspects.retain(suspect => {
     outside = all.minus(suspect.unclaimed)
-    if is_within(suspect.slice, confining) or is_spared(outside, suspect.unclaimed) {
+    is_confined = confining.any(slice => slice.includes(suspect.slice))
+    if is_confined or is_spared(outside, suspect.unclaimed) {
       shared_rise = 0.0
     } else if is_hit_harder(suspect.unclaimed, outside, z) {
       shared_rise = min(shared_rise, max(rise(outside), 0.0))
@@ -33,10 +34,6 @@ pub fn of(take suspects: List<Suspect>, cells: [RatedCell], all: Tally, z: F64) 
   Spread { singled_out: suspects, shared_rise }
 }
 
-fn is_within(slice: Slice, confining: Set<Slice>) -> Bool {
-  confining.has(slice) or slice.labels().any(label => confining.has(:single(label)))
-}
-
 // ## Groups
 // If most banks fail, little is healthy outside any one of them. So slices are also tried in
 // groups, and a group confines an outage if the traffic outside all of it was spared.
@@ -45,9 +42,9 @@ fn is_within(slice: Slice, confining: Set<Slice>) -> Bool {
 // blamed.
 const largest_group = 10
 
-fn confining_slices(suspects: [Suspect], cells: [RatedCell], all: Tally) -> Set<Slice> {
-  var confining = Set<Slice>()
-  for same_shape in suspects.chunks_by(suspect => suspect.slice.dimensions()) {
+fn confining_slices(suspects: [Suspect], cells: [RatedCell], all: Tally) -> List<Slice> {
+  var confining = List<Slice>()
+  for same_shape in suspects.chunks_by(suspect => suspect.slice.shape()) {
     group = strongest(same_shape)
     size = count_to_confine(group.map(suspect => suspect.unclaimed), all) else continue
     confining.extend(group[..size].map(suspect => suspect.slice))
@@ -67,11 +64,16 @@ fn confining_slices(suspects: [Suspect], cells: [RatedCell], all: Tally) -> Set<
   confining
 }
 
-// Sorts positions, since a shape can have a suspect for every cell.
+// The strongest comes first. A shape can have a suspect for every cell, so they aren't all sorted.
 fn strongest(suspects: [Suspect]) -> List<Suspect> {
-  var order = List.filled_by(suspects.size, at => (-ranking.strength(suspects[at..=at], 0.0), at))
-  order.sort()
-  order.first_items(largest_group).map(((_, at)) => suspects[at])
+  var best = List<(F64, Int)>()
+  for at in 0..suspects.size {
+    strength = ranking.strength(suspects[at..=at], 0.0)
+    best.insert(best.partition_point(((other, _)) => other >= strength), (strength, at))
+    best.truncate(largest_group)
+  }
+
+  best.map(((_, at)) => suspects[at])
 }
 
 // Adds each cell to the first slice that covers it.
