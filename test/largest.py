@@ -63,27 +63,36 @@ def check_largest_explanation(collector, engineer):
     cells = list(itertools.product(*([f"{name}-{n}" for n in range(size)] for name, size in sizes.items())))
     extra = {f"bank-{n}": (30 - n) * 10**7 for n in range(10)}
 
-    def upload(start):
-        counts = []
-        for values in cells[start : start + BATCH // 2]:
-            counts.append(count(LAST_WEEK, values, 10**9, 10**7))
-            counts.append(count(NOON, values, 10**9, 10**7 + extra.get(values[1], 0)))
-        return call("/counts", collector, {"counts": counts})
+    def upload(minute, failures_at):
+        def send(start):
+            batch = cells[start : start + BATCH]
+            counts = [count(minute, values, 10**9, failures_at(values[1])) for values in batch]
+            return call("/counts", collector, {"counts": counts})
 
-    started = time.time()
-    with ThreadPoolExecutor(3) as pool:
-        for reply in pool.map(upload, range(0, len(cells), BATCH // 2)):
-            assert reply == (200, {"saved": BATCH}), reply
-    print(f"uploaded {2 * len(cells)} counts in {time.time() - started:.1f} s")
+        started = time.time()
+        with ThreadPoolExecutor(3) as pool:
+            for reply in pool.map(send, range(0, len(cells), BATCH)):
+                assert reply == (200, {"saved": BATCH}), reply
+        print(f"uploaded {len(cells)} counts in {time.time() - started:.1f} s")
 
-    started = time.time()
-    status, report = call(QUESTION, engineer)
-    print(f"explained them in {time.time() - started:.1f} s")
-    assert status == 200, report
-    listed = [(each["labels"], each["explained_failures"]) for each in report["slices"]]
+    def explain():
+        started = time.time()
+        status, report = call(QUESTION, engineer)
+        print(f"explained them in {time.time() - started:.1f} s")
+        assert status == 200, report
+        assert report["leftover_failures"] == len(cells) * 10**7
+        assert report["explained_failures"] + report["leftover_failures"] == report["failures"]
+        return [(each["labels"], each["explained_failures"]) for each in report["slices"]]
+
+    upload(LAST_WEEK, lambda bank: 10**7)
+    upload(NOON, lambda bank: 10**7 + extra.get(bank, 0))
+    listed = explain()
     assert listed == [({"bank": bank}, more * 10_000) for bank, more in extra.items()], listed
-    assert report["leftover_failures"] == len(cells) * 10**7
-    assert report["explained_failures"] + report["leftover_failures"] == report["failures"]
+
+    # Then all of them fail alike, which makes every slice a suspect.
+    upload(NOON, lambda bank: 10**7 + 10**8)
+    listed = explain()
+    assert listed == [({}, len(cells) * 10**8)], listed
 
     call("/counts", collector, {"counts": [count(NOON, ["one more"] * 5, 1, 0)]})
     status, refusal = call(QUESTION, engineer)
