@@ -1,10 +1,8 @@
 # Notes
 
 ## Open questions
-- **Can a merchant be a slice?** The spec's first line searches four labels, and its second paragraph has five. A merchant is searched like any other label, since one broken integration would otherwise be pinned on a bank or a method.
-- **Which total do explained and leftover failures add up to?** It could be all of the window's failures, or only the extra ones. The reply gives both sums, and both are exact.
-- **Does an outage in an earlier week count as usual?** Today it does, since the earlier weeks are pooled. That makes the same slice's extra failures look smaller.
-- **How long are counts kept?** The spec doesn't say, so nothing is deleted.
+- **Is it "alike" if every failure rate is multiplied, as when they all triple?** Today alike means the same added points, or the same share of the payments that would have succeeded. So a bank that goes from 10% to 30% while the rest go from 3% to 9% is listed before `{}`.
+- **What if an outage spares one label and hits more than ten others about equally, such as every merchant but one?** No reply can list them all, so it's `{}`, unless they're clearly worse than the rest. Ten or fewer are named.
 
 ## Rules that must always hold
 1. No failure is claimed by two slices.
@@ -13,20 +11,27 @@
 4. A merchant sees nothing of another merchant's traffic.
 5. An upload is counted whole or not at all, and only once, however often it's sent.
 6. A real outage is named by the slice where it happened, and chance alone seldom names one.
+7. When all of the traffic gets worse alike, no label or pair is blamed for it.
+8. All of the traffic is never blamed when it only grew, or changed its mix, at its usual failure rates.
 
 ## Other rules
 - A collector's count replaces the one that it sent for the same minute and labels. Different collectors' counts add up, so each payment has to be reported by one collector's account.
 - An upload is refused whole if any count is bad, or if two have the same minute and labels. A retry that could arrive after a correction needs an `Idempotency-Key` header, or it undoes the correction.
 - Counts may be for any minute, past or future. A minute that was never uploaded counts as no traffic.
 - Labels are compared exactly as they're spelled, so "upi" and "UPI" differ.
-- Weeks are 168 hours apart, since India's clocks don't change.
+- Counts are never deleted.
+- Weeks are 168 hours apart, since India's clocks don't change. The earlier weeks are pooled, so an outage in one of them counts as usual.
 - Each combination of all five labels is expected to fail at its own earlier rate, if it has 100 earlier attempts or as many as in the window. Otherwise its rate is estimated from its labels' histories.
 - A slice is listed only if its extra failures exceed a margin plus what chance allows for the number of slices tried. The margin is a tenth of its expected failures, or at least half of those that are estimated.
 - A slice with 30 or more earlier attempts also needs its overall failure rate to have risen by two standard deviations. With fewer, any rise will do.
+- `{}` has to pass those two tests as well. If it doesn't, a rise that all of the traffic shares gets no entry.
+- The traffic outside a slice is spared if it isn't too thin, and its own rise is within a tenth of the slice's, plus two standard deviations. Up to ten slices of the same dimensions, or ten single labels, are also judged together, by the traffic outside all of them.
+- A slice is hit clearly harder if it would still pass its margin and chance with the rise outside it counted as usual. So against 35% elsewhere, where 5% is usual, it takes a little over 40%.
+- If the outside's usual rate is estimated, it has to differ from the slice by half its own margin too, unless its measured cells are enough to tell.
 - A label with no history, such as a new app version or merchant, has no usual rate. It's blamed if it fails much more than similar traffic did.
 - A single label gives way to two or three of its pairs if the rest of it is healthy. Among equals, single labels come before pairs, in the order method, bank, region, app version, merchant.
 - Expected failures are rounded up to a whole number.
-- A merchant's explanation uses only their own history, and names the merchant itself if all of their traffic failed alike. Asking about another merchant gets 403.
+- A merchant's explanation uses only their own history. Asking about another merchant gets 403.
 - The admin only manages accounts. A revoked collector's counts stay.
 - If the earlier weeks have no attempts in those hours, the reply is 422 `no_history`, and not an empty list.
 - A window and its history may have 500,000 combinations of labels. With more, the reply is 422 `too_many_combinations`. One that needs over 1 GiB, as when nearly all of its labels are distinct, gets 507.

@@ -1,6 +1,6 @@
 # Where payments started failing
 
-An HTTP service on Postgres that finds the few slices of traffic behind a drop in successful payments. Collectors upload attempts and failures per minute, labeled by method, bank, region, app version and merchant. Ask about a window, and the service compares it with the same hours in earlier weeks, tests every single label and pair, and lists those that explain the extra failures.
+An HTTP service on Postgres that finds the few slices of traffic behind a drop in successful payments. Collectors upload attempts and failures per minute, labeled by method, bank, region, app version and merchant. Ask about a window, and the service compares it with the same hours in earlier weeks, tests every single label and pair, and lists those that explain the extra failures, or says that all of the traffic got worse.
 
 ## Running it
 
@@ -35,7 +35,15 @@ HDFC has the most failures, but only because its traffic grew. So the reply name
 - `explained_failures` + `leftover_failures` = `failures`.
 - `explained_failures` + `leftover_extra_failures` = `extra_failures`. The two extra counts are negative if the traffic that they cover did better than usual.
 - A slice's numbers leave out the traffic of the slices above it.
-- Slices are ranked by extra failures times the rise in failure rate, so a sharp outage can come before a wider, milder one that explains more.
+- Slices are ranked by extra failures times the rise in failure rate, so a sharp outage can come before a wider, milder one that explains more. A rise that all of the traffic shares is left out of that.
+
+### When everything fails more
+
+An entry whose `labels` is `{}` is all of the traffic that isn't in an entry above it, as when your own gateway breaks. In a merchant's explanation, it's all of their own. It has the same numbers as any slice, needs the same evidence and counts toward `limit`. Nothing is listed after it.
+
+A label or pair is only listed if other traffic was spared, or if it was hit clearly harder than the rest. So a label that all of the window's traffic has is never listed.
+
+**Traffic that's too thin to tell doesn't count as spared,** so the entry is `{}`. The traffic outside a slice is too thin unless its failures are at least three standard deviations below what the slice's rise would have given it. For a rise from 5% to 35%, that takes about 40 attempts.
 
 ## Routes
 
@@ -55,17 +63,18 @@ NOTES.md has the finer rules, such as when a slice may be blamed.
 
 ## What's proved, and what's tested
 
-Proved, for any counts that are read from the database, whenever an explanation is returned:
+Proved, for any counts that are read from the database, whenever an explanation is returned. Here `{}` is a slice too:
 - No failure is claimed twice. A slice's failures are exactly those that are in it and in no slice above it, and it explains at least one and at most all of them.
 - Explained and leftover failures add up exactly to the window's total, and so do the extra ones.
 - A slice with any history is never listed if its failure rate is no higher than in the earlier weeks, however much its traffic grew.
-- Nor is a slice listed if only its mix changed, so that each combination of labels in it failed at no more than its own earlier rate.
+- Nor is a slice listed if only its mix changed, so that each combination of labels in it, outside the slices above, failed at no more than its own earlier rate.
+- Nothing is listed after `{}`.
 
-Those would also hold of an empty list. That the right slices are found, and that noise isn't blamed, is only tested, on worked examples and on randomly drawn traffic with planted outages. These are only tested too:
+Those would also hold of an empty list. That the right slices are found, that noise isn't blamed, and that no label or pair is blamed when all of the traffic gets worse alike, is only tested, on worked examples and on randomly drawn traffic with planted outages. These are only tested too:
 - Which labels a slice matches, the expected failures, and copying each slice into the reply.
 - The SQL that picks out the window and the earlier weeks.
 - Who may call what, and that merchants are kept apart.
 - That an upload is saved whole and counted once, through races, crashes and retries.
-- The largest upload, and an explanation of 500,000 combinations, which took about 6 seconds. With 100,000 merchants among them, one took about 17.
+- The largest upload, and an explanation of 500,000 combinations, which took about 6 seconds. With 100,000 merchants among them, one took 10 to 16.
 
 The database checks on every write that a count has no more failures than attempts.

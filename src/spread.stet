@@ -6,7 +6,8 @@ import ./slices { Slice }
 import ./suspects { Suspect }
 import ./tallies { RatedCell, Tally }
 
-// `shared_rise` is the rise in failure rate that all of the traffic had, or 0 if some was spared.
+// `shared_rise` is the rise in failure rate outside the slices that are singled out, or 0 if some
+// traffic was spared.
 pub data Spread { singled_out: List<Suspect>, shared_rise: F64 }
 
 // `all` is the total of `cells`, and `z` is how many standard deviations chance can account for.
