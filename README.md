@@ -66,7 +66,7 @@ NOTES.md has the finer rules, such as when a slice may be blamed.
 Proved, for any counts that are read from the database, whenever an explanation is returned. Here `{}` is a slice too:
 - No failure is claimed twice. A slice's failures are exactly those that are in it and in no slice above it, and it explains at least one and at most all of them.
 - Explained and leftover failures add up exactly to the window's total, and so do the extra ones.
-- A slice with any history is never listed if its failure rate is no higher than in the earlier weeks, however much its traffic grew.
+- A slice with any history is never listed if its failure rate is no higher than in the earlier weeks, however much its traffic grew. That's the rate of the whole slice, including what it shares with those above.
 - Nor is a slice listed if only its mix changed, so that each combination of labels in it, outside the slices above, failed at no more than its own earlier rate.
 - Nothing is listed after `{}`.
 
