@@ -18,12 +18,12 @@ pub data Explanation { total: Tally, causes: List<Cause>, leftover: Int }
 // The earlier weeks have no attempts, so nothing can be called usual.
 pub data NoHistory {}
 
-spec fn is_in_any(causes: [Cause], labels: Labels) -> Bool {
+pub spec fn is_in_any(causes: [Cause], labels: Labels) -> Bool {
   causes.any(cause => cause.slice.covers(labels))
 }
 
 // The failures that are in `slice`, and in none of the `earlier` causes.
-spec fn failures_left(cells: [Cell], slice: Slice, earlier: [Cause]) -> Int {
+pub spec fn failures_left(cells: [Cell], slice: Slice, earlier: [Cause]) -> Int {
   cells.sum(cell => {
     if slice.covers(cell.labels) and not is_in_any(earlier, cell.labels) {
       cell.window.failures
@@ -33,12 +33,12 @@ spec fn failures_left(cells: [Cell], slice: Slice, earlier: [Cause]) -> Int {
   })
 }
 
-spec fn sum_in(cells: [Cell], slice: Slice, amount: fn(Cell) -> Int) -> Int {
+pub spec fn sum_in(cells: [Cell], slice: Slice, amount: fn(Cell) -> Int) -> Int {
   cells.sum(cell => if slice.covers(cell.labels) { amount(cell) } else { 0 })
 }
 
 // The slice has a usual failure rate, and the window's is no higher, whatever its traffic did.
-spec fn is_at_usual_rate(cells: [Cell], slice: Slice) -> Bool {
+pub spec fn is_at_usual_rate(cells: [Cell], slice: Slice) -> Bool {
   attempts = sum_in(cells, slice, cell => cell.window.attempts)
   failures = sum_in(cells, slice, cell => cell.window.failures)
   earlier_attempts = sum_in(cells, slice, cell => cell.history.attempts)
@@ -48,7 +48,7 @@ spec fn is_at_usual_rate(cells: [Cell], slice: Slice) -> Bool {
 
 // Some of the slice's traffic outside the `earlier` causes got worse, so it isn't only its size or
 // its mix that changed.
-spec fn has_worse_cell(cells: [Cell], slice: Slice, earlier: [Cause]) -> Bool {
+pub spec fn has_worse_cell(cells: [Cell], slice: Slice, earlier: [Cause]) -> Bool {
   any cell in cells {
     slice.covers(cell.labels)
       and not is_in_any(earlier, cell.labels)
@@ -59,6 +59,9 @@ spec fn has_worse_cell(cells: [Cell], slice: Slice, earlier: [Cause]) -> Bool {
 pub fn explain(cells: [Cell], max_causes: Size) -> Explanation {
   claim fails == cells.all(cell => cell.history.attempts == 0)
   claim if succeeds { result.causes.size <= max_causes }
+  claim if succeeds {
+    every cause in result.causes { cause.slice.is_well_formed() }
+  }
 
   // No failure is claimed twice.
   claim if succeeds {
@@ -111,6 +114,7 @@ pub fn explain(cells: [Cell], max_causes: Size) -> Explanation {
         and cause.window.failures == failures_left(cells, cause.slice, causes[..at])
     }
 
+    invariant every cause in causes { cause.slice.is_well_formed() }
     invariant every cause in causes { not is_at_usual_rate(cells, cause.slice) }
     invariant every at, cause in causes { has_worse_cell(cells, cause.slice, causes[..at]) }
     invariant every at, cause in causes {

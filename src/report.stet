@@ -1,6 +1,10 @@
 // An explanation, as it's sent to the caller.
+part report_lemmas
+
 import json { Json }
+import ./baseline
 import ./explanation { Cause }
+import ./labels { Labels }
 import ./slices { Slice }
 import ./traffic { Cell }
 
@@ -25,7 +29,44 @@ pub data ListedSlice {
   explained_failures: Int,
 }
 
+// What a reader takes an entry's labels to mean. It shares nothing with `Slice.covers`, which the
+// search uses, so that a slip there can't change the claims too.
+spec fn selects(shown: Map<Text, Text>, labels: Labels) -> Bool {
+  every name, value in shown {
+    (name == "method" and value == labels.method)
+      or (name == "bank" and value == labels.bank)
+      or (name == "region" and value == labels.region)
+      or (name == "app_version" and value == labels.app_version)
+      or (name == "merchant" and value == labels.merchant)
+  }
+}
+
+// The cells that have the entry's labels, whether or not an entry above it has them too.
+spec fn ListedSlice.all_cells(self, cells: [Cell]) -> [Cell] {
+  cells.filter(cell => selects(@labels, cell.labels))
+}
+
+spec fn is_listed(entries: [ListedSlice], labels: Labels) -> Bool {
+  entries.any(entry => selects(entry.labels, labels))
+}
+
+// The cells that the entry's numbers are about: it has them, and no entry `above` it does.
+spec fn ListedSlice.own_cells(self, cells: [Cell], above: [ListedSlice]) -> [Cell] {
+  cells.filter(cell => selects(@labels, cell.labels) and not is_listed(above, cell.labels))
+}
+
+// Together the cells have a usual failure rate, and the window's is no higher.
+spec fn is_at_usual_rate(cells: [Cell]) -> Bool {
+  earlier_attempts = cells.sum(cell => cell.history.attempts)
+  earlier_attempts > 0
+    and cells.sum(cell => cell.window.failures) * earlier_attempts
+      <= cells.sum(cell => cell.history.failures) * cells.sum(cell => cell.window.attempts)
+}
+
 pub fn of(cells: [Cell], max_slices: Size) -> Report {
+  claim fails == cells.all(cell => cell.history.attempts == 0)
+  claim if succeeds { result.slices.size <= max_slices }
+
   // The numbers that the caller gets add up, both for all failures and for the extra ones.
   claim if succeeds {
     result.failures == cells.sum(cell => cell.window.failures)
@@ -35,14 +76,50 @@ pub fn of(cells: [Cell], max_slices: Size) -> Report {
       and result.expected_failures + result.extra_failures == result.failures
   }
 
+  // An entry has at most two labels, and nothing is listed after one that has none.
+  claim if succeeds {
+    every at, entry in result.slices {
+      entry.labels.size <= 2 and (not entry.labels.is_empty() or at == result.slices.size - 1)
+    }
+  }
+
+  // No failure is claimed twice.
+  claim if succeeds {
+    every at, entry in result.slices {
+      entry.failures
+          == entry.own_cells(cells, result.slices[..at]).sum(cell => cell.window.failures)
+        and 0 < entry.explained_failures <= entry.failures
+        and entry.expected_failures + entry.explained_failures == entry.failures
+    }
+  }
+
+  // A slice whose traffic grew at its usual failure rate is never blamed.
+  claim if succeeds {
+    every entry in result.slices { not is_at_usual_rate(entry.all_cells(cells)) }
+  }
+
+  // Nor is one where only the mix changed.
+  claim if succeeds {
+    every at, entry in result.slices {
+      entry.own_cells(cells, result.slices[..at]).any(cell => not baseline.is_no_worse(cell))
+    }
+  }
+
   explained = explanation.explain(cells, max_slices)
+  entries = explained.causes.map(listed)
+  prove every at, cause in explained.causes {
+    entries[at].is_faithful_to(cause, cells, entries[..at], explained.causes[..at])
+  } by {
+    entry_is_faithful(cells, entries[at], cause, entries[..at], explained.causes[..at])
+  }
+
   total = explained.total
   Report {
     attempts: total.window.attempts,
     failures: total.window.failures,
     expected_failures: total.expected_failures(),
     extra_failures: total.extra_failures(),
-    slices: explained.causes.map(listed),
+    slices: entries,
     explained_failures: explained.causes.sum(cause => cause.explained),
     leftover_failures: explained.leftover,
     leftover_extra_failures: explained.leftover - total.expected_failures(),
@@ -60,6 +137,11 @@ fn listed(cause: Cause) -> ListedSlice {
 }
 
 fn labels_of(slice: Slice) -> Map<Text, Text> {
+  claim result.size <= 2 and result.is_empty() == (slice is :everything)
+  claim every labels: Labels {
+    if slice.is_well_formed() { selects(result, labels) == slice.covers(labels) }
+  }
+
   var labels = Map<Text, Text>()
   for label in slice.labels() { labels[label.dimension.name] = label.value }
   labels

@@ -27,6 +27,11 @@ pub fn Slice.covers(self, labels: Labels) -> Bool {
   }
 }
 
+// A pair's labels are of two dimensions, so a reply can show both.
+pub spec fn Slice.is_well_formed(self) -> Bool {
+  if self is :pair(first, second) { first.dimension != second.dimension } else { true }
+}
+
 pub fn Slice.labels(self) -> List<Label> {
   match self {
     :everything => []
@@ -53,7 +58,7 @@ pub fn Slice.includes(self, other: Slice) -> Bool {
 }
 
 // One way to cut up the traffic, such as by bank, or by method and bank. Its slices don't overlap.
-pub data Shape { first: Dimension, second: Dimension? }
+pub data Shape { first: Dimension, second: Dimension? } where second != some(first)
 
 // The five single labels, and then the ten pairs.
 pub const shapes: List<Shape> = all_shapes()

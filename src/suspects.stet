@@ -44,6 +44,7 @@ pub fn shortlist(cells: [RatedCell]) -> Shortlist {
 
 pub spec fn Shortlist.accuses(self, suspect: Suspect, unclaimed: [RatedCell]) -> Bool {
   @has(suspect.slice)
+    and suspect.slice.is_well_formed()
     and suspect.unclaimed.is_of(unclaimed, suspect.slice)
     and suspect.unclaimed.window.failures * million > suspect.unclaimed.expected.failures
     and suspect.unclaimed.extra_failures() > 0
