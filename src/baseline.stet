@@ -39,6 +39,30 @@ pub spec fn is_no_worse(cell: Cell) -> Bool {
         <= cell.history.failures * cell.window.attempts)
 }
 
+// The cell has 100 earlier attempts, or as many as in the window, so it has a rate of its own.
+pub spec fn has_own_rate(cell: Cell) -> Bool {
+  cell.history.attempts >= 100 or cell.history.attempts >= cell.window.attempts
+}
+
+// The millionths of a failure that the window's attempts come to at the cell's own rate, or 0 if it
+// has none.
+pub spec fn at_own_rate(cell: Cell) -> Int {
+  if cell.history.attempts == 0 or not has_own_rate(cell) { return 0 }
+  cell.window.attempts * cell.history.failures * million / cell.history.attempts
+}
+
+// `failures` is what the cells' own rates give, rounded up. It may be more if some have none.
+pub spec fn is_expected_of(failures: Int, cells: [Cell]) -> Bool {
+  opaque
+
+  usual = cells.sum(at_own_rate)
+  failures * million >= usual and (not cells.all(has_own_rate) or (failures - 1) * million < usual)
+}
+
+pub spec fn Expectation.suits(self, cell: Cell) -> Bool {
+  if has_own_rate(cell) { @failures == at_own_rate(cell) } else { true }
+}
+
 // Returns an expectation for each cell, in the same order.
 pub fn expectations(cells: [Cell]) -> List<Expectation> {
   require cells.any(cell => cell.history.attempts > 0)
@@ -46,6 +70,8 @@ pub fn expectations(cells: [Cell]) -> List<Expectation> {
   claim every at, cell in cells {
     if is_no_worse(cell) { result[at].failures >= cell.window.failures * million }
   }
+
+  claim every at, cell in cells { result[at].suits(cell) }
 
   estimates = estimate_rates(cells)
   List.filled_by(cells.size, at => expectation_of(cells[at], estimates[at]))
@@ -61,6 +87,7 @@ pub fn is_measured(cell: Cell) -> Bool {
 
 fn expectation_of(cell: Cell, estimate: Estimate) -> Expectation {
   claim if is_no_worse(cell) { result.failures >= cell.window.failures * million }
+  claim result.suits(cell)
 
   Cell { window, history, .. } = cell
   if window.attempts == 0 { return Expectation {} }

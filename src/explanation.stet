@@ -33,6 +33,17 @@ pub spec fn failures_left(cells: [Cell], slice: Slice, earlier: [Cause]) -> Int 
   })
 }
 
+// The cells that are in `slice`, and in none of the `earlier` causes.
+pub spec fn cells_left(cells: [Cell], slice: Slice, earlier: [Cause]) -> [Cell] {
+  cells.filter(cell => slice.covers(cell.labels) and not is_in_any(earlier, cell.labels))
+}
+
+// The cause has the attempts of `own`, and the failures that it doesn't explain were expected.
+pub spec fn Cause.measures(self, own: [Cell]) -> Bool {
+  @window.attempts == own.sum(cell => cell.window.attempts)
+    and baseline.is_expected_of(@window.failures - @explained, own)
+}
+
 pub spec fn sum_in(cells: [Cell], slice: Slice, amount: fn(Cell) -> Int) -> Int {
   cells.sum(cell => if slice.covers(cell.labels) { amount(cell) } else { 0 })
 }
@@ -71,6 +82,18 @@ pub fn explain(cells: [Cell], max_causes: Size) -> Explanation {
     }
   }
 
+  // The attempts and the expected failures are those of the cells that they're about.
+  claim if succeeds {
+    result.total.window.attempts == cells.sum(cell => cell.window.attempts)
+      and baseline.is_expected_of(result.total.expected_failures(), cells)
+  }
+
+  claim if succeeds {
+    every at, cause in result.causes {
+      cause.measures(cells_left(cells, cause.slice, result.causes[..at]))
+    }
+  }
+
   // Explained and leftover failures add up to the window's total.
   claim if succeeds {
     result.total.window.failures == cells.sum(cell => cell.window.failures)
@@ -100,6 +123,12 @@ pub fn explain(cells: [Cell], max_causes: Size) -> Explanation {
   var unclaimed = tallies.rate(cells)
   spec all = unclaimed
   total = tallies.total(unclaimed)
+  prove total.window.failures == cells.sum(cell => cell.window.failures)
+  prove total.window.attempts == cells.sum(cell => cell.window.attempts)
+      and baseline.is_expected_of(total.expected_failures(), cells) by {
+    tally_measures_cells_left(cells, all, [], :everything, total)
+  }
+
   shortlist = suspects.shortlist(unclaimed)
 
   var causes = List<Cause>(), expected_in_causes = 0
@@ -112,6 +141,10 @@ pub fn explain(cells: [Cell], max_causes: Size) -> Explanation {
     invariant every at, cause in causes {
       0 < cause.explained <= cause.window.failures
         and cause.window.failures == failures_left(cells, cause.slice, causes[..at])
+    }
+
+    invariant every at, cause in causes {
+      cause.measures(cells_left(cells, cause.slice, causes[..at]))
     }
 
     invariant every cause in causes { cause.slice.is_well_formed() }
@@ -129,6 +162,7 @@ pub fn explain(cells: [Cell], max_causes: Size) -> Explanation {
     proof extra_failures_need_a_worse_cell(cells, unclaimed, causes, chosen.slice)
 
     cause = Cause { slice: chosen.slice, window: tally.window, explained: tally.extra_failures() }
+    proof tally_measures_cells_left(cells, all, causes, chosen.slice, tally)
     proof removal_matches_the_list(all, causes, cause)
     proof removal_loses_no_failure(unclaimed, cause.slice)
 
@@ -165,6 +199,27 @@ proof fn unclaimed_failures_are_left(
     slice,
     rated => rated.cell.window.failures,
   )
+}
+
+proof fn tally_measures_cells_left(
+  cells: [Cell],
+  all: [RatedCell],
+  earlier: [Cause],
+  slice: Slice,
+  tally: Tally,
+) {
+  require all.map(rated => rated.cell) == cells
+  require every rated in all { rated.expected.suits(rated.cell) }
+  require tally.is_of(all.filter(rated => not is_in_any(earlier, rated.cell.labels)), slice)
+
+  spec own = cells_left(cells, slice, earlier)
+  claim tally.window.attempts == own.sum(cell => cell.window.attempts)
+  claim baseline.is_expected_of(tally.expected_failures(), own)
+
+  prove tally.expected.failures >= own.sum(baseline.at_own_rate)
+  prove if own.all(baseline.has_own_rate) {
+    tally.expected.failures == own.sum(baseline.at_own_rate)
+  }
 }
 
 proof fn sums_ignore_ratings(cells: [Cell], all: [RatedCell], slice: Slice) {

@@ -76,6 +76,20 @@ pub fn of(cells: [Cell], max_slices: Size) -> Report {
       and result.expected_failures + result.extra_failures == result.failures
   }
 
+  // The attempts and the expected failures are those of the window, and of each entry's own cells.
+  claim if succeeds {
+    result.attempts == cells.sum(cell => cell.window.attempts)
+      and baseline.is_expected_of(result.expected_failures, cells)
+  }
+
+  claim if succeeds {
+    every at, entry in result.slices {
+      own = entry.own_cells(cells, result.slices[..at])
+      entry.attempts == own.sum(cell => cell.window.attempts)
+        and baseline.is_expected_of(entry.expected_failures, own)
+    }
+  }
+
   // An entry has at most two labels, and nothing is listed after one that has none.
   claim if succeeds {
     every at, entry in result.slices {

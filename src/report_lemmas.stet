@@ -13,7 +13,9 @@ spec fn ListedSlice.is_faithful_to(
   earlier: [Cause],
 ) -> Bool {
   own = @own_cells(cells, above)
-  own.sum(cell => cell.window.failures) == explanation.failures_left(cells, cause.slice, earlier)
+  own == explanation.cells_left(cells, cause.slice, earlier)
+    and own.sum(cell => cell.window.failures)
+      == explanation.failures_left(cells, cause.slice, earlier)
     and is_at_usual_rate(@all_cells(cells)) == explanation.is_at_usual_rate(cells, cause.slice)
     and own.any(cell => not baseline.is_no_worse(cell))
       == explanation.has_worse_cell(cells, cause.slice, earlier)

@@ -12,6 +12,7 @@ pub spec fn RatedCell.excuses_usual_failures(self) -> Bool {
 pub fn rate(cells: [Cell]) -> List<RatedCell> {
   claim result.map(rated => rated.cell) == cells
   claim every rated in result { rated.excuses_usual_failures() }
+  claim every rated in result { rated.expected.suits(rated.cell) }
 
   expectations = baseline.expectations(cells)
   var rated = List<RatedCell>()
