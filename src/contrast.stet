@@ -6,6 +6,8 @@ import ./traffic { Counts }
 
 // The outside shows next to no rise, and clearly would have if it had been hit like `part`.
 pub fn is_spared(outside: Tally, part: Tally) -> Bool {
+  claim if result { outside.window.attempts > 0 }
+
   views_of(outside).any(view => {
     extra_if_hit = extra_in(part) / (view.scale_to(part) else return false)
     view.extra <= extra_if_hit * spared_share + 2.0 * view.variance.sqrt()
@@ -19,6 +21,8 @@ const spared_share = 0.1
 // `part` stands out by its margin and `z` standard deviations, even if the outside's rise is
 // counted as usual.
 pub fn is_hit_harder(part: Tally, outside: Tally, z: F64) -> Bool {
+  claim if result { outside.window.attempts > 0 }
+
   views_of(outside).any(view => {
     scale = view.scale_to(part) else return false
     shared = max(view.extra + view.doubt, 0.0) * scale
@@ -61,7 +65,7 @@ fn views_of(outside: Tally) -> [View; 2] {
 // the same points to every rate, or take the same share of what would have succeeded, and `part`
 // gets the benefit of whichever excuses more. Traffic that always fails can't show an outage.
 fn View.scale_to(self, part: Tally) -> F64? {
-  if @usual_successes <= 0.0 { return none }
+  if @attempts <= 0.0 or @usual_successes <= 0.0 { return none }
   other = view_of(part.window, part.expected)
   max(other.attempts / @attempts, other.usual_successes / @usual_successes)
 }

@@ -38,6 +38,15 @@ pub spec fn cells_left(cells: [Cell], slice: Slice, earlier: [Cause]) -> [Cell] 
   cells.filter(cell => slice.covers(cell.labels) and not is_in_any(earlier, cell.labels))
 }
 
+// The window has attempts that are neither in `slice` nor in the `earlier` causes.
+pub spec fn leaves_attempts(cells: [Cell], slice: Slice, earlier: [Cause]) -> Bool {
+  any cell in cells {
+    cell.window.attempts > 0
+      and not slice.covers(cell.labels)
+      and not is_in_any(earlier, cell.labels)
+  }
+}
+
 // The cause has the attempts of `own`, and the failures that it doesn't explain were expected.
 pub spec fn Cause.measures(self, own: [Cell]) -> Bool {
   @window.attempts == own.sum(cell => cell.window.attempts)
@@ -111,6 +120,13 @@ pub fn explain(cells: [Cell], max_causes: Size) -> Explanation {
     every at, cause in result.causes { has_worse_cell(cells, cause.slice, result.causes[..at]) }
   }
 
+  // A label or pair is never listed if it has all of the traffic that's left.
+  claim if succeeds {
+    every at, cause in result.causes {
+      cause.slice is :everything or leaves_attempts(cells, cause.slice, result.causes[..at])
+    }
+  }
+
   // Nothing is listed after all of the traffic.
   claim if succeeds {
     every at, cause in result.causes {
@@ -147,6 +163,10 @@ pub fn explain(cells: [Cell], max_causes: Size) -> Explanation {
       cause.measures(cells_left(cells, cause.slice, causes[..at]))
     }
 
+    invariant every at, cause in causes {
+      cause.slice is :everything or leaves_attempts(cells, cause.slice, causes[..at])
+    }
+
     invariant every cause in causes { cause.slice.is_well_formed() }
     invariant every cause in causes { not is_at_usual_rate(cells, cause.slice) }
     invariant every at, cause in causes { has_worse_cell(cells, cause.slice, causes[..at]) }
@@ -158,6 +178,7 @@ pub fn explain(cells: [Cell], max_causes: Size) -> Explanation {
     tally = chosen.unclaimed
 
     proof unclaimed_failures_are_left(cells, all, causes, chosen.slice)
+    proof fewer_attempts_leave_some(cells, unclaimed, causes, chosen.slice)
     proof sums_ignore_ratings(cells, all, chosen.slice)
     proof extra_failures_need_a_worse_cell(cells, unclaimed, causes, chosen.slice)
 
@@ -178,6 +199,9 @@ pub fn explain(cells: [Cell], max_causes: Size) -> Explanation {
 // All of the traffic is only blamed if no label or pair is singled out.
 fn choose_next(shortlist: Shortlist, unclaimed: [RatedCell]) -> Suspect? {
   claim if result is some(chosen) { shortlist.accuses(chosen, unclaimed) }
+  claim if result is some(chosen) and chosen.slice is not :everything {
+    tallies.attempts_in(unclaimed, chosen.slice) < tallies.attempts_in(unclaimed, :everything)
+  }
 
   all = tallies.total(unclaimed)
   found = spread.of(shortlist.suspects_in(unclaimed), unclaimed, all, shortlist.z())
@@ -242,6 +266,20 @@ proof fn extra_failures_need_a_worse_cell(
   claim has_worse_cell(cells, slice, earlier)
     or tallies.sum_in(unclaimed, slice, rated => rated.cell.window.failures) * baseline.million
       <= tallies.sum_in(unclaimed, slice, rated => rated.expected.failures)
+}
+
+proof fn fewer_attempts_leave_some(
+  cells: [Cell],
+  unclaimed: [RatedCell],
+  earlier: [Cause],
+  slice: Slice,
+) {
+  require every rated in unclaimed {
+    cells.has(rated.cell) and not is_in_any(earlier, rated.cell.labels)
+  }
+
+  claim leaves_attempts(cells, slice, earlier)
+    or tallies.attempts_in(unclaimed, slice) == tallies.attempts_in(unclaimed, :everything)
 }
 
 proof fn removal_matches_the_list(all: [RatedCell], earlier: [Cause], cause: Cause) {

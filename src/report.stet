@@ -55,6 +55,15 @@ spec fn ListedSlice.own_cells(self, cells: [Cell], above: [ListedSlice]) -> [Cel
   cells.filter(cell => selects(@labels, cell.labels) and not is_listed(above, cell.labels))
 }
 
+// The window has attempts that are neither in this entry nor in one `above` it.
+spec fn ListedSlice.leaves_attempts(self, cells: [Cell], above: [ListedSlice]) -> Bool {
+  any cell in cells {
+    cell.window.attempts > 0
+      and not selects(@labels, cell.labels)
+      and not is_listed(above, cell.labels)
+  }
+}
+
 // Together the cells have a usual failure rate, and the window's is no higher.
 spec fn is_at_usual_rate(cells: [Cell]) -> Bool {
   earlier_attempts = cells.sum(cell => cell.history.attempts)
@@ -116,6 +125,13 @@ pub fn of(cells: [Cell], max_slices: Size) -> Report {
   claim if succeeds {
     every at, entry in result.slices {
       entry.own_cells(cells, result.slices[..at]).any(cell => not baseline.is_no_worse(cell))
+    }
+  }
+
+  // Labels are never listed if all of the window's attempts have them, or all that are left.
+  claim if succeeds {
+    every at, entry in result.slices {
+      entry.labels.is_empty() or entry.leaves_attempts(cells, result.slices[..at])
     }
   }
 

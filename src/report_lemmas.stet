@@ -17,6 +17,7 @@ spec fn ListedSlice.is_faithful_to(
     and own.sum(cell => cell.window.failures)
       == explanation.failures_left(cells, cause.slice, earlier)
     and is_at_usual_rate(@all_cells(cells)) == explanation.is_at_usual_rate(cells, cause.slice)
+    and @leaves_attempts(cells, above) == explanation.leaves_attempts(cells, cause.slice, earlier)
     and own.any(cell => not baseline.is_no_worse(cell))
       == explanation.has_worse_cell(cells, cause.slice, earlier)
 }

@@ -50,6 +50,10 @@ pub fn Slice.shape(self) -> Shape? {
 
 // `other` is the same slice, or a pair that has this one's label.
 pub fn Slice.includes(self, other: Slice) -> Bool {
+  claim every labels: Labels {
+    if result and other.covers(labels) { @covers(labels) }
+  }
+
   if self is :single(label) and other is :pair(first, second) {
     return label == first or label == second
   }

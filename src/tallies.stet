@@ -28,7 +28,7 @@ pub data Tally {
   // The same, of just the cells whose usual rates were measured and not estimated.
   measured_window: Counts = Counts {},
   measured_expected: Expectation = Expectation {},
-}
+} where measured_window.attempts <= window.attempts
 
 pub fn Tally.plus(self, rated: RatedCell) -> Tally {
   var sum = self
@@ -72,6 +72,10 @@ pub fn total(cells: [RatedCell]) -> Tally {
 // Adds up `amount` over the cells in a slice.
 pub spec fn sum_in(cells: [RatedCell], slice: Slice, amount: fn(RatedCell) -> Int) -> Int {
   cells.sum(rated => if slice.covers(rated.cell.labels) { amount(rated) } else { 0 })
+}
+
+pub spec fn attempts_in(cells: [RatedCell], slice: Slice) -> Int {
+  sum_in(cells, slice, rated => rated.cell.window.attempts)
 }
 
 pub spec fn Tally.is_of(self, cells: [RatedCell], slice: Slice) -> Bool {
