@@ -1,5 +1,6 @@
 // Works out how many failures each cell would have had at its usual rate. Every cell is judged by
 // its own rate, so a shift toward traffic that always fails more creates no extra failures.
+import ./outages { most_attempts }
 import ./slices { SliceKey }
 import ./traffic { Cell, Counts }
 
@@ -63,6 +64,28 @@ pub spec fn Expectation.suits(self, cell: Cell) -> Bool {
   if has_own_rate(cell) { @failures == at_own_rate(cell) } else { true }
 }
 
+// The margin is a tenth of the expected failures, and the variance is at most the expected and the
+// actual ones together, apart from the rounding of `steps` additions.
+pub spec fn Expectation.is_sharp(self, window: Counts, steps: Int) -> Bool {
+  0 <= steps <= outages.most_cells
+    and window.attempts <= most_attempts
+    and @failures <= window.attempts * million
+    and 0.0 <= @margin <= F64(@failures) * 1e-7 + F64(steps) * 1e-4
+    and 0.0 <= @variance <= F64(window.failures) + F64(@failures) * 1e-6 + F64(steps) * 1e-4
+}
+
+// The same, of one cell, whose own rounding leaves room for that of an addition.
+pub spec fn Expectation.is_sharp_for(self, window: Counts) -> Bool {
+  window.attempts <= most_attempts
+    and @failures <= window.attempts * million
+    and 0.0 <= @margin <= F64(@failures) * 1e-7 + 5e-5
+    and 0.0 <= @variance <= F64(window.failures) + F64(@failures) * 1e-6 + 5e-5
+}
+
+pub spec fn is_ample(window: Counts, history: Counts) -> Bool {
+  window.attempts <= history.attempts and window.attempts <= most_attempts
+}
+
 // Returns an expectation for each cell, in the same order.
 pub fn expectations(cells: [Cell]) -> List<Expectation> {
   require cells.any(cell => cell.history.attempts > 0)
@@ -72,6 +95,9 @@ pub fn expectations(cells: [Cell]) -> List<Expectation> {
   }
 
   claim every at, cell in cells { result[at].suits(cell) }
+  claim every at, cell in cells {
+    if is_ample(cell.window, cell.history) { result[at].is_sharp_for(cell.window) }
+  }
 
   estimates = estimate_rates(cells)
   List.filled_by(cells.size, at => expectation_of(cells[at], estimates[at]))
@@ -88,6 +114,7 @@ pub fn is_measured(cell: Cell) -> Bool {
 fn expectation_of(cell: Cell, estimate: Estimate) -> Expectation {
   claim if is_no_worse(cell) { result.failures >= cell.window.failures * million }
   claim result.suits(cell)
+  claim if is_ample(cell.window, cell.history) { result.is_sharp_for(cell.window) }
 
   Cell { window, history, .. } = cell
   if window.attempts == 0 { return Expectation {} }
@@ -112,6 +139,7 @@ pub const drift = 0.1
 // What to expect of `window` at the rate in `history`. A shorter history makes that less certain.
 pub fn measure(window: Counts, history: Counts) -> Expectation {
   require history.attempts > 0
+  claim if is_ample(window, history) { result.is_sharp_for(window) }
 
   failures = i128(window.attempts) * history.failures * million / history.attempts
   growth = F64(window.attempts) / F64(history.attempts)

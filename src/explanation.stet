@@ -1,6 +1,7 @@
 // Lists the slices that explain a window's extra failures, and accounts for every failure.
 import ./baseline
 import ./labels { Labels }
+import ./outages
 import ./ranking
 import ./slices { Slice }
 import ./spread
@@ -76,6 +77,14 @@ pub spec fn has_worse_cell(cells: [Cell], slice: Slice, earlier: [Cause]) -> Boo
   }
 }
 
+// A clear outage of `slice` is outside all of the `listed` causes.
+pub spec fn is_missed(cells: [Cell], slice: Slice, listed: [Cause]) -> Bool {
+  opaque
+
+  outages.has_ample_history(cells)
+    and outages.is_clear(cells_left(cells, slice, []), cells_left(cells, slice, listed))
+}
+
 pub fn explain(cells: [Cell], max_causes: Size) -> Explanation {
   claim fails == cells.all(cell => cell.history.attempts == 0)
   claim if succeeds { result.causes.size <= max_causes }
@@ -134,6 +143,11 @@ pub fn explain(cells: [Cell], max_causes: Size) -> Explanation {
     }
   }
 
+  // The list only stops short of its limit if no clear outage is left.
+  claim if succeeds and result.causes.size < max_causes {
+    not is_missed(cells, :everything, result.causes)
+  }
+
   if not cells.any(cell => cell.history.attempts > 0) { fail NoHistory {} }
 
   var unclaimed = tallies.rate(cells)
@@ -174,7 +188,11 @@ pub fn explain(cells: [Cell], max_causes: Size) -> Explanation {
       if cause.slice is :everything { at == causes.size - 1 and unclaimed.is_empty() }
     }
 
-    chosen = choose_next(shortlist, unclaimed) else break
+    chosen = choose_next(shortlist, unclaimed) else {
+      proof missed_outage_is_clear(cells, all, causes, :everything)
+      break
+    }
+
     tally = chosen.unclaimed
 
     proof unclaimed_failures_are_left(cells, all, causes, chosen.slice)
@@ -201,6 +219,12 @@ fn choose_next(shortlist: Shortlist, unclaimed: [RatedCell]) -> Suspect? {
   claim if result is some(chosen) { shortlist.accuses(chosen, unclaimed) }
   claim if result is some(chosen) and chosen.slice is not :everything {
     tallies.attempts_in(unclaimed, chosen.slice) < tallies.attempts_in(unclaimed, :everything)
+  }
+
+  claim if tallies.are_sharp(unclaimed)
+      and shortlist.has(:everything)
+      and suspects.is_clear_in(unclaimed, :everything) {
+    result is not none
   }
 
   all = tallies.total(unclaimed)
@@ -280,6 +304,50 @@ proof fn fewer_attempts_leave_some(
 
   claim leaves_attempts(cells, slice, earlier)
     or tallies.attempts_in(unclaimed, slice) == tallies.attempts_in(unclaimed, :everything)
+}
+
+proof fn missed_outage_is_clear(cells: [Cell], all: [RatedCell], listed: [Cause], slice: Slice) {
+  require all.map(rated => rated.cell) == cells
+  require every rated in all { rated.expected.suits(rated.cell) }
+  require if outages.has_ample_history(cells) { tallies.are_sharp(all) }
+
+  spec unclaimed = all.filter(rated => not is_in_any(listed, rated.cell.labels))
+  claim if is_missed(cells, slice, listed) {
+    tallies.are_sharp(all)
+      and tallies.are_sharp(unclaimed)
+      and suspects.has_doubled_in(all, slice)
+      and suspects.is_clear_in(unclaimed, slice)
+  }
+
+  if is_missed(cells, slice, listed) {
+    prove outages.has_ample_history(cells)
+    prove every rated in all { rated.expected.failures == baseline.at_own_rate(rated.cell) }
+    sums_agree(cells, all, [], slice, cell => cell.window.attempts)
+    sums_agree(cells, all, [], slice, cell => cell.window.failures)
+    sums_agree(cells, all, [], slice, cell => cell.history.attempts)
+    sums_agree(cells, all, [], slice, cell => cell.history.failures)
+    sums_agree(cells, all, listed, slice, cell => cell.window.failures)
+    sums_agree(cells, all, listed, slice, baseline.at_own_rate)
+    prove identical(all.filter(rated => not is_in_any([], rated.cell.labels)), all)
+    prove tallies.are_sharp(unclaimed)
+    prove suspects.is_clear_in(unclaimed, slice)
+    prove tallies.failures_in(unclaimed, slice) <= tallies.failures_in(all, slice)
+  }
+}
+
+proof fn sums_agree(
+  cells: [Cell],
+  all: [RatedCell],
+  earlier: [Cause],
+  slice: Slice,
+  amount: fn(Cell) -> Int,
+) {
+  require all.map(rated => rated.cell) == cells
+  claim cells_left(cells, slice, earlier).sum(amount) == tallies.sum_in(
+    all.filter(rated => not is_in_any(earlier, rated.cell.labels)),
+    slice,
+    rated => amount(rated.cell),
+  )
 }
 
 proof fn removal_matches_the_list(all: [RatedCell], earlier: [Cause], cause: Cause) {

@@ -5,6 +5,7 @@ import json { Json }
 import ./baseline
 import ./explanation { Cause }
 import ./labels { Labels }
+import ./outages
 import ./slices { Slice }
 import ./traffic { Cell }
 
@@ -135,6 +136,11 @@ pub fn of(cells: [Cell], max_slices: Size) -> Report {
     }
   }
 
+  // The list only stops short of its limit if no clear outage is left.
+  claim if succeeds and result.slices.size < max_slices and outages.has_ample_history(cells) {
+    not outages.is_clear(cells, cells.filter(cell => not is_listed(result.slices, cell.labels)))
+  }
+
   explained = explanation.explain(cells, max_slices)
   entries = explained.causes.map(listed)
   prove every at, cause in explained.causes {
@@ -143,6 +149,7 @@ pub fn of(cells: [Cell], max_slices: Size) -> Report {
     entry_is_faithful(cells, entries[at], cause, entries[..at], explained.causes[..at])
   }
 
+  proof same_cells_are_left(cells, entries, explained.causes)
   total = explained.total
   Report {
     attempts: total.window.attempts,

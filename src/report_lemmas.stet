@@ -46,3 +46,15 @@ proof fn sums_agree(cells: [Cell], entry: ListedSlice, slice: Slice, amount: fn(
   require entry.names(slice)
   claim entry.all_cells(cells).sum(amount) == explanation.sum_in(cells, slice, amount)
 }
+
+proof fn same_cells_are_left(cells: [Cell], entries: [ListedSlice], causes: [Cause]) {
+  require entries.size == causes.size
+  require every at, entry in entries { entry.names(causes[at].slice) }
+  claim explanation.cells_left(cells, :everything, []) == cells
+  claim explanation.cells_left(cells, :everything, causes)
+    == cells.filter(cell => not is_listed(entries, cell.labels))
+
+  prove every cell in cells {
+    is_listed(entries, cell.labels) == explanation.is_in_any(causes, cell.labels)
+  }
+}

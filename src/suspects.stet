@@ -2,9 +2,10 @@
 // - As a whole, its failure rate has risen.
 // - The part of it that no listed slice has claimed has more failures than its cells' usual rates
 //   and chance can account for.
-import ./baseline { as_failures, million }
+import ./baseline { Expectation, as_failures, million }
+import ./outages { enough_failures }
 import ./slices { Slice }
-import ./tallies { RatedCell, Tally, sum_in }
+import ./tallies { RatedCell, Tally, are_sharp, attempts_in, failures_in, sum_in }
 import ./traffic { Counts }
 
 // `unclaimed` is the slice's traffic outside the slices that are already listed.
@@ -23,10 +24,26 @@ pub spec fn is_above_usual(cells: [RatedCell], slice: Slice) -> Bool {
         * sum_in(cells, slice, rated => rated.cell.window.attempts)
 }
 
+// The slice has 1,000 failures, and twice its earlier failure rate.
+pub spec fn has_doubled_in(cells: [RatedCell], slice: Slice) -> Bool {
+  failures_in(cells, slice) >= enough_failures
+    and failures_in(cells, slice) * sum_in(cells, slice, rated => rated.cell.history.attempts)
+      >= 2 * sum_in(cells, slice, rated => rated.cell.history.failures) * attempts_in(cells, slice)
+}
+
+// The slice has 1,000 failures, and twice as many as expected.
+pub spec fn is_clear_in(cells: [RatedCell], slice: Slice) -> Bool {
+  failures_in(cells, slice) >= enough_failures
+    and failures_in(cells, slice) * million
+      >= 2 * sum_in(cells, slice, rated => rated.expected.failures)
+}
+
 pub fn shortlist(cells: [RatedCell]) -> Shortlist {
   claim every slice: Slice {
     if result.has(slice) { is_above_usual(cells, slice) }
   }
+
+  claim if are_sharp(cells) and has_doubled_in(cells, :everything) { result.has(:everything) }
 
   var risen = Set<Slice>(), slices_tried = 0
   all = tallies.total(cells)
@@ -69,12 +86,28 @@ pub fn Shortlist.suspects_in(self, unclaimed: [RatedCell]) -> List<Suspect> {
 
 // All of the unclaimed traffic, if it passes the same two tests.
 pub fn Shortlist.everything_in(self, unclaimed: Tally) -> Suspect? {
+  claim if @has(:everything) and is_clear(unclaimed, outages.most_cells) { result is not none }
+
   if not (@risen.has(:everything) and @stands_out(unclaimed)) { return none }
   Suspect { slice: :everything, unclaimed }
 }
 
+spec fn has_doubled(window: Counts, history: Counts) -> Bool {
+  baseline.is_ample(window, history)
+    and window.failures >= enough_failures
+    and window.failures * history.attempts >= 2 * history.failures * window.attempts
+}
+
+spec fn is_clear(tally: Tally, steps: Int) -> Bool {
+  tally.is_sharp(steps)
+    and tally.window.failures >= enough_failures
+    and tally.window.failures * million >= 2 * tally.expected.failures
+}
+
 // A slice with no history, such as a new app version, has no usual rate to excuse it.
 fn has_risen(window: Counts, history: Counts) -> Bool {
+  claim if has_doubled(window, history) { result }
+
   if history.attempts == 0 { return true }
   if i128(window.failures) * history.attempts <= i128(history.failures) * window.attempts {
     return false
@@ -82,6 +115,8 @@ fn has_risen(window: Counts, history: Counts) -> Bool {
 
   if history.attempts < baseline.enough_for_a_slice { return true }
   usual = baseline.measure(window, history)
+  prove if has_doubled(window, history) { 2 * usual.failures <= window.failures * million }
+  proof doubling_is_beyond_chance(window, usual, 2.0)
   F64(window.failures) - as_failures(usual.failures) >= 2.0 * usual.variance.sqrt()
 }
 
@@ -90,9 +125,42 @@ const false_alarm_rate = 0.05
 
 // How many standard deviations chance can account for. It exceeds z of them less often than
 // exp(-z² / 2), in each slice that's tried.
-pub fn Shortlist.z(self) -> F64 { (2.0 * (F64(@slices_tried) / false_alarm_rate).ln()).sqrt() }
+pub fn Shortlist.z(self) -> F64 {
+  claim 0.0 <= result <= largest_z
+
+  (2.0 * (F64(@slices_tried) / false_alarm_rate).ln()).sqrt().min_ignoring_nan(largest_z)
+}
+
+// It would take two billion slices to reach this. It's here for the proofs, which can't follow
+// `ln`.
+const largest_z = 7.0
 
 fn Shortlist.stands_out(self, tally: Tally) -> Bool {
+  claim if is_clear(tally, outages.most_cells) { result }
+
   if tally.extra_failures() <= 0 { return false }
+  proof doubling_is_beyond_chance(tally.window, tally.expected, @z())
   F64(tally.extra_failures()) >= tally.expected.margin + @z() * tally.expected.variance.sqrt()
+}
+
+// ## Lemmas
+
+proof fn doubling_is_beyond_chance(window: Counts, expected: Expectation, z: F64) {
+  spec failures = F64(window.failures)
+  spec has_doubled = expected.is_sharp(window, outages.most_cells)
+    and window.failures >= enough_failures
+    and window.failures * million >= 2 * expected.failures
+
+  require 0.0 <= z <= largest_z
+
+  claim if has_doubled {
+    as_failures(expected.failures) <= failures * 0.51
+      and 0.0 <= expected.margin <= failures * 0.11
+      and 0.0 <= z * expected.variance.sqrt() <= failures * 0.3
+  }
+
+  if has_doubled {
+    prove 0.0 <= expected.variance <= failures * 1.6
+    prove 0.0 <= expected.variance.sqrt() <= failures * 0.042
+  }
 }

@@ -47,3 +47,8 @@ test "a slice with no history has to fail half as much again as its estimate, be
   expect suspect_names([before, cell("upi HDFC MH 5.2", (7_700, 100_000), (0, 0))]) == []
   expect suspect_names([before, cell("upi HDFC MH 5.2", (7_800, 100_000), (0, 0))]).has("5.2")
 }
+
+test "no window has enough slices for z to reach its cap" {
+  z = Shortlist { risen: Set(), slices_tried: outages.most_cells * slices.shapes.size }.z()
+  expect 6.1 < z < 6.2 and z < largest_z
+}

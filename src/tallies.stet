@@ -1,5 +1,6 @@
 // Adds up cells, slice by slice.
 import ./baseline { Expectation, million }
+import ./outages
 import ./slices { Shape, Slice, SliceKey }
 import ./traffic { Cell, Counts }
 
@@ -9,10 +10,21 @@ pub spec fn RatedCell.excuses_usual_failures(self) -> Bool {
   not baseline.is_no_worse(@cell) or @expected.failures >= @cell.window.failures * million
 }
 
+pub spec fn RatedCell.is_sharp(self) -> Bool {
+  baseline.is_ample(@cell.window, @cell.history) and @expected.is_sharp_for(@cell.window)
+}
+
+pub spec fn are_sharp(cells: [RatedCell]) -> Bool {
+  cells.size <= outages.most_cells
+    and cells.sum(rated => rated.cell.window.attempts) <= outages.most_attempts
+    and every rated in cells { rated.is_sharp() }
+}
+
 pub fn rate(cells: [Cell]) -> List<RatedCell> {
   claim result.map(rated => rated.cell) == cells
   claim every rated in result { rated.excuses_usual_failures() }
   claim every rated in result { rated.expected.suits(rated.cell) }
+  claim if outages.has_ample_history(cells) { are_sharp(result) }
 
   expectations = baseline.expectations(cells)
   var rated = List<RatedCell>()
@@ -30,7 +42,21 @@ pub data Tally {
   measured_expected: Expectation = Expectation {},
 } where measured_window.attempts <= window.attempts
 
+// It's the sum of at most `steps` sharp cells, all of which are measured.
+pub spec fn Tally.is_sharp(self, steps: Int) -> Bool {
+  @expected.is_sharp(@window, steps)
+    and @window.attempts <= @history.attempts
+    and @measured_window == @window
+    and identical(@measured_expected, @expected)
+}
+
 pub fn Tally.plus(self, rated: RatedCell) -> Tally {
+  claim every steps in 0..outages.most_cells {
+    if @is_sharp(steps) and rated.is_sharp() and result.window.attempts <= outages.most_attempts {
+      result.is_sharp(steps + 1)
+    }
+  }
+
   var sum = self
   sum.window = @window.plus(rated.cell.window)
   sum.history = @history.plus(rated.cell.history)
@@ -63,9 +89,17 @@ pub fn Tally.extra_failures(self) -> Int { @window.failures - @expected_failures
 pub fn total(cells: [RatedCell]) -> Tally {
   claim result.window.failures == cells.sum(rated => rated.cell.window.failures)
   claim result.is_of(cells, :everything)
+  claim if are_sharp(cells) { result.is_sharp(outages.most_cells) }
 
   var tally = Tally {}
-  for rated in cells { tally = tally.plus(rated) }
+  for at, rated in cells {
+    invariant tally.is_of(cells[..at], :everything)
+    invariant if are_sharp(cells) { tally.is_sharp(at) }
+
+    tally = tally.plus(rated)
+  }
+
+  proof stays_sharp(tally, cells.size, outages.most_cells)
   tally
 }
 
@@ -76,6 +110,10 @@ pub spec fn sum_in(cells: [RatedCell], slice: Slice, amount: fn(RatedCell) -> In
 
 pub spec fn attempts_in(cells: [RatedCell], slice: Slice) -> Int {
   sum_in(cells, slice, rated => rated.cell.window.attempts)
+}
+
+pub spec fn failures_in(cells: [RatedCell], slice: Slice) -> Int {
+  sum_in(cells, slice, rated => rated.cell.window.failures)
 }
 
 pub spec fn Tally.is_of(self, cells: [RatedCell], slice: Slice) -> Bool {
@@ -103,4 +141,10 @@ pub fn by_slice(cells: [RatedCell], shape: Shape) -> Map<SliceKey, Tally> {
   }
 
   tallies
+}
+
+// ## Lemmas
+
+proof fn stays_sharp(tally: Tally, steps: Int, more: Int) {
+  claim if tally.is_sharp(steps) and steps <= more <= outages.most_cells { tally.is_sharp(more) }
 }
