@@ -1,18 +1,29 @@
 // Compares a part of the window's traffic with the traffic outside it. Neither test passes if the
 // outside is too thin to tell, or has no attempts at all.
-import ./baseline { Expectation, as_failures }
+import ./baseline { Expectation, as_failures, million }
+import ./outages
+import ./suspects
 import ./tallies { Tally }
 import ./traffic { Counts }
 
 // The outside shows next to no rise, and clearly would have if it had been hit like `part`.
 pub fn is_spared(outside: Tally, part: Tally) -> Bool {
   claim if result { outside.window.attempts > 0 }
+  claim if is_plainly_spared(outside, part) { result }
 
-  views_of(outside).any(view => {
-    extra_if_hit = extra_in(part) / (view.scale_to(part) else return false)
-    view.extra <= extra_if_hit * spared_share + 2.0 * view.variance.sqrt()
-      and extra_if_hit - view.extra >= view.doubt + 3.0 * view.variance_if(extra_if_hit).sqrt()
-  })
+  proof plain_contrast_shows(outside, part)
+  views_of(outside).any(view => view.is_spared_beside(part))
+}
+
+fn View.is_spared_beside(self, part: Tally) -> Bool {
+  spec hit = view_of(part.window, part.expected)
+  claim if @is_plainly_apart(hit) { result }
+
+  scale = @scale_to(part) else return false
+  extra_if_hit = extra_in(part) / scale
+  proof equal_hit_would_show(self, hit, scale, extra_if_hit)
+  @extra <= extra_if_hit * spared_share + 2.0 * @variance.sqrt()
+    and extra_if_hit - @extra >= @doubt + 3.0 * @variance_if(extra_if_hit).sqrt()
 }
 
 // Rates drift, so traffic with up to this share of an outage's rise still counts as spared.
@@ -72,3 +83,84 @@ fn View.scale_to(self, part: Tally) -> F64? {
 
 // The failures that an outage would have added count too, or one lucky attempt would look spared.
 fn View.variance_if(self, extra_if_hit: F64) -> F64 { @variance + extra_if_hit }
+
+// ## Lemmas
+
+// `part` is a clear outage that stands apart from the rest of `all`, as `outages` defines those.
+pub spec fn stands_apart(part: Tally, all: Tally) -> Bool {
+  opaque
+
+  attempts = all.window.attempts - part.window.attempts
+  failures = all.window.failures - part.window.failures
+  usual = all.expected.failures - part.expected.failures
+  all.is_sharp(outages.most_cells)
+    and suspects.is_clear(part, outages.most_cells)
+    and 10 * (part.window.failures * million - part.expected.failures)
+      >= part.window.attempts * million
+    and attempts >= part.window.attempts
+    and 4 * usual <= attempts * million
+    and 200 * (failures * million - usual) <= attempts * million
+}
+
+pub proof fn rest_is_plainly_spared(part: Tally, all: Tally, outside: Tally) {
+  require identical(outside, all.minus(part))
+  claim if stands_apart(part, all) { is_plainly_spared(outside, part) }
+}
+
+// The same, once the rest has been worked out.
+pub spec fn is_plainly_spared(outside: Tally, part: Tally) -> Bool {
+  opaque
+
+  Counts { attempts, failures } = outside.measured_window
+  usual = outside.measured_expected
+  part.window.failures >= outages.enough_failures
+    and part.window.failures * million >= 2 * part.expected.failures
+    and 10 * (part.window.failures * million - part.expected.failures)
+      >= part.window.attempts * million
+    and part.window.attempts <= attempts <= outages.most_attempts
+    and 4 * usual.failures <= attempts * million
+    and 200 * (failures * million - usual.failures) <= attempts * million
+    and 0.0 <= usual.variance <= F64(part.window.failures) * 1.6 + F64(attempts) * 0.6
+}
+
+// The same, with room for rounding.
+spec fn View.is_plainly_apart(self, hit: View) -> Bool {
+  1000.0 <= hit.attempts <= @attempts <= 1e10
+    and 0.0 <= hit.usual_successes <= hit.attempts
+    and 499.0 <= hit.extra <= 1e10
+    and hit.extra >= hit.attempts * 0.099
+    and @attempts * 0.74 <= @usual_successes <= @attempts
+    and -1e10 <= @extra <= @attempts * 0.0051
+    and 0.0 <= @variance <= hit.extra * 3.3 + @attempts * 0.61
+    and @doubt == 0.0
+}
+
+proof fn plain_contrast_shows(outside: Tally, part: Tally) {
+  claim if is_plainly_spared(outside, part) {
+    view_of(outside.measured_window, outside.measured_expected)
+      .is_plainly_apart(view_of(part.window, part.expected))
+  }
+}
+
+proof fn equal_hit_would_show(view: View, hit: View, scale: F64, extra_if_hit: F64) {
+  require identical(
+    scale,
+    max(hit.attempts / view.attempts, hit.usual_successes / view.usual_successes),
+  )
+  require identical(extra_if_hit, hit.extra / scale)
+  claim if view.is_plainly_apart(hit) {
+    view.extra <= extra_if_hit * spared_share + 2.0 * view.variance.sqrt()
+      and extra_if_hit - view.extra >= view.doubt + 3.0 * (view.variance + extra_if_hit).sqrt()
+  }
+
+  if view.is_plainly_apart(hit) {
+    prove 9e-8 <= scale <= 1.36
+    prove scale * view.attempts <= hit.attempts * 1.36
+    prove 360.0 <= extra_if_hit <= 1e18
+    prove extra_if_hit >= hit.extra * 0.73
+    prove extra_if_hit >= view.attempts * 0.072
+    prove 0.0 <= view.variance + extra_if_hit <= extra_if_hit * 15.0
+    prove 0.0 <= (view.variance + extra_if_hit).sqrt() <= extra_if_hit * 0.25
+    prove 0.0 <= view.variance.sqrt() <= 1e6
+  }
+}

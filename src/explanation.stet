@@ -1,5 +1,8 @@
 // Lists the slices that explain a window's extra failures, and accounts for every failure.
+part outage_lemmas
+
 import ./baseline
+import ./contrast
 import ./labels { Labels }
 import ./outages
 import ./ranking
@@ -77,12 +80,20 @@ pub spec fn has_worse_cell(cells: [Cell], slice: Slice, earlier: [Cause]) -> Boo
   }
 }
 
+// The cells that are neither in `slice` nor in the `listed` causes.
+pub spec fn cells_beside(cells: [Cell], slice: Slice, listed: [Cause]) -> [Cell] {
+  cells.filter(cell => not slice.covers(cell.labels) and not is_in_any(listed, cell.labels))
+}
+
 // A clear outage of `slice` is outside all of the `listed` causes.
 pub spec fn is_missed(cells: [Cell], slice: Slice, listed: [Cause]) -> Bool {
   opaque
 
-  outages.has_ample_history(cells)
-    and outages.is_clear(cells_left(cells, slice, []), cells_left(cells, slice, listed))
+  left = cells_left(cells, slice, listed)
+  slice.is_well_formed()
+    and outages.has_ample_history(cells)
+    and outages.is_clear(cells_left(cells, slice, []), left)
+    and (slice is :everything or outages.stands_apart(left, cells_beside(cells, slice, listed)))
 }
 
 pub fn explain(cells: [Cell], max_causes: Size) -> Explanation {
@@ -145,7 +156,7 @@ pub fn explain(cells: [Cell], max_causes: Size) -> Explanation {
 
   // The list only stops short of its limit if no clear outage is left.
   claim if succeeds and result.causes.size < max_causes {
-    not is_missed(cells, :everything, result.causes)
+    every slice: Slice { not is_missed(cells, slice, result.causes) }
   }
 
   if not cells.any(cell => cell.history.attempts > 0) { fail NoHistory {} }
@@ -189,7 +200,10 @@ pub fn explain(cells: [Cell], max_causes: Size) -> Explanation {
     }
 
     chosen = choose_next(shortlist, unclaimed) else {
-      proof missed_outage_is_clear(cells, all, causes, :everything)
+      prove every slice: Slice { not is_missed(cells, slice, causes) } by {
+        missed_outage_is_clear(cells, all, causes, slice)
+      }
+
       break
     }
 
@@ -221,14 +235,24 @@ fn choose_next(shortlist: Shortlist, unclaimed: [RatedCell]) -> Suspect? {
     tallies.attempts_in(unclaimed, chosen.slice) < tallies.attempts_in(unclaimed, :everything)
   }
 
-  claim if tallies.are_sharp(unclaimed)
-      and shortlist.has(:everything)
-      and suspects.is_clear_in(unclaimed, :everything) {
-    result is not none
+  claim every slice: Slice {
+    if shortlist.has(slice) and must_be_found(unclaimed, slice) { result is not none }
   }
 
   all = tallies.total(unclaimed)
-  found = spread.of(shortlist.suspects_in(unclaimed), unclaimed, all, shortlist.z())
+  candidates = shortlist.suspects_in(unclaimed)
+  proof suspects.clear_outage_shows(unclaimed, :everything, all)
+  prove every suspect in candidates {
+    if must_be_found(unclaimed, suspect.slice)
+        and suspect.slice is not :everything
+        and suspect.unclaimed.is_sharp(outages.most_cells) {
+      contrast.stands_apart(suspect.unclaimed, all)
+    }
+  } by {
+    tally_stands_apart(unclaimed, suspect.slice, suspect.unclaimed, all)
+  }
+
+  found = spread.of(candidates, unclaimed, all, shortlist.z())
   at = ranking.choose(found.singled_out, found.shared_rise) else return shortlist.everything_in(all)
   found.singled_out[at]
 }
@@ -304,50 +328,6 @@ proof fn fewer_attempts_leave_some(
 
   claim leaves_attempts(cells, slice, earlier)
     or tallies.attempts_in(unclaimed, slice) == tallies.attempts_in(unclaimed, :everything)
-}
-
-proof fn missed_outage_is_clear(cells: [Cell], all: [RatedCell], listed: [Cause], slice: Slice) {
-  require all.map(rated => rated.cell) == cells
-  require every rated in all { rated.expected.suits(rated.cell) }
-  require if outages.has_ample_history(cells) { tallies.are_sharp(all) }
-
-  spec unclaimed = all.filter(rated => not is_in_any(listed, rated.cell.labels))
-  claim if is_missed(cells, slice, listed) {
-    tallies.are_sharp(all)
-      and tallies.are_sharp(unclaimed)
-      and suspects.has_doubled_in(all, slice)
-      and suspects.is_clear_in(unclaimed, slice)
-  }
-
-  if is_missed(cells, slice, listed) {
-    prove outages.has_ample_history(cells)
-    prove every rated in all { rated.expected.failures == baseline.at_own_rate(rated.cell) }
-    sums_agree(cells, all, [], slice, cell => cell.window.attempts)
-    sums_agree(cells, all, [], slice, cell => cell.window.failures)
-    sums_agree(cells, all, [], slice, cell => cell.history.attempts)
-    sums_agree(cells, all, [], slice, cell => cell.history.failures)
-    sums_agree(cells, all, listed, slice, cell => cell.window.failures)
-    sums_agree(cells, all, listed, slice, baseline.at_own_rate)
-    prove identical(all.filter(rated => not is_in_any([], rated.cell.labels)), all)
-    prove tallies.are_sharp(unclaimed)
-    prove suspects.is_clear_in(unclaimed, slice)
-    prove tallies.failures_in(unclaimed, slice) <= tallies.failures_in(all, slice)
-  }
-}
-
-proof fn sums_agree(
-  cells: [Cell],
-  all: [RatedCell],
-  earlier: [Cause],
-  slice: Slice,
-  amount: fn(Cell) -> Int,
-) {
-  require all.map(rated => rated.cell) == cells
-  claim cells_left(cells, slice, earlier).sum(amount) == tallies.sum_in(
-    all.filter(rated => not is_in_any(earlier, rated.cell.labels)),
-    slice,
-    rated => amount(rated.cell),
-  )
 }
 
 proof fn removal_matches_the_list(all: [RatedCell], earlier: [Cause], cause: Cause) {

@@ -2,7 +2,7 @@
 // list, so these terms let the claims say when there has to be one. They ask for far more evidence
 // than the search does, and use none of its thresholds.
 import ./baseline { at_own_rate, million }
-import ./traffic { Cell }
+import ./traffic { Cell, Counts }
 
 // Margins and variances are floats, and within these sizes their rounding is negligible.
 pub const most_cells = 500_000
@@ -27,4 +27,22 @@ pub spec fn is_clear(whole: [Cell], left: [Cell]) -> Bool {
       >= 2 * whole.sum(cell => cell.history.failures) * attempts(whole)
     and failures(left) >= enough_failures
     and failures(left) * million >= 2 * left.sum(at_own_rate)
+}
+
+// `part` fails ten points more than usual. The `rest` has at least as many attempts, usually fails
+// at most a quarter of them, and is no more than half a point worse now.
+pub spec fn stands_apart(part: [Cell], rest: [Cell]) -> Bool {
+  10 * (failures(part) * million - part.sum(at_own_rate)) >= attempts(part) * million
+    and attempts(rest) >= attempts(part)
+    and 4 * rest.sum(at_own_rate) <= attempts(rest) * million
+    and 200 * (failures(rest) * million - rest.sum(at_own_rate)) <= attempts(rest) * million
+}
+
+// The conditions can be met, as when one bank goes from 5% to 15% and another stays at 5%.
+pub proof fn an_ordinary_outage_counts(hit: Cell, healthy: Cell) {
+  require hit.history == Counts { attempts: 40_000, failures: 2_000 } == healthy.history
+  require hit.window == Counts { attempts: 10_000, failures: 1_500 }
+  require healthy.window == Counts { attempts: 10_000, failures: 500 }
+  claim has_ample_history([hit, healthy]) and is_clear([hit, healthy], [hit, healthy])
+  claim is_clear([hit], [hit]) and stands_apart([hit], [healthy])
 }

@@ -4,6 +4,8 @@ import ./suspects { Suspect }
 
 // Returns the suspect's position, or none if there are no suspects.
 pub fn choose(suspects: [Suspect], shared_rise: F64) -> Int? {
+  claim (result is none) == suspects.is_empty()
+
   // The first of equals is chosen, so a single label wins over a pair with the same traffic.
   strongest = try suspects.find_max_by(suspect => strength([suspect], shared_rise))
   narrow(suspects, strongest, shared_rise) else strongest

@@ -73,6 +73,14 @@ spec fn is_at_usual_rate(cells: [Cell]) -> Bool {
       <= cells.sum(cell => cell.history.failures) * cells.sum(cell => cell.window.attempts)
 }
 
+// A label or pair has a clear outage that stands apart, outside all of the `entries`.
+spec fn is_missed(cells: [Cell], slice: Slice, entries: [ListedSlice]) -> Bool {
+  whole = cells.filter(cell => slice.covers(cell.labels))
+  left = cells.filter(cell => slice.covers(cell.labels) and not is_listed(entries, cell.labels))
+  rest = cells.filter(cell => not slice.covers(cell.labels) and not is_listed(entries, cell.labels))
+  slice.is_well_formed() and outages.is_clear(whole, left) and outages.stands_apart(left, rest)
+}
+
 pub fn of(cells: [Cell], max_slices: Size) -> Report {
   claim fails == cells.all(cell => cell.history.attempts == 0)
   claim if succeeds { result.slices.size <= max_slices }
@@ -139,6 +147,11 @@ pub fn of(cells: [Cell], max_slices: Size) -> Report {
   // The list only stops short of its limit if no clear outage is left.
   claim if succeeds and result.slices.size < max_slices and outages.has_ample_history(cells) {
     not outages.is_clear(cells, cells.filter(cell => not is_listed(result.slices, cell.labels)))
+  }
+
+  // That goes for each label and pair too, if the traffic beside it is healthy.
+  claim if succeeds and result.slices.size < max_slices and outages.has_ample_history(cells) {
+    every slice: Slice { not is_missed(cells, slice, result.slices) }
   }
 
   explained = explanation.explain(cells, max_slices)

@@ -53,6 +53,11 @@ proof fn same_cells_are_left(cells: [Cell], entries: [ListedSlice], causes: [Cau
   claim explanation.cells_left(cells, :everything, []) == cells
   claim explanation.cells_left(cells, :everything, causes)
     == cells.filter(cell => not is_listed(entries, cell.labels))
+  claim every slice: Slice {
+    if outages.has_ample_history(cells) and is_missed(cells, slice, entries) {
+      explanation.is_missed(cells, slice, causes)
+    }
+  }
 
   prove every cell in cells {
     is_listed(entries, cell.labels) == explanation.is_in_any(causes, cell.labels)

@@ -27,9 +27,10 @@ pub fn Slice.covers(self, labels: Labels) -> Bool {
   }
 }
 
-// A pair's labels are of two dimensions, so a reply can show both.
+// A pair's labels are of two dimensions, so a reply can show both. They're in `Dimension`'s order,
+// so that there's one way to write each slice.
 pub spec fn Slice.is_well_formed(self) -> Bool {
-  if self is :pair(first, second) { first.dimension != second.dimension } else { true }
+  if self is :pair(first, second) { Int(first.dimension) < Int(second.dimension) } else { true }
 }
 
 pub fn Slice.labels(self) -> List<Label> {
@@ -62,7 +63,8 @@ pub fn Slice.includes(self, other: Slice) -> Bool {
 }
 
 // One way to cut up the traffic, such as by bank, or by method and bank. Its slices don't overlap.
-pub data Shape { first: Dimension, second: Dimension? } where second != some(first)
+pub data Shape { first: Dimension, second: Dimension? }
+  where second.map(later => Int(first) < Int(later)) else true
 
 // The five single labels, and then the ten pairs.
 pub const shapes: List<Shape> = all_shapes()
@@ -98,6 +100,31 @@ pub fn Shape.slice_at(self, key: SliceKey) -> Slice {
 pub proof fn covers_its_key(shape: Shape, key: SliceKey, labels: Labels) {
   require shape.fits(key)
   claim shape.slice_at(key).covers(labels) == (shape.key_of(labels) == key)
+}
+
+// The key of a label or a pair.
+pub spec fn Slice.key(self) -> SliceKey {
+  match self {
+    :everything => SliceKey { first: "", second: "" }
+    :single(label) => SliceKey { first: label.value, second: "" }
+    :pair(first, second) => SliceKey { first: first.value, second: second.value }
+  }
+}
+
+// It's one of the slices that `shape` cuts the traffic into.
+pub spec fn Slice.is_of(self, shape: Shape) -> Bool {
+  shape.fits(@key()) and shape.slice_at(@key()) == self
+}
+
+pub spec fn Slice.is_of_any(self, some_shapes: [Shape]) -> Bool {
+  any shape in some_shapes { @is_of(shape) }
+}
+
+// The search tries every label and every pair.
+pub proof fn none_is_left_out() {
+  claim every slice: Slice {
+    if slice.is_well_formed() and slice is not :everything { slice.is_of_any(shapes) }
+  }
 }
 
 expect shapes.size == 15 and Set.of(shapes).size == 15

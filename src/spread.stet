@@ -28,6 +28,10 @@ pub fn of(take suspects: List<Suspect>, cells: [RatedCell], all: Tally, z: F64) 
     suspect.unclaimed.window.attempts < all.window.attempts
   }
 
+  claim every suspect in old suspects {
+    if contrast.stands_apart(suspect.unclaimed, all) { not result.singled_out.is_empty() }
+  }
+
   confining = confining_slices(suspects, cells, all)
   prove every suspect in suspects {
     every slice in confining {
@@ -38,6 +42,7 @@ pub fn of(take suspects: List<Suspect>, cells: [RatedCell], all: Tally, z: F64) 
   var shared_rise = if confining.is_empty() { rise(all) } else { 0.0 }
   suspects.retain(suspect => {
     outside = all.minus(suspect.unclaimed)
+    proof contrast.rest_is_plainly_spared(suspect.unclaimed, all, outside)
     is_confined = confining.any(slice => slice.includes(suspect.slice))
     if is_confined or is_spared(outside, suspect.unclaimed) {
       shared_rise = 0.0

@@ -26,14 +26,20 @@ pub spec fn is_above_usual(cells: [RatedCell], slice: Slice) -> Bool {
 
 // The slice has 1,000 failures, and twice its earlier failure rate.
 pub spec fn has_doubled_in(cells: [RatedCell], slice: Slice) -> Bool {
-  failures_in(cells, slice) >= enough_failures
+  opaque
+
+  are_sharp(cells)
+    and failures_in(cells, slice) >= enough_failures
     and failures_in(cells, slice) * sum_in(cells, slice, rated => rated.cell.history.attempts)
       >= 2 * sum_in(cells, slice, rated => rated.cell.history.failures) * attempts_in(cells, slice)
 }
 
 // The slice has 1,000 failures, and twice as many as expected.
 pub spec fn is_clear_in(cells: [RatedCell], slice: Slice) -> Bool {
-  failures_in(cells, slice) >= enough_failures
+  opaque
+
+  are_sharp(cells)
+    and failures_in(cells, slice) >= enough_failures
     and failures_in(cells, slice) * million
       >= 2 * sum_in(cells, slice, rated => rated.expected.failures)
 }
@@ -43,19 +49,49 @@ pub fn shortlist(cells: [RatedCell]) -> Shortlist {
     if result.has(slice) { is_above_usual(cells, slice) }
   }
 
-  claim if are_sharp(cells) and has_doubled_in(cells, :everything) { result.has(:everything) }
+  claim every slice: Slice {
+    if slice.is_well_formed() and has_doubled_in(cells, slice) { result.has(slice) }
+  }
 
   var risen = Set<Slice>(), slices_tried = 0
   all = tallies.total(cells)
   if has_risen(all.window, all.history) { risen.add(:everything) }
-  for shape in slices.shapes {
-    for key, tally in tallies.by_slice(cells, shape) {
+  proof doubling_shows(cells, :everything, all)
+  for done, shape in slices.shapes {
+    invariant every slice in risen { is_above_usual(cells, slice) }
+    invariant every slice: Slice {
+      if has_doubled_in(cells, slice)
+          and (slice is :everything or slice.is_of_any(slices.shapes[..done])) {
+        risen.has(slice)
+      }
+    }
+
+    found = tallies.by_slice(cells, shape)
+    prove every slice: Slice {
+      if has_doubled_in(cells, slice) and slice.is_of(shape) {
+        found.get(slice.key()) is some(tally) and has_doubled(tally.window, tally.history)
+      }
+    } by {
+      doubling_shows(cells, slice, found.get(slice.key()) else Tally {})
+    }
+
+    spec before = risen
+    for key, tally in found {
+      invariant every slice in risen { is_above_usual(cells, slice) }
+      invariant every slice in before { risen.has(slice) }
+      invariant every seen, counted in found {
+        if not _rest.has(seen) and has_doubled(counted.window, counted.history) {
+          risen.has(shape.slice_at(seen))
+        }
+      }
+
       if tally.window.attempts == 0 { continue }
       slices_tried += 1
       if has_risen(tally.window, tally.history) { risen.add(shape.slice_at(key)) }
     }
   }
 
+  proof slices.none_is_left_out()
   Shortlist { risen, slices_tried }
 }
 
@@ -67,20 +103,67 @@ pub spec fn Shortlist.accuses(self, suspect: Suspect, unclaimed: [RatedCell]) ->
     and suspect.unclaimed.extra_failures() > 0
 }
 
+pub spec fn Shortlist.is_clear_label(self, slice: Slice, unclaimed: [RatedCell]) -> Bool {
+  slice.is_well_formed()
+    and slice is not :everything
+    and @has(slice)
+    and is_clear_in(unclaimed, slice)
+}
+
+pub spec fn has_sharp(suspects: [Suspect], slice: Slice) -> Bool {
+  any suspect in suspects {
+    suspect.slice == slice and suspect.unclaimed.is_sharp(outages.most_cells)
+  }
+}
+
 // The labels and pairs that pass both tests. Single labels come first, and each shape's
 // suspects are together.
 pub fn Shortlist.suspects_in(self, unclaimed: [RatedCell]) -> List<Suspect> {
   claim every suspect in result { @accuses(suspect, unclaimed) }
+  claim every slice: Slice {
+    if @is_clear_label(slice, unclaimed) { has_sharp(result, slice) }
+  }
 
   var suspects = List<Suspect>()
-  for shape in slices.shapes {
-    for key, tally in tallies.by_slice(unclaimed, shape) {
+  for done, shape in slices.shapes {
+    invariant every suspect in suspects { @accuses(suspect, unclaimed) }
+    invariant every slice: Slice {
+      if @is_clear_label(slice, unclaimed) and slice.is_of_any(slices.shapes[..done]) {
+        has_sharp(suspects, slice)
+      }
+    }
+
+    found = tallies.by_slice(unclaimed, shape)
+    prove every slice: Slice {
+      if is_clear_in(unclaimed, slice) and slice.is_of(shape) {
+        found.get(slice.key()) is some(tally) and is_clear(tally, outages.most_cells)
+      }
+    } by {
+      clear_outage_shows(unclaimed, slice, found.get(slice.key()) else Tally {})
+    }
+
+    spec before = suspects
+    for key, tally in found {
+      invariant every suspect in suspects { @accuses(suspect, unclaimed) }
+      invariant every slice: Slice {
+        if has_sharp(before, slice) { has_sharp(suspects, slice) }
+      }
+
+      invariant every seen, counted in found {
+        if not _rest.has(seen)
+            and is_clear(counted, outages.most_cells)
+            and @has(shape.slice_at(seen)) {
+          has_sharp(suspects, shape.slice_at(seen))
+        }
+      }
+
       if not @stands_out(tally) { continue }
       slice = shape.slice_at(key)
       if @risen.has(slice) { suspects.push(Suspect { slice, unclaimed: tally }) }
     }
   }
 
+  proof slices.none_is_left_out()
   suspects
 }
 
@@ -98,7 +181,7 @@ spec fn has_doubled(window: Counts, history: Counts) -> Bool {
     and window.failures * history.attempts >= 2 * history.failures * window.attempts
 }
 
-spec fn is_clear(tally: Tally, steps: Int) -> Bool {
+pub spec fn is_clear(tally: Tally, steps: Int) -> Bool {
   tally.is_sharp(steps)
     and tally.window.failures >= enough_failures
     and tally.window.failures * million >= 2 * tally.expected.failures
@@ -144,6 +227,24 @@ fn Shortlist.stands_out(self, tally: Tally) -> Bool {
 }
 
 // ## Lemmas
+
+proof fn doubling_shows(cells: [RatedCell], slice: Slice, tally: Tally) {
+  claim if has_doubled_in(cells, slice) { are_sharp(cells) and attempts_in(cells, slice) > 0 }
+  claim if has_doubled_in(cells, slice)
+      and tally.is_of(cells, slice)
+      and tally.is_sharp(outages.most_cells) {
+    has_doubled(tally.window, tally.history)
+  }
+}
+
+pub proof fn clear_outage_shows(cells: [RatedCell], slice: Slice, tally: Tally) {
+  claim if is_clear_in(cells, slice) { are_sharp(cells) and attempts_in(cells, slice) > 0 }
+  claim if is_clear_in(cells, slice)
+      and tally.is_of(cells, slice)
+      and tally.is_sharp(outages.most_cells) {
+    is_clear(tally, outages.most_cells)
+  }
+}
 
 proof fn doubling_is_beyond_chance(window: Counts, expected: Expectation, z: F64) {
   spec failures = F64(window.failures)

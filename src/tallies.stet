@@ -44,6 +44,8 @@ pub data Tally {
 
 // It's the sum of at most `steps` sharp cells, all of which are measured.
 pub spec fn Tally.is_sharp(self, steps: Int) -> Bool {
+  opaque
+
   @expected.is_sharp(@window, steps)
     and @window.attempts <= @history.attempts
     and @measured_window == @window
@@ -126,6 +128,13 @@ pub spec fn Tally.is_of(self, cells: [RatedCell], slice: Slice) -> Bool {
 
 pub fn by_slice(cells: [RatedCell], shape: Shape) -> Map<SliceKey, Tally> {
   claim every key, tally in result { tally.is_of(cells, shape.slice_at(key)) }
+  claim every key: SliceKey {
+    if shape.fits(key) and attempts_in(cells, shape.slice_at(key)) > 0 { result.has(key) }
+  }
+
+  claim if are_sharp(cells) {
+    every _, tally in result { tally.is_sharp(outages.most_cells) }
+  }
 
   var tallies = Map<SliceKey, Tally>()
   for at, rated in cells {
@@ -136,8 +145,32 @@ pub fn by_slice(cells: [RatedCell], shape: Shape) -> Map<SliceKey, Tally> {
       }
     }
 
+    invariant if are_sharp(cells) {
+      every _, tally in tallies { tally.is_sharp(at) }
+    }
+
+    prove every key, tally in tallies {
+      if are_sharp(cells) {
+        tally.is_sharp(at + 1)
+          and tally.window.attempts + rated.cell.window.attempts <= outages.most_attempts
+      }
+    } by {
+      stays_sharp(tally, at, at + 1)
+      next_cell_fits(cells, at, shape.slice_at(key))
+    }
+
+    prove if are_sharp(cells) {
+      rated.is_sharp() and (Tally {}).is_sharp(at) and at < outages.most_cells
+    }
+
     edit tally = tallies.get_or_insert(shape.key_of(rated.cell.labels), Tally {})
     tally = tally.plus(rated)
+  }
+
+  prove every _, tally in tallies {
+    if are_sharp(cells) { tally.is_sharp(outages.most_cells) }
+  } by {
+    stays_sharp(tally, cells.size, outages.most_cells)
   }
 
   tallies
@@ -147,4 +180,10 @@ pub fn by_slice(cells: [RatedCell], shape: Shape) -> Map<SliceKey, Tally> {
 
 proof fn stays_sharp(tally: Tally, steps: Int, more: Int) {
   claim if tally.is_sharp(steps) and steps <= more <= outages.most_cells { tally.is_sharp(more) }
+}
+
+proof fn next_cell_fits(cells: [RatedCell], at: Int, slice: Slice) {
+  require 0 <= at < cells.size
+  claim attempts_in(cells[..at], slice) + cells[at].cell.window.attempts
+    <= cells.sum(rated => rated.cell.window.attempts)
 }
