@@ -1,12 +1,16 @@
 // These tests run the real server beside an empty database, on a simulated network and clock.
 import json
 import keys { FakeKeys }
+import random { Rng }
 import tasks
+import time
 import server/access_test { Customer }
 import server/db { Schema }
 import server/scenarios { Reply, TestClient, anonymous, as_user }
 import server/test_db
 import ./labels { Labels }
+import ./model { Count, Model, Question }
+import ./report
 
 with scenarios
 
@@ -246,6 +250,24 @@ test "a pair is listed with both of its labels" {
   })
 }
 
+test "an uploaded label comes back under its own name" {
+  names = ["method", "bank", "region", "app_version", "merchant"]
+  at = each(0..names.size)
+  with_server(() => {
+    healthy = ["a", "b", "c", "d", "e"]
+    var failing = copy healthy
+    failing[at] = "down"
+    _ = upload(add_account("east", "collector"), [
+      count_of(last_week, healthy, 1_000, 50),
+      count_of(last_week, failing, 1_000, 50),
+      count_of(noon, healthy, 1_000, 50),
+      count_of(noon, failing, 1_000, 500),
+    ])
+    expect add_account("eve", "engineer").get(noon_hour).json_at("slices.0.labels")
+      == json.object().text(names[at], "down").finish()
+  })
+}
+
 test "a merchant examines their own traffic, and nobody else's" {
   with_server(() => {
     upload_two_outages()
@@ -377,6 +399,86 @@ fn set_up_merchant(name: Str) -> Customer {
 test "each route keeps merchants apart" {
   set_time_limit(5m)
   access_test.run(with_server, set_up_merchant)
+}
+
+// ## Drawn uploads and questions
+
+// Within two minutes of noon, so that counts fall on both sides of a window's ends.
+fn draw_minute(edit rng: Rng, weeks_ago: Int) -> Moment {
+  (time.parse(noon) else panic("noon is a time")) - 168h * weeks_ago + 1m * (rng.below(5) - 2)
+}
+
+fn draw_count(edit rng: Rng) -> Count {
+  values = ["upi card", "HDFC hdfc", "MH KA", "5.1 5.10", "acme Acme"].map(
+    choices => choices.words().list()[rng.below(2)]
+  )
+  labels = Labels {
+    method: values[0],
+    bank: values[1],
+    region: values[2],
+    app_version: values[3],
+    merchant: values[4],
+  }
+
+  weeks_ago = if rng.chance(0.7) { rng.below(3) } else { rng.below(15) - 1 }
+  attempts = [0, 7, 1_000, 1_000_000_000][rng.below(4)]
+  Count {
+    minute: draw_minute(edit rng, weeks_ago),
+    labels,
+    attempts,
+    failures: rng.below(attempts + 1),
+  }
+}
+
+fn draw_question(edit rng: Rng) -> Question {
+  from = draw_minute(edit rng, rng.below(2))
+  Question {
+    from,
+    to: from + [1m, 3m, 168h - 1m, 168h][rng.below(4)],
+    weeks: [1, 2, 4, 12][rng.below(4)],
+    merchant: if rng.chance(0.5) { none } else { "acme" },
+  }
+}
+
+fn json_of(drawn: Count) -> Text {
+  Labels { method, bank, region, app_version, merchant } = drawn.labels
+  count_of(
+    "{drawn.minute}",
+    [method, bank, region, app_version, merchant],
+    drawn.attempts,
+    drawn.failures,
+  )
+}
+
+test "each reply is the report of the cells that a plain list of the uploads gives" (seed: Int) {
+  set_time_limit(120s)
+  with_server(() => {
+    var rng = random.new(seed), saved = Model()
+    collectors = [add_account("east", "collector"), add_account("west", "collector")]
+    (eve, acme) = (add_account("eve", "engineer"), add_account("acme", "merchant"))
+    for _ in 0..8 {
+      // Most uploads have no repeats, and many of their counts replace earlier ones.
+      var counts = List.filled_by(40, _ => draw_count(edit rng))
+      if rng.chance(0.8) {
+        counts = Map.of(counts, each => ((each.minute, each.labels), each)).values()
+      }
+
+      by = rng.below(2)
+      expect upload(collectors[by], counts.map(json_of)).status()
+        == if saved.upload(by, counts) { 200 } else { 400 }
+
+      (question, limit) = (draw_question(edit rng), 1 + rng.below(10))
+      path =
+        "/explanation?from={question.from}&to={question.to}&weeks={question.weeks}&limit={limit}"
+      reply = (if question.merchant is none { eve } else { acme }).get(path)
+      cells = saved.cells(question)
+      if cells.all(cell => cell.history.attempts == 0) {
+        expect reply.text_at("code") == "no_history"
+      } else {
+        expect reply.body == json.encode(report.of(cells, limit))
+      }
+    }
+  })
 }
 
 // ## Wide outages
