@@ -11,6 +11,7 @@ import server/http { SignedIn, Staff }
 import server/row
 import server/tables
 import server/verbs
+import ./labels { Labels }
 
 // ## Callers
 
@@ -64,12 +65,22 @@ pub Collector is verbs.Caller<Text> {
 }
 
 // Someone who may examine traffic. An engineer may examine all of it, and a merchant their own.
-pub check Analyst { only_merchant: Text? }
+pub check Analyst { pub readonly only_merchant: Text? }
 
 pub Analyst is verbs.Caller<Text> {
   checks = ["engineer or merchant"]
 
   fn admit(take by: SignedIn<Text>, _: (), edit tx: Tx) -> Analyst {
+    // Only an engineer's account is let past the limit of its own label.
+    claim if succeeds {
+      any account_of(_, _) returned account {
+        (account.role is :engineer and result.only_merchant is none)
+          or (account.role is :merchant
+            and account.merchant is not none
+            and result.only_merchant == account.merchant)
+      }
+    }
+
     account = account_of(by, edit tx)
     match account.role {
       :engineer => Analyst { only_merchant: none }
@@ -81,6 +92,28 @@ pub Analyst is verbs.Caller<Text> {
     }
   }
 }
+
+// The traffic that a question is about: one merchant's, or everyone's.
+pub check Scope { pub readonly merchant: Text? }
+
+// The merchant that was asked for, or else all that the analyst may examine.
+pub fn Analyst.scope(self, asked_for: Text?) -> Scope {
+  // Whether it's refused doesn't depend on any counts, or on whether that merchant exists.
+  claim fails
+    == (@only_merchant is not none and asked_for is not none and asked_for != @only_merchant)
+  claim if succeeds {
+    result.merchant == if @only_merchant is none { asked_for } else { @only_merchant }
+  }
+
+  own = @only_merchant else return Scope { merchant: asked_for }
+  if asked_for is some(other) and other != own {
+    fail error.forbidden("a merchant can only examine their own traffic")
+  }
+
+  Scope { merchant: own }
+}
+
+pub fn Scope.has(self, labels: Labels) -> Bool { @merchant is none or @merchant == labels.merchant }
 
 // ## Tables
 
@@ -102,12 +135,7 @@ pub fn counts_from(collector: Collector) -> sql.Writable<MinuteCounts, sql.Every
   MinuteCounts.rows().restrict_to("collector_id = {collector.id}")
 }
 
-// The counts of the merchant that was asked for, or else all that the analyst may examine.
-pub fn counts_for(analyst: Analyst, asked_for: Text?) -> sql.Rows<MinuteCounts> {
-  merchant = analyst.only_merchant else asked_for else return MinuteCounts.rows().read_only()
-  if asked_for is some(other) and other != merchant {
-    fail error.forbidden("a merchant can only examine their own traffic")
-  }
-
+pub fn counts_in(scope: Scope) -> sql.Rows<MinuteCounts> {
+  merchant = scope.merchant else return MinuteCounts.rows().read_only()
   MinuteCounts.rows().where("merchant = {merchant}").read_only()
 }

@@ -18,6 +18,9 @@ import ./database
 import ./queries
 import ./uploads
 
+// No other route reads the counts, so `explain_window`'s claims cover all that a merchant is shown.
+claim never uses access.counts_in except [queries.explain_window]
+
 fn add_routes(edit router: http.Router<Text>) {
   accounts.add_routes(edit router)
   uploads.add_routes(edit router)

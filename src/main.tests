@@ -8,6 +8,7 @@ import server/access_test { Customer }
 import server/db { Schema }
 import server/scenarios { Reply, TestClient, anonymous, as_user }
 import server/test_db
+import server/two_worlds
 import ./labels { Labels }
 import ./model { Count, Model, Question }
 import ./report
@@ -399,6 +400,37 @@ fn set_up_merchant(name: Str) -> Customer {
 test "each route keeps merchants apart" {
   set_time_limit(5m)
   access_test.run(with_server, set_up_merchant)
+}
+
+// The secret is acme's traffic, which has bolt's labels, an outage, and history where bolt has
+// none.
+test "no reply to a merchant depends on another's traffic" {
+  set_time_limit(5m)
+  two_worlds.run(with_server, worlds => {
+    east = add_account("east", "collector")
+    (acme, bolt, chai) = (
+      add_account("acme", "merchant"),
+      add_account("bolt", "merchant"),
+      add_account("chai", "merchant"),
+    )
+    _ = upload(east, [
+      count(last_week, "HDFC", 1_000, 50, "bolt"),
+      count(noon, "HDFC", 1_000, 50, "bolt"),
+      count(noon, "SBI", 1_000, 500, "bolt"),
+      count(noon, "SBI", 1_000, 500, "chai"),
+    ])
+    _ = worlds.secretly(owner: acme, outsiders: [bolt, chai, anonymous()], () => upload(east, [
+      count(last_week, "HDFC", 9_000, 90),
+      count(last_week, "SBI", 9_000, 4_500),
+      count(noon, "HDFC", 9_000, 8_000),
+      count(noon, "Yes", 9_000, 90),
+    ]))
+    worlds.also_get(
+      ["", "&merchant=", "&merchant=acme", "&merchant=bolt", "&weeks=1&limit=1"].map(
+        rest => "{noon_hour}{rest}"
+      )
+    )
+  })
 }
 
 // ## Drawn uploads and questions

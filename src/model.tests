@@ -33,7 +33,10 @@ pub fn Model.cells(self, question: Question) -> List<Cell> {
       empty = Cell { labels: count.labels, window: Counts {}, history: Counts {} }
       edit cell = cells.get_or_insert(count.labels, empty)
       edit sum = if weeks_ago == 0 { cell.window } else { cell.history }
-      sum = Counts { attempts: sum.attempts + count.attempts, failures: sum.failures + count.failures }
+      sum = Counts {
+        attempts: sum.attempts + count.attempts,
+        failures: sum.failures + count.failures,
+      }
     }
   }
 

@@ -5,7 +5,7 @@ import server/db
 import server/http
 import server/slots
 import server/verbs { Verbs }
-import ./access { Analyst, MinuteCounts }
+import ./access { Analyst, Scope }
 import ./explanation { NoHistory }
 import ./labels { Labels }
 import ./minutes { Minute }
@@ -41,7 +41,26 @@ data Question is http.Query {
 const week = 168h
 
 fn explain_window(analyst: Analyst, request: http.Request, question: Question) -> Report {
-  counts = access.counts_for(analyst, question.merchant)
+  // The reply is the report of the cells that were read for this question.
+  claim if succeeds {
+    any read_cells(_, asked) returned cells {
+      asked == question and any report.of(given, limit) returned made {
+        given == cells and limit == question.limit and identical(made, result)
+      }
+    }
+  }
+
+  // A merchant's report, or refusal for lack of history, is made from their own cells alone.
+  claim before report.of(cells, _) {
+    if analyst.only_merchant is some(own) { cells.all(cell => cell.labels.merchant == own) }
+  }
+
+  claim before read_cells(scope, _) {
+    scope.merchant
+      == (if analyst.only_merchant is none { question.merchant } else { analyst.only_merchant })
+  }
+
+  scope = analyst.scope(question.merchant)
   error.check(question.from < question.to, "the window has to end after it starts")
 
   // A longer one would be part of its own history.
@@ -53,7 +72,7 @@ fn explain_window(analyst: Analyst, request: http.Request, question: Question) -
     30s,
     max_per_tenant: max_running_per_caller,
     () => {
-      cells = read_cells(counts, question)
+      cells = read_cells(scope, question)
       request.compute(() => explain_cells(cells, question.limit))
     },
   ) else fail error.unavailable("too many explanations are running", code: "busy")
@@ -74,7 +93,9 @@ data CellRow is Row {
 }
 
 // It's one statement, so it sees each upload whole or not at all.
-fn read_cells(counts: sql.Rows<MinuteCounts>, question: Question) -> List<Cell> {
+fn read_cells(scope: Scope, question: Question) -> List<Cell> {
+  claim if succeeds { result.all(cell => scope.has(cell.labels)) }
+
   var cells = List<Cell>()
   db.each_batch<CellRow>(
     """
@@ -84,29 +105,46 @@ fn read_cells(counts: sql.Rows<MinuteCounts>, question: Question) -> List<Cell> 
         sum(case when weeks_ago > 0 then attempts else 0 end)::bigint as earlier_attempts,
         sum(case when weeks_ago > 0 then failures else 0 end)::bigint as earlier_failures
       from generate_series(0, {question.weeks}::int) weeks_ago
-      join {counts}
+      join {access.counts_in(scope)}
         on minute >= {question.from}::timestamptz - weeks_ago * {week}::interval
         and minute < {question.to}::timestamptz - weeks_ago * {week}::interval
       group by method, bank, region, app_version, merchant
       """,
     rows => {
-      if cells.size + rows.size > max_cells {
-        fail error.new(
-          422,
-          "there are over {max_cells} combinations of labels, so ask about less time or one merchant",
-          code: "too_many_combinations",
-        )
-      }
+      invariant cells.all(cell => scope.has(cell.labels))
 
-      for row in take rows {
-        window = Counts { attempts: row.attempts, failures: row.failures }
-        history = Counts { attempts: row.earlier_attempts, failures: row.earlier_failures }
-        cells.push(Cell { labels: row.labels, window, history })
-      }
+      add_cells(edit cells, rows, scope)
     },
   )
 
   // Ties go by this order, so that the same counts always get the same answer.
   cells.sort_with((a, b) => a.labels < b.labels)
   cells
+}
+
+fn add_cells(edit cells: List<Cell>, take rows: List<CellRow>, scope: Scope) {
+  claim (old rows).all(row => scope.has(row.labels))
+  claim if (old cells).all(cell => scope.has(cell.labels)) {
+    cells.all(cell => scope.has(cell.labels))
+  }
+
+  // No proof can see what a statement returns. This comes first, so that nobody else's rows count
+  // toward the limit.
+  if not rows.all(row => scope.has(row.labels)) {
+    panic("the statement read another merchant's counts")
+  }
+
+  if cells.size + rows.size > max_cells {
+    fail error.new(
+      422,
+      "there are over {max_cells} combinations of labels, so ask about less time or one merchant",
+      code: "too_many_combinations",
+    )
+  }
+
+  for row in take rows {
+    window = Counts { attempts: row.attempts, failures: row.failures }
+    history = Counts { attempts: row.earlier_attempts, failures: row.earlier_failures }
+    cells.push(Cell { labels: row.labels, window, history })
+  }
 }
