@@ -55,9 +55,17 @@ fn explain_window(analyst: Analyst, request: http.Request, question: Question) -
     if analyst.only_merchant is some(own) { cells.all(cell => cell.labels.merchant == own) }
   }
 
+  // A merchant's question is about their own traffic, and an engineer's about what they asked for.
   claim before read_cells(scope, _) {
     scope.merchant
       == (if analyst.only_merchant is none { question.merchant } else { analyst.only_merchant })
+  }
+
+  // A window that's empty or overlaps its own history is never read. Any other gets in line.
+  spec is_valid = question.from < question.to and question.to - question.from <= 168h
+  claim before read_cells(_, _) { is_valid }
+  claim if is_valid {
+    after Analyst.scope(_, _) returned _ { slots.run_when_free called }
   }
 
   scope = analyst.scope(question.merchant)
@@ -92,9 +100,22 @@ data CellRow is Row {
   earlier_failures: Int,
 }
 
+spec fn CellRow.is_copied_to(self, cell: Cell) -> Bool {
+  cell.labels == @labels
+    and (cell.window.attempts, cell.window.failures) == (@attempts, @failures)
+    and (cell.history.attempts, cell.history.failures) == (@earlier_attempts, @earlier_failures)
+}
+
+spec fn are_copied(rows: [CellRow], cells: [Cell]) -> Bool {
+  rows.size == cells.size and every at, row in rows { row.is_copied_to(cells[at]) }
+}
+
 // It's one statement, so it sees each upload whole or not at all.
 fn read_cells(scope: Scope, question: Question) -> List<Cell> {
   claim if succeeds { result.all(cell => scope.has(cell.labels)) }
+  claim if succeeds {
+    every at in 1..result.size { result[at - 1].labels <= result[at].labels }
+  }
 
   var cells = List<Cell>()
   db.each_batch<CellRow>(
@@ -126,6 +147,12 @@ fn add_cells(edit cells: List<Cell>, take rows: List<CellRow>, scope: Scope) {
   claim (old rows).all(row => scope.has(row.labels))
   claim if (old cells).all(cell => scope.has(cell.labels)) {
     cells.all(cell => scope.has(cell.labels))
+  }
+
+  // Each row becomes one cell, with its own labels and numbers.
+  claim fails == (old cells.size + old rows.size > 500_000)
+  claim if succeeds {
+    (old cells).is_prefix_of(cells) and are_copied(old rows, cells[old cells.size..])
   }
 
   // No proof can see what a statement returns. This comes first, so that nobody else's rows count
