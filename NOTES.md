@@ -1,6 +1,8 @@
 # Notes
 
 ## Open questions
+- **Should `{}` be listed when a change of mix hides an outage in the overall rate?** Say UPI goes from 5% to 35%, and cards, which used to have most attempts and fail 50%, have none. `upi` is the whole window, so it can't be listed, and the overall rate is below the earlier one, so neither can `{}`. The reply has 3,000 extra failures and no entry. Listing `{}` would loosen the rule that a slice's overall rate has to rise, so it's left as it is.
+- **Should a slice be listed if all other traffic always fails?** That traffic can't show whether it was spared, so the slice isn't named. If its extra failures are also under `{}`'s margin, there's no entry.
 - **Is it "alike" if every failure rate is multiplied, as when they all triple?** Today alike means the same added points, or the same share of the payments that would have succeeded. So a bank that goes from 10% to 30% while the rest go from 3% to 9% is listed before `{}`.
 - **What if an outage spares one label and hits more than ten others about equally, such as every merchant but one?** No reply can list them all, so it's `{}`, unless they're clearly worse than the rest. Ten or fewer are named.
 
@@ -26,7 +28,7 @@
 - A slice with 30 or more earlier attempts also needs its overall failure rate to have risen by two standard deviations. With fewer, any rise will do.
 - `{}` has to pass those two tests as well. If it doesn't, a rise that all of the traffic shares gets no entry.
 - The traffic outside a slice is spared if it isn't too thin, and its own rise is within a tenth of the slice's, plus two standard deviations. Up to ten slices of the same dimensions, or ten single labels, are also judged together, by the traffic outside all of them.
-- A slice is hit clearly harder if it would still pass its margin and chance with the rise outside it counted as usual. So against 35% elsewhere, where 5% is usual, it takes a little over 40%.
+- A slice is hit clearly harder if it would still pass its margin and chance with the rise outside it counted as usual. So against 35% elsewhere, where 5% is usual, it takes 38.5% plus chance, or about 43% with 10,000 attempts on each side.
 - If the outside's usual rate is estimated, it has to differ from the slice by half its own margin too, unless its measured cells are enough to tell.
 - A label with no history, such as a new app version or merchant, has no usual rate. It's blamed if it fails much more than similar traffic did.
 - A single label gives way to two or three of its pairs if the rest of it is healthy. Among equals, single labels come before pairs, in the order method, bank, region, app version, merchant.

@@ -64,6 +64,48 @@ test "a label that's healthy elsewhere gives way to its failing pairs" {
   expect listed(cells) == ["upi+HDFC 1200", "upi+SBI 1200"]
 }
 
+// UPI has these extra failures at banks 0, 1 and so on, where cards are healthy.
+fn upi_by_bank(extra_failures: [Int]) -> List<Cell> {
+  var cells = List<Cell>()
+  for bank, extra in extra_failures {
+    cells.push(cell("upi {bank}", (50 + extra, 1_000), (200, 4_000)))
+    cells.push(cell("card {bank}", (50, 1_000), (200, 4_000)))
+  }
+
+  cells
+}
+
+test "a label gives way to three of its pairs, but not to four, or for a small gain" {
+  expect listed(upi_by_bank([300, 300, 300, 0])) == ["upi+0 300", "upi+1 300", "upi+2 300"]
+  expect listed(upi_by_bank([300, 300, 300, 300, 0])) == ["upi 1200"]
+  expect listed(upi_by_bank([300, 300, 120])) == ["upi 720"]
+}
+
+test "a label gives way to a bank, and not to a pair, if the bank has no other traffic" {
+  cells = upi_by_bank([300, 300, 0])
+    .filter(each => each.labels.method == "upi" or each.labels.bank == "2")
+  expect listed(cells) == ["0 300", "1 300"]
+}
+
+test "among labels with the same traffic, the order is method, bank, region, version, merchant" {
+  (failing, name) = each(
+    ("card SBI KA 5.2 bolt", "card"),
+    ("upi SBI KA 5.2 bolt", "SBI"),
+    ("upi HDFC KA 5.2 bolt", "KA"),
+    ("upi HDFC MH 5.2 bolt", "5.2"),
+  )
+  expect listed([cell("upi", (50, 1_000), (50, 1_000)), cell(failing, (500, 1_000), (50, 1_000))])
+    == ["{name} 450"]
+}
+
+test "a sharp outage is listed before a wider one that explains more" {
+  expect listed([
+    cell("upi HDFC", (1_500, 10_000), (500, 10_000)),
+    cell("upi SBI", (550, 1_000), (50, 1_000)),
+    cell("upi Yes", (500, 10_000), (500, 10_000)),
+  ]) == ["SBI 500", "HDFC 1000"]
+}
+
 test "two failing banks are named, and not a label that all of the traffic has" {
   cells = grid(labels => if labels.bank != "ICICI" { 300 } else { 0 })
   expect listed(cells) == ["HDFC 3600", "SBI 3600"]
@@ -196,6 +238,20 @@ test "a rise too small to blame on all of the traffic isn't blamed on a label th
     cell("upi", (15_000, 1_000_000), (10_000, 1_000_000)),
     cell("card", (205_000, 1_000_000), (200_000, 1_000_000)),
   ]) == []
+}
+
+// NOTES.md has an open question about each of these two.
+test "an outage gets no entry if it's the whole window, and the mix keeps the overall rate down" {
+  cells = [cell("upi", (3_500, 10_000), (500, 10_000)), cell("card", (0, 0), (50_000, 100_000))]
+  expect listed(cells) == [] and explain(cells, 5).total.extra_failures() == 3_000
+}
+
+test "an outage gets no entry if it's small beside other traffic that always fails" {
+  cells = [
+    cell("upi", (3_500, 10_000), (500, 10_000)),
+    cell("card", (50_000, 50_000), (50_000, 50_000)),
+  ]
+  expect listed(cells) == [] and explain(cells, 5).total.extra_failures() == 3_000
 }
 
 test "the rest of the traffic isn't blamed for growing beside an outage" {

@@ -52,3 +52,25 @@ test "no window has enough slices for z to reach its cap" {
   z = Shortlist { risen: Set(), slices_tried: outages.most_cells * slices.shapes.size }.z()
   expect 6.1 < z < 6.2 and z < largest_z
 }
+
+fn rises(window: (Int, Int), history: (Int, Int)) -> Bool {
+  both = cell("upi", window, history)
+  has_risen(both.window, both.history)
+}
+
+test "a slice's overall rate has to rise by two standard deviations" {
+  expect rises((1_072, 10_000), (4_000, 40_000)) and not rises((1_071, 10_000), (4_000, 40_000))
+
+  // A short history makes its usual rate less certain.
+  expect rises((1_750, 10_000), (10, 100)) and not rises((1_700, 10_000), (10, 100))
+}
+
+test "with under 30 earlier attempts, any rise will do" {
+  expect rises((7, 100), (2, 29)) and not rises((7, 100), (2, 30))
+  expect not rises((6, 100), (2, 29))
+}
+
+test "a slice with no attempts in the window doesn't count as tried" {
+  rated = tallies.rate([cell("upi", (5, 100), (5, 100)), cell("card", (0, 0), (5, 100))])
+  expect shortlist(rated).slices_tried == 15
+}
