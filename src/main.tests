@@ -200,6 +200,32 @@ test "a late retry under an idempotency key doesn't undo a correction" {
   })
 }
 
+test "a revoked collector's counts stay" {
+  with_server(() => {
+    east = add_account("east", "collector")
+    _ = upload(east, [count(last_week, "HDFC", 100, 5), count(noon, "HDFC", 10, 1)])
+    expect admin().delete("/accounts/1/token").status() == 204
+    expect upload(east, [count(noon, "HDFC", 0, 0)]).status() == 401
+    expect add_account("eve", "engineer").get(noon_hour).int_at("attempts") == 10
+  })
+}
+
+test "the database itself refuses a bad count or account" {
+  with_server(() => {
+    _ = upload(add_account("east", "collector"), [count(noon, "HDFC", 10, 1)])
+    with db.Pool = db.new_pool(), db.Db = test_db.of_scene() {
+      expect db.execute("update minute_count set failures = 10") succeeds
+      expect db.execute("update minute_count set failures = 11") fails _
+      expect db.execute("update minute_count set failures = -1") fails _
+      expect db.execute("insert into minute_count select * from minute_count") fails _
+      expect db.execute("update account set role = 'merchant'") fails _
+      expect db.execute("update account set merchant = 'acme'") fails _
+    }
+
+    expect stored() == ["10/10"]
+  })
+}
+
 // ## Explanations
 
 const noon_hour: Str = "/explanation?from=2027-02-26T12:00:00Z&to=2027-02-26T13:00:00Z"
@@ -233,6 +259,21 @@ test "an engineer gets a ranked explanation of all of the traffic" {
 
     short = eve.get("{noon_hour}&limit=1")
     expect short.int_at("slices.size") == 1 and short.int_at("leftover_failures") == 1_110
+  })
+}
+
+test "five slices are listed unless another limit is asked for" {
+  with_server(() => {
+    var counts = List<Text>()
+    for bank in 0..7 {
+      counts.push(count(last_week, "{bank}", 1_000, 50))
+      counts.push(count(noon, "{bank}", 1_000, 50 + 100 * bank))
+    }
+
+    _ = upload(add_account("east", "collector"), counts)
+    eve = add_account("eve", "engineer")
+    expect eve.get(noon_hour).int_at("slices.size") == 5
+    expect eve.get("{noon_hour}&limit=10").int_at("slices.size") == 6
   })
 }
 
