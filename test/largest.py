@@ -1,50 +1,14 @@
 #!/usr/bin/env python3
 """Sends the built server the largest uploads, and asks for the largest explanation."""
 import itertools
-import json
-import os
-import subprocess
 import time
-import urllib.error
-import urllib.request
 from concurrent.futures import ThreadPoolExecutor
 
-ADMIN_TOKEN = "the-admin-token-for-this-script"
+from serving import add_account, call, count, running_server
+
 BATCH = 10_000
 NOON, LAST_WEEK = "2027-02-26T12:00:00Z", "2027-02-19T12:00:00Z"
 QUESTION = f"/explanation?from={NOON}&to=2027-03-05T12:00:00Z&weeks=12&limit=10"
-
-
-def call(path, token, body=None):
-    request = urllib.request.Request(
-        os.environ["URL"] + path,
-        data=None if body is None else json.dumps(body).encode(),
-        headers={"authorization": f"Bearer {token}", "content-type": "application/json"},
-    )
-    try:
-        with urllib.request.urlopen(request, timeout=150) as reply:
-            return reply.status, json.load(reply)
-    except urllib.error.HTTPError as refusal:
-        return refusal.code, json.load(refusal)
-
-
-def wait_until_up():
-    for _ in range(300):
-        try:
-            return urllib.request.urlopen(os.environ["URL"] + "/healthz").close()
-        except OSError:
-            time.sleep(0.1)
-    raise SystemExit("the server didn't start")
-
-
-def add_account(role):
-    return call("/accounts", ADMIN_TOKEN, {"name": role, "role": role})[1]["token"]
-
-
-def count(minute, values, attempts, failures):
-    names = ["method", "bank", "region", "app_version", "merchant"]
-    labels = dict(zip(names, values))
-    return {"minute": minute, "labels": labels, "attempts": attempts, "failures": failures}
 
 
 def check_largest_upload(collector):
@@ -100,12 +64,7 @@ def check_largest_explanation(collector, engineer):
     assert call(QUESTION + "&merchant=merchant-7", engineer)[1]["attempts"] == 10_000 * 10**9
 
 
-server = subprocess.Popen([os.environ["PROGRAM"]], env={**os.environ, "ADMIN_TOKEN": ADMIN_TOKEN})
-try:
-    wait_until_up()
+with running_server():
     collector, engineer = add_account("collector"), add_account("engineer")
     check_largest_upload(collector)
     check_largest_explanation(collector, engineer)
-finally:
-    server.terminate()
-    server.wait()

@@ -1,0 +1,53 @@
+"""Starts the built server and calls it, for the scripts in this folder."""
+import contextlib
+import json
+import os
+import subprocess
+import time
+import urllib.error
+import urllib.request
+
+ADMIN_TOKEN = "the-admin-token-for-this-script"
+
+
+def call(path, token, body=None):
+    request = urllib.request.Request(
+        os.environ["URL"] + path,
+        data=None if body is None else json.dumps(body).encode(),
+        headers={"authorization": f"Bearer {token}", "content-type": "application/json"},
+    )
+    try:
+        with urllib.request.urlopen(request, timeout=150) as reply:
+            return reply.status, json.load(reply)
+    except urllib.error.HTTPError as refusal:
+        return refusal.code, json.load(refusal)
+
+
+def wait_until_up():
+    for _ in range(300):
+        try:
+            return urllib.request.urlopen(os.environ["URL"] + "/healthz").close()
+        except OSError:
+            time.sleep(0.1)
+    raise SystemExit("the server didn't start")
+
+
+def add_account(role):
+    return call("/accounts", ADMIN_TOKEN, {"name": role, "role": role})[1]["token"]
+
+
+def count(minute, values, attempts, failures):
+    names = ["method", "bank", "region", "app_version", "merchant"]
+    labels = dict(zip(names, values))
+    return {"minute": minute, "labels": labels, "attempts": attempts, "failures": failures}
+
+
+@contextlib.contextmanager
+def running_server():
+    server = subprocess.Popen([os.environ["PROGRAM"]], env={**os.environ, "ADMIN_TOKEN": ADMIN_TOKEN})
+    try:
+        wait_until_up()
+        yield
+    finally:
+        server.terminate()
+        server.wait()
