@@ -29,17 +29,7 @@ data StoredCount is Row { collector_id: Int, count: Reported }
 // A count replaces the one that this collector sent for the same minute and labels, so an upload
 // can be retried or corrected. Different collectors' counts add up.
 fn upload(collector: Collector, edit tx: Tx, take body: Upload) -> Saved {
-  // With their rows in one order, two uploads can't deadlock.
-  var counts = take body.counts
-  counts.sort_with(is_before)
-  for i in 1..counts.size {
-    error.check(
-      is_before(counts[i - 1], counts[i]),
-      "two counts have the same minute and labels",
-      code: "duplicate_count",
-    )
-  }
-
+  counts = in_order(take body.counts)
   saved = tx.insert_all(
     access.counts_from(collector),
     counts.map(count => StoredCount { collector_id: collector.id, count }),
@@ -49,6 +39,28 @@ fn upload(collector: Collector, edit tx: Tx, take body: Upload) -> Saved {
       """,
   )
   Saved { saved }
+}
+
+// With their rows in one order, two uploads can't deadlock.
+fn in_order(take counts: List<Reported>) -> List<Reported> {
+  // No count is lost or repeated, and an upload that has two for the same place is refused.
+  claim if succeeds { is_permutation(result, old counts) }
+  claim fails == has_repeat(old counts)
+
+  counts.sort_with(is_before)
+  for i in 1..counts.size {
+    error.check(
+      is_before(counts[i - 1], counts[i]),
+      "two counts have the same minute and labels",
+      code: "duplicate_count",
+    )
+  }
+
+  counts
+}
+
+spec fn has_repeat(counts: [Reported]) -> Bool {
+  counts.any(a => counts.count(b => a.minute == b.minute and a.labels == b.labels) > 1)
 }
 
 fn is_before(a: Reported, b: Reported) -> Bool {
