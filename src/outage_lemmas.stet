@@ -31,8 +31,6 @@ proof fn tally_stands_apart(unclaimed: [RatedCell], slice: Slice, part: Tally, a
       and part.is_sharp(outages.most_cells) {
     contrast.stands_apart(part, all)
   }
-
-  suspects.clear_outage_shows(unclaimed, slice, part)
 }
 
 proof fn missed_outage_is_clear(cells: [Cell], all: [RatedCell], listed: [Cause], slice: Slice) {
@@ -46,8 +44,6 @@ proof fn missed_outage_is_clear(cells: [Cell], all: [RatedCell], listed: [Cause]
   }
 
   if is_missed(cells, slice, listed) {
-    prove outages.has_ample_history(cells)
-    prove every rated in all { rated.expected.failures == baseline.at_own_rate(rated.cell) }
     prove tallies.are_sharp(unclaimed)
     whole_has_doubled(cells, all, listed, slice)
     sums_left_agree(cells, all, listed, slice)

@@ -259,9 +259,4 @@ proof fn doubling_is_beyond_chance(window: Counts, expected: Expectation, z: F64
       and 0.0 <= expected.margin <= failures * 0.11
       and 0.0 <= z * expected.variance.sqrt() <= failures * 0.3
   }
-
-  if has_doubled {
-    prove 0.0 <= expected.variance <= failures * 1.6
-    prove 0.0 <= expected.variance.sqrt() <= failures * 0.042
-  }
 }
