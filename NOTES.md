@@ -15,6 +15,7 @@
 6. A real outage is named by the slice where it happened, and chance alone seldom names one.
 7. When all of the traffic gets worse alike, no label or pair is blamed for it.
 8. All of the traffic is never blamed when it only grew, or changed its mix, at its usual failure rates.
+9. A label or pair is never listed if it has all of the attempts that no entry above it has.
 
 ## Other rules
 - A collector's count replaces the one that it sent for the same minute and labels. Different collectors' counts add up, so each payment has to be reported by one collector's account.

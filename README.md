@@ -63,18 +63,43 @@ NOTES.md has the finer rules, such as when a slice may be blamed.
 
 ## What's proved, and what's tested
 
-Proved, for any counts that are read from the database, whenever an explanation is returned. Here `{}` is a slice too:
-- No failure is claimed twice. A slice's failures are exactly those that are in it and in no slice above it, and it explains at least one and at most all of them.
-- Explained and leftover failures add up exactly to the window's total, and so do the extra ones.
+No proof can see what a SQL statement does. So the proofs start at the rows that the database returns, one for each combination of labels, and end at the reply just before it's written as JSON. They cover every explanation that's returned, and don't rule out a panic or a timeout.
+
+### Proved
+
+Of the reply's own labels and numbers, where `{}` is an entry too:
+- No failure is claimed twice. An entry's attempts and failures are exactly those that have its labels and are in no entry above it. It explains at least one of those failures, and the rest are its expected ones.
+- The window's attempts and failures are those of all the rows. Explained and leftover failures add up exactly to that total, and so do the extra ones.
+- Expected failures, of the window and of each entry, are what each combination's own earlier rate gives, to a millionth, added and rounded up. Where some combination has too little history for a rate of its own, it's only proved that they're no fewer than the others give.
 - A slice with any history is never listed if its failure rate is no higher than in the earlier weeks, however much its traffic grew. That's the rate of the whole slice, including what it shares with those above.
 - Nor is a slice listed if only its mix changed, so that each combination of labels in it, outside the slices above, failed at no more than its own earlier rate.
-- Nothing is listed after `{}`.
+- A label or pair is never listed if it has all of the window's attempts, or all that the entries above it leave.
+- There are at most `limit` entries, each has at most two labels, and nothing is listed after `{}`.
 
-Those would also hold of an empty list. That the right slices are found, that noise isn't blamed, and that no label or pair is blamed when all of the traffic gets worse alike, is only tested, on worked examples and on randomly drawn traffic with planted outages. These are only tested too:
-- Which labels a slice matches, the expected failures, and copying each slice into the reply.
-- The SQL that picks out the window and the earlier weeks.
-- Who may call what, and that merchants are kept apart.
+**A clear outage gets an entry.** This is proved for a window of up to ten billion attempts, in which no combination has more attempts than in the earlier weeks together. If the list is shorter than `limit`, then the traffic that's in no entry has neither of these:
+- A clear outage of all of it. That's 1,000 failures or more, and twice as many as expected, while the whole window's failure rate has at least doubled.
+- A clear outage of any one label or pair, which also fails ten points more than usual. The rest of that traffic has to have at least as many attempts, usually fail at most 25% of them, and be no more than half a point worse.
+
+That doesn't say which entry it gets. NOTES.md begins with two outages, outside those conditions, that get none.
+
+Of the steps around the explanation:
+- Each row is copied to a combination with the same labels and numbers. The reply is the explanation of what was read for that question, with its `limit`.
+- A window that's empty, or longer than a week, is never read, and no other is refused for its length.
+- Sorting an upload loses no count, and refuses it just if two have the same minute and labels.
+- Only an engineer's account may ask about other traffic than its own label's. A merchant who names another is refused before any counts are read.
+
+### Checked at run time
+
+- **Each row that's read for a merchant is checked to have their label,** and any other ends the request with 500. It's proved that their explanation, and a `no_history` or `too_many_combinations` refusal, comes only from rows that passed. The compiler checks that no other route uses the function through which analysts read counts.
+- The database checks on every write that a count has no more failures than attempts, that a collector has one for each minute and labels, and that just the merchants' accounts have a label.
+
+### Only tested
+
+- Which slice is named, the ranking, smaller outages, and windows with a short history. So are the rules that noise isn't blamed, and that no label or pair is blamed when all of the traffic gets worse alike. The tests use worked examples, the edges of the thresholds, and randomly drawn traffic with planted outages.
+- The estimated rate of a combination that has little history.
+- The SQL that saves counts, picks out the window and the earlier weeks, and adds them up. Drawn uploads and questions are compared with a plain list.
+- That a token leads to the right account, and who may call what.
+- That the SQL picks out just a merchant's own rows, and that no route's reply to a merchant changes with another's traffic. How long a reply takes, and `busy`, do depend on other callers.
 - That an upload is saved whole and counted once, through races, crashes and retries.
-- The largest upload, and an explanation of 500,000 combinations, which took about 6 seconds. With 100,000 merchants among them, one took 10 to 16.
-
-The database checks on every write that a count has no more failures than attempts.
+- How many explanations run at once.
+- The largest upload, and an explanation of 500,000 combinations, which took 6 to 10 seconds. With 100,000 merchants among them, one took 10 to 16.

@@ -60,12 +60,13 @@ pub spec fn is_expected_of(failures: Int, cells: [Cell]) -> Bool {
   failures * million >= usual and (not cells.all(has_own_rate) or (failures - 1) * million < usual)
 }
 
+// A cell that has a rate of its own is expected to fail at just that rate.
 pub spec fn Expectation.suits(self, cell: Cell) -> Bool {
   if has_own_rate(cell) { @failures == at_own_rate(cell) } else { true }
 }
 
-// The margin is a tenth of the expected failures, and the variance is at most the expected and the
-// actual ones together, apart from the rounding of `steps` additions.
+// The margin is at most a tenth of the expected failures, and the variance is at most the expected
+// and the actual ones together, apart from the rounding of `steps` additions.
 pub spec fn Expectation.is_sharp(self, window: Counts, steps: Int) -> Bool {
   0 <= steps <= outages.most_cells
     and window.attempts <= most_attempts
@@ -82,6 +83,7 @@ pub spec fn Expectation.is_sharp_for(self, window: Counts) -> Bool {
     and 0.0 <= @variance <= F64(window.failures) + F64(@failures) * 1e-6 + 5e-5
 }
 
+// The history is at least as large as the window, which is what keeps the variance small.
 pub spec fn is_ample(window: Counts, history: Counts) -> Bool {
   window.attempts <= history.attempts and window.attempts <= most_attempts
 }

@@ -142,6 +142,8 @@ proof fn plain_contrast_shows(outside: Tally, part: Tally) {
   }
 }
 
+// Hit like `hit`, the view would have had at least 360 more failures, or 7% of its attempts. That
+// dwarfs both its own rise and its noise.
 proof fn equal_hit_would_show(view: View, hit: View, scale: F64, extra_if_hit: F64) {
   require identical(
     scale,

@@ -3,7 +3,8 @@
 //
 // accounts, uploads and queries have the routes, and access says who may reach which rows. The rest
 // of an explanation is pure: baseline says what's usual, suspects which slices may be blamed,
-// ranking which comes next, and explanation accounts for the failures.
+// ranking which comes next, and explanation accounts for the failures. The claims about what
+// the caller is sent are on `report.of`, and outages says which ones are proved to be found.
 
 import cores
 import keys

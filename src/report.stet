@@ -73,7 +73,8 @@ spec fn is_at_usual_rate(cells: [Cell]) -> Bool {
       <= cells.sum(cell => cell.history.failures) * cells.sum(cell => cell.window.attempts)
 }
 
-// A label or pair has a clear outage that stands apart, outside all of the `entries`.
+// A label or pair has a clear outage that stands apart, outside all of the `entries`. It isn't
+// listed, so this has to use `Slice.covers`, which `labels_of` proves to agree with `selects`.
 spec fn is_missed(cells: [Cell], slice: Slice, entries: [ListedSlice]) -> Bool {
   whole = cells.filter(cell => slice.covers(cell.labels))
   left = cells.filter(cell => slice.covers(cell.labels) and not is_listed(entries, cell.labels))

@@ -110,6 +110,7 @@ pub spec fn Shortlist.is_clear_label(self, slice: Slice, unclaimed: [RatedCell])
     and is_clear_in(unclaimed, slice)
 }
 
+// The slice is one of the suspects, and its margin and variance are known to be small.
 pub spec fn has_sharp(suspects: [Suspect], slice: Slice) -> Bool {
   any suspect in suspects {
     suspect.slice == slice and suspect.unclaimed.is_sharp(outages.most_cells)
@@ -175,6 +176,7 @@ pub fn Shortlist.everything_in(self, unclaimed: Tally) -> Suspect? {
   Suspect { slice: :everything, unclaimed }
 }
 
+// `has_doubled_in` and `is_clear_in`, of a slice that has been added up.
 spec fn has_doubled(window: Counts, history: Counts) -> Bool {
   baseline.is_ample(window, history)
     and window.failures >= enough_failures

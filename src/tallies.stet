@@ -14,6 +14,7 @@ pub spec fn RatedCell.is_sharp(self) -> Bool {
   baseline.is_ample(@cell.window, @cell.history) and @expected.is_sharp_for(@cell.window)
 }
 
+// What `outages.has_ample_history` gives, once the cells are rated.
 pub spec fn are_sharp(cells: [RatedCell]) -> Bool {
   cells.size <= outages.most_cells
     and cells.sum(rated => rated.cell.window.attempts) <= outages.most_attempts
