@@ -83,7 +83,7 @@ Of the reply's own labels and numbers, where `{}` is an entry too:
 That doesn't say which entry it gets. NOTES.md begins with two outages, outside those conditions, that get none.
 
 Of the steps around the explanation:
-- Each row is copied to a combination with the same labels and numbers. The reply is the explanation of what was read for that question, with its `limit`.
+- Each row of a batch is copied to a combination with the same labels and numbers. That every batch is kept is only tested. The reply is the explanation of what was read for that question, with its `limit`.
 - A window that's empty, or longer than a week, is never read, and no other is refused for its length.
 - Sorting an upload loses no count, and refuses it just if two have the same minute and labels.
 - Only an engineer's account may ask about other traffic than its own label's. A merchant who names another is refused before any counts are read.

@@ -58,7 +58,8 @@ fn explain_window(analyst: Analyst, request: http.Request, question: Question) -
   // A merchant's question is about their own traffic, and an engineer's about what they asked for.
   claim before read_cells(scope, _) {
     scope.merchant
-      == (if analyst.only_merchant is none { question.merchant } else { analyst.only_merchant })
+        == (if analyst.only_merchant is none { question.merchant } else { analyst.only_merchant })
+      and (question.merchant is none or question.merchant == scope.merchant)
   }
 
   // A window that's empty or overlaps its own history is never read. Any other gets in line.
