@@ -1,23 +1,20 @@
 #!/usr/bin/env python3
 """Holds explanations up with a lock, to see that four run at once, and two for one account."""
-import os
-import shutil
 import subprocess
 import time
 from concurrent.futures import ThreadPoolExecutor, as_completed
 from itertools import islice
 
-from serving import add_account, call, count, running_server
+from serving import PSQL, add_account, call, count, psql, require_psql, running_server
 
 QUESTION = "/explanation?from=2027-02-26T12:00:00Z&to=2027-02-26T13:00:00Z"
-PSQL = ["psql", "--no-psqlrc", "--quiet", "--tuples-only", os.environ["DATABASE_URL"]]
 
 
 def wait_for_locks(condition, wanted):
     query = f"""select count(*) from pg_locks where relation = 'minute_count'::regclass and {condition}
         and database = (select oid from pg_database where datname = current_database())"""
     for _ in range(200):
-        if int(subprocess.check_output(PSQL + ["--command", query])) == wanted:
+        if int(psql(query)) == wanted:
             return
         time.sleep(0.1)
     raise SystemExit(f"there were never {wanted} locks where {condition}")
@@ -28,11 +25,7 @@ def outcome(token):
     return "answered" if status == 200 else f"{status} {reply['code']}"
 
 
-if not shutil.which("psql"):
-    with open(os.environ["SKIP_FILE"], "w") as reason:
-        reason.write("it needs psql")
-    raise SystemExit
-
+require_psql()
 with running_server(), ThreadPoolExecutor(6) as pool:
     history = [count("2027-02-19T12:00:00Z", ["x"] * 5, 100, 5)]
     assert call("/counts", add_account("collector"), {"counts": history})[0] == 200

@@ -2,12 +2,14 @@
 import contextlib
 import json
 import os
+import shutil
 import subprocess
 import time
 import urllib.error
 import urllib.request
 
 ADMIN_TOKEN = "the-admin-token-for-this-script"
+PSQL = ["psql", "--no-psqlrc", "--quiet", "--tuples-only", os.environ["DATABASE_URL"]]
 
 
 def call(path, token, body=None):
@@ -32,8 +34,8 @@ def wait_until_up():
     raise SystemExit("the server didn't start")
 
 
-def add_account(role):
-    return call("/accounts", ADMIN_TOKEN, {"name": role, "role": role})[1]["token"]
+def add_account(role, **label):
+    return call("/accounts", ADMIN_TOKEN, {"name": role, "role": role, **label})[1]["token"]
 
 
 def count(minute, values, attempts, failures):
@@ -51,3 +53,14 @@ def running_server():
     finally:
         server.terminate()
         server.wait()
+
+
+def require_psql():
+    if not shutil.which("psql"):
+        with open(os.environ["SKIP_FILE"], "w") as reason:
+            reason.write("it needs psql")
+        raise SystemExit
+
+
+def psql(command):
+    return subprocess.check_output(PSQL + ["--command", command], text=True).strip()
