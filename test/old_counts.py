@@ -1,9 +1,12 @@
 #!/usr/bin/env python3
 """Counts are never deleted, so a question mustn't read those outside its own hours."""
+import itertools
 import time
 
 from serving import add_account, call, psql, require_psql, running_server
 
+QUESTION = "/explanation?from=2027-02-26T12:00:00Z&to=2027-02-26T13:00:00Z"
+READ_WHILE_PLANNING = 10
 ROWS_READ = """
     select seq_tup_read + (select sum(idx_tup_read) from pg_stat_user_indexes where relid = t.relid)
     from pg_stat_user_tables t where relname = 'minute_count'"""
@@ -22,28 +25,42 @@ def rows_read_so_far():
     raise SystemExit("the server's sessions never ended")
 
 
-def rows_read_by(token, question):
+def store_counts(merchants, banks):
+    """Each merchant has a count at each bank, every ten minutes for five weeks."""
+    psql(f"""
+        truncate minute_count;
+        insert into minute_count
+        select minute, 1, 'upi', 'b' || bank, 'MH', '5.1', 'm' || merchant, 100, 5
+        from generate_series(timestamptz '2027-01-23Z', '2027-02-27Z', '10 minutes') minute,
+          generate_series(1, {merchants}) merchant, generate_series(1, {banks}) bank
+        order by minute;
+        analyze minute_count""")
+
+
+def rows_read_by(token, weeks):
+    """The average of several calls, since Postgres may change its plan after the fifth."""
+    calls = 8
     before = rows_read_so_far()
     with running_server():
-        status, reply = call(f"/explanation?{question}", token)
-        assert status == 200, reply
-    return rows_read_so_far() - before
+        for _ in range(calls):
+            status, reply = call(f"{QUESTION}&weeks={weeks}", token)
+            assert status == 200, reply
+    return (rows_read_so_far() - before) // calls
 
 
 require_psql()
 with running_server():
     add_account("collector")
-    merchant = add_account("merchant", merchant="m0")
+    tokens = {"engineer": add_account("engineer"), "merchant": add_account("merchant", merchant="m1")}
 
-# Twenty merchants have a count at two banks, every ten minutes for five weeks.
-psql("""
-    insert into minute_count
-    select minute, 1, 'upi', 'b' || bank, 'MH', '5.1', 'm' || merchant, 100, 5
-    from generate_series(timestamptz '2027-01-23Z', '2027-02-27Z', '10 minutes') minute,
-      generate_series(0, 19) merchant, generate_series(0, 1) bank
-    order by minute;
-    analyze minute_count""")
+wasteful = []
+for merchants, banks in [(1, 20), (20, 2), (100, 1)]:
+    store_counts(merchants, banks)
+    for (role, token), weeks in itertools.product(tokens.items(), [1, 4, 12]):
+        in_those_hours = (min(weeks, 4) + 1) * 6 * merchants * banks
+        read = rows_read_by(token, weeks)
+        assert read > 0, "Postgres isn't counting its reads"
+        if read > in_those_hours + READ_WHILE_PLANNING:
+            wasteful.append(f"{role}, {merchants} merchants, {weeks} weeks: {read} > {in_those_hours}")
 
-read = rows_read_by(merchant, "from=2027-02-26T12:00:00Z&to=2027-02-26T13:00:00Z")
-own = 5 * 6 * 2
-assert own <= read <= own * 20, f"it read {read} rows, for {own} that it needs"
+assert not wasteful, wasteful
