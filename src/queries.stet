@@ -118,6 +118,8 @@ fn read_cells(scope: Scope, question: Question) -> List<Cell> {
     every at in 1..result.size { result[at - 1].labels <= result[at].labels }
   }
 
+  // `offset 0` has Postgres look up each week's hours by itself. If it could merge that into a
+  // join, it might read all of a merchant's counts, however old.
   var cells = List<Cell>()
   db.each_batch<CellRow>(
     """
@@ -126,10 +128,11 @@ fn read_cells(scope: Scope, question: Question) -> List<Cell> {
         sum(case when weeks_ago = 0 then failures else 0 end)::bigint as failures,
         sum(case when weeks_ago > 0 then attempts else 0 end)::bigint as earlier_attempts,
         sum(case when weeks_ago > 0 then failures else 0 end)::bigint as earlier_failures
-      from generate_series(0, {question.weeks}::int) weeks_ago
-      join {access.counts_in(scope)}
-        on minute >= {question.from}::timestamptz - weeks_ago * {week}::interval
-        and minute < {question.to}::timestamptz - weeks_ago * {week}::interval
+      from generate_series(0, {question.weeks}::int) back (weeks_ago), lateral (
+        select * from {access.counts_in(scope)}
+        where minute >= {question.from}::timestamptz - back.weeks_ago * {week}::interval
+          and minute < {question.to}::timestamptz - back.weeks_ago * {week}::interval
+        offset 0) one_week
       group by method, bank, region, app_version, merchant
       """,
     rows => {
