@@ -233,6 +233,13 @@ test "an old version isn't blamed for a shared rise because a new one beats its 
   ]) == ["all 88000"]
 }
 
+test "an old version isn't blamed for a shared rise because a new one once failed a payment" {
+  expect listed([
+    cell("upi HDFC MH 5.1", (3_500, 10_000), (2_000, 40_000)),
+    cell("upi HDFC MH 5.2", (700, 2_000), (1, 2)),
+  ]) == ["all 3000"]
+}
+
 test "a rise too small to blame on all of the traffic isn't blamed on a label that seldom fails" {
   expect listed([
     cell("upi", (15_000, 1_000_000), (10_000, 1_000_000)),
