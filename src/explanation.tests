@@ -342,6 +342,22 @@ test "when all of the traffic gets worse alike, no label or pair is blamed" (
   expect explain(cells, 10).causes.all(cause => name_of(cause.slice) == "all")
 }
 
+// All of the traffic usually fails 5% of the time. Some of it has only a few earlier attempts, of
+// which chance may have failed none, or far more than that.
+test "no label or pair is blamed for a shared rise, whatever chance did to a short history" {
+  words = each("card", "upi HDFC MH 5.2", "card SBI KA 5.2 bolt")
+  (attempts, percent) = (each(200, 2_000, 200_000), each(7, 10, 15, 35, 100))
+  for earlier in 1..100 {
+    for earlier_failures in 0..=min(earlier, 2 + earlier / 10) {
+      cells = [
+        cell("upi", (100 * percent, 10_000), (2_000, 40_000)),
+        cell(words, (attempts * percent / 100, attempts), (earlier_failures, earlier)),
+      ]
+      expect explain(cells, 5).causes.all(cause => cause.slice is :everything)
+    }
+  }
+}
+
 type ClearRise = Int where 20 <= it <= 100
 
 test "a clear rise in all of the traffic is one cause, which explains every extra failure" (
