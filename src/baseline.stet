@@ -10,8 +10,9 @@ pub const million = 1_000_000
 
 pub data Expectation {
   failures: Millionths = 0,
-  margin: F64 = 0.0,    // The extra failures that a harmless error in the rate could account for.
+  margin: F64 = 0.0,  // The extra failures that a harmless error in the rate could account for.
   variance: F64 = 0.0,  // Of the difference that chance makes between actual and expected failures.
+  excused: F64 = 0.0,  // The part of `failures` that only a short history gives a reason to expect.
 }
 
 pub fn Expectation.plus(self, other: Expectation) -> Expectation {
@@ -19,6 +20,7 @@ pub fn Expectation.plus(self, other: Expectation) -> Expectation {
     failures: @failures + other.failures,
     margin: @margin + other.margin,
     variance: @variance + other.variance,
+    excused: @excused + other.excused,
   }
 }
 
@@ -27,6 +29,7 @@ pub fn Expectation.minus(self, part: Expectation) -> Expectation {
     failures: @failures - part.failures,
     margin: @margin - part.margin,
     variance: max(@variance - part.variance, 0.0),  // Rounding can leave it just below 0.
+    excused: @excused - part.excused,
   }
 }
 
@@ -122,17 +125,25 @@ fn expectation_of(cell: Cell, estimate: Estimate) -> Expectation {
   if window.attempts == 0 { return Expectation {} }
   if is_measured(cell) { return measure(window, history) }
 
-  var failures = to_millionths(estimate.rate * F64(window.attempts))
+  estimated = to_millionths(estimate.rate * F64(window.attempts))
+  var failures = estimated
 
   // Even a short history excuses failures up to its own rate. It mustn't expect more than happened,
   // or one failure in two earlier attempts would hide other cells' extra failures.
   if history.attempts > 0 {
-    excused = min(measure(window, history).failures, i128(window.failures) * million)
-    failures = max(failures, excused)
+    excusable = min(measure(window, history).failures, i128(window.failures) * million)
+    failures = max(failures, excusable)
   }
 
-  margin = as_failures(failures) * estimate.error
-  Expectation { failures, margin, variance: count_variance(window, failures) }
+  Expectation {
+    failures,
+    margin: max(
+      as_failures(failures) * estimate.error,
+      F64(window.attempts) * estimate.least_margin,
+    ),
+    variance: count_variance(window, failures),
+    excused: as_failures(failures - estimated),
+  }
 }
 
 // Real rates drift from week to week, so in a large slice even a harmless rise is beyond chance.
@@ -169,8 +180,9 @@ fn to_millionths(failures: F64) -> Millionths {
 // With fewer earlier attempts than this, a slice's rate says next to nothing.
 pub const enough_for_a_slice = 30
 
-// `error` is how far the true rate may be above `rate`, as a share of it.
-data Estimate { rate: F64, error: F64 = 0.5 }
+// `error` is how far the true rate may be above `rate`, as a share of it. `least_margin` is a floor
+// under that, as a rate, since labels can share one lucky history and each lower `rate` again.
+data Estimate { rate: F64, error: F64 = 0.5, least_margin: F64 = 0.0 }
 
 data Fit { history: Counts = Counts {}, predicted: F64 = 0.0 }
 
@@ -205,7 +217,10 @@ fn Estimate.adjust(edit self, fit: Fit, is_pair: Bool) {
   smoothing = if is_pair { 20.0 } else { 1.0 }
   failures = F64(fit.history.failures) + smoothing
   @rate = min(@rate * failures / (fit.predicted + smoothing), 1.0)
+  if is_pair { return }
 
   // Four standard errors, since all of this label's cells share the error and it won't average out.
-  if not is_pair { @error = max(@error, 4.0 / failures.sqrt()) }
+  error = 4.0 / failures.sqrt()
+  @error = max(@error, error)
+  @least_margin = max(@least_margin, @rate * error)
 }

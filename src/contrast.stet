@@ -65,10 +65,12 @@ fn view_of(window: Counts, expected: Expectation) -> View {
 }
 
 // The measured cells are also tried alone, so that one rough estimate can't drown what they show.
+// Excused failures keep the outside from being blamed, but are no sign that it was spared.
 fn views_of(outside: Tally) -> [View; 2] {
+  doubt = outside.expected.margin / 2.0 + outside.expected.excused
   [
     view_of(outside.measured_window, outside.measured_expected),
-    View { ..view_of(outside.window, outside.expected), doubt: outside.expected.margin / 2.0 },
+    View { ..view_of(outside.window, outside.expected), doubt },
   ]
 }
 
