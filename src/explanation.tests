@@ -127,6 +127,17 @@ test "an outage is found beside a slice that grew at its usual rate" {
   ]) == ["ICICI 300"]
 }
 
+test "a small merchant isn't blamed for growing into other banks at its usual rate" {
+  var cells = List<Cell>()
+  for bank in ["HDFC", "SBI", "ICICI", "Axis"] {
+    cells.push(cell("upi {bank}", (500, 10_000), (2_000, 40_000)))
+    earlier = if bank == "HDFC" { (8, 20) } else { (0, 0) }
+    cells.push(cell("upi {bank} MH 5.1 fab", (200, 500), earlier))
+  }
+
+  expect listed(cells) == []
+}
+
 test "an outage is found even if other slices did better by as much" {
   cells = [cell("upi HDFC", (400, 1_000), (200, 1_000)), cell("upi SBI", (0, 1_000), (200, 1_000))]
   expect listed(cells) == ["HDFC 200"]
