@@ -1,6 +1,7 @@
 import ./company { Change }
 import ./labels { Labels }
 import ./samples { cell, name_of }
+import ./slices { Dimension }
 
 // Each cause, as its name and the failures that it explains.
 fn listed(cells: [Cell], max_causes: Size = 5) -> List<Text> {
@@ -324,6 +325,27 @@ test "growth at the usual rates is never blamed" (first: Drawn, others: List<(Dr
     earlier = Int(drawn.earlier) + 1
     failures = earlier * drawn.earlier_rate / 100
     cells.push(cell(drawn.words(), (failures * growth, earlier * growth), (failures, earlier)))
+  }
+
+  expect listed(cells) == []
+}
+
+// One label's earlier attempts were all in one combination, and now it's in every other. Five
+// failures are enough to show that it fails more than the rest.
+test "growth into new combinations at a label's usual rate is never blamed" {
+  (place, others_percent) = (each(0..5), each(1, 2, 5))
+  (earlier, percent) = (each(10, 20, 25, 30, 50, 100, 1_000), each(20, 40, 60, 100))
+  (attempts, earlier_failures) = (each(100, 10_000), earlier * percent / 100)
+  if earlier_failures < 5 { return }
+
+  var cells = List<Cell>()
+  for at, usual in grid(_ => 0) {
+    var words = Dimension.all.map(dimension => dimension.value_in(usual.labels))
+    cells.push(cell(words.join(" "), (10 * others_percent, 1_000), (40 * others_percent, 4_000)))
+    words[place] = "grown"
+    history = if at == 0 { (earlier_failures, earlier) } else { (0, 0) }
+    grown = cell(words.join(" "), (attempts * percent / 100, attempts), history)
+    if not cells.any(other => other.labels == grown.labels) { cells.push(grown) }
   }
 
   expect listed(cells) == []
