@@ -31,7 +31,7 @@
 - The traffic outside a slice is spared if it isn't too thin, and its own rise is within a tenth of the slice's, plus two standard deviations. Up to ten slices of the same dimensions, or ten single labels, are also judged together, by the traffic outside all of them.
 - A slice is hit clearly harder if it would still pass its margin and chance with the rise outside it counted as usual. So against 35% elsewhere, where 5% is usual, it takes 38.5% plus chance, or about 43% with 10,000 attempts on each side.
 - If the outside's usual rate is estimated, it has to differ from the slice by half its own margin too, unless its measured cells are enough to tell.
-- A combination with a short history is excused failures up to its own earlier rate. They're no sign that it was spared.
+- A combination with a short history is excused failures up to its own earlier rate. So are all of a label's, if its short history has clearly more failures than similar traffic did, which takes at least three. Excused failures are no sign that it was spared.
 - A label with no history, such as a new app version or merchant, has no usual rate. It's blamed if it fails much more than similar traffic did.
 - A single label gives way to two or three of its pairs if the rest of it is healthy. Among equals, single labels come before pairs, in the order method, bank, region, app version, merchant.
 - Expected failures are rounded up to a whole number.

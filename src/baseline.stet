@@ -1,7 +1,7 @@
 // Works out how many failures each cell would have had at its usual rate. Every cell is judged by
 // its own rate, so a shift toward traffic that always fails more creates no extra failures.
 import ./outages { most_attempts }
-import ./slices { SliceKey }
+import ./slices { Shape, SliceKey }
 import ./traffic { Cell, Counts }
 
 // Expected failures are fractions. In millionths of a failure, they add up without rounding.
@@ -126,7 +126,7 @@ fn expectation_of(cell: Cell, estimate: Estimate) -> Expectation {
   if is_measured(cell) { return measure(window, history) }
 
   estimated = to_millionths(estimate.rate * F64(window.attempts))
-  var failures = estimated
+  var failures = max(estimated, to_millionths(estimate.excusable * F64(window.attempts)))
 
   // Even a short history excuses failures up to its own rate. It mustn't expect more than happened,
   // or one failure in two earlier attempts would hide other cells' extra failures.
@@ -180,47 +180,100 @@ fn to_millionths(failures: F64) -> Millionths {
 // With fewer earlier attempts than this, a slice's rate says next to nothing.
 pub const enough_for_a_slice = 30
 
-// `error` is how far the true rate may be above `rate`, as a share of it. `least_margin` is a floor
-// under that, as a rate, since labels can share one lucky history and each lower `rate` again.
-data Estimate { rate: F64, error: F64 = 0.5, least_margin: F64 = 0.0 }
+data Estimate {
+  rate: F64,
+  error: F64 = 0.5,  // How far the true rate may be above `rate`, as a share of it.
 
-data Fit { history: Counts = Counts {}, predicted: F64 = 0.0 }
+  // A floor under that, as a rate, since labels can share one lucky history and each lower `rate`.
+  least_margin: F64 = 0.0,
+
+  excusable: F64 = 0.0,  // The highest rate that one of its labels' short histories excuses.
+}
+
+// A slice's traffic, and the earlier failures that the estimates so far would have given it.
+data Fit { window: Counts = Counts {}, history: Counts = Counts {}, predicted: F64 = 0.0 }
+
+// A short history moves an estimate too little, or not at all. So if it has clearly more failures
+// than predicted, it excuses failures as a cell's does: up to its own rate, and what happened.
+fn Fit.excusable_rate(self) -> F64 {
+  failures = F64(@history.failures)
+  is_short = @history.attempts < enough_for_a_slice or @predicted < 2.0
+  is_clearly_worse = failures - @predicted > 2.0 * ((failures + @predicted) / 2.0).sqrt()
+  if not (is_short and is_clearly_worse and @window.attempts > 0) { return 0.0 }
+  min(failures / F64(@history.attempts), F64(@window.failures) / F64(@window.attempts))
+}
+
+// Labels that go together settle in a few rounds. The limit bounds the time that it can take.
+const most_refits = 10
 
 // Starts every cell at the overall rate. Then, for each slice in turn, scales its cells' rates to
-// predict the failures that the slice really had. This is one round of iterative proportional
-// fitting.
+// predict the failures that the slice really had. This is iterative proportional fitting.
 fn estimate_rates(cells: [Cell]) -> List<Estimate> {
   failures = cells.sum(cell => cell.history.failures)
   rate = F64(failures) / F64(cells.sum(cell => cell.history.attempts))
   var estimates = List.filled(cells.size, Estimate { rate })
-  for shape in slices.shapes {
-    var fits = Map<SliceKey, Fit>()
-    for at, cell in cells {
-      edit fit = fits.get_or_insert(shape.key_of(cell.labels), Fit {})
-      fit.history = fit.history.plus(cell.history)
-      fit.predicted += estimates[at].rate * F64(cell.history.attempts)
+  singles = slices.shapes.filter(shape => shape.second is none)
+  for shape in singles {
+    fits = fits_by_slice(cells, estimates, shape)
+    for at, cell in cells { estimates[at].fit_label(fits[shape.key_of(cell.labels)]) }
+  }
+
+  // A label that's fitted early takes on some of the failures of those that it goes with.
+  for _ in 0..most_refits {
+    var largest_change = 0.0
+    for shape in singles {
+      largest_change = max(largest_change, refit(edit estimates, cells, shape))
     }
 
-    for at, cell in cells {
-      estimates[at].adjust(fits[shape.key_of(cell.labels)], is_pair: shape.second is not none)
-    }
+    if largest_change < drift { break }
+  }
+
+  for shape in slices.shapes {
+    if shape.second is not none { _ = refit(edit estimates, cells, shape) }
   }
 
   estimates
 }
 
-fn Estimate.adjust(edit self, fit: Fit, is_pair: Bool) {
-  if fit.history.attempts < enough_for_a_slice { return }
+fn fits_by_slice(cells: [Cell], estimates: [Estimate], shape: Shape) -> Map<SliceKey, Fit> {
+  var fits = Map<SliceKey, Fit>()
+  for at, cell in cells {
+    edit fit = fits.get_or_insert(shape.key_of(cell.labels), Fit {})
+    fit.window = fit.window.plus(cell.window)
+    fit.history = fit.history.plus(cell.history)
+    fit.predicted += estimates[at].rate * F64(cell.history.attempts)
+  }
 
-  // Adding to both sides of the ratio keeps a small count from moving the rate far. A pair usually
-  // behaves as its two labels predict, so it takes more failures to show otherwise.
-  smoothing = if is_pair { 20.0 } else { 1.0 }
-  failures = F64(fit.history.failures) + smoothing
-  @rate = min(@rate * failures / (fit.predicted + smoothing), 1.0)
-  if is_pair { return }
+  fits
+}
+
+// Adding `smoothing` to both sides of the ratio keeps a small count from moving the rate far.
+fn Fit.factor(self, smoothing: F64) -> F64 {
+  if @history.attempts < enough_for_a_slice { return 1.0 }
+  (F64(@history.failures) + smoothing) / (@predicted + smoothing)
+}
+
+fn Estimate.fit_label(edit self, fit: Fit) {
+  @excusable = max(@excusable, fit.excusable_rate())
+  if fit.history.attempts < enough_for_a_slice { return }
+  @rate = min(@rate * fit.factor(smoothing: 1.0), 1.0)
 
   // Four standard errors, since all of this label's cells share the error and it won't average out.
-  error = 4.0 / failures.sqrt()
+  error = 4.0 / (F64(fit.history.failures) + 1.0).sqrt()
   @error = max(@error, error)
   @least_margin = max(@least_margin, @rate * error)
+}
+
+// Once its labels are fitted, a slice usually behaves as they predict, so it takes more failures to
+// show otherwise. Returns the largest share by which a rate changed.
+fn refit(edit estimates: List<Estimate>, cells: [Cell], shape: Shape) -> F64 {
+  fits = fits_by_slice(cells, estimates, shape)
+  var largest_change = 0.0
+  for at, cell in cells {
+    factor = fits[shape.key_of(cell.labels)].factor(smoothing: 20.0)
+    estimates[at].rate = min(estimates[at].rate * factor, 1.0)
+    largest_change = max(largest_change, (factor - 1.0).abs())
+  }
+
+  largest_change
 }

@@ -252,6 +252,17 @@ test "an old version isn't blamed for a shared rise because a new one once faile
   ]) == ["all 3000"]
 }
 
+test "a new version whose few earlier payments all failed doesn't hide a bank's outage" {
+  var cells: List<Cell> = [cell("upi HDFC MH 5.1", (0, 0), (5_000, 100_000))]
+  for bank in ["HDFC", "SBI", "ICICI", "Axis"] {
+    failures = if bank == "SBI" { 3_500 } else { 500 }
+    earlier = if bank == "HDFC" { (3, 3) } else { (0, 0) }
+    cells.push(cell("upi {bank} MH 5.2", (failures, 10_000), earlier))
+  }
+
+  expect explain(cells, 5).causes.map(cause => name_of(cause.slice)) == ["SBI"]
+}
+
 test "a rise too small to blame on all of the traffic isn't blamed on a label that seldom fails" {
   expect listed([
     cell("upi", (15_000, 1_000_000), (10_000, 1_000_000)),
