@@ -145,6 +145,22 @@ test "an outage is found even if other slices did better by as much" {
   expect explain(cells, 5).total.extra_failures() == 0
 }
 
+test "an outage is found among small merchants, whose combinations differ from week to week" {
+  var cells = List<Cell>()
+  for merchant in 0..1_000 {
+    for (method, failures) in [("upi", 2), ("card", 1)] {
+      for week in 0..5 {
+        words = "{method} HDFC r{(merchant + week) % 20} 5.1 m{merchant}"
+        cells.push(
+          if week == 0 { cell(words, (failures, 10), (0, 0)) } else { cell(words, (0, 0), (1, 10)) }
+        )
+      }
+    }
+  }
+
+  expect listed(cells) == ["upi 1000"]
+}
+
 test "a window needs history, but needn't have traffic" {
   expect explain([], 5) fails NoHistory {}
   expect explain([cell("upi", (500, 1_000), (0, 0))], 5) fails NoHistory {}
