@@ -3,7 +3,7 @@
 import random { Rng }
 import ./labels { Labels }
 import ./samples { cell }
-import ./traffic { Cell }
+import ./traffic { Cell, Counts }
 
 // A label's share of the traffic, and what it multiplies the failure rate by.
 data Habit { value: Str, share: F64, risk: F64 }
@@ -61,6 +61,52 @@ pub fn draw(seed: Int, change: fn(Labels) -> Change) -> List<Cell> {
   }
 
   cells
+}
+
+// The same for a company with 1,000 merchants, where about half of a window's 20,000 attempts are
+// in combinations that are too rare to have a rate of their own. About 10% usually fail.
+pub fn draw_with_many_merchants(seed: Int, change: fn(Labels) -> Change) -> List<Cell> {
+  var rng = random.new(seed), dimensions = List<List<Habit>>()
+  names = [("method", 4), ("bank", 30), ("region", 20), ("version", 6), ("merchant", 1_000)].map(
+    ((name, count)) => List.filled_by(count, rank => "{name}{rank}").join(" ")
+  )
+  for values in names { dimensions.push(habits(edit rng, values)) }
+
+  var cells = Map<Text, Cell>()
+  for weeks_ago in 0..=4 {
+    for _ in 0..20_000 {
+      var words = "", rate = 0.07
+      for dimension in dimensions {
+        habit = pick(edit rng, dimension)
+        words.add("{habit.value} ")
+        rate *= habit.risk
+      }
+
+      edit drawn = cells.get_or_insert_by(words, () => cell(words, (0, 0), (0, 0)))
+      changed = change(drawn.labels)
+      rate = min(rate * changed.usual_risk, 1.0)
+      if weeks_ago == 0 {
+        (failures, attempts) =
+          draw_counts(edit rng, changed.traffic, rate + (1.0 - rate) * changed.outage)
+        drawn.window = drawn.window.plus(Counts { attempts, failures })
+      } else {
+        (failures, attempts) = draw_counts(edit rng, changed.earlier_traffic, rate)
+        drawn.history = drawn.history.plus(Counts { attempts, failures })
+      }
+    }
+  }
+
+  cells.values()
+}
+
+fn pick(edit rng: Rng, among: [Habit]) -> Habit {
+  var left = rng.float()
+  for habit in among {
+    left -= habit.share
+    if left < 0.0 { return habit }
+  }
+
+  among[0]  // Rounding can leave the shares just short of 1.
 }
 
 // Returns (failures, attempts), where attempts arrive at random.

@@ -536,3 +536,43 @@ test "a sale at a small merchant whose payments often fail is not blamed on anyt
     Change { traffic: 20.0, earlier_traffic, usual_risk: 4.0 }
   }) == every_time("")
 }
+
+// ## Many merchants
+// Each test draws the same four companies every time.
+
+fn names_among_many_merchants(change: fn(Labels) -> Change) -> Set<Text> {
+  Set.of(List.filled_by(4, seed => {
+    causes = explain(company.draw_with_many_merchants(seed, change), 5).causes
+    causes.map(cause => name_of(cause.slice)).join(" ")
+  }))
+}
+
+test "an outage is named among many merchants, though most combinations have no history" {
+  (name, share) = each(
+    ("all", 0.05),
+    ("method0", 0.06),
+    ("bank0", 0.1),
+    ("region0", 0.1),
+    ("version0", 0.08),
+    ("merchant3", 0.25),
+    ("method0+bank0", 0.15),
+  )
+  wanted = name.split('+').list()
+  expect names_among_many_merchants(labels => {
+    is_hit = wanted.all(value => Dimension.all.any(each => each.value_in(labels) == value))
+    outage(name == "all" or is_hit, share)
+  }) == Set.of([Text(name)])
+}
+
+test "noise, growth and a sale are not blamed among many merchants" {
+  (growth, method_growth, is_sale) =
+    each((1.0, 1.0, false), (4.0, 1.0, false), (1.0, 2.0, false), (1.0, 1.0, true))
+  expect names_among_many_merchants(labels => {
+    if is_sale and labels.merchant == "merchant50" {
+      return Change { traffic: 100.0, usual_risk: 4.0 }
+    }
+
+    if labels.method != "method1" { return Change { traffic: growth } }
+    Change { traffic: growth * method_growth, usual_risk: 3.0 }
+  }) == Set.of([Text("")])
+}
