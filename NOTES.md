@@ -25,7 +25,8 @@
 - Counts are never deleted.
 - Weeks are 168 hours apart, since India's clocks don't change. The earlier weeks are pooled, so an outage in one of them counts as usual.
 - Each combination of all five labels is expected to fail at its own earlier rate, if it has 100 earlier attempts or as many as in the window. Otherwise its rate is estimated from its labels' histories.
-- A slice is listed only if its extra failures exceed a margin plus what chance allows for the number of slices tried. The margin is a tenth of its expected failures, or at least half of those that are estimated.
+- A slice is listed only if its extra failures exceed a margin plus what chance allows for the number of slices tried. The margin is a tenth of its expected failures.
+- The margin is at least half for a rough estimate. That's one for a combination that has 30 attempts, a label with under 30 earlier attempts, or a label or pair that has more than doubled its share of the traffic. The pair also needs 30 attempts.
 - A slice with 30 or more earlier attempts also needs its overall failure rate to have risen by two standard deviations. With fewer, any rise will do.
 - `{}` has to pass those two tests as well. If it doesn't, a rise that all of the traffic shares gets no entry.
 - The traffic outside a slice is spared if it isn't too thin, and its own rise is within a tenth of the slice's, plus two standard deviations. Up to ten slices of the same dimensions, or ten single labels, are also judged together, by the traffic outside all of them.

@@ -135,13 +135,12 @@ fn expectation_of(cell: Cell, estimate: Estimate) -> Expectation {
     failures = max(failures, excusable)
   }
 
+  // A large cell may fail in a way that its labels don't show, and no others cancel that out.
+  error = max(estimate.error, if window.attempts < enough_for_a_slice { 0.0 } else { rough_error })
   Expectation {
     failures,
-    margin: max(
-      as_failures(failures) * estimate.error,
-      F64(window.attempts) * estimate.least_margin,
-    ),
-    variance: count_variance(window, failures),
+    margin: max(as_failures(failures) * error, F64(window.attempts) * estimate.least_margin),
+    variance: count_variance(window, failures) + as_failures(estimated) * estimate.growth,
     excused: as_failures(failures - estimated),
   }
 }
@@ -180,18 +179,27 @@ fn to_millionths(failures: F64) -> Millionths {
 // With fewer earlier attempts than this, a slice's rate says next to nothing.
 pub const enough_for_a_slice = 30
 
+// How far the true rate may be above an estimate for traffic that's new, or has surged.
+const rough_error = 0.5
+
 data Estimate {
   rate: F64,
-  error: F64 = 0.5,  // How far the true rate may be above `rate`, as a share of it.
+  error: F64 = drift,  // How far the true rate may be above `rate`, as a share of it.
 
   // A floor under that, as a rate, since labels can share one lucky history and each lower `rate`.
   least_margin: F64 = 0.0,
 
+  growth: F64 = 0.0,  // The most attempts that one of its steady labels has for each earlier one.
   excusable: F64 = 0.0,  // The highest rate that one of its labels' short histories excuses.
 }
 
 // A slice's traffic, and the earlier failures that the estimates so far would have given it.
 data Fit { window: Counts = Counts {}, history: Counts = Counts {}, predicted: F64 = 0.0 }
+
+// The slice has more than twice its earlier share of the traffic. `growth` is that of all of it.
+fn Fit.has_surged(self, growth: F64) -> Bool {
+  F64(@window.attempts) > 2.0 * growth * F64(@history.attempts)
+}
 
 // A short history moves an estimate too little, or not at all. So if it has clearly more failures
 // than predicted, it excuses failures as a cell's does: up to its own rate, and what happened.
@@ -210,26 +218,40 @@ const most_refits = 10
 // predict the failures that the slice really had. This is iterative proportional fitting.
 fn estimate_rates(cells: [Cell]) -> List<Estimate> {
   failures = cells.sum(cell => cell.history.failures)
-  rate = F64(failures) / F64(cells.sum(cell => cell.history.attempts))
+  earlier_attempts = F64(cells.sum(cell => cell.history.attempts))
+  growth = F64(cells.sum(cell => cell.window.attempts)) / earlier_attempts
+  rate = F64(failures) / earlier_attempts
   var estimates = List.filled(cells.size, Estimate { rate })
   singles = slices.shapes.filter(shape => shape.second is none)
   for shape in singles {
     fits = fits_by_slice(cells, estimates, shape)
-    for at, cell in cells { estimates[at].fit_label(fits[shape.key_of(cell.labels)]) }
+    for at, cell in cells {
+      estimates[at].fit_label(fits[shape.key_of(cell.labels)], growth)
+    }
   }
 
   // A label that's fitted early takes on some of the failures of those that it goes with.
   for _ in 0..most_refits {
-    var largest_change = 0.0
+    var is_settled = true
     for shape in singles {
-      largest_change = max(largest_change, refit(edit estimates, cells, shape))
+      fits = fits_by_slice(cells, estimates, shape)
+      if fits.any((_, fit) => (fit.factor(later_smoothing) - 1.0).abs() >= drift) {
+        is_settled = false
+      }
+
+      for at, cell in cells {
+        estimates[at].scale(fits[shape.key_of(cell.labels)].factor(later_smoothing))
+      }
     }
 
-    if largest_change < drift { break }
+    if is_settled { break }
   }
 
-  for shape in slices.shapes {
-    if shape.second is not none { _ = refit(edit estimates, cells, shape) }
+  for shape in slices.shapes.filter(shape => shape.second is not none) {
+    fits = fits_by_slice(cells, estimates, shape)
+    for at, cell in cells {
+      estimates[at].fit_pair(fits[shape.key_of(cell.labels)], growth)
+    }
   }
 
   estimates
@@ -253,27 +275,32 @@ fn Fit.factor(self, smoothing: F64) -> F64 {
   (F64(@history.failures) + smoothing) / (@predicted + smoothing)
 }
 
-fn Estimate.fit_label(edit self, fit: Fit) {
-  @excusable = max(@excusable, fit.excusable_rate())
-  if fit.history.attempts < enough_for_a_slice { return }
-  @rate = min(@rate * fit.factor(smoothing: 1.0), 1.0)
+// Once its labels are fitted, a slice usually behaves as they predict, so it takes more failures to
+// show otherwise.
+const later_smoothing = 20.0
 
-  // Four standard errors, since all of this label's cells share the error and it won't average out.
-  error = 4.0 / (F64(fit.history.failures) + 1.0).sqrt()
-  @error = max(@error, error)
-  @least_margin = max(@least_margin, @rate * error)
+fn Estimate.scale(edit self, factor: F64) { @rate = min(@rate * factor, 1.0) }
+
+// The errors of many small labels cancel out while each keeps its share of the traffic, so they
+// count as chance. If one surges, all of its cells share its error, and that needs a margin.
+fn Estimate.fit_label(edit self, fit: Fit, growth: F64) {
+  @scale(fit.factor(smoothing: 1.0))
+  @excusable = max(@excusable, fit.excusable_rate())
+  if fit.history.attempts < enough_for_a_slice {
+    @error = max(@error, rough_error)
+  } else if fit.has_surged(growth) {
+    four_errors = 4.0 / (F64(fit.history.failures) + 1.0).sqrt()
+    @error = max(@error, max(four_errors, rough_error))
+    @least_margin = max(@least_margin, @rate * four_errors)
+  } else {
+    @growth = max(@growth, F64(fit.window.attempts) / F64(fit.history.attempts))
+  }
 }
 
-// Once its labels are fitted, a slice usually behaves as they predict, so it takes more failures to
-// show otherwise. Returns the largest share by which a rate changed.
-fn refit(edit estimates: List<Estimate>, cells: [Cell], shape: Shape) -> F64 {
-  fits = fits_by_slice(cells, estimates, shape)
-  var largest_change = 0.0
-  for at, cell in cells {
-    factor = fits[shape.key_of(cell.labels)].factor(smoothing: 20.0)
-    estimates[at].rate = min(estimates[at].rate * factor, 1.0)
-    largest_change = max(largest_change, (factor - 1.0).abs())
+// A pair with only a few attempts often doubles its share by chance.
+fn Estimate.fit_pair(edit self, fit: Fit, growth: F64) {
+  @scale(fit.factor(later_smoothing))
+  if fit.window.attempts >= enough_for_a_slice and fit.has_surged(growth) {
+    @error = max(@error, rough_error)
   }
-
-  largest_change
 }

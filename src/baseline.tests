@@ -53,3 +53,35 @@ test "an estimate is never more than the attempts" {
   ])
   expect expected[3] == 10.0
 }
+
+// The first cell's margin, as a percentage of its expected failures.
+fn margin_percent(cells: [Cell]) -> F64 {
+  expected = expectations(cells)[0]
+  (100.0 * expected.margin / as_failures(expected.failures)).round()
+}
+
+test "an estimate's margin is a tenth, unless a label has more than doubled its share" {
+  // SBI had a tenth of the traffic. Its new combination is always too small to matter by itself.
+  (other_attempts, percent) = each((81, 10.0), (79, 50.0))
+  expect margin_percent([
+    cell("upi SBI KA", (2, 20), (0, 0)),
+    cell("upi SBI MH", (0, 0), (100, 1_000)),
+    cell("upi HDFC KA", (8, other_attempts), (900, 9_000)),
+  ]) == percent
+}
+
+fn unseen(words: Str, attempts: Int) -> Cell { cell(words, (0, attempts), (0, 0)) }
+
+test "an estimate's margin is a half for a new label, or 30 attempts in a new pair or cell" {
+  usual = [
+    cell("upi SBI MH", (100, 1_000), (400, 4_000)),
+    cell("upi HDFC KA", (100, 1_000), (400, 4_000)),
+    cell("card HDFC MH", (100, 1_000), (400, 4_000)),
+  ]
+  expect margin_percent([unseen("upi Yes MH", 1)] + usual) == 50.0
+
+  (attempts, percent) = each((29, 10.0), (30, 50.0))
+  expect margin_percent([unseen("upi HDFC MH", attempts)] + usual) == percent
+  expect margin_percent([unseen("upi SBI KA", 1), unseen("card SBI KA", attempts - 1)] + usual)
+    == percent
+}

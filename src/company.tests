@@ -63,8 +63,8 @@ pub fn draw(seed: Int, change: fn(Labels) -> Change) -> List<Cell> {
   cells
 }
 
-// The same for a company with 1,000 merchants, where about half of a window's 20,000 attempts are
-// in combinations that are too rare to have a rate of their own. About 10% usually fail.
+// The same for a company with 1,000 merchants, where most of a window's 20,000 attempts are in
+// combinations that are too rare to have a rate of their own. About 10% usually fail.
 pub fn draw_with_many_merchants(seed: Int, change: fn(Labels) -> Change) -> List<Cell> {
   var rng = random.new(seed), dimensions = List<List<Habit>>()
   names = [("method", 4), ("bank", 30), ("region", 20), ("version", 6), ("merchant", 1_000)].map(
@@ -72,10 +72,15 @@ pub fn draw_with_many_merchants(seed: Int, change: fn(Labels) -> Change) -> List
   )
   for values in names { dimensions.push(habits(edit rng, values)) }
 
+  var base_rate = 0.1
+  for dimension in dimensions {
+    base_rate /= dimension.sum(habit => habit.share * habit.risk)
+  }
+
   var cells = Map<Text, Cell>()
   for weeks_ago in 0..=4 {
     for _ in 0..20_000 {
-      var words = "", rate = 0.07
+      var words = "", rate = base_rate
       for dimension in dimensions {
         habit = pick(edit rng, dimension)
         words.add("{habit.value} ")

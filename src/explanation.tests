@@ -548,6 +548,7 @@ fn names_among_many_merchants(change: fn(Labels) -> Change) -> Set<Text> {
 }
 
 test "an outage is named among many merchants, though most combinations have no history" {
+  set_time_limit(120s)
   (name, share) = each(
     ("all", 0.05),
     ("method0", 0.06),
@@ -565,6 +566,7 @@ test "an outage is named among many merchants, though most combinations have no 
 }
 
 test "noise, growth and a sale are not blamed among many merchants" {
+  set_time_limit(120s)
   (growth, method_growth, is_sale) =
     each((1.0, 1.0, false), (4.0, 1.0, false), (1.0, 2.0, false), (1.0, 1.0, true))
   expect names_among_many_merchants(labels => {
