@@ -23,3 +23,14 @@ test "a label that confines an outage singles out its pairs too, however many th
   names = found.singled_out.map(suspect => name_of(suspect.slice))
   for bank in 0..12 { expect names.has("upi+{bank}") }
 }
+
+// Here no group confines the outage, so only the test of each suspect can show it.
+test "no rise is shared if the traffic outside any suspect was spared" {
+  found = spread_of([
+    cell("upi HDFC KA 5.2 acme", (0, 0), (50, 1_000)),
+    cell("upi SBI MH 5.1 acme", (1_000, 10_000), (0, 1)),
+    cell("card HDFC KA 5.2 acme", (20, 20), (0, 1_000_000_000)),
+    cell("wallet Axis MH 5.2 bolt", (35, 100), (50_000_000, 1_000_000_000)),
+  ])
+  expect found.shared_rise == 0.0 and not found.singled_out.is_empty()
+}
