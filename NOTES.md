@@ -3,6 +3,9 @@
 ## Open questions
 - **Should `{}` be listed when a change of mix hides an outage in the overall rate?** Say UPI goes from 5% to 35%, and cards, which used to have most attempts and fail 50%, have none. `upi` is the whole window, so it can't be listed, and the overall rate is below the earlier one, so neither can `{}`. The reply has 3,000 extra failures and no entry. Listing `{}` would loosen the rule that a slice's overall rate has to rise, so it's left as it is.
 - **Should a slice be listed if all other traffic always fails?** That traffic can't show whether it was spared, so the slice isn't named. If its extra failures are also under `{}`'s margin, there's no entry.
+- **Should one very uncertain combination be able to hide an outage of everything?** Say all rates go from 5% to 15%, and most of the window is a combination that grew from 100 attempts to 300,000. Its usual rate is so uncertain that `{}` is within chance, so 34,000 extra failures get no entry. The alternative is to judge `{}` without such combinations.
+- **Should a new app version be expected to fail as the old ones did?** Today its traffic has a margin of half. So in the week of a rollout, a bank that goes from 10% to 14.5% gets no entry, however many payments it has. A smaller margin would find that, and would blame a new version or merchant for less.
+- **Should a history of one or two failures count as a usual rate?** It does for its own combination, so a new version that once failed one of two payments can fail 45% there with no entry. It doesn't for the rest of the label, so a merchant with that history who really does fail half the time is blamed at other banks.
 - **Is it "alike" if every failure rate is multiplied, as when they all triple?** Today alike means the same added points, or the same share of the payments that would have succeeded. So a bank that goes from 10% to 30% while the rest go from 3% to 9% is listed before `{}`.
 - **What if an outage spares one label and hits more than ten others about equally, such as every merchant but one?** No reply can list them all, so it's `{}`, unless they're clearly worse than the rest. Ten or fewer are named.
 
@@ -19,7 +22,7 @@
 
 ## Other rules
 - A collector's count replaces the one that it sent for the same minute and labels. Different collectors' counts add up, so each payment has to be reported by one collector's account.
-- An upload is refused whole if any count is bad, or if two have the same minute and labels. A retry that could arrive after a correction needs an `Idempotency-Key` header, or it undoes the correction.
+- An upload is refused whole if any count is bad, or if two have the same minute and labels. A retry that could arrive after a correction needs an `Idempotency-Key` header, or it undoes the correction. A key is remembered for a day.
 - Counts may be for any minute, past or future. A minute that was never uploaded counts as no traffic.
 - Labels are compared exactly as they're spelled, so "upi" and "UPI" differ.
 - Counts are never deleted.
@@ -34,7 +37,7 @@
 - If the outside's usual rate is estimated, it has to differ from the slice by half its own margin too, unless its measured cells are enough to tell.
 - A combination with a short history is excused failures up to its own earlier rate. So are all of a label's, if its short history has clearly more failures than similar traffic did, which takes at least three. Excused failures are no sign that it was spared.
 - A label with no history, such as a new app version or merchant, has no usual rate. It's blamed if it fails much more than similar traffic did.
-- A single label gives way to two or three of its pairs if the rest of it is healthy. Among equals, single labels come before pairs, in the order method, bank, region, app version, merchant.
+- A single label gives way to two or three of its pairs if together they rank a tenth higher, as when more than a tenth of its traffic is healthy. Among equals, single labels come before pairs, in the order method, bank, region, app version, merchant.
 - Expected failures are rounded up to a whole number.
 - A merchant's explanation uses only their own history. Asking about another merchant gets 403.
 - The admin only manages accounts. A revoked collector's counts stay.

@@ -70,17 +70,19 @@ No proof can see what a SQL statement does. So the proofs start at the rows that
 Of the reply's own labels and numbers, where `{}` is an entry too:
 - No failure is claimed twice. An entry's attempts and failures are exactly those that have its labels and are in no entry above it. It explains at least one of those failures, and the rest are its expected ones.
 - The window's attempts and failures are those of all the rows. Explained and leftover failures add up exactly to that total, and so do the extra ones.
-- Expected failures, of the window and of each entry, are what each combination's own earlier rate gives, to a millionth, added and rounded up. Where some combination has too little history for a rate of its own, it's only proved that they're no fewer than the others give.
-- A slice with any history is never listed if its failure rate is no higher than in the earlier weeks, however much its traffic grew. That's the rate of the whole slice, including what it shares with those above.
+- Expected failures, of the window and of each entry, are what each combination's own earlier rate gives, to a millionth, added and rounded up. Where some combination has too little history for a rate of its own, as it usually will if there are many merchants, it's only proved that they're no fewer than the others give.
+- A slice with any history is never listed if its failure rate is no higher than in the earlier weeks, however much its traffic grew. That's the rate of the whole slice, including what it shares with those above. That the pairs which it grew into aren't listed in its place is only tested.
 - Nor is a slice listed if only its mix changed, so that each combination of labels in it, outside the slices above, failed at no more than its own earlier rate.
 - A label or pair is never listed if it has all of the window's attempts, or all that the entries above it leave.
 - There are at most `limit` entries, each has at most two labels, and nothing is listed after `{}`.
 
-**A clear outage gets an entry.** This is proved for a window of up to ten billion attempts, in which no combination has more attempts than in the earlier weeks together. If the list is shorter than `limit`, then the traffic that's in no entry has neither of these:
+**A clear outage gets an entry.** This is proved for a window of up to ten billion attempts, in which no combination has more attempts than in the earlier weeks together. One new combination puts a window outside that, so with many merchants, finding an outage is only tested.
+
+If the list is shorter than `limit`, then the traffic that's in no entry has neither of these:
 - A clear outage of all of it. That's 1,000 failures or more, and twice as many as expected, while the whole window's failure rate has at least doubled.
 - A clear outage of any one label or pair, which also fails ten points more than usual. The rest of that traffic has to have at least as many attempts, usually fail at most 25% of them, and be no more than half a point worse.
 
-That doesn't say which entry it gets. NOTES.md begins with two outages, outside those conditions, that get none.
+That doesn't say which entry it gets. NOTES.md begins with the outages, outside those conditions, that are known to get none.
 
 Of the steps around the explanation:
 - Each row of a batch is copied to a combination with the same labels and numbers. That every batch is kept is only tested. The reply is the explanation of what was read for that question, with its `limit`.
@@ -95,11 +97,12 @@ Of the steps around the explanation:
 
 ### Only tested
 
-- Which slice is named, the ranking, smaller outages, and windows with a short history. So are the rules that noise isn't blamed, and that no label or pair is blamed when all of the traffic gets worse alike. The tests use worked examples, the edges of the thresholds, and randomly drawn traffic with planted outages.
+- Which slice is named, the ranking, smaller outages, and windows with a short history. So are the rules that noise isn't blamed, and that no label or pair is blamed when all of the traffic gets worse alike. The tests use worked examples, the edges of the thresholds, and randomly drawn traffic with planted outages, for six merchants and for 1,000.
 - The estimated rate of a combination that has little history.
 - The SQL that saves counts, picks out the window and the earlier weeks, and adds them up. Drawn uploads and questions are compared with a plain list.
+- That a question reads only the counts in its own hours, however many others are stored.
 - That a token leads to the right account, and who may call what.
 - That the SQL picks out just a merchant's own rows, and that no route's reply to a merchant changes with another's traffic. How long a reply takes, and `busy`, do depend on other callers.
 - That an upload is saved whole and counted once, through races, crashes and retries.
 - How many explanations run at once.
-- The largest upload, and an explanation of 500,000 combinations, which took 6 to 10 seconds. With 100,000 merchants among them, one took 10 to 16.
+- The largest upload, and an explanation of 500,000 combinations, which took 6 to 10 seconds. With 100,000 merchants among them and ten entries, one took up to 36.

@@ -286,7 +286,7 @@ test "a rise too small to blame on all of the traffic isn't blamed on a label th
   ]) == []
 }
 
-// NOTES.md has an open question about each of these two.
+// NOTES.md has an open question about each of these five.
 test "an outage gets no entry if it's the whole window, and the mix keeps the overall rate down" {
   cells = [cell("upi", (3_500, 10_000), (500, 10_000)), cell("card", (0, 0), (50_000, 100_000))]
   expect listed(cells) == [] and explain(cells, 5).total.extra_failures() == 3_000
@@ -298,6 +298,33 @@ test "an outage gets no entry if it's small beside other traffic that always fai
     cell("card", (50_000, 50_000), (50_000, 50_000)),
   ]
   expect listed(cells) == [] and explain(cells, 5).total.extra_failures() == 3_000
+}
+
+test "an outage gets no entry if most of the window is one combination that grew 3,000 times" {
+  cells = [
+    cell("upi HDFC MH 5.1 acme", (6_000, 40_000), (8_000, 160_000)),
+    cell("upi HDFC MH 5.1 fab", (45_000, 300_000), (5, 100)),
+  ]
+  expect listed(cells) == [] and explain(cells, 5).total.extra_failures() == 34_000
+}
+
+test "a bank's outage gets no entry if it's mild, and its traffic is on a new app version" {
+  var cells = List<Cell>()
+  for (bank, failures) in [("HDFC", 10_000), ("SBI", 14_500)] {
+    cells.push(cell("upi {bank} MH 5.1", (0, 0), (40_000, 400_000)))
+    cells.push(cell("upi {bank} MH 5.2", (failures, 100_000), (0, 0)))
+  }
+
+  expect listed(cells) == [] and explain(cells, 5).total.extra_failures() == 4_500
+}
+
+test "one failure in two earlier attempts excuses that combination, and no other" {
+  healthy = cell("upi HDFC MH 5.1", (500, 10_000), (2_000, 40_000))
+  tried = cell("upi HDFC MH 5.2", (4_500, 10_000), (1, 2))
+  expect listed([healthy, tried]) == []
+
+  causes = explain([healthy, tried, cell("upi SBI MH 5.2", (4_500, 10_000), (0, 0))], 5).causes
+  expect causes.map(cause => name_of(cause.slice)) == ["SBI"]
 }
 
 test "the rest of the traffic isn't blamed for growing beside an outage" {
