@@ -182,7 +182,10 @@ test "an upload is saved whole or not at all, and a retry doesn't count it twice
     east = add_account("east", "collector")
     counts = [count(noon, "HDFC", 10, 1), count(noon, "SBI", 20, 2)]
     first = simulate(() => upload(east, counts))
-    expect stored() == ["1/10", "2/20"] or (stored().is_empty() and first.end is not :status(200))
+
+    // This is read once, since an upload whose connection was reset may still be committing.
+    seen = stored()
+    expect seen == ["1/10", "2/20"] or (seen.is_empty() and first.end is not :status(200))
 
     expect upload(east, counts).status() == 200
     expect stored() == ["1/10", "2/20"]
