@@ -8,6 +8,14 @@ fn listed(cells: [Cell], max_causes: Size = 5) -> List<Text> {
   explain(cells, max_causes).causes.map(cause => "{name_of(cause.slice)} {cause.explained}")
 }
 
+// Each cause's name, and then its attempts, failures, expected failures and explained failures.
+fn entries(cells: [Cell]) -> List<Text> {
+  explain(cells, 5).causes.map(cause => {
+    Counts { attempts, failures } = cause.window
+    "{name_of(cause.slice)} {attempts} {failures} {failures - cause.explained} {cause.explained}"
+  })
+}
+
 // 36 cells, with 1,000 attempts each, of which 50 usually fail.
 fn grid(extra_failures: fn(Labels) -> Int) -> List<Cell> {
   var cells = List<Cell>()
@@ -333,6 +341,18 @@ test "the rest of the traffic isn't blamed for growing beside an outage" {
     cell("upi HDFC", (50, 1_000), (50, 1_000)),
     cell("card HDFC", (30_000, 100_000), (300, 1_000)),
   ]) == ["SBI 850"]
+}
+
+// ## Changes of mix
+
+fn new_mix(upi: (Int, Int), card: (Int, Int)) -> List<Cell> {
+  [cell("upi SBI", upi, (500, 10_000)), cell("card SBI", card, (2_500, 10_000))]
+}
+
+test "all of the traffic is judged by its present mix, though its overall rate fell" {
+  expect entries(new_mix((4_000, 40_000), (3_000, 10_000))) == ["all 50000 7000 4500 2500"]
+  expect entries(new_mix((2_000, 40_000), (2_500, 10_000))) == []
+  expect entries(new_mix((500, 10_000), (10_000, 40_000))) == []
 }
 
 // ## Generated traffic
