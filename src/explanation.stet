@@ -92,8 +92,10 @@ pub spec fn is_missed(cells: [Cell], slice: Slice, listed: [Cause]) -> Bool {
   left = cells_left(cells, slice, listed)
   slice.is_well_formed()
     and outages.has_ample_history(cells)
-    and outages.is_clear(cells_left(cells, slice, []), left)
-    and (slice is :everything or outages.stands_apart(left, cells_beside(cells, slice, listed)))
+    and outages.is_clear(left)
+    and (slice is :everything
+      or (outages.has_doubled(cells_left(cells, slice, []))
+        and outages.stands_apart(left, cells_beside(cells, slice, listed))))
 }
 
 pub fn explain(cells: [Cell], max_causes: Size) -> Explanation {

@@ -479,6 +479,15 @@ test "a clear rise in all of the traffic is one cause, which explains every extr
   expect listed(cells) == ["all {cells.sum(each => each.window.attempts) * points / 100}"]
 }
 
+test "whatever the mix does, all of the traffic is listed just if each part's rate rose" {
+  (upi, card) = (each(10_000, 40_000, 400_000), each(0, 10_000, 40_000, 400_000))
+  points = each(0, 5, 20)
+  expect listed([
+    cell("upi", (upi * (5 + points) / 100, upi), (5_000, 100_000)),
+    cell("card", (card * (25 + points) / 100, card), (25_000, 100_000)),
+  ]) == if points == 0 { [] } else { ["all {(upi + card) * points / 100}"] }
+}
+
 // ## Noisy traffic
 // Each test draws the same twenty companies every time.
 

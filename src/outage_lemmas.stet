@@ -40,12 +40,13 @@ proof fn missed_outage_is_clear(cells: [Cell], all: [RatedCell], listed: [Cause]
 
   spec unclaimed = all.filter(rated => not is_in_any(listed, rated.cell.labels))
   claim if is_missed(cells, slice, listed) {
-    suspects.has_doubled_in(all, slice) and must_be_found(unclaimed, slice)
+    (slice is :everything or suspects.has_doubled_in(all, slice))
+      and must_be_found(unclaimed, slice)
   }
 
   if is_missed(cells, slice, listed) {
     prove tallies.are_sharp(unclaimed)
-    whole_has_doubled(cells, all, listed, slice)
+    if slice is not :everything { whole_has_doubled(cells, all, listed, slice) }
     sums_left_agree(cells, all, listed, slice)
     sums_left_agree(cells, all, listed, :everything)
     sums_split(cells, slice, listed, cell => cell.window.attempts)
@@ -60,7 +61,7 @@ proof fn whole_has_doubled(cells: [Cell], all: [RatedCell], listed: [Cause], sli
 
   spec whole = cells_left(cells, slice, [])
 
-  require outages.is_clear(whole, cells_left(cells, slice, listed))
+  require outages.has_doubled(whole) and outages.is_clear(cells_left(cells, slice, listed))
 
   claim suspects.has_doubled_in(all, slice)
 

@@ -20,13 +20,15 @@ pub spec fn has_ample_history(cells: [Cell]) -> Bool {
     and cells.all(cell => cell.history.attempts >= cell.window.attempts)
 }
 
-// `whole` is all of a slice's cells, and `left` is those that no entry has. The whole's failure
-// rate has doubled, and what's left has 1,000 failures, which is twice what its own rates give.
-pub spec fn is_clear(whole: [Cell], left: [Cell]) -> Bool {
-  failures(whole) * whole.sum(cell => cell.history.attempts)
-      >= 2 * whole.sum(cell => cell.history.failures) * attempts(whole)
-    and failures(left) >= enough_failures
-    and failures(left) * million >= 2 * left.sum(at_own_rate)
+// The cells have 1,000 failures, which is twice what their own rates give.
+pub spec fn is_clear(cells: [Cell]) -> Bool {
+  failures(cells) >= enough_failures and failures(cells) * million >= 2 * cells.sum(at_own_rate)
+}
+
+// The cells' overall failure rate has doubled. A change of mix can prevent that.
+pub spec fn has_doubled(cells: [Cell]) -> Bool {
+  failures(cells) * cells.sum(cell => cell.history.attempts)
+    >= 2 * cells.sum(cell => cell.history.failures) * attempts(cells)
 }
 
 // `part` fails ten points more than usual. The `rest` has at least as many attempts, usually fails
@@ -43,6 +45,6 @@ pub proof fn an_ordinary_outage_counts(hit: Cell, healthy: Cell) {
   require hit.history == Counts { attempts: 40_000, failures: 2_000 } == healthy.history
   require hit.window == Counts { attempts: 10_000, failures: 1_500 }
   require healthy.window == Counts { attempts: 10_000, failures: 500 }
-  claim has_ample_history([hit, healthy]) and is_clear([hit, healthy], [hit, healthy])
-  claim is_clear([hit], [hit]) and stands_apart([hit], [healthy])
+  claim has_ample_history([hit, healthy]) and is_clear([hit, healthy])
+  claim is_clear([hit]) and has_doubled([hit]) and stands_apart([hit], [healthy])
 }

@@ -79,7 +79,7 @@ spec fn is_missed(cells: [Cell], slice: Slice, entries: [ListedSlice]) -> Bool {
   whole = cells.filter(cell => slice.covers(cell.labels))
   left = cells.filter(cell => slice.covers(cell.labels) and not is_listed(entries, cell.labels))
   rest = cells.filter(cell => not slice.covers(cell.labels) and not is_listed(entries, cell.labels))
-  slice.is_well_formed() and outages.is_clear(whole, left) and outages.stands_apart(left, rest)
+  slice.is_well_formed() and outages.has_doubled(whole) and outages.is_clear(left) and outages.stands_apart(left, rest)
 }
 
 pub fn of(cells: [Cell], max_slices: Size) -> Report {
@@ -145,9 +145,9 @@ pub fn of(cells: [Cell], max_slices: Size) -> Report {
     }
   }
 
-  // The list only stops short of its limit if no clear outage is left.
+  // The list only stops short of its limit if no clear outage is left, whatever the mix did.
   claim if succeeds and result.slices.size < max_slices and outages.has_ample_history(cells) {
-    not outages.is_clear(cells, cells.filter(cell => not is_listed(result.slices, cell.labels)))
+    not outages.is_clear(cells.filter(cell => not is_listed(result.slices, cell.labels)))
   }
 
   // That goes for each label and pair too, if the traffic beside it is healthy.

@@ -50,7 +50,6 @@ proof fn sums_agree(cells: [Cell], entry: ListedSlice, slice: Slice, amount: fn(
 proof fn same_cells_are_left(cells: [Cell], entries: [ListedSlice], causes: [Cause]) {
   require entries.size == causes.size
   require every at, entry in entries { entry.names(causes[at].slice) }
-  claim explanation.cells_left(cells, :everything, []) == cells
   claim explanation.cells_left(cells, :everything, causes)
     == cells.filter(cell => not is_listed(entries, cell.labels))
   claim every slice: Slice {
@@ -61,5 +60,9 @@ proof fn same_cells_are_left(cells: [Cell], entries: [ListedSlice], causes: [Cau
 
   prove every cell in cells {
     is_listed(entries, cell.labels) == explanation.is_in_any(causes, cell.labels)
+  }
+
+  prove every slice: Slice {
+    explanation.cells_left(cells, slice, []) == cells.filter(cell => slice.covers(cell.labels))
   }
 }
