@@ -1,7 +1,6 @@
 # Notes
 
 ## Open questions
-- **Should `{}` be listed when a change of mix hides an outage in the overall rate?** Say UPI goes from 5% to 35%, and cards, which used to have most attempts and fail 50%, have none. `upi` is the whole window, so it can't be listed, and the overall rate is below the earlier one, so neither can `{}`. The reply has 3,000 extra failures and no entry. Listing `{}` would loosen the rule that a slice's overall rate has to rise, so it's left as it is.
 - **Should a slice be listed if all other traffic always fails?** That traffic can't show whether it was spared, so the slice isn't named. If its extra failures are also under `{}`'s margin, there's no entry.
 - **Should one very uncertain combination be able to hide an outage of everything?** Say all rates go from 5% to 15%, and most of the window is a combination that grew from 100 attempts to 300,000. Its usual rate is so uncertain that `{}` is within chance, so 34,000 extra failures get no entry. The alternative is to judge `{}` without such combinations.
 - **Should a new app version be expected to fail as the old ones did?** Today its traffic has a margin of half. So in the week of a rollout, a bank that goes from 10% to 14.5% gets no entry, however many payments it has. A smaller margin would find that, and would blame a new version or merchant for less.
@@ -12,7 +11,7 @@
 ## Rules that must always hold
 1. No failure is claimed by two slices.
 2. Explained and leftover failures add up exactly to the window's total.
-3. A slice whose traffic grew at its usual failure rate is never blamed.
+3. A label or pair whose traffic grew at its usual failure rate is never blamed.
 4. A merchant sees nothing of another merchant's traffic.
 5. An upload is counted whole or not at all, and only once, however often it's sent.
 6. A real outage is named by the slice where it happened, and chance alone seldom names one.
@@ -30,8 +29,8 @@
 - Each combination of all five labels is expected to fail at its own earlier rate, if it has 100 earlier attempts or as many as in the window. Otherwise its rate is estimated from its labels' histories.
 - A slice is listed only if its extra failures exceed a margin plus what chance allows for the number of slices tried. The margin is a tenth of its expected failures.
 - The margin is at least half for a rough estimate. That's one for a combination that has 30 attempts, a label with under 30 earlier attempts, or a label or pair that has more than doubled its share of the traffic. The pair also needs 30 attempts.
-- A slice with 30 or more earlier attempts also needs its overall failure rate to have risen by two standard deviations. With fewer, any rise will do.
-- `{}` has to pass those two tests as well. If it doesn't, a rise that all of the traffic shares gets no entry.
+- A label or pair with 30 or more earlier attempts also needs its overall failure rate to have risen by two standard deviations. With fewer, any rise will do.
+- `{}` has to pass its margin and chance, against what its present mix would usually give. Its overall rate needn't have risen.
 - The traffic outside a slice is spared if it isn't too thin, and its own rise is within a tenth of the slice's, plus two standard deviations. Up to ten slices of the same dimensions, or ten single labels, are also judged together, by the traffic outside all of them.
 - A slice is hit clearly harder if it would still pass its margin and chance with the rise outside it counted as usual. So against 35% elsewhere, where 5% is usual, it takes 38.5% plus chance, or about 43% with 10,000 attempts on each side.
 - If the outside's usual rate is estimated, it has to differ from the slice by half its own margin too, unless its measured cells are enough to tell.

@@ -39,7 +39,7 @@ HDFC has the most failures, but only because its traffic grew. So the reply name
 
 ### When everything fails more
 
-An entry whose `labels` is `{}` is all of the traffic that isn't in an entry above it, as when your own gateway breaks. In a merchant's explanation, it's all of their own. It has the same numbers as any slice, needs the same evidence and counts toward `limit`. Nothing is listed after it.
+An entry whose `labels` is `{}` is all of the traffic that isn't in an entry above it, as when your own gateway breaks. In a merchant's explanation, it's all of their own. It has the same numbers as any slice and counts toward `limit`. Nothing is listed after it. It's judged against what its present mix would usually give, so it can be listed when a move to safer traffic has lowered the overall failure rate.
 
 A label or pair is only listed if other traffic was spared, or if it was hit clearly harder than the rest. So a label that all of the window's traffic has is never listed.
 
@@ -71,16 +71,16 @@ Of the reply's own labels and numbers, where `{}` is an entry too:
 - No failure is claimed twice. An entry's attempts and failures are exactly those that have its labels and are in no entry above it. It explains at least one of those failures, and the rest are its expected ones.
 - The window's attempts and failures are those of all the rows. Explained and leftover failures add up exactly to that total, and so do the extra ones.
 - Expected failures, of the window and of each entry, are what each combination's own earlier rate gives, to a millionth, added and rounded up. Where some combination has too little history for a rate of its own, as it usually will if there are many merchants, it's only proved that they're no fewer than the others give.
-- A slice with any history is never listed if its failure rate is no higher than in the earlier weeks, however much its traffic grew. That's the rate of the whole slice, including what it shares with those above. That the pairs which it grew into aren't listed in its place is only tested.
-- Nor is a slice listed if only its mix changed, so that each combination of labels in it, outside the slices above, failed at no more than its own earlier rate.
+- A label or pair with any history is never listed if its failure rate is no higher than in the earlier weeks, however much its traffic grew. That's the rate of the whole slice, including what it shares with those above. That the pairs which it grew into aren't listed in its place is only tested.
+- Nor is any slice listed, `{}` included, if only its size or mix changed, so that each combination of labels in it, outside the slices above, failed at no more than its own earlier rate.
 - A label or pair is never listed if it has all of the window's attempts, or all that the entries above it leave.
 - There are at most `limit` entries, each has at most two labels, and nothing is listed after `{}`.
 
 **A clear outage gets an entry.** This is proved for a window of up to ten billion attempts, in which no combination has more attempts than in the earlier weeks together. One new combination puts a window outside that, so with many merchants, finding an outage is only tested.
 
 If the list is shorter than `limit`, then the traffic that's in no entry has neither of these:
-- A clear outage of all of it. That's 1,000 failures or more, and twice as many as expected, while the whole window's failure rate has at least doubled.
-- A clear outage of any one label or pair, which also fails ten points more than usual. The rest of that traffic has to have at least as many attempts, usually fail at most 25% of them, and be no more than half a point worse.
+- A clear outage of all of it. That's 1,000 failures or more, and twice as many as expected, whatever the overall rate did.
+- A clear outage of any one label or pair, which also fails ten points more than usual, and whose overall rate has at least doubled. The rest of that traffic has to have at least as many attempts, usually fail at most 25% of them, and be no more than half a point worse.
 
 That doesn't say which entry it gets. NOTES.md begins with the outages, outside those conditions, that are known to get none.
 

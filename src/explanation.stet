@@ -133,11 +133,14 @@ pub fn explain(cells: [Cell], max_causes: Size) -> Explanation {
       and result.leftover >= 0
   }
 
-  // A slice whose traffic grew at its usual failure rate is never blamed.
+  // A label or pair whose traffic grew at its usual failure rate is never blamed.
   claim if succeeds {
-    every cause in result.causes { not is_at_usual_rate(cells, cause.slice) }
+    every cause in result.causes {
+      cause.slice is :everything or not is_at_usual_rate(cells, cause.slice)
+    }
   }
 
+  // Nor is any slice, if each of its cells kept its own rate.
   claim if succeeds {
     every at, cause in result.causes { has_worse_cell(cells, cause.slice, result.causes[..at]) }
   }
@@ -195,7 +198,10 @@ pub fn explain(cells: [Cell], max_causes: Size) -> Explanation {
     }
 
     invariant every cause in causes { cause.slice.is_well_formed() }
-    invariant every cause in causes { not is_at_usual_rate(cells, cause.slice) }
+    invariant every cause in causes {
+      cause.slice is :everything or not is_at_usual_rate(cells, cause.slice)
+    }
+
     invariant every at, cause in causes { has_worse_cell(cells, cause.slice, causes[..at]) }
     invariant every at, cause in causes {
       if cause.slice is :everything { at == causes.size - 1 and unclaimed.is_empty() }

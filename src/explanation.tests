@@ -294,12 +294,6 @@ test "a rise too small to blame on all of the traffic isn't blamed on a label th
   ]) == []
 }
 
-// NOTES.md has an open question about each of these five.
-test "an outage gets no entry if it's the whole window, and the mix keeps the overall rate down" {
-  cells = [cell("upi", (3_500, 10_000), (500, 10_000)), cell("card", (0, 0), (50_000, 100_000))]
-  expect listed(cells) == [] and explain(cells, 5).total.extra_failures() == 3_000
-}
-
 test "an outage gets no entry if it's small beside other traffic that always fails" {
   cells = [
     cell("upi", (3_500, 10_000), (500, 10_000)),
@@ -353,6 +347,11 @@ test "all of the traffic is judged by its present mix, though its overall rate f
   expect entries(new_mix((4_000, 40_000), (3_000, 10_000))) == ["all 50000 7000 4500 2500"]
   expect entries(new_mix((2_000, 40_000), (2_500, 10_000))) == []
   expect entries(new_mix((500, 10_000), (10_000, 40_000))) == []
+}
+
+test "an outage of the whole window is listed, though traffic that failed more has stopped" {
+  cells = [cell("upi", (3_500, 10_000), (500, 10_000)), cell("card", (0, 0), (50_000, 100_000))]
+  expect listed(cells) == ["all 3000"]
 }
 
 // ## Generated traffic

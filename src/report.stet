@@ -79,7 +79,10 @@ spec fn is_missed(cells: [Cell], slice: Slice, entries: [ListedSlice]) -> Bool {
   whole = cells.filter(cell => slice.covers(cell.labels))
   left = cells.filter(cell => slice.covers(cell.labels) and not is_listed(entries, cell.labels))
   rest = cells.filter(cell => not slice.covers(cell.labels) and not is_listed(entries, cell.labels))
-  slice.is_well_formed() and outages.has_doubled(whole) and outages.is_clear(left) and outages.stands_apart(left, rest)
+  slice.is_well_formed()
+    and outages.has_doubled(whole)
+    and outages.is_clear(left)
+    and outages.stands_apart(left, rest)
 }
 
 pub fn of(cells: [Cell], max_slices: Size) -> Report {
@@ -126,12 +129,14 @@ pub fn of(cells: [Cell], max_slices: Size) -> Report {
     }
   }
 
-  // A slice whose traffic grew at its usual failure rate is never blamed.
+  // A label or pair whose traffic grew at its usual failure rate is never blamed.
   claim if succeeds {
-    every entry in result.slices { not is_at_usual_rate(entry.all_cells(cells)) }
+    every entry in result.slices {
+      entry.labels.is_empty() or not is_at_usual_rate(entry.all_cells(cells))
+    }
   }
 
-  // Nor is one where only the mix changed.
+  // Nor is any slice, even all of the traffic, where only the size or the mix changed.
   claim if succeeds {
     every at, entry in result.slices {
       entry.own_cells(cells, result.slices[..at]).any(cell => not baseline.is_no_worse(cell))

@@ -1,5 +1,6 @@
 // Decides which slices got worse. A slice has to pass two tests:
-// - As a whole, its failure rate has risen.
+// - As a whole, its failure rate has risen. All of the traffic is exempt, since a change of mix can
+//   hide its outage, and there's no wider slice to list in its place.
 // - The part of it that no listed slice has claimed has more failures than its cells' usual rates
 //   and chance can account for.
 import ./baseline { Expectation, as_failures, million }
@@ -14,7 +15,7 @@ pub data Suspect { slice: Slice, unclaimed: Tally }
 // The outcome of the first test, which is the same however many slices are listed.
 pub type Shortlist { risen: Set<Slice>, slices_tried: Int }
 
-pub spec fn Shortlist.has(self, slice: Slice) -> Bool { @risen.has(slice) }
+pub spec fn Shortlist.has(self, slice: Slice) -> Bool { slice is :everything or @risen.has(slice) }
 
 pub spec fn is_above_usual(cells: [RatedCell], slice: Slice) -> Bool {
   earlier_attempts = sum_in(cells, slice, rated => rated.cell.history.attempts)
@@ -46,7 +47,7 @@ pub spec fn is_clear_in(cells: [RatedCell], slice: Slice) -> Bool {
 
 pub fn shortlist(cells: [RatedCell]) -> Shortlist {
   claim every slice: Slice {
-    if result.has(slice) { is_above_usual(cells, slice) }
+    if result.has(slice) { slice is :everything or is_above_usual(cells, slice) }
   }
 
   claim every slice: Slice {
@@ -54,14 +55,10 @@ pub fn shortlist(cells: [RatedCell]) -> Shortlist {
   }
 
   var risen = Set<Slice>(), slices_tried = 0
-  all = tallies.total(cells)
-  if has_risen(all.window, all.history) { risen.add(:everything) }
-  proof doubling_shows(cells, :everything, all)
   for done, shape in slices.shapes {
     invariant every slice in risen { is_above_usual(cells, slice) }
     invariant every slice: Slice {
-      if has_doubled_in(cells, slice)
-          and (slice is :everything or slice.is_of_any(slices.shapes[..done])) {
+      if has_doubled_in(cells, slice) and slice.is_of_any(slices.shapes[..done]) {
         risen.has(slice)
       }
     }
@@ -168,11 +165,11 @@ pub fn Shortlist.suspects_in(self, unclaimed: [RatedCell]) -> List<Suspect> {
   suspects
 }
 
-// All of the unclaimed traffic, if it passes the same two tests.
+// All of the unclaimed traffic, if it passes the second test.
 pub fn Shortlist.everything_in(self, unclaimed: Tally) -> Suspect? {
-  claim if @has(:everything) and is_clear(unclaimed, outages.most_cells) { result is not none }
+  claim if is_clear(unclaimed, outages.most_cells) { result is not none }
 
-  if not (@risen.has(:everything) and @stands_out(unclaimed)) { return none }
+  if not @stands_out(unclaimed) { return none }
   Suspect { slice: :everything, unclaimed }
 }
 
