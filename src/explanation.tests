@@ -354,6 +354,36 @@ test "an outage of the whole window is listed, though traffic that failed more h
   expect listed(cells) == ["all 3000"]
 }
 
+// ## Trial payments
+
+// 5.2 fails 35% everywhere, and 5.1 its usual 5%. All of 5.2's history is in one combination.
+fn release_after(trial: (Int, Int)) -> List<Cell> {
+  var cells = List<Cell>()
+  for method in ["upi", "card"] {
+    for bank in ["HDFC", "SBI", "ICICI"] {
+      for (region, merchant) in [("MH", "acme"), ("MH", "bolt"), ("KA", "acme"), ("KA", "bolt")] {
+        words = "{method} {bank} {region} 5.2 {merchant}"
+        history = if words == "upi SBI MH 5.2 acme" { trial } else { (0, 0) }
+        cells.push(cell(words.replace("5.2", "5.1"), (50, 1_000), (50, 1_000)))
+        cells.push(cell(words, (1_400, 4_000), history))
+      }
+    }
+  }
+
+  cells
+}
+
+test "a broken version is named, though it failed one of its two trial payments" {
+  [cause] = explain(release_after((1, 2)), 5).causes else panic("there should be one entry")
+  expect name_of(cause.slice) == "5.2"
+  expect cause.window == Counts { attempts: 96_000, failures: 33_600 }
+  expect 27_500 <= cause.explained <= 27_700
+}
+
+test "a version that failed 7 of 20 earlier payments grew at its usual rate" {
+  expect listed(release_after((7, 20))) == []
+}
+
 // ## Generated traffic
 
 type Choice = Int where 0 <= it <= 2
