@@ -454,6 +454,29 @@ test "growth into new combinations at a label's usual rate is never blamed" {
   expect listed(cells) == []
 }
 
+// A label, or a pair of old labels, is new apart from a few trial payments, and now fails 35%. The
+// trial was in a combination that has no traffic now, so it excuses none of that.
+test "a label or pair that failed one or two of under ten trial payments is judged as a new one" {
+  (place, is_pair) = (each(0..5), each(false, true))
+  (earlier, earlier_failures) = (each(2, 5, 9), each(1, 2))
+  other = (place + 1) % 5
+
+  var cells = List<Cell>()
+  for n in 0..32 {
+    var words = List.filled_by(5, at => "{Dimension.all[at].name}{(n >> at) & 1}")
+    is_hit = words[place].ends_with("1") and (not is_pair or words[other].ends_with("1"))
+    (window, history) = if is_hit { ((350, 1_000), (0, 0)) } else { ((50, 1_000), (200, 4_000)) }
+    cells.push(cell(words.join(" "), window, history))
+  }
+
+  as_new = explain(cells, 5).causes.map(cause => cause.slice)
+  expect as_new.size == 1 and as_new[0].labels().size == if is_pair { 2 } else { 1 }
+
+  cells[31] = Cell { ..cells[31], window: Counts {} }
+  cells[31].history = Counts { attempts: earlier, failures: earlier_failures }
+  expect explain(cells, 5).causes.map(cause => cause.slice) == as_new
+}
+
 // An outage adds the same points to every failure rate, or takes the same share of the payments
 // that would have succeeded.
 type Worsening = by_points | by_share
