@@ -71,7 +71,7 @@ Of the reply's own labels and numbers, where `{}` is an entry too:
 - No failure is claimed twice. An entry's attempts and failures are exactly those that have its labels and are in no entry above it. It explains at least one of those failures, and the rest are its expected ones.
 - The window's attempts and failures are those of all the rows. Explained and leftover failures add up exactly to that total, and so do the extra ones.
 - Expected failures, of the window and of each entry, are what each combination's own earlier rate gives, to a millionth, added and rounded up. Where some combination has too little history for a rate of its own, as it usually will if there are many merchants, it's only proved that they're no fewer than the others give.
-- A label or pair with any history is never listed if its failure rate is no higher than in the earlier weeks, however much its traffic grew. That's the rate of the whole slice, including what it shares with those above. That the pairs which it grew into aren't listed in its place is only tested.
+- A label or pair is never listed if its failure rate is no higher than in the earlier weeks, however much its traffic grew. That holds for any history but one or two failures in under ten attempts. The rate is that of the whole slice, including what it shares with those above. That the pairs which it grew into aren't listed in its place is only tested.
 - Nor is any slice listed, `{}` included, if only its size or mix changed, so that each combination of labels in it, outside the slices above, failed at no more than its own earlier rate.
 - A label or pair is never listed if it has all of the window's attempts, or all that the entries above it leave.
 - There are at most `limit` entries, each has at most two labels, and nothing is listed after `{}`.

@@ -176,6 +176,12 @@ fn to_millionths(failures: F64) -> Millionths {
 // A new app version has no history, and a small merchant has little. Their cells' rates come from
 // what's known of their labels.
 
+// One or two failures in under ten attempts may be only a trial, so they give a slice no usual
+// rate.
+pub fn gives_usual_rate(history: Counts) -> Bool {
+  history.attempts >= 10 or (history.attempts > 0 and history.failures is not 1..=2)
+}
+
 // With fewer earlier attempts than this, a slice's rate says next to nothing.
 pub const enough_for_a_slice = 30
 

@@ -67,7 +67,9 @@ pub spec fn is_at_usual_rate(cells: [Cell], slice: Slice) -> Bool {
   failures = sum_in(cells, slice, cell => cell.window.failures)
   earlier_attempts = sum_in(cells, slice, cell => cell.history.attempts)
   earlier_failures = sum_in(cells, slice, cell => cell.history.failures)
-  earlier_attempts > 0 and failures * earlier_attempts <= earlier_failures * attempts
+  earlier_attempts > 0
+    and not (earlier_attempts < 10 and 1 <= earlier_failures <= 2)
+    and failures * earlier_attempts <= earlier_failures * attempts
 }
 
 // Some of the slice's traffic outside the `earlier` causes got worse, so it isn't only its size or

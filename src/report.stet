@@ -65,12 +65,15 @@ spec fn ListedSlice.leaves_attempts(self, cells: [Cell], above: [ListedSlice]) -
   }
 }
 
-// Together the cells have a usual failure rate, and the window's is no higher.
+// Together the cells have a usual failure rate, and the window's is no higher. One or two failures
+// in under ten attempts don't give them one.
 spec fn is_at_usual_rate(cells: [Cell]) -> Bool {
   earlier_attempts = cells.sum(cell => cell.history.attempts)
+  earlier_failures = cells.sum(cell => cell.history.failures)
   earlier_attempts > 0
+    and not (earlier_attempts < 10 and 1 <= earlier_failures <= 2)
     and cells.sum(cell => cell.window.failures) * earlier_attempts
-      <= cells.sum(cell => cell.history.failures) * cells.sum(cell => cell.window.attempts)
+      <= earlier_failures * cells.sum(cell => cell.window.attempts)
 }
 
 // A label or pair has a clear outage that stands apart, outside all of the `entries`. It isn't

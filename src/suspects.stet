@@ -19,10 +19,10 @@ pub spec fn Shortlist.has(self, slice: Slice) -> Bool { slice is :everything or 
 
 pub spec fn is_above_usual(cells: [RatedCell], slice: Slice) -> Bool {
   earlier_attempts = sum_in(cells, slice, rated => rated.cell.history.attempts)
+  earlier_failures = sum_in(cells, slice, rated => rated.cell.history.failures)
   earlier_attempts == 0
-    or sum_in(cells, slice, rated => rated.cell.window.failures) * earlier_attempts
-      > sum_in(cells, slice, rated => rated.cell.history.failures)
-        * sum_in(cells, slice, rated => rated.cell.window.attempts)
+    or (earlier_attempts < 10 and 1 <= earlier_failures <= 2)
+    or failures_in(cells, slice) * earlier_attempts > earlier_failures * attempts_in(cells, slice)
 }
 
 // The slice has 1,000 failures, and twice its earlier failure rate.
@@ -186,11 +186,11 @@ pub spec fn is_clear(tally: Tally, steps: Int) -> Bool {
     and tally.window.failures * million >= 2 * tally.expected.failures
 }
 
-// A slice with no history, such as a new app version, has no usual rate to excuse it.
+// A slice with no usual rate, such as a new app version, has nothing to excuse it.
 fn has_risen(window: Counts, history: Counts) -> Bool {
   claim if has_doubled(window, history) { result }
 
-  if history.attempts == 0 { return true }
+  if not baseline.gives_usual_rate(history) { return true }
   if i128(window.failures) * history.attempts <= i128(history.failures) * window.attempts {
     return false
   }

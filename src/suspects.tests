@@ -70,6 +70,11 @@ test "with under 30 earlier attempts, any rise will do" {
   expect not rises((6, 100), (2, 29))
 }
 
+test "one or two failures in under ten attempts give a slice no usual rate" {
+  expect rises((1, 100), (1, 2)) and rises((1, 100), (2, 9))
+  expect not rises((1, 100), (3, 9)) and not rises((1, 100), (1, 10))
+}
+
 test "a slice with no attempts in the window doesn't count as tried" {
   rated = tallies.rate([cell("upi", (5, 100), (5, 100)), cell("card", (0, 0), (5, 100))])
   expect shortlist(rated).slices_tried == 15
