@@ -354,6 +354,44 @@ test "an outage of the whole window is listed, though traffic that failed more h
   expect listed(cells) == ["all 3000"]
 }
 
+// ## Rollouts
+
+// Each bank failed 10% on 5.1. Now four fifths of its traffic has the labels `moved_to` instead.
+fn rollout(percent_failing: fn(Labels) -> Int, moved_to: Str = "5.2 acme") -> List<Cell> {
+  var cells = List<Cell>()
+  for bank in ["SBI", "HDFC", "ICICI"] {
+    cells.push(cell("upi {bank}", (0, 20_000), (10_000, 100_000)))
+    cells.push(cell("upi {bank} MH {moved_to}", (0, 80_000), (0, 0)))
+  }
+
+  failing(cells, percent_failing)
+}
+
+fn failing(take cells: List<Cell>, percent: fn(Labels) -> Int) -> List<Cell> {
+  for edit each in cells {
+    each.window.failures = each.window.attempts * percent(each.labels) / 100
+  }
+
+  cells
+}
+
+test "a bank's outage isn't blamed on its old app version during a rollout" {
+  expect entries(rollout(labels => if labels.bank == "SBI" { 14 } else { 10 }))
+    == ["SBI 100000 14000 10000 4000"]
+}
+
+test "an outage of everything is found during a rollout" {
+  expect entries(rollout(_ => 14)) == ["all 300000 42000 30000 12000"]
+  expect entries(rollout(_ => 10)) == []
+}
+
+test "a new version has the ordinary margin, and a new merchant a margin of half" {
+  expect entries(rollout(labels => if labels.app_version == "5.2" { 14 } else { 10 }))
+    == ["5.2 240000 33600 24000 9600"]
+  expect entries(rollout(labels => if labels.merchant == "bolt" { 14 } else { 10 }, "5.1 bolt"))
+    == []
+}
+
 // ## Trial payments
 
 // 5.2 fails 35% everywhere, and 5.1 its usual 5%. All of 5.2's history is in one combination.
