@@ -392,6 +392,57 @@ test "a new version has the ordinary margin, and a new merchant a margin of half
     == []
 }
 
+// The grid on 5.1, where 10% usually fail, and `percent` of the traffic moves to 5.2. The first
+// combination had the `trial` payments on 5.2.
+fn moved_grid(percent: Int, trial: (Int, Int)) -> List<Cell> {
+  var cells = List<Cell>()
+  for n in 0..16 {
+    words = "method{n & 1} bank{(n >> 1) & 1} region{(n >> 2) & 1} 5.1 merchant{n >> 3}"
+    cells.push(cell(words, (0, 200 * (100 - percent)), (2_000, 20_000)))
+    history = if n == 0 { trial } else { (0, 0) }
+    cells.push(cell(words.replace("5.1", "5.2"), (0, 200 * percent), history))
+  }
+
+  cells
+}
+
+// `name` is as `name_of` gives it.
+fn is_in(name: Str, labels: Labels) -> Bool {
+  name == "all"
+    or name.split('+').all(value => Dimension.all.any(each => each.value_in(labels) == value))
+}
+
+test "a mild outage is named whole, however far a rollout has got, and whatever its trial showed" {
+  name = each("all", "method1", "bank0", "region1", "merchant0", "method1+bank1")
+  percent = each(20, 80, 100)
+  trial = each((0, 0), (0, 2), (0, 20), (2, 20), (1, 50), (4, 50))
+
+  // That history's own chance is wider than the rise.
+  if name == "all" and trial.1 >= 30 { return }
+
+  cells = failing(moved_grid(percent, trial), labels => if is_in(name, labels) { 14 } else { 10 })
+  expect listed(cells) == ["{name} {cells.count(each => is_in(name, each.labels)) * 400}"]
+}
+
+test "a version that's rolling out in one region has the ordinary margin there" {
+  (percent, names) = each((10, List<Text>()), (14, ["SBI 4000"]))
+  var cells =
+    rollout(labels => if labels.bank == "SBI" and labels.region == "MH" { percent } else { 10 })
+  cells.push(cell("upi Axis KA 5.2", (30_000, 300_000), (30_000, 300_000)))
+  expect listed(cells) == names
+}
+
+test "a rollout isn't blamed for a rise that chance in a short history could give" {
+  (older, trial) = each(((7, 100), (0, 0)), ((3, 50), (0, 0)), ((1_000, 10_000), (10, 100)))
+  expect listed([
+    cell("upi SBI MH 5.1", (0, 0), older),
+    cell("upi SBI MH 5.2", (11_200, 80_000), (0, 0)),
+    cell("upi HDFC MH 5.1", (0, 0), older),
+    cell("upi HDFC MH 5.2", (0, 0), trial),
+    cell("card Axis KA 5.1 bolt", (1_000, 10_000), (1_000, 10_000)),
+  ]) == []
+}
+
 // ## Trial payments
 
 // 5.2 fails 35% everywhere, and 5.1 its usual 5%. All of 5.2's history is in one combination.
@@ -471,13 +522,34 @@ test "growth at the usual rates is never blamed" (first: Drawn, others: List<(Dr
   expect listed(cells) == []
 }
 
-// One label's earlier attempts were all in one combination, and now it's in every other. Five
-// failures are enough to show that it fails more than the rest.
+// Each combination has a rate of its own, which its labels may give no sign of.
+test "a move to a new version at the usual rates is never blamed" (
+  first: Drawn,
+  others: List<(Drawn, u8, u8)>,
+) {
+  var cells = List<Cell>(), seen = Set<Text>()
+  for (drawn, stayed, moved) in [(first, u8(0), u8(200))] + others {
+    [method, bank, region, _, merchant] = drawn.labels
+    words = "{method} {bank} {region} 5.1 {merchant}"
+    if not seen.add(words) { continue }
+    earlier = Int(drawn.earlier) + 1
+    failures = earlier * drawn.earlier_rate / 100
+    cells.push(cell(words, (failures * stayed, earlier * stayed), (failures, earlier)))
+    cells.push(cell(words.replace("5.1", "5.2"), (failures * moved, earlier * moved), (0, 0)))
+  }
+
+  expect listed(cells) == []
+  if cells.all(each => each.history.attempts == 0 or each.history.attempts >= 100) {
+    expect explain(cells, 5).total.extra_failures() == 0
+  }
+}
+
+// One label's earlier attempts were all in one combination, and now it's in every other.
 test "growth into new combinations at a label's usual rate is never blamed" {
-  (place, others_percent) = (each(0..5), each(1, 2, 5))
-  (earlier, percent) = (each(10, 20, 25, 30, 50, 100, 1_000), each(20, 40, 60, 100))
+  (place, others_percent) = (each(0..5), each(1, 2, 5, 12))
+  (earlier, percent) = (each(10, 20, 25, 30, 50, 100, 1_000), each(10, 20, 40, 60, 100))
   (attempts, earlier_failures) = (each(100, 10_000), earlier * percent / 100)
-  if earlier_failures < 5 { return }
+  if earlier_failures * 100 != earlier * percent { return }
 
   var cells = List<Cell>()
   for at, usual in grid(_ => 0) {
@@ -650,6 +722,14 @@ test "a bank's outage is found while a new app version rolls out" {
   }) == every_time("SBI")
 }
 
+test "a mild outage is found in noise while a new app version rolls out" {
+  (name, share) = each(("all", 0.035), ("SBI", 0.055), ("5.2", 0.035))
+  expect names_in_each_company(labels => Change {
+    ..outage(is_in(name, labels), share),
+    earlier_traffic: if labels.app_version == "5.2" { 0.0 } else { 1.0 },
+  }) == every_time(name)
+}
+
 test "a rough estimate doesn't get a label blamed for an outage of all of the traffic" {
   (share, is_sale) = (each(0.05, 0.3), each(false, true))
   names = names_in_each_company(labels => {
@@ -704,11 +784,8 @@ test "an outage is named among many merchants, though most combinations have no 
     ("merchant3", 0.25),
     ("method0+bank0", 0.15),
   )
-  wanted = name.split('+').list()
-  expect names_among_many_merchants(labels => {
-    is_hit = wanted.all(value => Dimension.all.any(each => each.value_in(labels) == value))
-    outage(name == "all" or is_hit, share)
-  }) == Set.of([Text(name)])
+  expect names_among_many_merchants(labels => outage(is_in(name, labels), share))
+    == Set.of([Text(name)])
 }
 
 test "noise, growth and a sale are not blamed among many merchants" {
