@@ -3,7 +3,6 @@
 ## Open questions
 - **Should a slice be listed if all other traffic always fails?** That traffic can't show whether it was spared, so the slice isn't named. If its extra failures are also under `{}`'s margin, there's no entry.
 - **Should one very uncertain combination be able to hide an outage of everything?** Say all rates go from 5% to 15%, and most of the window is a combination that grew from 100 attempts to 300,000. Its usual rate is so uncertain that `{}` is within chance, so 34,000 extra failures get no entry. The alternative is to judge `{}` without such combinations.
-- **Should a new app version be expected to fail as the old ones did?** Today its traffic has a margin of half. So in the week of a rollout, a bank that goes from 10% to 14.5% gets no entry, however many payments it has. A smaller margin would find that, and would blame a new version or merchant for less.
 - **Is it "alike" if every failure rate is multiplied, as when they all triple?** Today alike means the same added points, or the same share of the payments that would have succeeded. So a bank that goes from 10% to 30% while the rest go from 3% to 9% is listed before `{}`.
 - **What if an outage spares one label and hits more than ten others about equally, such as every merchant but one?** No reply can list them all, so it's `{}`, unless they're clearly worse than the rest. Ten or fewer are named.
 
@@ -26,15 +25,18 @@
 - Counts are never deleted.
 - Weeks are 168 hours apart, since India's clocks don't change. The earlier weeks are pooled, so an outage in one of them counts as usual.
 - Each combination of all five labels is expected to fail at its own earlier rate, if it has 100 earlier attempts or as many as in the window. Otherwise its rate is estimated from its labels' histories.
+- An app version is rolling out if it has under 30 earlier attempts, or has more than doubled its share. So is a combination with 30 attempts that has more than doubled its share of those that differ only by version. If it has no rate of its own, it takes the pooled rate of the other versions on the same method, bank, region and merchant, where they have that much history.
+- Such a version's own history only moves that rate if it has 30 attempts, and is three standard deviations from the other versions'. The margin is then at least half of that difference, and four standard errors of that history.
 - A slice is listed only if its extra failures exceed a margin plus what chance allows for the number of slices tried. The margin is a tenth of its expected failures.
-- The margin is at least half for a rough estimate. That's one for a combination that has 30 attempts, a label with under 30 earlier attempts, or a label or pair that has more than doubled its share of the traffic. The pair also needs 30 attempts.
+- The margin is at least half for a rough estimate. That's one for a combination that has 30 attempts, a label with under 30 earlier attempts, or a label or pair that has more than doubled its share of the traffic. The pair also needs 30 attempts. An app version and its pairs never make an estimate rough, and a rate that's taken from other versions isn't.
+- A version that's rolling out, or a label with under 30 earlier attempts that now has 30 and more than twice its share, may fail at up to its own usual rate without any of it being blamed. That's added to the margin of its estimates, with two standard deviations if it has 30 earlier attempts.
 - A label or pair with 30 or more earlier attempts also needs its overall failure rate to have risen by two standard deviations. With fewer, any rise will do.
 - `{}` has to pass its margin and chance, against what its present mix would usually give. Its overall rate needn't have risen.
 - The traffic outside a slice is spared if it isn't too thin, and its own rise is within a tenth of the slice's, plus two standard deviations. Up to ten slices of the same dimensions, or ten single labels, are also judged together, by the traffic outside all of them.
 - A slice is hit clearly harder if it would still pass its margin and chance with the rise outside it counted as usual. So against 35% elsewhere, where 5% is usual, it takes 38.5% plus chance, or about 43% with 10,000 attempts on each side.
 - If the outside's usual rate is estimated, it has to differ from the slice by half its own margin too, unless its measured cells are enough to tell.
 - A combination with a short history is excused failures up to its own earlier rate. So are all of a label's, if its short history has clearly more failures than similar traffic did, which takes at least three. Excused failures are no sign that it was spared.
-- A label with no history, such as a new app version or merchant, has no usual rate. Nor has a label or pair with one or two failures in under ten earlier attempts. It's blamed if it fails much more than similar traffic did.
+- A label with no history, such as a new app version or merchant, has no usual rate. Nor has a label or pair with one or two failures in under ten earlier attempts. It's blamed if it fails clearly more than similar traffic did.
 - A single label gives way to two or three of its pairs if together they rank a tenth higher, as when more than a tenth of its traffic is healthy. Among equals, single labels come before pairs, in the order method, bank, region, app version, merchant.
 - Expected failures are rounded up to a whole number.
 - A merchant's explanation uses only their own history. Asking about another merchant gets 403.

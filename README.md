@@ -45,6 +45,10 @@ A label or pair is only listed if other traffic was spared, or if it was hit cle
 
 **Traffic that's too thin to tell doesn't count as spared,** so the entry is `{}`. The traffic outside a slice is too thin unless its failures are at least three standard deviations below what the slice's rise would have given it. For a rise from 5% to 35%, that takes about 40 attempts.
 
+### During a rollout
+
+A new app version is expected to fail as the older ones did on the same method, bank, region and merchant. Its being new, or gaining share, doesn't widen the ordinary margin of a tenth, though chance in a short history still counts. Other new labels have a margin of half.
+
 ## Routes
 
 | Route | Who | What it does |
@@ -98,7 +102,7 @@ Of the steps around the explanation:
 ### Only tested
 
 - Which slice is named, the ranking, smaller outages, and windows with a short history. So are the rules that noise isn't blamed, and that no label or pair is blamed when all of the traffic gets worse alike. The tests use worked examples, the edges of the thresholds, and randomly drawn traffic with planted outages, for six merchants and for 1,000.
-- The estimated rate of a combination that has little history.
+- The estimated rate of a combination that has little history, including a new app version's. So is the rule that nothing is blamed when traffic moves to a new version at its usual rates.
 - The SQL that saves counts, picks out the window and the earlier weeks, and adds them up. Drawn uploads and questions are compared with a plain list.
 - That a question reads only the counts in its own hours, however many others are stored.
 - That a token leads to the right account, and who may call what.

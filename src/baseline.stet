@@ -1,5 +1,7 @@
 // Works out how many failures each cell would have had at its usual rate. Every cell is judged by
 // its own rate, so a shift toward traffic that always fails more creates no extra failures.
+part rollouts
+
 import ./outages { most_attempts }
 import ./slices { Shape, SliceKey }
 import ./traffic { Cell, Counts }
@@ -135,12 +137,18 @@ fn expectation_of(cell: Cell, estimate: Estimate) -> Expectation {
     failures = max(failures, excusable)
   }
 
+  // So does the short history of the older versions that it has moved from.
+  by_older = min(estimate.older_excusable * F64(window.attempts), F64(window.failures))
+  failures = max(failures, to_millionths(by_older))
+
   // A large cell may fail in a way that its labels don't show, and no others cancel that out.
-  error = max(estimate.error, if window.attempts < enough_for_a_slice { 0.0 } else { rough_error })
+  is_rough = window.attempts >= enough_for_a_slice and estimate.older_growth is none
+  error = max(estimate.error, if is_rough { rough_error } else { 0.0 })
   Expectation {
     failures,
     margin: max(as_failures(failures) * error, F64(window.attempts) * estimate.least_margin),
-    variance: count_variance(window, failures) + as_failures(estimated) * estimate.growth,
+    variance: count_variance(window, failures) * (1.0 + (estimate.older_growth else 0.0))
+      + as_failures(estimated) * estimate.growth,
     excused: as_failures(failures - estimated),
   }
 }
@@ -174,7 +182,7 @@ fn to_millionths(failures: F64) -> Millionths {
 
 // ## Estimates
 // A new app version has no history, and a small merchant has little. Their cells' rates come from
-// what's known of their labels.
+// what's known of their labels, or from the older versions (rollouts.stet).
 
 // One or two failures in under ten attempts may be only a trial, so they give a slice no usual
 // rate.
@@ -197,15 +205,36 @@ data Estimate {
 
   growth: F64 = 0.0,  // The most attempts that one of its steady labels has for each earlier one.
   excusable: F64 = 0.0,  // The highest rate that one of its labels' short histories excuses.
+  version: Version = Version {},
+
+  // If `rate` was measured on older versions, how many times their history it's stretched over.
+  older_growth: F64? = none,
+  older_excusable: F64 = 0.0,  // Their rate, if their history is too short for that.
 }
 
-// A slice's traffic, and the earlier failures that the estimates so far would have given it.
-data Fit { window: Counts = Counts {}, history: Counts = Counts {}, predicted: F64 = 0.0 }
+// A slice's traffic, and the failures that the estimates so far would give it: `predicted` in the
+// earlier weeks, and `expected` in the window.
+data Fit {
+  window: Counts = Counts {},
+  history: Counts = Counts {},
+  predicted: F64 = 0.0,
+  expected: F64 = 0.0,
+}
+
+fn Fit.add(edit self, cell: Cell, rate: F64) {
+  @window = @window.plus(cell.window)
+  @history = @history.plus(cell.history)
+  @predicted += rate * F64(cell.history.attempts)
+  @expected += rate * F64(cell.window.attempts)
+}
 
 // The slice has more than twice its earlier share of the traffic. `growth` is that of all of it.
 fn Fit.has_surged(self, growth: F64) -> Bool {
   F64(@window.attempts) > 2.0 * growth * F64(@history.attempts)
 }
+
+// Four standard errors of the slice's earlier rate, as a share of it.
+fn Fit.four_errors(self) -> F64 { 4.0 / (F64(@history.failures) + 1.0).sqrt() }
 
 // A short history moves an estimate too little, or not at all. So if it has clearly more failures
 // than predicted, it excuses failures as a cell's does: up to its own rate, and what happened.
@@ -215,6 +244,22 @@ fn Fit.excusable_rate(self) -> F64 {
   is_clearly_worse = failures - @predicted > 2.0 * ((failures + @predicted) / 2.0).sqrt()
   if not (is_short and is_clearly_worse and @window.attempts > 0) { return 0.0 }
   min(failures / F64(@history.attempts), F64(@window.failures) / F64(@window.attempts))
+}
+
+// How far the slice is above its estimates, as a share of them, while at a rate that its own
+// history accounts for. The slice can't be blamed for that much, so its parts mustn't be either.
+fn Fit.usual_excess(self) -> F64 {
+  if not gives_usual_rate(@history) or @expected <= 0.0 { return 0.0 }
+
+  // This many more are the two standard deviations by which a slice's overall rate has to rise.
+  var failures = F64(@history.failures)
+  if @history.attempts >= enough_for_a_slice { failures += 1.0 + (1.0 + 4.0 * failures).sqrt() }
+
+  usual = failures * F64(@window.attempts) / F64(@history.attempts)
+  excess = min(usual, F64(@window.failures)) / @expected - 1.0
+
+  // A history that was in riskier traffic accounts for less.
+  if @predicted > 0.0 { min(excess, failures / @predicted - 1.0) } else { excess }
 }
 
 // Labels that go together settle in a few rounds. The limit bounds the time that it can take.
@@ -229,10 +274,12 @@ fn estimate_rates(cells: [Cell]) -> List<Estimate> {
   rate = F64(failures) / earlier_attempts
   var estimates = List.filled(cells.size, Estimate { rate })
   singles = slices.shapes.filter(shape => shape.second is none)
+  older = older_versions(cells)
   for shape in singles {
+    if has_version(shape) { judge_versions(cells, older, edit estimates, growth) }
     fits = fits_by_slice(cells, estimates, shape)
     for at, cell in cells {
-      estimates[at].fit_label(fits[shape.key_of(cell.labels)], growth)
+      estimates[at].fit_label(shape, fits[shape.key_of(cell.labels)], growth)
     }
   }
 
@@ -241,12 +288,11 @@ fn estimate_rates(cells: [Cell]) -> List<Estimate> {
     var is_settled = true
     for shape in singles {
       fits = fits_by_slice(cells, estimates, shape)
-      if fits.any((_, fit) => (fit.factor(later_smoothing) - 1.0).abs() >= drift) {
-        is_settled = false
-      }
-
       for at, cell in cells {
-        estimates[at].scale(fits[shape.key_of(cell.labels)].factor(later_smoothing))
+        if estimates[at].version.ignores(shape) { continue }
+        factor = fits[shape.key_of(cell.labels)].factor(later_smoothing)
+        if (factor - 1.0).abs() >= drift { is_settled = false }
+        estimates[at].scale(factor)
       }
     }
 
@@ -256,7 +302,16 @@ fn estimate_rates(cells: [Cell]) -> List<Estimate> {
   for shape in slices.shapes.filter(shape => shape.second is not none) {
     fits = fits_by_slice(cells, estimates, shape)
     for at, cell in cells {
-      estimates[at].fit_pair(fits[shape.key_of(cell.labels)], growth)
+      estimates[at].fit_pair(shape, fits[shape.key_of(cell.labels)], growth)
+    }
+  }
+
+  for at, cell in cells { estimates[at].follow(older[at], cell) }
+
+  for shape in singles {
+    fits = fits_by_slice(cells, estimates, shape)
+    for at, cell in cells {
+      estimates[at].allow_usual_rate(shape, fits[shape.key_of(cell.labels)], growth)
     }
   }
 
@@ -266,10 +321,7 @@ fn estimate_rates(cells: [Cell]) -> List<Estimate> {
 fn fits_by_slice(cells: [Cell], estimates: [Estimate], shape: Shape) -> Map<SliceKey, Fit> {
   var fits = Map<SliceKey, Fit>()
   for at, cell in cells {
-    edit fit = fits.get_or_insert(shape.key_of(cell.labels), Fit {})
-    fit.window = fit.window.plus(cell.window)
-    fit.history = fit.history.plus(cell.history)
-    fit.predicted += estimates[at].rate * F64(cell.history.attempts)
+    fits.get_or_insert(shape.key_of(cell.labels), Fit {}).add(cell, estimates[at].rate)
   }
 
   fits
@@ -289,24 +341,37 @@ fn Estimate.scale(edit self, factor: F64) { @rate = min(@rate * factor, 1.0) }
 
 // The errors of many small labels cancel out while each keeps its share of the traffic, so they
 // count as chance. If one surges, all of its cells share its error, and that needs a margin.
-fn Estimate.fit_label(edit self, fit: Fit, growth: F64) {
-  @scale(fit.factor(smoothing: 1.0))
+fn Estimate.fit_label(edit self, shape: Shape, fit: Fit, growth: F64) {
+  if not @version.ignores(shape) { @scale(fit.factor(smoothing: 1.0)) }
   @excusable = max(@excusable, fit.excusable_rate())
-  if fit.history.attempts < enough_for_a_slice {
+  if has_version(shape) and @version.is_rolling_out {
+    @error = max(@error, @version.error)
+  } else if fit.history.attempts < enough_for_a_slice {
     @error = max(@error, rough_error)
   } else if fit.has_surged(growth) {
-    four_errors = 4.0 / (F64(fit.history.failures) + 1.0).sqrt()
-    @error = max(@error, max(four_errors, rough_error))
-    @least_margin = max(@least_margin, @rate * four_errors)
+    @error = max(@error, max(fit.four_errors(), rough_error))
+    @least_margin = max(@least_margin, @rate * fit.four_errors())
   } else {
     @growth = max(@growth, F64(fit.window.attempts) / F64(fit.history.attempts))
   }
 }
 
 // A pair with only a few attempts often doubles its share by chance.
-fn Estimate.fit_pair(edit self, fit: Fit, growth: F64) {
-  @scale(fit.factor(later_smoothing))
-  if fit.window.attempts >= enough_for_a_slice and fit.has_surged(growth) {
+fn Estimate.fit_pair(edit self, shape: Shape, fit: Fit, growth: F64) {
+  if not @version.ignores(shape) { @scale(fit.factor(later_smoothing)) }
+  if not has_version(shape)
+      and fit.window.attempts >= enough_for_a_slice
+      and fit.has_surged(growth) {
     @error = max(@error, rough_error)
+  }
+}
+
+// A version that's rolling out, or a label that has outgrown a short history, may usually fail more
+// than its estimates say.
+fn Estimate.allow_usual_rate(edit self, shape: Shape, fit: Fit, growth: F64) {
+  has_outgrown =
+    fit.history.attempts < enough_for_a_slice <= fit.window.attempts and fit.has_surged(growth)
+  if has_outgrown or (has_version(shape) and @version.is_rolling_out) {
+    @error = max(@error, fit.usual_excess() * (1.0 + drift))
   }
 }

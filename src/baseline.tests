@@ -24,6 +24,33 @@ test "a new app version is expected to fail as its other labels do" {
   expect expected[2].round() == 50.0 and expected[3].round() == 200.0
 }
 
+// 5.1 fails 5%, apart from 30% at SBI in KA. 5.2 had the `trial` payments at HDFC in MH.
+fn on_new_version(words: Str, trial: (Int, Int)) -> Expectation {
+  expectations([
+    cell(words, (3_000, 10_000), (0, 0)),
+    cell("upi HDFC MH 5.2", (0, 0), trial),
+    cell("upi HDFC MH 5.1", (0, 0), (5_000, 100_000)),
+    cell("upi HDFC KA 5.1", (0, 0), (5_000, 100_000)),
+    cell("upi SBI MH 5.1", (0, 0), (5_000, 100_000)),
+    cell("upi SBI KA 5.1", (0, 0), (30_000, 100_000)),
+  ])[0]
+}
+
+test "a new version follows the older ones on its other labels, unless its trial clearly differs" {
+  for trial in [(0, 0), (1, 100), (12, 100)] {
+    expect on_new_version("upi SBI KA 5.2", trial).failures == 3_000 * million
+  }
+
+  expect on_new_version("upi SBI KA 5.2", (30, 100)).failures > 4_000 * million
+  expect on_new_version("upi SBI KA 5.2", (10, 1_000)).failures < 2_000 * million
+}
+
+test "a new version's margin is a tenth, unless the older ones don't have its other labels" {
+  expect on_new_version("upi SBI KA 5.2", (0, 0)).margin.round() == 300.0
+  unseen = on_new_version("card SBI KA 5.2", (0, 0))
+  expect unseen.margin == as_failures(unseen.failures) / 2.0
+}
+
 test "a label that usually fails more carries that into a new combination" {
   expected = expected_failures([
     cell("upi HDFC MH", (0, 0), (5_000, 100_000)),

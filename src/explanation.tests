@@ -310,16 +310,6 @@ test "an outage gets no entry if most of the window is one combination that grew
   expect listed(cells) == [] and explain(cells, 5).total.extra_failures() == 34_000
 }
 
-test "a bank's outage gets no entry if it's mild, and its traffic is on a new app version" {
-  var cells = List<Cell>()
-  for (bank, failures) in [("HDFC", 10_000), ("SBI", 14_500)] {
-    cells.push(cell("upi {bank} MH 5.1", (0, 0), (40_000, 400_000)))
-    cells.push(cell("upi {bank} MH 5.2", (failures, 100_000), (0, 0)))
-  }
-
-  expect listed(cells) == [] and explain(cells, 5).total.extra_failures() == 4_500
-}
-
 test "one failure in two earlier attempts excuses that combination, and no other" {
   healthy = cell("upi HDFC MH 5.1", (500, 10_000), (2_000, 40_000))
   tried = cell("upi HDFC MH 5.2", (4_500, 10_000), (1, 2))
@@ -378,6 +368,16 @@ fn failing(take cells: List<Cell>, percent: fn(Labels) -> Int) -> List<Cell> {
 test "a bank's outage isn't blamed on its old app version during a rollout" {
   expect entries(rollout(labels => if labels.bank == "SBI" { 14 } else { 10 }))
     == ["SBI 100000 14000 10000 4000"]
+}
+
+test "a bank's mild outage is found when all of its traffic is on a new app version" {
+  var cells = List<Cell>()
+  for (bank, failures) in [("HDFC", 10_000), ("SBI", 14_500)] {
+    cells.push(cell("upi {bank} MH 5.1", (0, 0), (40_000, 400_000)))
+    cells.push(cell("upi {bank} MH 5.2", (failures, 100_000), (0, 0)))
+  }
+
+  expect listed(cells) == ["SBI 4500"]
 }
 
 test "an outage of everything is found during a rollout" {

@@ -42,10 +42,11 @@ test "a large slice has to fail a tenth more than usual, beyond chance" {
   expect suspect_names([cell("upi", (55_900, 1_000_000), history)]) != []
 }
 
-test "a slice with no history has to fail half as much again as its estimate, beyond chance" {
+test "a new merchant has to fail half as much again as its estimate, and a new version a tenth" {
+  (name, words, enough) = each(("bolt", "5.1 bolt", 7_800), ("5.2", "5.2 acme", 5_800))
   before = cell("upi HDFC MH 5.1", (0, 0), (50_000, 1_000_000))
-  expect suspect_names([before, cell("upi HDFC MH 5.2", (7_700, 100_000), (0, 0))]) == []
-  expect suspect_names([before, cell("upi HDFC MH 5.2", (7_800, 100_000), (0, 0))]).has("5.2")
+  expect suspect_names([before, cell("upi HDFC MH {words}", (enough - 100, 100_000), (0, 0))]) == []
+  expect suspect_names([before, cell("upi HDFC MH {words}", (enough, 100_000), (0, 0))]).has(name)
 }
 
 test "no window has enough slices for z to reach its cap" {
