@@ -443,6 +443,35 @@ test "a rollout isn't blamed for a rise that chance in a short history could giv
   ]) == []
 }
 
+// ## Sales
+
+// All of it usually fails 5%. bolt has grown from 100 attempts at each bank to 150,000.
+fn bolt_sale(percent_failing: fn(Labels) -> Int) -> List<Cell> {
+  var cells = List<Cell>()
+  for bank in ["SBI", "HDFC"] {
+    cells.push(cell("upi {bank}", (0, 20_000), (1_000, 20_000)))
+    cells.push(cell("upi {bank} MH 5.1 bolt", (0, 150_000), (5, 100)))
+  }
+
+  failing(cells, percent_failing)
+}
+
+test "a sale doesn't hide an outage of everything" {
+  expect entries(bolt_sale(_ => 10)) == ["all 340000 34000 17000 17000"]
+}
+
+test "a sale doesn't hide a bank's outage" {
+  expect entries(bolt_sale(labels => if labels.bank == "SBI" { 10 } else { 5 }))
+    == ["SBI 170000 17000 8500 8500"]
+}
+
+test "a sale isn't blamed for a rise of its own within chance, or for an outage that spared it" {
+  expect entries(bolt_sale(_ => 5)) == []
+  expect entries(bolt_sale(labels => if labels.merchant == "bolt" { 7 } else { 5 })) == []
+  expect entries(bolt_sale(labels => if labels.merchant == "acme" { 10 } else { 5 }))
+    == ["acme 40000 4000 2000 2000"]
+}
+
 // ## Trial payments
 
 // 5.2 fails 35% everywhere, and 5.1 its usual 5%. All of 5.2's history is in one combination.
