@@ -418,7 +418,7 @@ test "a mild outage is named whole, however far a rollout has got, and whatever 
   trial = each((0, 0), (0, 2), (0, 20), (2, 20), (1, 50), (4, 50))
 
   // That history's own chance is wider than the rise.
-  if name == "all" and trial.1 >= 30 { return }
+  if name == "all" and trial.1 >= 30 and percent == 100 { return }
 
   cells = failing(moved_grid(percent, trial), labels => if is_in(name, labels) { 14 } else { 10 })
   expect listed(cells) == ["{name} {cells.count(each => is_in(name, each.labels)) * 400}"]
@@ -470,6 +470,64 @@ test "a sale isn't blamed for a rise of its own within chance, or for an outage 
   expect entries(bolt_sale(labels => if labels.merchant == "bolt" { 7 } else { 5 })) == []
   expect entries(bolt_sale(labels => if labels.merchant == "acme" { 10 } else { 5 }))
     == ["acme 40000 4000 2000 2000"]
+}
+
+// Five merchants have steady traffic. Most of the window has the labels `surge`, with this history
+// at each bank and method. All of it usually fails 5%.
+fn beside_surge(surge: Str, history: (Int, Int)) -> List<Cell> {
+  var cells = List<Cell>()
+  for method in ["upi", "card"] {
+    for bank in ["SBI", "HDFC", "ICICI"] {
+      for merchant in 0..5 {
+        cells.push(cell("{method} {bank} MH 5.1 m{merchant}", (0, 4_000), (800, 16_000)))
+      }
+
+      cells.push(cell("{method} {bank} {surge}", (0, 150_000), history))
+    }
+  }
+
+  cells
+}
+
+fn names(cells: [Cell]) -> List<Text> {
+  explain(cells, 5).causes.map(cause => name_of(cause.slice))
+}
+
+test "an outage is named whole, whatever new or surging traffic it hit too" {
+  name = each("all", "SBI", "upi", "upi+SBI")
+  surge = each("MH 5.1 bolt", "AS 5.1 m0", "MH 5.2 m0", "MH 5.2 bolt")
+  history = each((0, 0), (1, 2), (1, 20), (3, 50), (3, 100), (7, 100), (50, 1_000))
+  percent = each(8, 10, 35)
+  cells =
+    failing(beside_surge(surge, history), labels => if is_in(name, labels) { percent } else { 5 })
+  expect names(cells) == [name]
+}
+
+test "an outage isn't widened to new or surging traffic that it spared" {
+  name = each("m1", "SBI+m1", "SBI+MH")
+  history = each((0, 0), (1, 20), (5, 100), (50, 1_000))
+  cells = beside_surge("AS 5.1 bolt", history)
+  expect names(failing(cells, labels => if is_in(name, labels) { 10 } else { 5 })) == [name]
+}
+
+test "two banks' outages are both named whole during a sale" {
+  cells = beside_surge("MH 5.1 bolt", (5, 100))
+  expect listed(failing(cells, labels => if labels.bank == "ICICI" { 5 } else { 10 }))
+    == ["SBI 17000", "HDFC 17000"]
+}
+
+test "a sale that's hit clearly harder than its bank keeps its own entry" {
+  expect names(bolt_sale(labels => {
+    if labels.bank != "SBI" { 5 } else if labels.merchant == "bolt" { 60 } else { 10 }
+  })) == ["SBI+bolt", "SBI"]
+}
+
+test "of two labels with the same well-known traffic, the one that has the sale is named" {
+  expect listed([
+    cell("upi HDFC MH 5.1 acme", (1_000, 20_000), (1_000, 20_000)),
+    cell("card SBI MH 5.1 chai", (2_000, 20_000), (1_000, 20_000)),
+    cell("upi SBI MH 5.1 bolt", (15_000, 150_000), (5, 100)),
+  ]) == ["SBI 8500"]
 }
 
 // ## Trial payments
@@ -778,6 +836,22 @@ fn sale(change: Change) -> Change {
   Change { ..change, traffic: 20.0, earlier_traffic: 0.01, usual_risk: 4.0 }
 }
 
+test "a bank's outage is named whole in noise, during a sale or after a small trial" {
+  is_sale = each(false, true)
+  expect names_in_each_company(labels => {
+    change = outage(labels.bank == "SBI", 0.1)
+    if is_sale and labels.merchant == "fab" {
+      return Change { ..change, traffic: 40.0, earlier_traffic: 0.01 }
+    }
+
+    if not is_sale and labels.app_version == "5.2" {
+      return Change { ..change, earlier_traffic: 0.002 }
+    }
+
+    change
+  }) == every_time("SBI")
+}
+
 test "a merchant's outage is found beside a sale whose usual rate is a rough estimate" {
   expect names_in_each_company(labels => {
     if labels.merchant == "fab" { sale(Change {}) } else { outage(labels.merchant == "acme", 0.1) }
@@ -815,6 +889,15 @@ test "an outage is named among many merchants, though most combinations have no 
   )
   expect names_among_many_merchants(labels => outage(is_in(name, labels), share))
     == Set.of([Text(name)])
+}
+
+test "an outage is named among many merchants, though one's sale has most of the traffic" {
+  set_time_limit(120s)
+  name = each("all", "bank0")
+  expect names_among_many_merchants(labels => Change {
+    ..outage(is_in(name, labels), 0.1),
+    traffic: if labels.merchant == "merchant100" { 1_500.0 } else { 1.0 },
+  }) == Set.of([Text(name)])
 }
 
 test "noise, growth and a sale are not blamed among many merchants" {
