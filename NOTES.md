@@ -2,7 +2,6 @@
 
 ## Open questions
 - **Should a slice be listed if all other traffic always fails?** That traffic can't show whether it was spared, so the slice isn't named. If its extra failures are also under `{}`'s margin, there's no entry.
-- **Should one very uncertain combination be able to hide an outage of everything?** Say all rates go from 5% to 15%, and most of the window is a combination that grew from 100 attempts to 300,000. Its usual rate is so uncertain that `{}` is within chance, so 34,000 extra failures get no entry. The alternative is to judge `{}` without such combinations.
 - **Is it "alike" if every failure rate is multiplied, as when they all triple?** Today alike means the same added points, or the same share of the payments that would have succeeded. So a bank that goes from 10% to 30% while the rest go from 3% to 9% is listed before `{}`.
 - **What if an outage spares one label and hits more than ten others about equally, such as every merchant but one?** No reply can list them all, so it's `{}`, unless they're clearly worse than the rest. Ten or fewer are named.
 
@@ -35,6 +34,7 @@
 - The traffic outside a slice is spared if it isn't too thin, and its own rise is within a tenth of the slice's, plus two standard deviations. Up to ten slices of the same dimensions, or ten single labels, are also judged together, by the traffic outside all of them.
 - A slice is hit clearly harder if it would still pass its margin and chance with the rise outside it counted as usual. So against 35% elsewhere, where 5% is usual, it takes 38.5% plus chance, or about 43% with 10,000 attempts on each side.
 - If the outside's usual rate is estimated, it has to differ from the slice by half its own margin too, unless its measured cells are enough to tell.
+- A slice's uncertain traffic rose about as much as its well-known traffic if it rose at least a quarter as much, counting excused failures, and neither was hit clearly harder than the other. A sale that was hit clearly harder than the rest of its slice keeps its own entry.
 - A combination with a short history is excused failures up to its own earlier rate. So are all of a label's, if its short history has clearly more failures than similar traffic did, which takes at least three. Excused failures are no sign that it was spared.
 - A label with no history, such as a new app version or merchant, has no usual rate. Nor has a label or pair with one or two failures in under ten earlier attempts. It's blamed if it fails clearly more than similar traffic did.
 - A single label gives way to two or three of its pairs if together they rank a tenth higher, as when more than a tenth of its traffic is healthy. Among equals, single labels come before pairs, in the order method, bank, region, app version, merchant.

@@ -49,6 +49,12 @@ A label or pair is only listed if other traffic was spared, or if it was hit cle
 
 A new app version is expected to fail as the older ones did on the same method, bank, region and merchant. Its being new, or gaining share, doesn't widen the ordinary margin of a tenth, though chance in a short history still counts. Other new labels have a margin of half.
 
+### During a sale
+
+**A combination of labels is well known if it has at most ten times the attempts of the history that its usual rate comes from, and is held to the ordinary margin of a tenth. The rest is uncertain.** So a small merchant's sale is uncertain. So is a new merchant, and a combination whose short history could excuse more failures than its estimate.
+
+If a slice's well-known traffic is enough to show an outage, and its uncertain traffic rose about as much, the whole slice is listed. That goes for `{}` too. A rise in the uncertain traffic alone has to pass its own wider margin and chance.
+
 ## Routes
 
 | Route | Who | What it does |
@@ -103,6 +109,7 @@ Of the steps around the explanation:
 
 - Which slice is named, the ranking, smaller outages, and windows with a short history. So are the rules that noise isn't blamed, and that no label or pair is blamed when all of the traffic gets worse alike. The tests use worked examples, the edges of the thresholds, and randomly drawn traffic with planted outages, for six merchants and for 1,000.
 - The estimated rate of a combination that has little history, including a new app version's. So is the rule that nothing is blamed when traffic moves to a new version at its usual rates.
+- That new or surging traffic doesn't hide an outage that hit it too, or get it pinned on a part of its slice.
 - The SQL that saves counts, picks out the window and the earlier weeks, and adds them up. Drawn uploads and questions are compared with a plain list.
 - That a question reads only the counts in its own hours, however many others are stored.
 - That a token leads to the right account, and who may call what.

@@ -15,6 +15,7 @@ pub data Expectation {
   margin: F64 = 0.0,  // The extra failures that a harmless error in the rate could account for.
   variance: F64 = 0.0,  // Of the difference that chance makes between actual and expected failures.
   excused: F64 = 0.0,  // The part of `failures` that only a short history gives a reason to expect.
+  uncertain_attempts: Int = 0,  // Those whose usual rate isn't well known.
 }
 
 pub fn Expectation.plus(self, other: Expectation) -> Expectation {
@@ -23,6 +24,7 @@ pub fn Expectation.plus(self, other: Expectation) -> Expectation {
     margin: @margin + other.margin,
     variance: @variance + other.variance,
     excused: @excused + other.excused,
+    uncertain_attempts: @uncertain_attempts + other.uncertain_attempts,
   }
 }
 
@@ -32,6 +34,7 @@ pub fn Expectation.minus(self, part: Expectation) -> Expectation {
     margin: @margin - part.margin,
     variance: max(@variance - part.variance, 0.0),  // Rounding can leave it just below 0.
     excused: @excused - part.excused,
+    uncertain_attempts: @uncertain_attempts - part.uncertain_attempts,
   }
 }
 
@@ -125,7 +128,10 @@ fn expectation_of(cell: Cell, estimate: Estimate) -> Expectation {
 
   Cell { window, history, .. } = cell
   if window.attempts == 0 { return Expectation {} }
-  if is_measured(cell) { return measure(window, history) }
+  uncertain_attempts = if is_uncertain(cell, estimate) { window.attempts } else { 0 }
+  if is_measured(cell) {
+    return Expectation { ..measure(window, history), uncertain_attempts }
+  }
 
   estimated = to_millionths(estimate.rate * F64(window.attempts))
   var failures = max(estimated, to_millionths(estimate.excusable * F64(window.attempts)))
@@ -141,16 +147,38 @@ fn expectation_of(cell: Cell, estimate: Estimate) -> Expectation {
   by_older = min(estimate.older_excusable * F64(window.attempts), F64(window.failures))
   failures = max(failures, to_millionths(by_older))
 
-  // A large cell may fail in a way that its labels don't show, and no others cancel that out.
-  is_rough = window.attempts >= enough_for_a_slice and estimate.older_growth is none
-  error = max(estimate.error, if is_rough { rough_error } else { 0.0 })
+  error = estimate.error_in(cell)
   Expectation {
     failures,
     margin: max(as_failures(failures) * error, F64(window.attempts) * estimate.least_margin),
     variance: count_variance(window, failures) * (1.0 + (estimate.older_growth else 0.0))
       + as_failures(estimated) * estimate.growth,
     excused: as_failures(failures - estimated),
+    uncertain_attempts,
   }
+}
+
+// A large cell may fail in a way that its labels don't show, and no others cancel that out.
+fn Estimate.error_in(self, cell: Cell) -> F64 {
+  is_rough = cell.window.attempts >= enough_for_a_slice and @older_growth is none
+  if is_rough { max(@error, rough_error) } else { @error }
+}
+
+const most_growth = 10.0
+
+// The cell has outgrown the history that its usual rate comes from, or a short history entitles it
+// to more than the ordinary margin. An excuse counts whether or not it was needed, or the rest of
+// the traffic would be a biased sample.
+fn is_uncertain(cell: Cell, estimate: Estimate) -> Bool {
+  earlier_attempts = F64(cell.history.attempts)
+  if is_measured(cell) {
+    return F64(cell.window.attempts) > most_growth * earlier_attempts
+  }
+
+  (estimate.older_growth else estimate.growth) > most_growth
+    or estimate.error_in(cell) > drift
+    or max(estimate.excusable, estimate.older_excusable) > estimate.rate
+    or F64(cell.history.failures) > estimate.rate * earlier_attempts
 }
 
 // Real rates drift from week to week, so in a large slice even a harmless rise is beyond chance.

@@ -112,3 +112,23 @@ test "an estimate's margin is a half for a new label, or 30 attempts in a new pa
   expect margin_percent([unseen("upi SBI KA", 1), unseen("card SBI KA", attempts - 1)] + usual)
     == percent
 }
+
+fn is_uncertain_beside_usual(first: Cell) -> Bool {
+  usual = ["upi HDFC", "card SBI"].map(words => cell(words, (0, 1_000), (500, 10_000)))
+  expectations([first] + usual)[0].uncertain_attempts > 0
+}
+
+test "a usual rate is uncertain if it's stretched over more than ten times its history" {
+  expect not is_uncertain_beside_usual(cell("upi Yes", (0, 1_000), (5, 100)))
+  expect is_uncertain_beside_usual(cell("upi Yes", (0, 1_001), (5, 100)))
+
+  // A new version shares the older one's history with it.
+  expect not is_uncertain_beside_usual(cell("upi HDFC MH 5.2", (0, 99_000), (0, 0)))
+  expect is_uncertain_beside_usual(cell("upi HDFC MH 5.2", (0, 99_001), (0, 0)))
+}
+
+test "so is one that has a wider margin, or a short history that could excuse its failures" {
+  expect not is_uncertain_beside_usual(unseen("upi SBI", 10))
+  expect is_uncertain_beside_usual(unseen("upi Yes", 10))
+  expect is_uncertain_beside_usual(cell("upi SBI", (0, 10), (1, 2)))
+}

@@ -45,6 +45,18 @@ pub fn is_hit_harder(part: Tally, outside: Tally, z: F64) -> Bool {
   })
 }
 
+// `uncertain` rose by at least a quarter as much as `known`, and neither was hit clearly harder. It
+// takes no more, since luck in a short history often hides much of a rise. So can excused failures.
+pub fn rose_alike(uncertain: Tally, known: Tally, z: F64) -> Bool {
+  view = view_of(uncertain.window, uncertain.expected)
+  scale = view.scale_to(known) else return true
+  (view.extra + uncertain.expected.excused) * scale >= extra_in(known) * alike_share
+    and not is_hit_harder(known, uncertain, z)
+    and not is_hit_harder(uncertain, known, z)
+}
+
+const alike_share = 0.25
+
 // How far the failure rate is above what was expected.
 pub fn rise(tally: Tally) -> F64 { extra_in(tally) / F64(tally.window.attempts) }
 

@@ -26,3 +26,14 @@ test "a slice is hit harder if it passes its margin and chance, with the outside
   expect is_hit_harder(traffic((enough, 10_000), 10_000), outage(), z)
   expect not is_hit_harder(traffic((enough - 2, 10_000), 10_000), outage(), z)
 }
+
+// The same rise would have added 500 failures to the usual 500.
+test "uncertain traffic rose alike from a quarter of the rise, unless either was clearly worse" {
+  known = traffic((1_000, 10_000), 10_000)
+  expect rose_alike(traffic((625, 10_000), 100), known, 4.0)
+  expect not rose_alike(traffic((624, 10_000), 100), known, 4.0)
+  expect not rose_alike(traffic((5_000, 10_000), 100), known, 4.0)
+
+  // A longer history shows that the same rise is less.
+  expect not rose_alike(traffic((62_500, 1_000_000), 10_000), known, 4.0)
+}

@@ -11,6 +11,7 @@ import ./spread
 import ./suspects { Shortlist, Suspect }
 import ./tallies { RatedCell, Tally }
 import ./traffic { Cell, Counts }
+import ./well_known
 
 // A listed slice. `window` leaves out the traffic of the slices that are listed before it, and
 // `explained` is how many of its failures are more than expected.
@@ -238,8 +239,23 @@ pub fn explain(cells: [Cell], max_causes: Size) -> Explanation {
   Explanation { total, causes, leftover }
 }
 
-// All of the traffic is only blamed if no label or pair is singled out.
+// An outage that's plain in a slice's well-known traffic is listed with all of the slice's traffic.
 fn choose_next(shortlist: Shortlist, unclaimed: [RatedCell]) -> Suspect? {
+  claim if result is some(chosen) { shortlist.accuses(chosen, unclaimed) }
+  claim if result is some(chosen) and chosen.slice is not :everything {
+    tallies.attempts_in(unclaimed, chosen.slice) < tallies.attempts_in(unclaimed, :everything)
+  }
+
+  claim every slice: Slice {
+    if shortlist.has(slice) and must_be_found(unclaimed, slice) { result is not none }
+  }
+
+  chosen = search(shortlist, unclaimed)
+  well_known.better_suspect(shortlist, unclaimed, chosen) else chosen
+}
+
+// All of the traffic is only blamed if no label or pair is singled out.
+fn search(shortlist: Shortlist, unclaimed: [RatedCell]) -> Suspect? {
   claim if result is some(chosen) { shortlist.accuses(chosen, unclaimed) }
   claim if result is some(chosen) and chosen.slice is not :everything {
     tallies.attempts_in(unclaimed, chosen.slice) < tallies.attempts_in(unclaimed, :everything)

@@ -302,14 +302,6 @@ test "an outage gets no entry if it's small beside other traffic that always fai
   expect listed(cells) == [] and explain(cells, 5).total.extra_failures() == 3_000
 }
 
-test "an outage gets no entry if most of the window is one combination that grew 3,000 times" {
-  cells = [
-    cell("upi HDFC MH 5.1 acme", (6_000, 40_000), (8_000, 160_000)),
-    cell("upi HDFC MH 5.1 fab", (45_000, 300_000), (5, 100)),
-  ]
-  expect listed(cells) == [] and explain(cells, 5).total.extra_failures() == 34_000
-}
-
 test "one failure in two earlier attempts excuses that combination, and no other" {
   healthy = cell("upi HDFC MH 5.1", (500, 10_000), (2_000, 40_000))
   tried = cell("upi HDFC MH 5.2", (4_500, 10_000), (1, 2))
@@ -460,6 +452,13 @@ test "a sale doesn't hide an outage of everything" {
   expect entries(bolt_sale(_ => 10)) == ["all 340000 34000 17000 17000"]
 }
 
+test "an outage is found though most of the window is one combination that grew 3,000 times" {
+  expect listed([
+    cell("upi HDFC MH 5.1 acme", (6_000, 40_000), (8_000, 160_000)),
+    cell("upi HDFC MH 5.1 fab", (45_000, 300_000), (5, 100)),
+  ]) == ["all 34000"]
+}
+
 test "a sale doesn't hide a bank's outage" {
   expect entries(bolt_sale(labels => if labels.bank == "SBI" { 10 } else { 5 }))
     == ["SBI 170000 17000 8500 8500"]
@@ -528,6 +527,15 @@ test "of two labels with the same well-known traffic, the one that has the sale 
     cell("card SBI MH 5.1 chai", (2_000, 20_000), (1_000, 20_000)),
     cell("upi SBI MH 5.1 bolt", (15_000, 150_000), (5, 100)),
   ]) == ["SBI 8500"]
+}
+
+test "a bank that has all of the well-known traffic is named if uncertain traffic was spared" {
+  (failures, name) = each((1_000, "SBI"), (2_000, "all"))
+  expect names([
+    cell("upi SBI MH 5.1 acme", (2_000, 20_000), (1_000, 20_000)),
+    cell("upi SBI MH 5.1 bolt", (15_000, 150_000), (5, 100)),
+    cell("upi HDFC MH 5.1 bolt", (failures, 20_000), (50, 1_000)),
+  ]) == [name]
 }
 
 // ## Trial payments

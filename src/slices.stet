@@ -103,7 +103,7 @@ pub proof fn covers_its_key(shape: Shape, key: SliceKey, labels: Labels) {
 }
 
 // The key of a label or a pair.
-pub spec fn Slice.key(self) -> SliceKey {
+pub fn Slice.key(self) -> SliceKey {
   match self {
     :everything => SliceKey { first: "", second: "" }
     :single(label) => SliceKey { first: label.value, second: "" }

@@ -6,6 +6,8 @@ import ./traffic { Cell, Counts }
 
 pub data RatedCell { cell: read Cell, expected: Expectation }
 
+pub fn RatedCell.is_uncertain(self) -> Bool { @expected.uncertain_attempts > 0 }
+
 pub spec fn RatedCell.excuses_usual_failures(self) -> Bool {
   not baseline.is_no_worse(@cell) or @expected.failures >= @cell.window.failures * million
 }
@@ -104,6 +106,12 @@ pub fn total(cells: [RatedCell]) -> Tally {
 
   proof stays_sharp(tally, cells.size, outages.most_cells)
   tally
+}
+
+pub fn total_in(cells: [RatedCell], slice: Slice) -> Tally {
+  claim result.is_of(cells, slice)
+
+  total(cells.filter(rated => slice.covers(rated.cell.labels)))
 }
 
 // Adds up `amount` over the cells in a slice.

@@ -1,0 +1,85 @@
+// Traffic whose usual rate is uncertain, as in a sale, brings a wide margin or a large variance to
+// every slice that it's in or beside. So the well-known traffic is also searched by itself.
+import ./contrast { is_hit_harder, is_spared, rose_alike }
+import ./ranking
+import ./slices
+import ./spread
+import ./suspects { Shortlist, Suspect }
+import ./tallies { RatedCell, Tally, attempts_in }
+
+// Returns what to list in place of `chosen`, which a search of all of `unclaimed` gave. It has all
+// of its slice's traffic, though only the well-known part showed the outage.
+pub fn better_suspect(shortlist: Shortlist, unclaimed: [RatedCell], chosen: Suspect?) -> Suspect? {
+  claim if result is some(better) { shortlist.accuses(better, unclaimed) }
+  claim if result is some(better) and better.slice is not :everything {
+    attempts_in(unclaimed, better.slice) < attempts_in(unclaimed, :everything)
+  }
+
+  uncertain = unclaimed.filter(rated => rated.is_uncertain())
+  if uncertain.is_empty() { return none }
+  known = unclaimed.filter(rated => rated.cell.window.attempts > 0 and not rated.is_uncertain())
+  found = try search(shortlist, known, uncertain)
+
+  whole = tallies.total_in(unclaimed, found.slice)
+  is_all = whole.window.attempts == tallies.total(unclaimed).window.attempts
+  if whole.extra_failures() <= 0 or (is_all and found.slice is not :everything) { return none }
+  if chosen is some(other) and not is_better(found, whole, other, shortlist.z()) { return none }
+  Suspect { slice: found.slice, unclaimed: whole }
+}
+
+// The suspect's tally is of its well-known traffic.
+fn search(shortlist: Shortlist, known: [RatedCell], uncertain: [RatedCell]) -> Suspect? {
+  claim if result is some(found) { shortlist.has(found.slice) and found.slice.is_well_formed() }
+
+  (all, z) = (tallies.total(known), shortlist.z())
+  suspects = shortlist.suspects_in(known)
+  widest = suspects.filter(suspect => suspect.unclaimed.window.attempts == all.window.attempts)
+  found = spread.of(suspects, known, all, z)
+  alike = hit_alike(found.singled_out, uncertain, z)
+  if ranking.choose(alike, found.shared_rise) is some(at) { return alike[at] }
+
+  // If a slice has all of the well-known traffic, only uncertain traffic can have been spared.
+  all_uncertain = tallies.total(uncertain)
+  for suspect in hit_alike(widest, uncertain, z) {
+    outside = all_uncertain.minus(tallies.total_in(uncertain, suspect.slice))
+    if is_spared(outside, all) { return suspect }
+  }
+
+  if rose_alike(all_uncertain, all, z) { shortlist.everything_in(all) } else { none }
+}
+
+// The suspects whose `uncertain` traffic, if any, rose about as much. Those with the most of it
+// come first, so that of two with the same well-known traffic, the whole outage is chosen.
+fn hit_alike(suspects: [Suspect], uncertain: [RatedCell], z: F64) -> List<Suspect> {
+  claim every suspect in result {
+    any given in suspects { identical(given, suspect) }
+  }
+
+  var kept = List<(Int, Int)>()
+  for shape in slices.shapes {
+    if not suspects.any(suspect => suspect.slice.shape() == shape) { continue }
+    parts = tallies.by_slice(uncertain, shape)
+    for at, suspect in suspects {
+      if suspect.slice.shape() != shape { continue }
+      part = parts.get(suspect.slice.key()) else Tally {}
+      if rose_alike(part, suspect.unclaimed, z) { kept.push((part.window.attempts, at)) }
+    }
+  }
+
+  kept.sort_by(((attempts, _)) => -attempts)
+  kept.map(((_, at)) => suspects[at])
+}
+
+// `found` has just the well-known part of `whole`, and `chosen` has all of its own traffic.
+fn is_better(found: Suspect, whole: Tally, chosen: Suspect, z: F64) -> Bool {
+  if found.slice is :everything { return false }
+  if chosen.slice is :everything { return true }
+
+  // With no uncertain traffic of its own, the first search saw it as it is.
+  if whole.expected.uncertain_attempts == 0 { return false }
+  if found.slice.includes(chosen.slice) {
+    return not is_hit_harder(chosen.unclaimed, found.unclaimed, z)
+  }
+
+  ranking.strength([found], 0.0) >= ranking.strength([chosen], 0.0)
+}
