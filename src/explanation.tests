@@ -435,6 +435,22 @@ test "a rollout isn't blamed for a rise that chance in a short history could giv
   ]) == []
 }
 
+// 5.2's trial failed as 5.1 does, and now it's five points worse at both banks. That's within
+// chance of 100 trial payments, and beyond that of 300.
+test "a bank that seldom fails isn't blamed for a version that broke after its trial" {
+  (trial, expected) = each((50, List<Text>()), (150, ["5.2"]))
+  var cells = List<Cell>()
+  for (bank, percent) in [("SBI", 2), ("HDFC", 18)] {
+    for region in 0..trial / 50 {
+      words = "upi {bank} {region}"
+      cells.push(cell("{words} 5.1", (200 * percent, 20_000), (1_000 * percent, 100_000)))
+      cells.push(cell("{words} 5.2", (800 * (percent + 5), 80_000), (percent / 2, 50)))
+    }
+  }
+
+  expect names(cells) == expected
+}
+
 // ## Sales
 
 // All of it usually fails 5%. bolt has grown from 100 attempts at each bank to 150,000.
