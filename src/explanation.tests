@@ -841,6 +841,18 @@ test "a mild outage is found in noise while a new app version rolls out" {
   }) == every_time(name)
 }
 
+// A rise can be within chance of a small trial, and a larger trial's short histories can excuse
+// much of a mild one.
+test "a version that broke after its trial is named, or nothing is" {
+  (earlier_traffic, share) = (each(0.0005, 0.002, 0.005, 0.05), each(0.035, 0.05))
+  found = names_in_each_company(labels => {
+    if labels.app_version == "5.2" { Change { earlier_traffic, outage: share } } else { Change {} }
+  })
+
+  expect found.filter(name => name != "" and name != "5.2") == []
+  if earlier_traffic == 0.05 and share == 0.05 { expect found == every_time("5.2") }
+}
+
 test "a rough estimate doesn't get a label blamed for an outage of all of the traffic" {
   (share, is_sale) = (each(0.05, 0.3), each(false, true))
   names = names_in_each_company(labels => {
