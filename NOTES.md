@@ -28,7 +28,7 @@
 - Such a version's own history only moves that rate if it has 30 attempts, and is three standard deviations from the other versions'. The margin is then at least half of that difference, and four standard errors of that history.
 - A slice is listed only if its extra failures exceed a margin plus what chance allows for the number of slices tried. The margin is a tenth of its expected failures.
 - The margin is at least half for a rough estimate. That's one for a combination that has 30 attempts, a label with under 30 earlier attempts, or a label or pair that has more than doubled its share of the traffic. The pair also needs 30 attempts. An app version and its pairs never make an estimate rough, and a rate that's taken from other versions isn't.
-- A version that's rolling out, or a label with under 30 earlier attempts that now has 30 and more than twice its share, may fail at up to its own usual rate without any of it being blamed. That's added to the margin of its estimates, with two standard deviations if it has 30 earlier attempts.
+- A version that's rolling out, or a label with under 30 earlier attempts that now has 30 and more than twice its share, may fail at up to its own usual rate without any of it being blamed. So may a version whose rise is within chance of 30 or more earlier attempts. The margin of its estimates covers that much, both as a share of each rate and as added points.
 - A label or pair with 30 or more earlier attempts also needs its overall failure rate to have risen by two standard deviations. With fewer, any rise will do.
 - `{}` has to pass its margin and chance, against what its present mix would usually give. Its overall rate needn't have risen.
 - The traffic outside a slice is spared if it isn't too thin, and its own rise is within a tenth of the slice's, plus two standard deviations. Up to ten slices of the same dimensions, or ten single labels, are also judged together, by the traffic outside all of them.

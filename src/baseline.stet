@@ -221,6 +221,14 @@ pub fn gives_usual_rate(history: Counts) -> Bool {
 // With fewer earlier attempts than this, a slice's rate says next to nothing.
 pub const enough_for_a_slice = 30
 
+// A slice's overall rate is less than two standard deviations above its earlier one. A history
+// that's too short to say gets no such allowance.
+pub fn is_within_chance(window: Counts, history: Counts) -> Bool {
+  if history.attempts < enough_for_a_slice { return false }
+  usual = measure(window, history)
+  F64(window.failures) - as_failures(usual.failures) < 2.0 * usual.variance.sqrt()
+}
+
 // How far the true rate may be above an estimate for traffic that's new, or has surged.
 const rough_error = 0.5
 
@@ -279,9 +287,10 @@ fn Fit.excusable_rate(self) -> F64 {
 fn Fit.usual_excess(self) -> F64 {
   if not gives_usual_rate(@history) or @expected <= 0.0 { return 0.0 }
 
-  // This many more are the two standard deviations by which a slice's overall rate has to rise.
   var failures = F64(@history.failures)
-  if @history.attempts >= enough_for_a_slice { failures += 1.0 + (1.0 + 4.0 * failures).sqrt() }
+  if is_within_chance(@window, @history) {
+    failures = max(failures, F64(@window.failures) * F64(@history.attempts) / F64(@window.attempts))
+  }
 
   usual = failures * F64(@window.attempts) / F64(@history.attempts)
   excess = min(usual, F64(@window.failures)) / @expected - 1.0
@@ -399,7 +408,11 @@ fn Estimate.fit_pair(edit self, shape: Shape, fit: Fit, growth: F64) {
 fn Estimate.allow_usual_rate(edit self, shape: Shape, fit: Fit, growth: F64) {
   has_outgrown =
     fit.history.attempts < enough_for_a_slice <= fit.window.attempts and fit.has_surged(growth)
-  if has_outgrown or (has_version(shape) and @version.is_rolling_out) {
-    @error = max(@error, fit.usual_excess() * (1.0 + drift))
-  }
+  if not (has_outgrown or (has_version(shape) and @version.is_rolling_out)) { return }
+  allowed = fit.usual_excess() * (1.0 + drift)
+  if allowed <= drift { return }
+
+  // The excess may multiply its cells' rates, or add the same points to each.
+  @error = max(@error, allowed)
+  @least_margin = max(@least_margin, allowed * fit.expected / F64(fit.window.attempts))
 }

@@ -408,12 +408,12 @@ test "a mild outage is named whole, however far a rollout has got, and whatever 
   name = each("all", "method1", "bank0", "region1", "merchant0", "method1+bank1")
   percent = each(20, 80, 100)
   trial = each((0, 0), (0, 2), (0, 20), (2, 20), (1, 50), (4, 50))
-
-  // That history's own chance is wider than the rise.
-  if name == "all" and trial.1 >= 30 and percent == 100 { return }
-
   cells = failing(moved_grid(percent, trial), labels => if is_in(name, labels) { 14 } else { 10 })
-  expect listed(cells) == ["{name} {cells.count(each => is_in(name, each.labels)) * 400}"]
+  extra = cells.count(each => is_in(name, each.labels)) * 400
+
+  // 14% is within chance of 4 in 50, and no older version is left to show the outage.
+  is_hidden = name == "all" and trial == (4, 50) and percent == 100
+  expect listed(cells) == if is_hidden { [] } else { ["{name} {extra}"] }
 }
 
 test "a version that's rolling out in one region has the ordinary margin there" {

@@ -195,11 +195,10 @@ fn has_risen(window: Counts, history: Counts) -> Bool {
     return false
   }
 
-  if history.attempts < baseline.enough_for_a_slice { return true }
-  usual = baseline.measure(window, history)
+  spec usual = baseline.measure(window, history)
   prove if has_doubled(window, history) { 2 * usual.failures <= window.failures * million }
   proof doubling_is_beyond_chance(window, usual, 2.0)
-  F64(window.failures) - as_failures(usual.failures) >= 2.0 * usual.variance.sqrt()
+  not baseline.is_within_chance(window, history)
 }
 
 // How often chance alone may put some slice on a window's list.
