@@ -1,10 +1,5 @@
 # Notes
 
-## Open questions
-- **Should a slice be listed if all other traffic always fails?** That traffic can't show whether it was spared, so the slice isn't named. If its extra failures are also under `{}`'s margin, there's no entry.
-- **Is it "alike" if every failure rate is multiplied, as when they all triple?** Today alike means the same added points, or the same share of the payments that would have succeeded. So a bank that goes from 10% to 30% while the rest go from 3% to 9% is listed before `{}`.
-- **What if an outage spares one label and hits more than ten others about equally, such as every merchant but one?** No reply can list them all, so it's `{}`, unless they're clearly worse than the rest. Ten or fewer are named.
-
 ## Rules that must always hold
 1. No failure is claimed by two slices.
 2. Explained and leftover failures add up exactly to the window's total.
@@ -13,8 +8,9 @@
 5. An upload is counted whole or not at all, and only once, however often it's sent.
 6. A real outage is named by the slice where it happened, and chance alone seldom names one.
 7. When all of the traffic gets worse alike, no label or pair is blamed for it.
-8. All of the traffic is never blamed when it only grew, or changed its mix, at its usual failure rates.
+8. Nothing is blamed, `{}` included, when traffic only grew, changed its mix or moved to a new version at its usual failure rates.
 9. A label or pair is never listed if it has all of the attempts that no entry above it has.
+10. An outage that's plain in a slice's well-known traffic isn't hidden, or pinned on a part of that slice, because new or surging traffic was hit alike. Rule 3 comes first if that traffic has lowered the slice's overall rate.
 
 ## Other rules
 - A collector's count replaces the one that it sent for the same minute and labels. Different collectors' counts add up, so each payment has to be reported by one collector's account.
@@ -30,7 +26,8 @@
 - The margin is at least half for a rough estimate. That's one for a combination that has 30 attempts, a label with under 30 earlier attempts, or a label or pair that has more than doubled its share of the traffic. The pair also needs 30 attempts. An app version and its pairs never make an estimate rough, and a rate that's taken from other versions isn't.
 - A version that's rolling out, or a label with under 30 earlier attempts that now has 30 and more than twice its share, may fail at up to its own usual rate without any of it being blamed. So may a version whose rise is within chance of 30 or more earlier attempts. The margin of its estimates covers that much, both as a share of each rate and as added points.
 - A label or pair with 30 or more earlier attempts also needs its overall failure rate to have risen by two standard deviations. With fewer, any rise will do.
-- `{}` has to pass its margin and chance, against what its present mix would usually give. Its overall rate needn't have risen.
+- Traffic gets worse "alike" if each rate gains the same points, or loses the same share of the payments that would have succeeded. So if all rates triple, a bank that goes from 10% to 30% is listed before the rest, which go from 3% to 9%.
+- More than ten labels that are hit about equally are `{}`, even if another was spared.
 - The traffic outside a slice is spared if it isn't too thin, and its own rise is within a tenth of the slice's, plus two standard deviations. Up to ten slices of the same dimensions, or ten single labels, are also judged together, by the traffic outside all of them.
 - A slice is hit clearly harder if it would still pass its margin and chance with the rise outside it counted as usual. So against 35% elsewhere, where 5% is usual, it takes 38.5% plus chance, or about 43% with 10,000 attempts on each side.
 - If the outside's usual rate is estimated, it has to differ from the slice by half its own margin too, unless its measured cells are enough to tell.

@@ -39,7 +39,7 @@ HDFC has the most failures, but only because its traffic grew. So the reply name
 
 ### When everything fails more
 
-An entry whose `labels` is `{}` is all of the traffic that isn't in an entry above it, as when your own gateway breaks. In a merchant's explanation, it's all of their own. It has the same numbers as any slice and counts toward `limit`. Nothing is listed after it. It's judged against what its present mix would usually give, so it can be listed when a move to safer traffic has lowered the overall failure rate.
+An entry whose `labels` is `{}` is all of the traffic that isn't in an entry above it, as when your own gateway breaks. In a merchant's explanation, it's all of their own. It has the same numbers as any slice and counts toward `limit`. Nothing is listed after it. It has to pass its margin and chance against what its present mix would usually give, so it can be listed when a move to safer traffic has lowered the overall failure rate.
 
 A label or pair is only listed if other traffic was spared, or if it was hit clearly harder than the rest. So a label that all of the window's traffic has is never listed.
 
@@ -54,6 +54,18 @@ A new app version is expected to fail as the older ones did on the same method, 
 **A combination of labels is well known if it has at most ten times the attempts of the history that its usual rate comes from, and is held to the ordinary margin of a tenth. The rest is uncertain.** So a small merchant's sale is uncertain. So is a new merchant, and a combination whose short history could excuse more failures than its estimate.
 
 If a slice's well-known traffic is enough to show an outage, and its uncertain traffic rose about as much, the whole slice is listed. That goes for `{}` too. A rise in the uncertain traffic alone has to pass its own wider margin and chance.
+
+### Outages that get no entry
+
+Their failures are still in `leftover_failures`.
+
+- **A small rise:** one that's within chance plus the margin, which is ordinarily a tenth of the expected failures.
+- **A rise in uncertain traffic alone** that's within its wider margin or chance, as when a new merchant fails 14% where 10% is usual.
+- **A mild rise in all of the well-known traffic, beside a large sale that shows little of it.** The sale's history may be too short to show that it was spared, or unlucky enough to hide that it was hit.
+- **A rise that a short history excuses.** A combination that once failed one of two payments may fail half of them. A version that failed 4 of 50 may fail 14%, which is within chance of that, even if it now has all of the traffic.
+- **A rise in a label or pair whose overall rate hasn't clearly risen,** because its traffic moved to safer payments, as it can in a sale. The parts of it whose rates did rise can still be listed.
+- **An outage beside traffic that always fails,** which can't show that it was spared. It's only listed, as `{}`, if it passes the margin of all of the traffic.
+- **An outage that the earlier weeks had too,** since that counts as usual.
 
 ## Routes
 
@@ -92,7 +104,7 @@ If the list is shorter than `limit`, then the traffic that's in no entry has nei
 - A clear outage of all of it. That's 1,000 failures or more, and twice as many as expected, whatever the overall rate did.
 - A clear outage of any one label or pair, which also fails ten points more than usual, and whose overall rate has at least doubled. The rest of that traffic has to have at least as many attempts, usually fail at most 25% of them, and be no more than half a point worse.
 
-That doesn't say which entry it gets. NOTES.md begins with the outages, outside those conditions, that are known to get none.
+That doesn't say which entry it gets. Outside those conditions, [some outages get none](#outages-that-get-no-entry).
 
 Of the steps around the explanation:
 - Each row of a batch is copied to a combination with the same labels and numbers. That every batch is kept is only tested. The reply is the explanation of what was read for that question, with its `limit`.

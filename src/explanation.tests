@@ -554,6 +554,27 @@ test "a bank that has all of the well-known traffic is named if uncertain traffi
   ]) == [name]
 }
 
+test "a mild outage gets no entry beside a sale that's too uncertain to show that it was spared" {
+  expect listed(bolt_sale(labels => if labels.merchant == "acme" { 8 } else { 5 })) == []
+}
+
+// SBI is five points worse, but its overall rate fell from 15% to 12%, so it may not be blamed.
+test "a bank's parts are listed if a sale of safer payments has lowered its overall rate" {
+  var cells = List<Cell>()
+  for (bank, points) in [("SBI", 5), ("HDFC", 0)] {
+    for merchant in ["acme", "chai"] {
+      for (method, percent) in [("upi", 5), ("card", 25)] {
+        words = "{method} {bank} MH 5.1 {merchant}"
+        cells.push(cell(words, (100 * (percent + points), 10_000), (100 * percent, 10_000)))
+      }
+    }
+
+    cells.push(cell("upi {bank} MH 5.1 bolt", (1_500 * (5 + points), 150_000), (5, 100)))
+  }
+
+  expect listed(cells) == ["upi+SBI 8500", "card+SBI 1000"]
+}
+
 // ## Trial payments
 
 // 5.2 fails 35% everywhere, and 5.1 its usual 5%. All of 5.2's history is in one combination.
