@@ -128,4 +128,4 @@ Of the steps around the explanation:
 - That the SQL picks out just a merchant's own rows, and that no route's reply to a merchant changes with another's traffic. How long a reply takes, and `busy`, do depend on other callers.
 - That an upload is saved whole and counted once, through races, crashes and retries.
 - How many explanations run at once.
-- The largest upload, and an explanation of 500,000 combinations, which took 6 to 10 seconds. With 100,000 merchants among them and ten entries, one took up to 36.
+- The largest upload, and an explanation of 500,000 combinations, which took 6 to 10 seconds. With 100,000 merchants among them and ten entries, one took 10 to 29. Uncertain traffic needs a second search, which nearly doubles the time.
