@@ -267,7 +267,11 @@ fn search(shortlist: Shortlist, unclaimed: [RatedCell]) -> Suspect? {
 
   all = tallies.total(unclaimed)
   candidates = shortlist.suspects_in(unclaimed)
+
+  // A clear outage of everything shows in the total.
   proof suspects.clear_outage_shows(unclaimed, :everything, all)
+
+  // One of a label or pair stands apart from the rest, so something is singled out.
   prove every suspect in candidates {
     if must_be_found(unclaimed, suspect.slice)
         and suspect.slice is not :everything
