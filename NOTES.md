@@ -11,6 +11,10 @@
 8. Nothing is blamed, `{}` included, when traffic only grew, changed its mix or moved to a new version at its usual failure rates.
 9. A label or pair is never listed if it has all of the attempts that no entry above it has.
 10. An outage that's plain in a slice's well-known traffic isn't hidden, or pinned on a part of that slice, because new or surging traffic was hit alike. Rule 3 comes first if that traffic has lowered the slice's overall rate.
+11. Apart from `history`, an explanation is exactly what it would be with no incidents, had the left-out counts never been uploaded. So the other rules' history, earlier attempts and usual rates are those that were used.
+12. Used and left-out counts add up exactly to the earlier weeks' totals.
+13. No incident changes a stored count, or a window's attempts and failures.
+14. Incidents never cause `no_history`.
 
 ## Other rules
 - A collector's count replaces the one that it sent for the same minute and labels. Different collectors' counts add up, so each payment has to be reported by one collector's account.
@@ -18,7 +22,9 @@
 - Counts may be for any minute, past or future. A minute that was never uploaded counts as no traffic.
 - Labels are compared exactly as they're spelled, so "upi" and "UPI" differ.
 - Counts are never deleted.
-- Weeks are 168 hours apart, since India's clocks don't change. The earlier weeks are pooled, so an outage in one of them counts as usual.
+- Weeks are 168 hours apart, since India's clocks don't change. The earlier weeks are pooled, so an outage in one of them counts as usual, unless an incident leaves it out.
+- A count that two incidents cover is left out if either of them applies, even if the other is passed over. A count of no attempts doesn't keep an incident from being passed over.
+- An incident's label can't be null. The `from` and `to` of `GET /incidents` are separate filters, so they may be equal or in either order.
 - Each combination of all five labels is expected to fail at its own earlier rate, if it has 100 earlier attempts or as many as in the window. Otherwise its rate is estimated from its labels' histories.
 - An app version is rolling out if it has under 30 earlier attempts, or has more than doubled its share. So is a combination with 30 attempts that has more than doubled its share of those that differ only by version. If it has no rate of its own, it takes the pooled rate of the other versions on the same method, bank, region and merchant, where they have that much history.
 - Such a version's own history only moves that rate if it has 30 attempts, and is three standard deviations from the other versions'. The margin is then at least half of that difference, and four standard errors of that history.
@@ -39,5 +45,5 @@
 - A merchant's explanation uses only their own history. Asking about another merchant gets 403.
 - The admin only manages accounts. A revoked collector's counts stay.
 - If the earlier weeks have no attempts in those hours, the reply is 422 `no_history`, and not an empty list.
-- A window and its history may have 500,000 combinations of labels. With more, the reply is 422 `too_many_combinations`. One that needs over 1 GiB, as when nearly all of its labels are distinct, gets 507.
+- A window and its history may have 500,000 combinations of labels, besides any whose counts are all left out. With more, the reply is 422 `too_many_combinations`. One that needs over 1 GiB, as when nearly all of its labels are distinct, gets 507.
 - A server runs four explanations at once, and two for one account. One that has waited 30 seconds gets 503 `busy`.
