@@ -73,6 +73,10 @@ Their failures are still in `leftover_failures`.
 |-|-|-|
 | `POST /counts` | Collector | Saves up to 10,000 counts in 8 MiB. A count has up to a billion attempts, and each label has 1 to 100 bytes |
 | `GET /explanation` | Engineer, merchant | Explains the minutes from `from` up to `to`, which is left out. A merchant gets only their own traffic |
+| `POST /incidents` | Engineer | Takes a `title` of 1 to 200 characters, `from`, a later `to` and `labels`, and returns them with an `id` |
+| `GET /incidents` | Engineer | Lists incidents by id, in pages as accounts are. An optional `from` keeps those that end after it, and `to` those that start before it |
+| `PUT /incidents/:id` | Engineer | Replaces all four fields of anyone's incident |
+| `DELETE /incidents/:id` | Engineer | Removes it |
 | `POST /accounts` | Admin | Takes a `name` and a `role` of `collector`, `engineer` or `merchant`, and returns an `id` and a `token`. A merchant's also takes the `merchant` label |
 | `GET /accounts` | Admin | Lists accounts. Pass a page's `next` as `after` |
 | `POST /accounts/:id/token` | Admin | Replaces the account's token |

@@ -9,6 +9,7 @@ import server/auth
 import server/db { Tx }
 import server/http { SignedIn, Staff }
 import server/row
+import server/row_ids
 import server/tables
 import server/verbs
 import ./labels { Labels }
@@ -61,6 +62,22 @@ pub Collector is verbs.Caller<Text> {
     account = account_of(by, edit tx)
     if account.role != :collector { fail error.forbidden() }
     Collector { id: account.id }
+  }
+}
+
+// Someone who may read and change incidents.
+pub check Engineer {}
+
+pub Engineer is verbs.Caller<Text> {
+  checks = ["engineer"]
+
+  fn admit(take by: SignedIn<Text>, _: (), edit tx: Tx) -> Engineer {
+    claim if succeeds {
+      any account_of(_, _) returned account { account.role is :engineer }
+    }
+
+    if account_of(by, edit tx).role != :engineer { fail error.forbidden() }
+    Engineer {}
   }
 }
 
@@ -138,4 +155,16 @@ pub fn counts_from(collector: Collector) -> sql.Writable<MinuteCounts, sql.Every
 pub fn counts_in(scope: Scope) -> sql.Rows<MinuteCounts> {
   merchant = scope.merchant else return MinuteCounts.rows().read_only()
   MinuteCounts.rows().where("merchant = {merchant}").read_only()
+}
+
+pub type Incidents {}
+Incidents is tables.Shared { name = "incident" }
+
+pub Incidents is row_ids.Table {
+  Key = Int
+  fn column() -> row_ids.Column { Incidents.whole().ids_in("id") }
+}
+
+pub fn incidents_for(_engineer: Engineer) -> sql.Writable<Incidents, sql.Everyone> {
+  Incidents.rows()
 }

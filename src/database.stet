@@ -41,5 +41,23 @@ pub Migrations is db.Schema {
         create index minute_count_by_merchant on minute_count (merchant, minute)
         """,
     ),
+    // A null label stands for any value.
+    db.step(
+      "create_incident",
+      """
+        create table incident (
+          id bigserial primary key,
+          title text not null,
+          starts_at timestamptz not null,
+          ends_at timestamptz not null,
+          method text collate "C",
+          bank text collate "C",
+          region text collate "C",
+          app_version text collate "C",
+          merchant text collate "C",
+          constraint ends_after_it_starts check (starts_at < ends_at));
+        create index incident_by_time on incident using gist (tstzrange(starts_at, ends_at))
+        """,
+    ),
   ]
 }

@@ -9,3 +9,15 @@ pub data Labels { method: Value, bank: Value, region: Value, app_version: Value,
 pub Labels is Json
 pub Labels is Row
 pub Labels is Ordered
+
+// Picks out the traffic that has each label that's given. With none, that's all of it.
+pub data SomeLabels {
+  method: Value?,
+  bank: Value?,
+  region: Value?,
+  app_version: Value?,
+  merchant: Value?,
+}
+
+pub SomeLabels is Json { null_is_none = false }
+pub SomeLabels is Row

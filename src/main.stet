@@ -1,10 +1,10 @@
 // An HTTP service that explains a drop in successful payments. Any number of copies can share the
 // database. NOTES.md lists the rules that must always hold.
 //
-// accounts, uploads and queries have the routes, and access says who may reach which rows. The rest
-// of an explanation is pure: baseline says what's usual, suspects which slices may be blamed,
-// ranking which comes next, and explanation accounts for the failures. The claims about what
-// the caller is sent are on `report.of`, and outages says which ones are proved to be found.
+// accounts, uploads, incidents and queries have the routes, and access says who may reach which
+// rows. The rest of an explanation is pure: baseline says what's usual, suspects which slices may
+// be blamed, ranking which comes next, and explanation accounts for the failures. The claims about
+// what the caller is sent are on `report.of`, and outages says which ones are proved to be found.
 
 import cores
 import keys
@@ -16,6 +16,7 @@ import server/http
 import ./access
 import ./accounts
 import ./database
+import ./incidents
 import ./queries
 import ./uploads
 
@@ -25,6 +26,7 @@ claim never uses access.counts_in except [queries.explain_window]
 fn add_routes(edit router: http.Router<Text>) {
   accounts.add_routes(edit router)
   uploads.add_routes(edit router)
+  incidents.add_routes(edit router)
   queries.add_routes(edit router)
   router.health("/healthz", () => true)
 }
