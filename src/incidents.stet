@@ -35,12 +35,12 @@ fn StoredIncident.shown(self) -> Incident {
   Incident { id: @id, title: @title, from, to, labels: @labels }
 }
 
-data Period is http.Query { from: Minute?, to: Minute? }
+data Filter is http.Query { from: Minute?, to: Minute? }
 
-fn list_incidents(engineer: Engineer, period: Period, paging: owned.Wanted<100>) -> Page<Incident> {
+fn list_incidents(engineer: Engineer, filter: Filter, paging: owned.Wanted<100>) -> Page<Incident> {
   var rows = access.incidents_for(engineer)
-  if period.from is some(from) { rows = rows.where("ends_at > {from}") }
-  if period.to is some(to) { rows = rows.where("starts_at < {to}") }
+  if filter.from is some(from) { rows = rows.where("ends_at > {from}") }
+  if filter.to is some(to) { rows = rows.where("starts_at < {to}") }
   page = db.page<StoredIncident>(rows, "id", paging.page())
   Page { items: page.items.map(stored => stored.shown()), next: page.next }
 }

@@ -21,3 +21,11 @@ pub data SomeLabels {
 
 pub SomeLabels is Json { null_is_none = false }
 pub SomeLabels is Row
+
+pub fn SomeLabels.are_in(self, labels: Labels) -> Bool {
+  (@method is none or @method == labels.method)
+    and (@bank is none or @bank == labels.bank)
+    and (@region is none or @region == labels.region)
+    and (@app_version is none or @app_version == labels.app_version)
+    and (@merchant is none or @merchant == labels.merchant)
+}
