@@ -168,3 +168,9 @@ pub Incidents is row_ids.Table {
 pub fn incidents_for(_engineer: Engineer) -> sql.Writable<Incidents, sql.Everyone> {
   Incidents.rows()
 }
+
+// Those that could cover any of the scope's traffic.
+pub fn incidents_in(scope: Scope) -> sql.Rows<Incidents> {
+  merchant = scope.merchant else return Incidents.rows().read_only()
+  Incidents.rows().where("merchant is null or merchant = {merchant}").read_only()
+}

@@ -10,18 +10,21 @@ fn incident(labels: Str, from: Int, to: Int) -> Incident {
 }
 
 // 10 of 100 attempts failed in each of these minutes, and it has no other counts.
-fn seen_at(words: Str, numbers: [Int]) -> Combination {
+fn seen_at(words: Str, numbers: [Int]) -> (Labels, Combination) {
   counts = Counts { attempts: 100, failures: 10 }
-  Combination {
-    safe: samples.cell(words, (0, 0), (0, 0)),
-    has_safe_counts: false,
-    pieces: numbers.map(number => Piece { start: minute(number), counts }),
-  }
+  (
+    samples.labels_of(words),
+    Combination { pieces: numbers.map(number => Piece { start: minute(number), counts }) },
+  )
+}
+
+fn used_of(all: List<(Labels, Combination)>, incidents: [Incident]) -> Used {
+  apply(all, decide(all, incidents))
 }
 
 // The attempts that are used, left out and passed over.
-fn outcome(all: List<Combination>, incidents: [Incident]) -> (Int, Int, Int) {
-  summary = apply(all, incidents).summary
+fn outcome(all: List<(Labels, Combination)>, incidents: [Incident]) -> (Int, Int, Int) {
+  summary = used_of(all, incidents).summary
   (summary.attempts, summary.left_out_attempts, summary.passed_over_attempts)
 }
 
@@ -44,7 +47,7 @@ test "a count is left out once, however many incidents cover it" {
 }
 
 test "incidents are passed over if together they'd leave their labels nothing" {
-  all: List<Combination> = [seen_at("upi SBI", [0, 1]), seen_at("upi HDFC", [0, 1])]
+  all: List<(Labels, Combination)> = [seen_at("upi SBI", [0, 1]), seen_at("upi HDFC", [0, 1])]
   expect outcome(all, [incident(sbi, 0, 1), incident(sbi, 1, 2)]) == (400, 0, 200)
 
   // The wider one still applies in full, even to what the other covers.
@@ -52,7 +55,8 @@ test "incidents are passed over if together they'd leave their labels nothing" {
 }
 
 test "a count of no attempts doesn't keep an incident from being passed over" {
-  idle = Combination { ..seen_at("card SBI", []), has_safe_counts: true }
+  var idle = seen_at("card SBI", [])
+  idle.1.add_sums(Counts {}, Counts {})
   expect outcome([seen_at("upi SBI", [0]), idle], [incident(sbi, 0, 1)]) == (100, 0, 100)
 }
 
@@ -64,13 +68,9 @@ test "a version may lose all of its history if its other labels keep some" {
 }
 
 test "a combination is dropped only if all of its counts are left out" {
-  in_window = Combination {
-    ..seen_at("card SBI", [0]),
-    safe: samples.cell("card SBI", (1, 5), (0, 0)),
-    has_safe_counts: true,
-  }
-
-  used = apply(
+  var in_window = seen_at("card SBI", [0])
+  in_window.1.add_sums(Counts { attempts: 5, failures: 1 }, Counts {})
+  used = used_of(
     [in_window, seen_at("upi SBI", [0, 1]), seen_at("wallet SBI", [0])],
     [incident(sbi, 0, 1)],
   )

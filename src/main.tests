@@ -258,7 +258,9 @@ test "an engineer gets a ranked explanation of all of the traffic" {
         + `"expected_failures":50,"explained_failures":500},`
         + `{"labels":{"bank":"ICICI"},"attempts":1000,"failures":400,`
         + `"expected_failures":100,"explained_failures":300}],`
-        + `"explained_failures":800,"leftover_failures":810,"leftover_extra_failures":10}`
+        + `"explained_failures":800,"leftover_failures":810,"leftover_extra_failures":10,`
+        + `"history":{"attempts":5000,"failures":400,`
+        + `"left_out_attempts":0,"left_out_failures":0,"passed_over_attempts":0}}`
 
     short = eve.get("{noon_hour}&limit=1")
     expect short.int_at("slices.size") == 1 and short.int_at("leftover_failures") == 1_110
@@ -548,11 +550,11 @@ test "each reply is the report of the cells that a plain list of the uploads giv
       path =
         "/explanation?from={question.from}&to={question.to}&weeks={question.weeks}&limit={limit}"
       reply = (if question.merchant is none { eve } else { acme }).get(path)
-      cells = saved.cells(question)
-      if cells.all(cell => cell.history.attempts == 0) {
+      if saved.cells(question).all(cell => cell.history.attempts == 0) {
         expect reply.text_at("code") == "no_history"
       } else {
-        expect reply.body == json.encode(report.of(cells, limit))
+        (kept, summary) = saved.apply_incidents(question)
+        expect reply.body == json.encode(report.of(kept.cells(question), limit, summary))
       }
     }
   })
@@ -795,5 +797,68 @@ test "an incident's times come back in UTC, even past the year 9999" {
     body = incident(sbi, "2026-12-25T17:30:00+05:30", "9999-12-31T23:59:00-08:00")
     reply = add_account("eve", "engineer").post("/incidents", body)
     expect reply.body == with_id(1, incident(sbi, december(25, "12:00"), "+010000-01-01T07:59:00Z"))
+  })
+}
+
+// ## Leaving incidents out
+
+const new_year: Str = "/explanation?from=2027-01-01T12:00:00Z&to=2027-01-01T13:00:00Z"
+
+// At 12:00 and at 12:30, each bank has 5,000 attempts for each merchant.
+fn day_of(date: Str, sbi_percent: Int, hdfc_percent: Int = 5, version: Str = "5.1") -> List<Text> {
+  var counts = List<Text>()
+  for minute in ["{date}T12:00:00Z", "{date}T12:30:00Z"] {
+    for (bank, percent) in [("SBI", sbi_percent), ("HDFC", hdfc_percent)] {
+      for merchant in ["acme", "bolt"] {
+        counts.push(count_of(minute, ["upi", bank, "MH", version, merchant], 5_000, 50 * percent))
+      }
+    }
+  }
+
+  counts
+}
+
+fn repeated_outage() -> List<Text> {
+  day_of("2026-12-18", 5) + day_of("2026-12-25", 70) + day_of("2027-01-01", 20)
+}
+
+// Gives the scene an engineer.
+fn with_counts(counts: [Text], scene: fn(TestClient)) {
+  with_server(() => {
+    expect upload(add_account("east", "collector"), counts).status() == 200
+    scene(add_account("eve", "engineer"))
+  })
+}
+
+// The entries, and then the five numbers of `history`.
+fn answer(caller: TestClient, query: Str = "weeks=2") -> List<Text> {
+  reply = caller.get("{new_year}&{query}")
+  fields = [
+    "attempts", "failures", "left_out_attempts", "left_out_failures", "passed_over_attempts",
+  ]
+  entries(reply) + [fields.map(field => reply.json_at("history.{field}")).join(" ")]
+}
+
+const sbi_entry: Str = `{"bank":"SBI"} 20000 4000 1000 3000`
+
+test "last week's outage hides this week's, except while it's recorded" {
+  is_recorded_first = each(false, true)
+  with_server(() => {
+    eve = add_account("eve", "engineer")
+    if is_recorded_first { _ = record(eve, incident(sbi)) }
+    _ = upload(add_account("east", "collector"), repeated_outage())
+    if not is_recorded_first {
+      expect answer(eve) == ["80000 17000 0 0 0"]
+      _ = record(eve, incident(sbi))
+    }
+
+    expect answer(eve) == [sbi_entry, "60000 3000 20000 14000 0"]
+    kill()
+    start([])
+    expect answer(eve) == [sbi_entry, "60000 3000 20000 14000 0"]
+
+    expect add_account("raj", "engineer").delete("/incidents/1").status() == 204
+    expect answer(eve) == ["80000 17000 0 0 0"]
+    expect eve.get("{new_year}&weeks=2").int_at("extra_failures") == -3_500
   })
 }

@@ -1,12 +1,14 @@
-// A plain version of the saved counts, and of the cells that a question reads from them. It's
-// written from README.md and NOTES.md, and shares nothing with the SQL.
+// A plain version of the saved counts and incidents, and of the cells that a question reads from
+// them. It's written from README.md and NOTES.md, and shares no logic with the server.
+import ./history { Summary }
 import ./labels { Labels }
 import ./traffic { Cell, Counts }
 
 pub data Count { minute: Moment, labels: Labels, attempts: Int, failures: Int }
+pub data Incident { from: Moment, to: Moment, labels: Map<Text, Text> }
 pub data Question { from: Moment, to: Moment, weeks: Int, merchant: Text? }
 
-pub type Model { saved: List<(Int, Count)> = [] }
+pub type Model { saved: List<(Int, Count)> = [], pub incidents: List<Incident> = [] }
 
 pub fn Model.new() -> Model { Model {} }
 
@@ -23,7 +25,7 @@ pub fn Model.upload(edit self, collector: Int, counts: [Count]) -> Bool {
 
 fn is_same_place(a: Count, b: Count) -> Bool { a.minute == b.minute and a.labels == b.labels }
 
-// In the order of their labels.
+// In the order of their labels, and with nothing left out.
 pub fn Model.cells(self, question: Question) -> List<Cell> {
   var cells = Map<Labels, Cell>()
   for (_, count) in @saved {
@@ -41,4 +43,55 @@ pub fn Model.cells(self, question: Question) -> List<Cell> {
   }
 
   cells.values().sorted_by(cell => cell.labels)
+}
+
+fn has_labels(count: Count, wanted: Map<Text, Text>) -> Bool {
+  wanted.all(
+    (name, value) => value == match name {
+      "method" => count.labels.method
+      "bank" => count.labels.bank
+      "region" => count.labels.region
+      "app_version" => count.labels.app_version
+      else => count.labels.merchant
+    }
+  )
+}
+
+fn is_covered(count: Count, incidents: [Incident]) -> Bool {
+  incidents.any(each => each.from <= count.minute < each.to and has_labels(count, each.labels))
+}
+
+fn is_earlier(count: Count, question: Question) -> Bool {
+  if question.merchant is some(merchant) and merchant != count.labels.merchant { return false }
+  for weeks_ago in 1..=question.weeks {
+    if question.from <= count.minute + 24h * 7 * weeks_ago < question.to { return true }
+  }
+
+  false
+}
+
+// What would be saved had the left-out counts never been uploaded, and the reply's `history`.
+pub fn Model.apply_incidents(self, question: Question) -> (Model, Summary) {
+  earlier = @saved.map(((_, count)) => count).filter(count => is_earlier(count, question))
+  uncovered = earlier.filter(count => not is_covered(count, @incidents))
+  applied = @incidents.filter(incident => {
+    wanted = incident.labels.filter((name, _) => name != "app_version")
+    uncovered.any(count => count.attempts > 0 and has_labels(count, wanted))
+  })
+
+  used = earlier.filter(count => not is_covered(count, applied))
+  left_out = earlier.filter(count => is_covered(count, applied))
+  summary = Summary {
+    attempts: used.sum(count => count.attempts),
+    failures: used.sum(count => count.failures),
+    left_out_attempts: left_out.sum(count => count.attempts),
+    left_out_failures: left_out.sum(count => count.failures),
+    passed_over_attempts: used
+      .filter(count => is_covered(count, @incidents))
+      .sum(count => count.attempts),
+  }
+
+  saved =
+    @saved.filter(((_, count)) => not (is_earlier(count, question) and is_covered(count, applied)))
+  (Model { saved }, summary)
 }

@@ -7,9 +7,11 @@ import server/slots
 import server/verbs { Verbs }
 import ./access { Analyst, Scope }
 import ./explanation { NoHistory }
-import ./labels { Labels }
-import ./minutes { Minute }
+import ./history { Combination, Incident, Piece, Used }
+import ./labels { Labels, SomeLabels }
+import ./minutes { Minute, Period }
 import ./report { Report }
+import ./stretches { Stretch }
 import ./traffic { Cell, Counts }
 
 pub fn add_routes(edit router: http.Router<Text>) {
@@ -43,20 +45,23 @@ const week = 168h
 fn explain_window(analyst: Analyst, request: http.Request, question: Question) -> Report {
   // The reply is the report of the cells that were read for this question.
   claim if succeeds {
-    any read_cells(_, asked) returned cells {
-      asked == question and any report.of(given, limit) returned made {
-        given == cells and limit == question.limit and identical(made, result)
+    any read_cells(_, asked, _) returned used {
+      asked == question and any report.of(given, limit, summary) returned made {
+        given == used.cells
+          and summary == used.summary
+          and limit == question.limit
+          and identical(made, result)
       }
     }
   }
 
   // A merchant's report, or refusal for lack of history, is made from their own cells alone.
-  claim before report.of(cells, _) {
+  claim before report.of(cells, _, _) {
     if analyst.only_merchant is some(own) { cells.all(cell => cell.labels.merchant == own) }
   }
 
   // A merchant's question is about their own traffic, and an engineer's about what they asked for.
-  claim before read_cells(scope, _) {
+  claim before read_cells(scope, _, _) {
     scope.merchant
         == (if analyst.only_merchant is none { question.merchant } else { analyst.only_merchant })
       and (question.merchant is none or question.merchant == scope.merchant)
@@ -64,7 +69,7 @@ fn explain_window(analyst: Analyst, request: http.Request, question: Question) -
 
   // A window that's empty or overlaps its own history is never read. Any other gets in line.
   spec is_valid = question.from < question.to and question.to - question.from <= 168h
-  claim before read_cells(_, _) { is_valid }
+  claim before read_cells(_, _, _) { is_valid }
   claim if is_valid {
     after Analyst.scope(_, _) returned _ { slots.run_when_free called }
   }
@@ -81,101 +86,148 @@ fn explain_window(analyst: Analyst, request: http.Request, question: Question) -
     30s,
     max_per_tenant: max_running_per_caller,
     () => {
-      cells = read_cells(scope, question)
-      request.compute(() => explain_cells(cells, question.limit))
+      used = read_cells(scope, question, request)
+      request.compute(() => explain_cells(used, question.limit))
     },
   ) else fail error.unavailable("too many explanations are running", code: "busy")
 }
 
-fn explain_cells(cells: [Cell], limit: MaxSlices) -> Report {
-  report.of(cells, limit) catch NoHistory(_) {
+fn explain_cells(used: Used, limit: MaxSlices) -> Report {
+  report.of(used.cells, limit, used.summary) catch NoHistory(_) {
     fail error.new(422, "the earlier weeks have no attempts in these hours", code: "no_history")
   }
 }
 
-data CellRow is Row {
-  labels: Labels,
-  attempts: Int,
-  failures: Int,
-  earlier_attempts: Int,
-  earlier_failures: Int,
-}
-
-spec fn CellRow.is_copied_to(self, cell: Cell) -> Bool {
-  cell.labels == @labels
-    and (cell.window.attempts, cell.window.failures) == (@attempts, @failures)
-    and (cell.history.attempts, cell.history.failures) == (@earlier_attempts, @earlier_failures)
-}
-
-spec fn are_copied(rows: [CellRow], cells: [Cell]) -> Bool {
-  rows.size == cells.size and every at, row in rows { row.is_copied_to(cells[at]) }
-}
-
-// It's one statement, so it sees each upload whole or not at all.
-fn read_cells(scope: Scope, question: Question) -> List<Cell> {
-  claim if succeeds { result.all(cell => scope.has(cell.labels)) }
+fn read_cells(scope: Scope, question: Question, request: http.Request) -> Used {
+  claim if succeeds { result.cells.all(cell => scope.has(cell.labels)) }
   claim if succeeds {
-    every at in 1..result.size { result[at - 1].labels <= result[at].labels }
+    every at in 1..result.cells.size { result.cells[at - 1].labels <= result.cells[at].labels }
   }
 
-  // `offset 0` has Postgres look up each week's hours by itself. If it could merge that into a
-  // join, it might read all of a merchant's counts, however old.
-  var cells = List<Cell>()
-  db.each_batch<CellRow>(
-    """
-      select method, bank, region, app_version, merchant,
-        sum(case when weeks_ago = 0 then attempts else 0 end)::bigint as attempts,
-        sum(case when weeks_ago = 0 then failures else 0 end)::bigint as failures,
-        sum(case when weeks_ago > 0 then attempts else 0 end)::bigint as earlier_attempts,
-        sum(case when weeks_ago > 0 then failures else 0 end)::bigint as earlier_failures
-      from generate_series(0, {question.weeks}::int) back (weeks_ago), lateral (
-        select * from {access.counts_in(scope)}
-        where minute >= {question.from}::timestamptz - back.weeks_ago * {week}::interval
-          and minute < {question.to}::timestamptz - back.weeks_ago * {week}::interval
-        offset 0) one_week
-      group by method, bank, region, app_version, merchant
-      """,
-    rows => {
-      invariant cells.all(cell => scope.has(cell.labels))
+  earlier = List.filled_by(question.weeks, at => question.hours(weeks_ago: at + 1))
+  incidents = read_incidents(scope, earlier)
+  all = read_counts(scope, stretches.of(question.hours(weeks_ago: 0), earlier, incidents))
 
-      add_cells(edit cells, rows, scope)
-    },
-  )
+  // `compute` would copy the labels, so the cells are made outside it.
+  decision = request.compute(() => history.decide(all, incidents))
+  var used = history.apply(take all, decision)
+  check_size(used.cells.size)
 
   // Ties go by this order, so that the same counts always get the same answer.
-  cells.sort_with((a, b) => a.labels < b.labels)
-  cells
+  used.cells.sort_with((a, b) => a.labels < b.labels)
+  used
 }
 
-fn add_cells(edit cells: List<Cell>, take rows: List<CellRow>, scope: Scope) {
-  claim (old rows).all(row => scope.has(row.labels))
-  claim if (old cells).all(cell => scope.has(cell.labels)) {
-    cells.all(cell => scope.has(cell.labels))
-  }
+fn Question.hours(self, weeks_ago: Int) -> Period {
+  Period { from: @from - week * weeks_ago, to: @to - week * weeks_ago }
+}
 
-  // Each row becomes one cell, with its own labels and numbers.
-  claim fails == (old cells.size + old rows.size > 500_000)
-  claim if succeeds {
-    (old cells).is_prefix_of(cells) and are_copied(old rows, cells[old cells.size..])
-  }
+fn check_size(cell_count: Int) {
+  claim fails == (cell_count > 500_000)
 
-  // No proof can see what a statement returns. This comes first, so that nobody else's rows count
-  // toward the limit.
-  if not rows.all(row => scope.has(row.labels)) {
-    panic("the statement read another merchant's counts")
-  }
-
-  if cells.size + rows.size > max_cells {
+  if cell_count > max_cells {
     fail error.new(
       422,
       "there are over {max_cells} combinations of labels, so ask about less time or one merchant",
       code: "too_many_combinations",
     )
   }
+}
 
-  for row in take rows {
-    window = Counts { attempts: row.attempts, failures: row.failures }
-    history = Counts { attempts: row.earlier_attempts, failures: row.earlier_failures }
-    cells.push(Cell { labels: row.labels, window, history })
+// The starts and the ends. Postgres refuses a list of Moments if one is before the year 1.
+fn in_seconds(periods: [Period]) -> (List<Int>, List<Int>) {
+  (periods.map(period => period.from.seconds()), periods.map(period => period.to.seconds()))
+}
+
+data IncidentRow is Row { starts_at: Moment, ends_at: Moment, labels: SomeLabels }
+
+// Those that were going on in any of the periods.
+fn read_incidents(scope: Scope, periods: [Period]) -> List<Incident> {
+  (starts, ends) = in_seconds(periods)
+  rows = db.all<IncidentRow>("""
+    select distinct starts_at, ends_at, method, bank, region, app_version, merchant
+    from unnest({starts}::bigint[], {ends}::bigint[]) hours (since, until), lateral (
+      select * from {access.incidents_in(scope)}
+      where tstzrange(starts_at, ends_at)
+        && tstzrange(to_timestamp(hours.since), to_timestamp(hours.until))
+      offset 0) one_week
+    """)
+  rows.map(row => Incident {
+    period: Period { from: row.starts_at, to: row.ends_at },
+    labels: row.labels,
+  })
+}
+
+// A count from an incident's stretch, which starts at `stretch_start`. If that's none, it's the sum
+// of a combination's counts in all of the other stretches.
+data CountsRow is Row {
+  labels: Labels,
+  stretch_start: Moment?,
+  attempts: Int,
+  failures: Int,
+  earlier_attempts: Int,
+  earlier_failures: Int,
+}
+
+// It's one statement, so it sees each upload whole or not at all.
+fn read_counts(scope: Scope, wanted: [Stretch]) -> List<(Labels, Combination)> {
+  claim if succeeds { result.all(((key, _)) => scope.has(key)) }
+
+  (starts, ends) = in_seconds(wanted.map(stretch => stretch.period))
+  kinds = wanted.map(stretch => stretch.kind.name)
+
+  // `offset 0` has Postgres look up each stretch by itself. If it could merge that into a join, it
+  // might read all of a merchant's counts, however old. The incidents' stretches come as they're
+  // stored, since Postgres takes several times as long to group them or to match their labels.
+  var found = Map<Labels, Combination>(), safe_count = 0
+  db.each_batch<CountsRow>(
+    """
+      with counted as not materialized (
+        select stretch.since, stretch.kind, one_stretch.*
+        from unnest({starts}::bigint[], {ends}::bigint[], {kinds}::text[])
+          stretch (since, until, kind), lateral (
+            select * from {access.counts_in(scope)}
+            where minute >= to_timestamp(stretch.since) and minute < to_timestamp(stretch.until)
+            offset 0) one_stretch)
+      select method, bank, region, app_version, merchant, null::timestamptz as stretch_start,
+        sum(case when kind = 'window' then attempts else 0 end)::bigint as attempts,
+        sum(case when kind = 'window' then failures else 0 end)::bigint as failures,
+        sum(case when kind = 'quiet' then attempts else 0 end)::bigint as earlier_attempts,
+        sum(case when kind = 'quiet' then failures else 0 end)::bigint as earlier_failures
+      from counted where kind <> 'incident'
+      group by method, bank, region, app_version, merchant
+      union all
+      select method, bank, region, app_version, merchant, to_timestamp(since),
+        0, 0, attempts, failures
+      from counted where kind = 'incident'
+      """,
+    rows => {
+      safe_count += rows.count(row => row.stretch_start is none)
+      add_rows(edit found, rows, scope)
+
+      // No incident can drop these, so there's no need to read on.
+      check_size(safe_count)
+    },
+  )
+
+  found.into_list()
+}
+
+fn add_rows(edit found: Map<Labels, Combination>, rows: [CountsRow], scope: Scope) {
+  claim rows.all(row => scope.has(row.labels))
+
+  // No proof can see what a statement returns.
+  if not rows.all(row => scope.has(row.labels)) {
+    panic("the statement read another merchant's counts")
+  }
+
+  for row in rows {
+    edit combination = found.get_or_insert(row.labels, Combination {})
+    earlier = Counts { attempts: row.earlier_attempts, failures: row.earlier_failures }
+    if row.stretch_start is some(start) {
+      combination.add_piece(Piece { start, counts: earlier })
+    } else {
+      combination.add_sums(Counts { attempts: row.attempts, failures: row.failures }, earlier)
+    }
   }
 }

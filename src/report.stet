@@ -4,6 +4,7 @@ part report_lemmas
 import json { Json }
 import ./baseline
 import ./explanation { Cause }
+import ./history { Summary }
 import ./labels { Labels }
 import ./outages
 import ./slices { Slice }
@@ -18,6 +19,7 @@ pub data Report {
   explained_failures: Int,
   leftover_failures: Int,
   leftover_extra_failures: Int,
+  history: Summary,
 }
 
 pub Report is Json
@@ -88,9 +90,10 @@ spec fn is_missed(cells: [Cell], slice: Slice, entries: [ListedSlice]) -> Bool {
     and outages.stands_apart(left, rest)
 }
 
-pub fn of(cells: [Cell], max_slices: Size) -> Report {
+pub fn of(cells: [Cell], max_slices: Size, summary: Summary) -> Report {
   claim fails == cells.all(cell => cell.history.attempts == 0)
   claim if succeeds { result.slices.size <= max_slices }
+  claim if succeeds { result.history == summary }
 
   // The numbers that the caller gets add up, both for all failures and for the extra ones.
   claim if succeeds {
@@ -182,6 +185,7 @@ pub fn of(cells: [Cell], max_slices: Size) -> Report {
     explained_failures: explained.causes.sum(cause => cause.explained),
     leftover_failures: explained.leftover,
     leftover_extra_failures: explained.leftover - total.expected_failures(),
+    history: summary,
   }
 }
 

@@ -5,7 +5,7 @@ import ./traffic { Cell, Counts }
 
 // Reads labels such as "upi HDFC MH 5.1 acme". Those that are left off the end are the same in
 // every cell.
-fn labels_of(words: Str) -> Labels {
+pub fn labels_of(words: Str) -> Labels {
   given = words.words().list()
   Labels {
     method: given[0],
