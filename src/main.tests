@@ -466,7 +466,11 @@ test "no reply to a merchant depends on another's traffic" {
       count(noon, "SBI", 1_000, 500, "bolt"),
       count(noon, "SBI", 1_000, 500, "chai"),
     ])
+
+    // It's passed over for bolt, though acme's HDFC would have history left.
+    _ = record(add_account("eve", "engineer"), incident(`{"bank":"HDFC"}`, last_week, noon))
     _ = worlds.secretly(owner: acme, outsiders: [bolt, chai, anonymous()], () => upload(east, [
+      count("2027-02-12T12:00:00Z", "HDFC", 9_000, 90),
       count(last_week, "HDFC", 9_000, 90),
       count(last_week, "SBI", 9_000, 4_500),
       count(noon, "HDFC", 9_000, 8_000),
@@ -519,6 +523,16 @@ fn draw_question(edit rng: Rng) -> Question {
   }
 }
 
+// Its ends may be in different weeks.
+fn draw_incident(edit rng: Rng) -> model.Incident {
+  from = draw_minute(edit rng, [0, 1, 1, 2, 3, 13][rng.below(6)])
+  length = [1m, 2m, 5m, 168h, 168h * 2 + 1m, 168h * 14][rng.below(6)]
+  var labels = json.decode<Map<Text, Text>>(json.encode(draw_count(edit rng).labels))
+  share = [0.2, 0.4, 0.8][rng.below(3)]
+  labels.retain((_, _) => rng.chance(share))
+  model.Incident { from, to: from + length, labels }
+}
+
 fn json_of(drawn: Count) -> Text {
   Labels { method, bank, region, app_version, merchant } = drawn.labels
   count_of(
@@ -545,6 +559,12 @@ test "each reply is the report of the cells that a plain list of the uploads giv
       by = rng.below(2)
       expect upload(collectors[by], counts.map(json_of)).status()
         == if saved.upload(by, counts) { 200 } else { 400 }
+
+      for _ in 0..rng.below(3) {
+        drawn = draw_incident(edit rng)
+        _ = record(eve, incident(json.encode(drawn.labels), "{drawn.from}", "{drawn.to}"))
+        saved.incidents.push(drawn)
+      }
 
       (question, limit) = (draw_question(edit rng), 1 + rng.below(10))
       path =
@@ -696,7 +716,7 @@ test "any engineer replaces or removes an incident, and it outlasts a restart" {
     expect added.status() == 201 and added.body == with_id(1, first)
     _ = record(eve, incident(sbi))
 
-    second = incident("\{}", "0000-01-01T00:00:00Z", "9999-12-31T23:59:00Z", "₹".repeat(200))
+    second = incident(`{}`, "0000-01-01T00:00:00Z", "9999-12-31T23:59:00Z", "₹".repeat(200))
     replaced = raj.put("/incidents/1", second)
     expect replaced.status() == 200 and replaced.body == with_id(1, second)
 
@@ -757,9 +777,9 @@ test "only engineers use incidents" {
       (anonymous(), 401),
     ] {
       expect caller.get("/incidents").status() == status
-      expect caller.post("/incidents", incident("\{}")).status() == status
+      expect caller.post("/incidents", incident(`{}`)).status() == status
       for path in ["/incidents/1", "/incidents/2", "/incidents/x"] {
-        expect caller.put(path, incident("\{}")).status() == status
+        expect caller.put(path, incident(`{}`)).status() == status
         expect caller.delete(path).status() == status
       }
     }
@@ -771,7 +791,7 @@ test "only engineers use incidents" {
 test "incidents are listed by id, in pages and by time" {
   with_server(() => {
     eve = add_account("eve", "engineer")
-    for body in [incident(sbi), incident(sbi), incident("\{}", from: december(25, "12:30"))] {
+    for body in [incident(sbi), incident(sbi), incident(`{}`, from: december(25, "12:30"))] {
       _ = record(eve, body)
     }
 
@@ -860,5 +880,108 @@ test "last week's outage hides this week's, except while it's recorded" {
     expect add_account("raj", "engineer").delete("/incidents/1").status() == 204
     expect answer(eve) == ["80000 17000 0 0 0"]
     expect eve.get("{new_year}&weeks=2").int_at("extra_failures") == -3_500
+  })
+}
+
+test "an incident covers the minutes before its end, but none of the window's" {
+  with_counts(repeated_outage(), eve => {
+    path = record(eve, incident(sbi, to: december(25, "12:30")))
+    expect answer(eve) == ["70000 10000 10000 7000 0"]
+
+    before = stored()
+    for to in ["2026-12-25T12:31:00Z", "2027-01-01T13:00:00Z"] {
+      expect eve.put(path, incident(sbi, to: to)).status() == 200
+      expect answer(eve) == [sbi_entry, "60000 3000 20000 14000 0"]
+      reply = eve.get("{new_year}&weeks=2")
+      expect reply.int_at("attempts") == 40_000 and reply.int_at("failures") == 5_000
+    }
+
+    expect stored() == before
+  })
+}
+
+test "incidents may repeat and overlap" {
+  with_counts(repeated_outage(), eve => {
+    for body in [incident(sbi), incident(sbi), incident(`{}`, from: december(25, "12:30"))] {
+      _ = record(eve, body)
+    }
+
+    expect answer(eve) == [sbi_entry, "50000 2500 30000 14500 0"]
+  })
+}
+
+test "a merchant's explanation leaves out just the incidents that cover their traffic" {
+  with_counts(repeated_outage(), eve => {
+    (acme, bolt) = (add_account("acme", "merchant"), add_account("bolt", "merchant"))
+    named: List<Text> = [`{"bank":"SBI"} 10000 2000 500 1500`, "30000 1500 10000 7000 0"]
+    path = record(eve, incident(sbi))
+    expect answer(acme) == named
+
+    expect eve.put(path, incident(`{"bank":"SBI","merchant":"bolt"}`)).status() == 200
+    expect answer(bolt) == named and answer(acme) == ["40000 8500 0 0 0"]
+  })
+}
+
+test "an incident that would leave its labels no history is passed over" {
+  with_counts(repeated_outage(), eve => {
+    path = record(eve, incident(sbi))
+    expect answer(eve, "weeks=1") == ["40000 15000 0 0 20000"]
+
+    expect eve.put(path, incident(`{}`)).status() == 200
+    expect answer(eve, "weeks=1") == ["40000 15000 0 0 40000"]
+  })
+}
+
+test "two incidents are passed over together, and a third still applies" {
+  with_counts(repeated_outage(), eve => {
+    _ = record(eve, incident(sbi))
+    _ = record(eve, incident(sbi, december(18, "12:00"), december(18, "13:00")))
+    _ = record(eve, incident(`{"bank":"HDFC"}`))
+    expect answer(eve) == ["60000 16000 20000 1000 40000"]
+  })
+}
+
+test "a merchant's own traffic decides whether an incident is passed over for them" {
+  counts = repeated_outage().filter(each => not (each.contains("12-18") and each.contains("bolt")))
+  with_counts(counts, eve => {
+    _ = record(eve, incident(sbi))
+    expect answer(eve) == [sbi_entry, "40000 2000 20000 14000 0"]
+    expect answer(add_account("bolt", "merchant")) == ["20000 7500 0 0 10000"]
+    expect answer(eve, "weeks=2&merchant=bolt") == ["20000 7500 0 0 10000"]
+  })
+}
+
+test "a version that has always been broken is judged by the older one" {
+  counts = ["2026-12-18", "2026-12-25", "2027-01-01"].flat_map(date => day_of(date, 5))
+    + ["2026-12-25", "2027-01-01"].flat_map(date => day_of(date, 35, 35, "5.2"))
+  with_counts(counts, eve => {
+    expect answer(eve) == ["120000 18000 0 0 0"]
+
+    _ = record(eve, incident(`{"app_version":"5.2"}`))
+    expect answer(eve)
+      == [`{"app_version":"5.2"} 40000 14000 2000 12000`, "80000 4000 40000 14000 0"]
+  })
+}
+
+test "engineers change incidents at once, and a question sees each change whole" {
+  set_time_limit(120s)
+  with_counts(repeated_outage(), eve => {
+    raj = add_account("raj", "engineer")
+    versions = [incident(sbi), incident(`{"bank":"HDFC"}`, to: december(25, "12:30"))]
+    answers: List<List<Text>> = [
+      [sbi_entry, "60000 3000 20000 14000 0"],
+      ["70000 16500 10000 500 0"],
+    ]
+    path = record(eve, versions[0])
+    tasks.each_index(6, i => match i % 3 {
+      0 => expect [eve, raj][i % 2].put(path, versions[i % 2]).status() == 200
+      1 => _ = record(raj, incident(`{"bank":"Yes"}`))
+      else => expect answers.has(answer(eve))
+    })
+
+    listed = eve.get("/incidents")
+    last = versions.find_where(body => listed.json_at("items.0") == with_id(1, body))
+      else panic("one of them was saved last")
+    expect listed.int_at("items.size") == 3 and answer(eve) == answers[last]
   })
 }
