@@ -8,6 +8,7 @@ from serving import add_account, call, count, running_server
 
 BATCH = 10_000
 NOON, LAST_WEEK = "2027-02-26T12:00:00Z", "2027-02-19T12:00:00Z"
+TWO_WEEKS_AGO = "2027-02-12T14:00:00Z"
 QUESTION = f"/explanation?from={NOON}&to=2027-03-05T12:00:00Z&weeks=12&limit=10"
 
 
@@ -39,14 +40,21 @@ def check_largest_explanation(collector, engineer):
                 assert reply == (200, {"saved": BATCH}), reply
         print(f"uploaded {len(cells)} counts in {time.time() - started:.1f} s")
 
-    def explain():
+    def explain(left_out_attempts=0):
         started = time.time()
         status, report = call(QUESTION, engineer)
         print(f"explained them in {time.time() - started:.1f} s")
         assert status == 200, report
+        assert report["history"]["attempts"] == len(cells) * 10**9
+        assert report["history"]["left_out_attempts"] == left_out_attempts
         assert report["leftover_failures"] == len(cells) * 10**7
         assert report["explained_failures"] + report["leftover_failures"] == report["failures"]
         return [(each["labels"], each["explained_failures"]) for each in report["slices"]]
+
+    def check_one_more_is_refused(minute):
+        call("/counts", collector, {"counts": [count(minute, ["x", "bank-0", "x", "x", "x"], 1, 0)]})
+        status, refusal = call(QUESTION, engineer)
+        assert (status, refusal["code"]) == (422, "too_many_combinations"), refusal
 
     upload(LAST_WEEK, lambda bank: 10**7)
     upload(NOON, lambda bank: 10**7 + extra.get(bank, 0))
@@ -58,9 +66,16 @@ def check_largest_explanation(collector, engineer):
     listed = explain()
     assert listed == [({}, len(cells) * 10**8)], listed
 
-    call("/counts", collector, {"counts": [count(NOON, ["one more"] * 5, 1, 0)]})
-    status, refusal = call(QUESTION, engineer)
-    assert (status, refusal["code"]) == (422, "too_many_combinations"), refusal
+    # An earlier outage had one combination too many, until 100 incidents leave all of it out.
+    upload(TWO_WEEKS_AGO, lambda bank: 10**9)
+    check_one_more_is_refused(TWO_WEEKS_AGO)
+    for n, (name, value) in enumerate(itertools.product(["merchant", "bank"], range(50))):
+        times = {"from": f"2027-02-12T{12 + n // 60}:{n % 60:02}:00Z", "to": LAST_WEEK}
+        body = {"title": "An outage", **times, "labels": {name: f"{name}-{value}"}}
+        assert call("/incidents", engineer, body)[0] == 201
+    assert explain(left_out_attempts=len(cells) * 10**9 + 1) == listed
+
+    check_one_more_is_refused(NOON)
     assert call(QUESTION + "&merchant=merchant-7", engineer)[1]["attempts"] == 10_000 * 10**9
 
 

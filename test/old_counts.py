@@ -1,5 +1,5 @@
 #!/usr/bin/env python3
-"""Counts are never deleted, so a question mustn't read those outside its own hours."""
+"""Counts and incidents are kept for years, so a question mustn't read those outside its hours."""
 import itertools
 import time
 
@@ -9,18 +9,18 @@ QUESTION = "/explanation?from=2027-02-26T12:00:00Z&to=2027-02-26T13:00:00Z"
 READ_WHILE_PLANNING = 10
 ROWS_READ = """
     select seq_tup_read + (select sum(idx_tup_read) from pg_stat_user_indexes where relid = t.relid)
-    from pg_stat_user_tables t where relname = 'minute_count'"""
+    from pg_stat_user_tables t where relname = '{table}'"""
 OTHER_SESSIONS = """
     select count(*) from pg_stat_activity
     where datname = current_database() and usename = current_user and pid <> pg_backend_pid()"""
 
 
-def rows_read_so_far():
+def rows_read_so_far(table):
     """Postgres adds a session's reads to its totals when the session ends."""
     for _ in range(100):
         if psql(OTHER_SESSIONS) == "0":
             time.sleep(0.2)
-            return int(psql(ROWS_READ))
+            return int(psql(ROWS_READ.format(table=table)))
         time.sleep(0.1)
     raise SystemExit("the server's sessions never ended")
 
@@ -37,15 +37,24 @@ def store_counts(merchants, banks):
         analyze minute_count""")
 
 
-def rows_read_by(token, weeks):
+def store_incidents():
+    """10,000 of them, in the first ten hours of each day, both before and after the question."""
+    psql("""
+        insert into incident (title, starts_at, ends_at, bank)
+        select 'An outage', starts_at, starts_at + interval '1 hour', 'b1'
+        from generate_series(0, 9999) n, lateral (
+          select timestamptz '2025-01-01Z' + (n / 10 * 24 + n % 10) * interval '1 hour') t (starts_at)""")
+
+
+def rows_read_by(token, weeks, table="minute_count"):
     """The average of several calls, since Postgres may change its plan after the fifth."""
     calls = 8
-    before = rows_read_so_far()
+    before = rows_read_so_far(table)
     with running_server():
         for _ in range(calls):
             status, reply = call(f"{QUESTION}&weeks={weeks}", token)
             assert status == 200, reply
-    return (rows_read_so_far() - before) // calls
+    return (rows_read_so_far(table) - before) // calls
 
 
 require_psql()
@@ -62,5 +71,11 @@ for merchants, banks in [(1, 20), (20, 2), (100, 1)]:
         assert read > 0, "Postgres isn't counting its reads"
         if read > in_those_hours + READ_WHILE_PLANNING:
             wasteful.append(f"{role}, {merchants} merchants, {weeks} weeks: {read} > {in_those_hours}")
+
+store_incidents()
+for (role, token), weeks in itertools.product(tokens.items(), [1, 12]):
+    read = rows_read_by(token, weeks, "incident")
+    if read > READ_WHILE_PLANNING:
+        wasteful.append(f"{role}, {weeks} weeks: {read} incidents")
 
 assert not wasteful, wasteful
