@@ -1,4 +1,6 @@
 // Leaves the counts that incidents cover out of a question's earlier weeks.
+part history_rules
+
 import json { Json }
 import ./labels { Labels, SomeLabels }
 import ./minutes { Period }
@@ -17,12 +19,12 @@ pub data Combination {
   quiet: Counts = Counts {},
   pieces: List<Piece> = [],
   has_only_pieces: Bool = true,
-}
+} where not has_only_pieces or (window.attempts == 0 and quiet.attempts == 0)
 
 pub fn Combination.add_sums(edit self, window: Counts, quiet: Counts) {
+  @has_only_pieces = false
   @window = @window.plus(window)
   @quiet = @quiet.plus(quiet)
-  @has_only_pieces = false
 }
 
 // A stretch's counts are read together, so a long incident takes no more memory than a short one.
@@ -49,9 +51,17 @@ pub Summary is Json
 pub data Decision { histories: List<Counts?>, uncovered_attempts: Int }
 
 pub fn decide(all: [(Labels, Combination)], incidents: [Incident]) -> Decision {
+  claim result.follows_rules(all, incidents)
+
+  // Incidents never take all of the history.
+  claim if has_earlier_attempts(all) {
+    result.histories.any(kept => kept is some(counts) and counts.attempts > 0)
+  }
+
   uncovered =
     all.map(((labels, each)) => each.history_with(each.pieces_outside(incidents, labels)).attempts)
   applied = not_passed_over(incidents, all, uncovered)
+  proof some_history_is_left(all, incidents, applied)
   Decision {
     histories: all.map(((labels, each)) => each.history_outside(applied, labels)),
     uncovered_attempts: uncovered.sum(),
@@ -65,6 +75,10 @@ fn not_passed_over(
   all: [(Labels, Combination)],
   uncovered: [Int],
 ) -> List<Incident> {
+  proved require uncovered.size == all.size
+    and every at, (labels, each) in all { uncovered[at] == each.attempts_left(incidents, labels) }
+  claim result == incidents.filter(incident => incident.applies(all, incidents))
+
   var applied = List<Incident>()
   for incident in incidents {
     // A version can be judged by the older ones.
@@ -81,11 +95,15 @@ fn not_passed_over(
 }
 
 fn Combination.history_outside(self, incidents: [Incident], labels: Labels) -> Counts? {
+  claim @is_left_with(result, incidents, labels)
+
   kept = @pieces_outside(incidents, labels)
   if kept.is_empty() and @has_only_pieces { none } else { @history_with(kept) }
 }
 
 fn Combination.pieces_outside(self, incidents: [Incident], labels: Labels) -> List<Piece> {
+  claim result == @uncovered(incidents, labels)
+
   if @pieces.is_empty() { return [] }
 
   // The labels are compared once, and not for each piece.
@@ -99,6 +117,8 @@ fn Combination.pieces_outside(self, incidents: [Incident], labels: Labels) -> Li
 }
 
 fn Combination.history_with(self, pieces: [Piece]) -> Counts {
+  claim result.attempts == @attempts_with(pieces) and result.failures == @failures_with(pieces)
+
   var sum = @quiet
   for piece in pieces { sum = sum.plus(piece.counts) }
   sum
@@ -107,6 +127,21 @@ fn Combination.history_with(self, pieces: [Piece]) -> Counts {
 pub data Used { cells: List<Cell>, summary: Summary }
 
 pub fn apply(take all: List<(Labels, Combination)>, decision: Decision) -> Used {
+  require decision.histories.size == all.size
+  claim result.cells == cells_of(old all, decision.histories)
+  claim result.adds_up_to(old all)
+  claim result.summary.passed_over_attempts + decision.uncovered_attempts == result.summary.attempts
+  claim every cell in result.cells { (old all).any(((labels, _)) => labels == cell.labels) }
+  claim every at in 0..old all.size {
+    if decision.histories[at] is some(kept) { result.cells.any(cell => cell.history == kept) }
+  }
+
+  claim if every at, (_, each) in old all {
+    each.has_only_pieces or decision.histories[at] is not none
+  } {
+    result.has_window_of(old all)
+  }
+
   var cells = List<Cell>(), total = Counts {}, used = Counts {}
   for at, (labels, each) in take all {
     total = total.plus(each.history_with(each.pieces))

@@ -104,18 +104,62 @@ fn read_cells(scope: Scope, question: Question, request: http.Request) -> Used {
     every at in 1..result.cells.size { result.cells[at - 1].labels <= result.cells[at].labels }
   }
 
+  // The cells are all that the incidents leave of the counts that were read.
+  claim before leave_out(given, _, _) {
+    any read_counts(_, _) returned found { identical(given, found) }
+  }
+
+  claim before leave_out(_, given, _) {
+    any read_incidents(_, _) returned found { given == found }
+  }
+
+  claim if succeeds {
+    any leave_out(_, _, _) returned left {
+      is_permutation(result.cells, left.cells) and result.summary == left.summary
+    }
+  }
+
+  claim if succeeds { result.cells.size <= 500_000 }
+
   earlier = List.filled_by(question.weeks, at => question.hours(weeks_ago: at + 1))
   incidents = read_incidents(scope, earlier)
   all = read_counts(scope, stretches.of(question.hours(weeks_ago: 0), earlier, incidents))
-
-  // `compute` would copy the labels, so the cells are made outside it.
-  decision = request.compute(() => history.decide(all, incidents))
-  var used = history.apply(take all, decision)
+  var used = leave_out(all, incidents, request)
   check_size(used.cells.size)
 
   // Ties go by this order, so that the same counts always get the same answer.
   used.cells.sort_with((a, b) => a.labels < b.labels)
   used
+}
+
+fn leave_out(
+  take all: List<(Labels, Combination)>,
+  incidents: [Incident],
+  request: http.Request,
+) -> Used {
+  claim if succeeds {
+    every cell in result.cells { (old all).any(((key, _)) => key == cell.labels) }
+  }
+
+  // The cells are what they'd be had the left-out counts never been uploaded.
+  claim if succeeds {
+    any history.apply(_, decided) returned _ {
+      decided.follows_rules(old all, incidents)
+        and result.cells == history.cells_of(old all, decided.histories)
+        and result.summary.passed_over_attempts + decided.uncovered_attempts
+          == result.summary.attempts
+    }
+  }
+
+  // No incident changes the window, loses track of a count or takes all of the history.
+  claim if succeeds { result.has_window_of(old all) and result.adds_up_to(old all) }
+  claim if succeeds and history.has_earlier_attempts(old all) {
+    result.cells.any(cell => cell.history.attempts > 0)
+  }
+
+  // `compute` would copy the labels, so the cells are made outside it.
+  decision = request.compute(() => history.decide(all, incidents))
+  history.apply(take all, decision)
 }
 
 fn Question.hours(self, weeks_ago: Int) -> Period {
@@ -179,7 +223,7 @@ fn read_counts(scope: Scope, wanted: [Stretch]) -> List<(Labels, Combination)> {
   // `offset 0` has Postgres look up each stretch by itself. If it could merge that into a join, it
   // might read all of a merchant's counts, however old. The incidents' stretches come as they're
   // stored, since Postgres takes several times as long to group them or to match their labels.
-  var found = Map<Labels, Combination>(), safe_count = 0
+  var found = Map<Labels, Combination>(), summed_rows = 0
   db.each_batch<CountsRow>(
     """
       with counted as not materialized (
@@ -202,26 +246,76 @@ fn read_counts(scope: Scope, wanted: [Stretch]) -> List<(Labels, Combination)> {
       from counted where kind = 'incident'
       """,
     rows => {
-      safe_count += rows.count(row => row.stretch_start is none)
+      invariant every at in 0..found.size { scope.has(found.key_at(at)) }
+
+      summed_rows += rows.count(row => row.stretch_start is none)
       add_rows(edit found, rows, scope)
 
       // No incident can drop these, so there's no need to read on.
-      check_size(safe_count)
+      check_size(summed_rows)
     },
   )
 
   found.into_list()
 }
 
+// One of a combination's numbers. An earlier one is of the stretch that starts then, or else of the
+// quiet ones.
+spec type Number = attempts | failures | earlier_attempts(Moment?) | earlier_failures(Moment?)
+
+spec fn Number.in_row(self, row: CountsRow) -> Int {
+  match self {
+    :attempts => if row.stretch_start is none { row.attempts } else { 0 }
+    :failures => if row.stretch_start is none { row.failures } else { 0 }
+    :earlier_attempts(start) => if row.stretch_start == start { row.earlier_attempts } else { 0 }
+    :earlier_failures(start) => if row.stretch_start == start { row.earlier_failures } else { 0 }
+  }
+}
+
+spec fn Number.in_combination(self, found: read Combination?) -> Int {
+  each = found else return 0
+  match self {
+    :attempts => each.window.attempts
+    :failures => each.window.failures
+    :earlier_attempts(none) => each.quiet.attempts
+    :earlier_failures(none) => each.quiet.failures
+    :earlier_attempts(some(start)) => each.attempts_at(start)
+    :earlier_failures(some(start)) => each.failures_at(start)
+  }
+}
+
+spec fn are_added(
+  rows: [CountsRow],
+  before: Map<Labels, Combination>,
+  after: Map<Labels, Combination>,
+) -> Bool {
+  every key: Labels {
+    every number: Number {
+      number.in_combination(after.get(key))
+        == number.in_combination(before.get(key))
+          + rows.sum(row => if row.labels == key { number.in_row(row) } else { 0 })
+    }
+  }
+}
+
 fn add_rows(edit found: Map<Labels, Combination>, rows: [CountsRow], scope: Scope) {
   claim rows.all(row => scope.has(row.labels))
+
+  // Each row's numbers are added to the combination that has its labels, and to no other.
+  claim every key: Labels {
+    found.has(key) == ((old found).has(key) or rows.any(row => row.labels == key))
+  }
+
+  claim are_added(rows, old found, found)
 
   // No proof can see what a statement returns.
   if not rows.all(row => scope.has(row.labels)) {
     panic("the statement read another merchant's counts")
   }
 
-  for row in rows {
+  for at, row in rows {
+    invariant are_added(rows[..at], old found, found)
+
     edit combination = found.get_or_insert(row.labels, Combination {})
     earlier = Counts { attempts: row.earlier_attempts, failures: row.earlier_failures }
     if row.stretch_start is some(start) {
