@@ -115,12 +115,7 @@ proof fn some_history_is_left(
     all.any(((labels, each)) => each.attempts_left(applied, labels) > 0)
   }
 
-  if applied.is_empty() {
-    prove every (labels, each) in all {
-      each.attempts_left(applied, labels) == each.attempts_with(each.pieces)
-    }
-  } else {
-    prove applied[0].applies(all, incidents)
+  if not applied.is_empty() {
     prove every (labels, each) in all {
       each.attempts_left(applied, labels) >= each.attempts_left(incidents, labels)
     } by {
