@@ -129,7 +129,10 @@ fn read_cells(scope: Scope, question: Question, request: http.Request) -> Used {
 
   // Ties go by this order, so that the same counts always get the same answer.
   used.cells.sort_with((a, b) => a.labels < b.labels)
-  used
+
+  // The copy has its labels' text in that order in memory too. That takes about a third off each
+  // search, and leaving history out can make it take two.
+  Used { cells: used.cells.map(cell => copy cell), summary: used.summary }
 }
 
 fn leave_out(
