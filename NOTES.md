@@ -45,5 +45,5 @@
 - A merchant's explanation uses only their own history. Asking about another merchant gets 403.
 - The admin only manages accounts. A revoked collector's counts stay.
 - If the earlier weeks have no attempts in those hours, the reply is 422 `no_history`, and not an empty list.
-- A window and its history may have 500,000 combinations of labels, besides any whose counts are all left out. With more, the reply is 422 `too_many_combinations`. One that needs over 1 GiB, as when nearly all of its labels are distinct, gets 507.
+- A window and its history may have 500,000 combinations of labels, besides any whose counts are all left out. With more, the reply is 422 `too_many_combinations`. One that needs over 1 GiB, as when nearly all of its labels are distinct, gets 507. Left-out combinations take memory too, while they're read.
 - A server runs four explanations at once, and two for one account. One that has waited 30 seconds gets 503 `busy`.

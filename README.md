@@ -30,12 +30,49 @@ HDFC has the most failures, but only because its traffic grew. So the reply name
     {"attempts": 10000, "failures": 1350, "expected_failures": 950, "extra_failures": 400,
      "slices": [{"labels": {"bank": "SBI"}, "attempts": 1000, "failures": 450,
                  "expected_failures": 50, "explained_failures": 400}],
-     "explained_failures": 400, "leftover_failures": 950, "leftover_extra_failures": 0}
+     "explained_failures": 400, "leftover_failures": 950, "leftover_extra_failures": 0,
+     "history": {"attempts": 2000, "failures": 150, "left_out_attempts": 0,
+                 "left_out_failures": 0, "passed_over_attempts": 0}}
 
 - `explained_failures` + `leftover_failures` = `failures`.
 - `explained_failures` + `leftover_extra_failures` = `extra_failures`. The two extra counts are negative if the traffic that they cover did better than usual.
 - A slice's numbers leave out the traffic of the slices above it.
 - Slices are ranked by extra failures times the rise in failure rate, so a sharp outage can come before a wider, milder one that explains more. A rise that all of the traffic shares is left out of that.
+
+### Keeping an outage out of what's usual
+
+A week later, SBI fails 20%:
+
+    curl -s 127.0.0.1:8080/counts -H "Authorization: Bearer $COLLECTOR" --json '{"counts": [
+      {"minute": "2027-01-08T12:00:00Z", "labels": {"bank": "HDFC", '"$REST"'}, "attempts": 1000, "failures": 100},
+      {"minute": "2027-01-08T12:00:00Z", "labels": {"bank": "SBI", '"$REST"'}, "attempts": 1000, "failures": 200}]}'
+
+    ask() { curl -s '127.0.0.1:8080/explanation?from=2027-01-08T12:00:00Z&to=2027-01-08T13:00:00Z' -H "Authorization: Bearer $ENGINEER"; }
+    ask
+
+Its first outage has made 25% look usual, so `slices` is empty. Record that outage as an incident, and ask again:
+
+    curl -s 127.0.0.1:8080/incidents -H "Authorization: Bearer $ENGINEER" --json '{"title": "SBI was down",
+      "from": "2027-01-01T12:00:00Z", "to": "2027-01-01T13:00:00Z", "labels": {"bank": "SBI"}}'
+    ask
+
+Now the reply names SBI:
+
+    {"attempts": 2000, "failures": 300, "expected_failures": 150, "extra_failures": 150,
+     "slices": [{"labels": {"bank": "SBI"}, "attempts": 1000, "failures": 200,
+                 "expected_failures": 50, "explained_failures": 150}],
+     "explained_failures": 150, "leftover_failures": 150, "leftover_extra_failures": 0,
+     "history": {"attempts": 11000, "failures": 1050, "left_out_attempts": 1000,
+                 "left_out_failures": 450, "passed_over_attempts": 0}}
+
+An incident covers each count that has all of its `labels`, from `from` up to but not including `to`, whenever it was uploaded. It may have any of the five labels, and `{}` means all traffic. Every explanation, a merchant's too, leaves the covered counts out of its earlier weeks, and never out of its window. Incidents may overlap or repeat.
+
+**An incident is passed over if, with every incident applied, no earlier attempt with its labels would be left.** Otherwise a bank that always fails more than the others would be blamed. Its app version is ignored in that test, since a version can be judged by the older ones. A merchant's question decides this from their own traffic alone.
+
+`history` is about the earlier weeks of the traffic that was asked about:
+- `attempts` and `failures` are those that were used.
+- `left_out_attempts` and `left_out_failures` are all the others.
+- `passed_over_attempts` are those that an incident covers, but that were used.
 
 ### When everything fails more
 
@@ -65,7 +102,7 @@ Their failures are still in `leftover_failures`.
 - **A rise that a short history excuses.** A combination that once failed one of two payments may fail half of them. A version that failed 4 of 50 may fail 14%, which is within chance of that, even if it now has all of the traffic.
 - **A rise in a label or pair whose overall rate hasn't clearly risen,** because its traffic moved to safer payments, as it can in a sale. The parts of it whose rates did rise can still be listed.
 - **An outage beside traffic that always fails,** which can't show that it was spared. It's only listed, as `{}`, if it passes the margin of all of the traffic.
-- **An outage that the earlier weeks had too,** since that counts as usual.
+- **An outage that the earlier weeks had too,** since that counts as usual, unless it's recorded as an incident that isn't passed over.
 
 ## Routes
 
@@ -89,11 +126,11 @@ NOTES.md has the finer rules, such as when a slice may be blamed.
 
 ## What's proved, and what's tested
 
-No proof can see what a SQL statement does. So the proofs start at the rows that the database returns, one for each combination of labels, and end at the reply just before it's written as JSON. They cover every explanation that's returned, and don't rule out a panic or a timeout.
+No proof can see what a SQL statement does. So the proofs start at the counts and incidents that the database returns, and end at the reply just before it's written as JSON. They cover every explanation that's returned, and don't rule out a panic or a timeout.
 
 ### Proved
 
-Of the reply's own labels and numbers, where `{}` is an entry too:
+Of the reply's own labels and numbers, where `{}` is an entry too, and the earlier weeks are the part of them that's used:
 - No failure is claimed twice. An entry's attempts and failures are exactly those that have its labels and are in no entry above it. It explains at least one of those failures, and the rest are its expected ones.
 - The window's attempts and failures are those of all the rows. Explained and leftover failures add up exactly to that total, and so do the extra ones.
 - Expected failures, of the window and of each entry, are what each combination's own earlier rate gives, to a millionth, added and rounded up. Where some combination has too little history for a rate of its own, as it usually will if there are many merchants, it's only proved that they're no fewer than the others give.
@@ -110,8 +147,14 @@ If the list is shorter than `limit`, then the traffic that's in no entry has nei
 
 That doesn't say which entry it gets. Outside those conditions, [some outages get none](#outages-that-get-no-entry).
 
+Of the incidents and counts that were read:
+- Just the counts that an incident covers are left out, unless the rule above passes it over. The explanation is made from the rest alone, and a combination with nothing left is dropped.
+- `history` has the counts that the explanation used. With the left-out ones they add up exactly to the earlier weeks' totals, and `passed_over_attempts` are the used ones that some incident covers.
+- No incident changes the window's attempts or failures, or causes `no_history`.
+- The earlier hours are cut into stretches that have each minute once, and no incident starts or ends inside one. That the database returns each stretch's own counts is only tested.
+
 Of the steps around the explanation:
-- Each row of a batch is copied to a combination with the same labels and numbers. That every batch is kept is only tested. The reply is the explanation of what was read for that question, with its `limit`.
+- Each row of a batch is added to the combination that has its labels, and to no other. That every batch is kept is only tested. The reply is the explanation of what was read for that question, with its `limit`.
 - A window that's empty, or longer than a week, is never read, and no other is refused for its length.
 - Sorting an upload loses no count, and refuses it just if two have the same minute and labels.
 - Only an engineer's account may ask about other traffic than its own label's. A merchant who names another is refused before any counts are read.
@@ -119,17 +162,19 @@ Of the steps around the explanation:
 ### Checked at run time
 
 - **Each row that's read for a merchant is checked to have their label,** and any other ends the request with 500. It's proved that their explanation, and a `no_history` or `too_many_combinations` refusal, comes only from rows that passed. The compiler checks that no other route uses the function through which analysts read counts.
-- The database checks on every write that a count has no more failures than attempts, that a collector has one for each minute and labels, and that just the merchants' accounts have a label.
+- The database checks on every write that a count has no more failures than attempts, that a collector has one for each minute and labels, that just the merchants' accounts have a label, and that an incident ends after it starts.
 
 ### Only tested
 
 - Which slice is named, the ranking, smaller outages, and windows with a short history. So are the rules that noise isn't blamed, and that no label or pair is blamed when all of the traffic gets worse alike. The tests use worked examples, the edges of the thresholds, and randomly drawn traffic with planted outages, for six merchants and for 1,000.
 - The estimated rate of a combination that has little history, including a new app version's. So is the rule that nothing is blamed when traffic moves to a new version at its usual rates.
 - That new or surging traffic doesn't hide an outage that hit it too, or get it pinned on a part of its slice.
-- The SQL that saves counts, picks out the window and the earlier weeks, and adds them up. Drawn uploads and questions are compared with a plain list.
-- That a question reads only the counts in its own hours, however many others are stored.
+- Saving counts and incidents, picking out those in the window and the earlier weeks, and adding them up. Drawn uploads, incidents and questions are compared with a plain list.
+- That no incident changes a stored count.
+- That a question reads only the counts and incidents in its own hours, however many others are stored.
 - That a token leads to the right account, and who may call what.
 - That the SQL picks out just a merchant's own rows, and that no route's reply to a merchant changes with another's traffic. How long a reply takes, and `busy`, do depend on other callers.
 - That an upload is saved whole and counted once, through races, crashes and retries.
 - How many explanations run at once.
 - The largest upload, and an explanation of 500,000 combinations, which took 6 to 10 seconds. With 100,000 merchants among them and ten entries, one took 10 to 29. Uncertain traffic needs a second search, which nearly doubles the time.
+- The same with 100 incidents in its hours, which took up to about one and a half times as long. Each is compared with each combination, so 1,000 took twice as long, and 10,000 took two minutes.
