@@ -104,6 +104,13 @@ fn read_cells(scope: Scope, question: Question, request: http.Request) -> Used {
     every at in 1..result.cells.size { result.cells[at - 1].labels <= result.cells[at].labels }
   }
 
+  // The counts are read in stretches that were cut for the incidents that were read.
+  claim before read_counts(_, wanted) {
+    any stretches.of(_, _, given) returned made {
+      wanted == made and any read_incidents(_, _) returned found { given == found }
+    }
+  }
+
   // The cells are all that the incidents leave of the counts that were read.
   claim before leave_out(given, _, _) {
     any read_counts(_, _) returned found { identical(given, found) }
@@ -251,15 +258,34 @@ fn read_counts(scope: Scope, wanted: [Stretch]) -> List<(Labels, Combination)> {
     rows => {
       invariant every at in 0..found.size { scope.has(found.key_at(at)) }
 
-      summed_rows += rows.count(row => row.stretch_start is none)
-      add_rows(edit found, rows, scope)
-
-      // No incident can drop these, so there's no need to read on.
-      check_size(summed_rows)
+      add_batch(edit found, edit summed_rows, rows, scope)
     },
   )
 
   found.into_list()
+}
+
+fn add_batch(
+  edit found: Map<Labels, Combination>,
+  edit summed_rows: Int,
+  rows: [CountsRow],
+  scope: Scope,
+) {
+  claim rows.all(row => scope.has(row.labels))
+  claim are_added(rows, old found, found)
+  claim fails == (old summed_rows + rows.count(row => row.stretch_start is none) > 500_000)
+
+  // No proof can see what a statement returns. This comes first, so that nobody else's rows count
+  // toward the limit.
+  if not rows.all(row => scope.has(row.labels)) {
+    panic("the statement read another merchant's counts")
+  }
+
+  add_rows(edit found, rows)
+
+  // Each of these is a combination that no incident can drop, so there's no need to read on.
+  summed_rows += rows.count(row => row.stretch_start is none)
+  check_size(summed_rows)
 }
 
 // One of a combination's numbers. An earlier one is of the stretch that starts then, or else of the
@@ -301,20 +327,13 @@ spec fn are_added(
   }
 }
 
-fn add_rows(edit found: Map<Labels, Combination>, rows: [CountsRow], scope: Scope) {
-  claim rows.all(row => scope.has(row.labels))
-
+fn add_rows(edit found: Map<Labels, Combination>, rows: [CountsRow]) {
   // Each row's numbers are added to the combination that has its labels, and to no other.
   claim every key: Labels {
     found.has(key) == ((old found).has(key) or rows.any(row => row.labels == key))
   }
 
   claim are_added(rows, old found, found)
-
-  // No proof can see what a statement returns.
-  if not rows.all(row => scope.has(row.labels)) {
-    panic("the statement read another merchant's counts")
-  }
 
   for at, row in rows {
     invariant are_added(rows[..at], old found, found)
