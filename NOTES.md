@@ -1,5 +1,8 @@
 # Notes
 
+## Open questions
+- **Should a merchant's own account see `elsewhere`?** It would break rule 4, which the ticket doesn't name: where one other merchant has a slice, the sums are exactly that merchant's counts. So a merchant gets null, and only an engineer who asks about one merchant gets the numbers.
+
 ## Rules that must always hold
 1. No failure is claimed by two slices.
 2. Explained and leftover failures add up exactly to the window's total.
@@ -15,6 +18,8 @@
 12. Used and left-out counts add up exactly to the earlier weeks' totals.
 13. No incident changes a stored count, or a window's attempts and failures.
 14. Incidents never cause `no_history`.
+15. No count is in the `elsewhere` of two entries, and none of the merchant's own counts is in any.
+16. Apart from `elsewhere`, a reply is exactly what it would be with no comparison.
 
 ## Other rules
 - A collector's count replaces the one that it sent for the same minute and labels. Different collectors' counts add up, so each payment has to be reported by one collector's account.
@@ -24,7 +29,7 @@
 - Counts are never deleted.
 - Weeks are 168 hours apart, since India's clocks don't change. The earlier weeks are pooled, so an outage in one of them counts as usual, unless an incident leaves it out.
 - A count that two incidents cover is left out if either of them applies, even if the other is passed over. A count of no attempts doesn't keep an incident from being passed over.
-- An incident's label can't be null. The `from` and `to` of `GET /incidents` are separate filters, so they may be equal or in either order.
+- An incident's label can't be null. The `from` and `to` of `GET /incidents` are separate filters, so they may be equal or in either order. Its times come back in UTC, and `DELETE` returns 204.
 - Each combination of all five labels is expected to fail at its own earlier rate, if it has 100 earlier attempts or as many as in the window. Otherwise its rate is estimated from its labels' histories.
 - An app version is rolling out if it has under 30 earlier attempts, or has more than doubled its share. So is a combination with 30 attempts that has more than doubled its share of those that differ only by version. If it has no rate of its own, it takes the pooled rate of the other versions on the same method, bank, region and merchant, where they have that much history.
 - Such a version's own history only moves that rate if it has 30 attempts, and is three standard deviations from the other versions'. The margin is then at least half of that difference, and four standard errors of that history.
@@ -43,7 +48,8 @@
 - A single label gives way to two or three of its pairs if together they rank a tenth higher, as when more than a tenth of its traffic is healthy. Among equals, single labels come before pairs, in the order method, bank, region, app version, merchant.
 - Expected failures are rounded up to a whole number.
 - A merchant's explanation uses only their own history. Asking about another merchant gets 403.
+- An upload that arrives during a question is in both an entry's own numbers and its `elsewhere`, or in neither.
 - The admin only manages accounts. A revoked collector's counts stay.
 - If the earlier weeks have no attempts in those hours, the reply is 422 `no_history`, and not an empty list.
-- A window and its history may have 500,000 combinations of labels, besides any whose counts are all left out. With more, the reply is 422 `too_many_combinations`. One that needs over 1 GiB, as when nearly all of its labels are distinct, gets 507. Left-out combinations take memory too, while they're read.
+- A window and its history may have 500,000 combinations of labels, besides any whose counts are all left out. With more, the reply is 422 `too_many_combinations`. One that needs over 1 GiB, as when nearly all of its labels are distinct, gets 507. Left-out combinations take memory too, while they're read. The other merchants' combinations in `elsewhere` count toward neither limit.
 - A server runs four explanations at once, and two for one account. One that has waited 30 seconds gets 503 `busy`.
