@@ -255,9 +255,9 @@ test "an engineer gets a ranked explanation of all of the traffic" {
     expect eve.get(noon_hour).body
       == `{"attempts":9000,"failures":1610,"expected_failures":800,"extra_failures":810,"slices":[`
         + `{"labels":{"bank":"SBI"},"attempts":1000,"failures":550,`
-        + `"expected_failures":50,"explained_failures":500},`
+        + `"expected_failures":50,"explained_failures":500,"elsewhere":null},`
         + `{"labels":{"bank":"ICICI"},"attempts":1000,"failures":400,`
-        + `"expected_failures":100,"explained_failures":300}],`
+        + `"expected_failures":100,"explained_failures":300,"elsewhere":null}],`
         + `"explained_failures":800,"leftover_failures":810,"leftover_extra_failures":10,`
         + `"history":{"attempts":5000,"failures":400,`
         + `"left_out_attempts":0,"left_out_failures":0,"passed_over_attempts":0}}`

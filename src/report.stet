@@ -8,7 +8,7 @@ import ./history { Summary }
 import ./labels { Labels }
 import ./outages
 import ./slices { Slice }
-import ./traffic { Cell }
+import ./traffic { Cell, Counts }
 
 pub data Report {
   attempts: Int,
@@ -24,13 +24,17 @@ pub data Report {
 
 pub Report is Json
 
+// `elsewhere` has the same slice at the other merchants, if a `Comparison` has filled it in.
 pub data ListedSlice {
   labels: Map<Text, Text>,
   attempts: Int,
   failures: Int,
   expected_failures: Int,
   explained_failures: Int,
+  elsewhere: Counts?,
 }
+
+pub ListedSlice is Json { writes_null = true }
 
 // What a reader takes an entry's labels to mean. It shares nothing with `Slice.covers`, which the
 // search uses, so that a slip there can't change the claims too.
@@ -196,6 +200,7 @@ fn listed(cause: Cause) -> ListedSlice {
     failures: cause.window.failures,
     expected_failures: cause.window.failures - cause.explained,
     explained_failures: cause.explained,
+    elsewhere: none,
   }
 }
 
