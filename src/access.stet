@@ -110,8 +110,9 @@ pub Analyst is verbs.Caller<Text> {
   }
 }
 
-// The traffic that a question is about: one merchant's, or everyone's.
-pub check Scope { pub readonly merchant: Text? }
+// The traffic that a question is about: one merchant's, or everyone's. If it `is_compared`, the
+// caller is also shown sums of the other merchants' counts.
+pub check Scope { pub readonly merchant: Text?, pub readonly is_compared: Bool }
 
 // The merchant that was asked for, or else all that the analyst may examine.
 pub fn Analyst.scope(self, asked_for: Text?) -> Scope {
@@ -122,12 +123,15 @@ pub fn Analyst.scope(self, asked_for: Text?) -> Scope {
     result.merchant == if @only_merchant is none { asked_for } else { @only_merchant }
   }
 
-  own = @only_merchant else return Scope { merchant: asked_for }
+  // A merchant gets no comparison, since even a sum may be all one competitor's.
+  claim if succeeds { result.is_compared == (@only_merchant is none and asked_for is not none) }
+
+  own = @only_merchant else return Scope { merchant: asked_for, is_compared: asked_for is not none }
   if asked_for is some(other) and other != own {
     fail error.forbidden("a merchant can only examine their own traffic")
   }
 
-  Scope { merchant: own }
+  Scope { merchant: own, is_compared: false }
 }
 
 pub fn Scope.has(self, labels: Labels) -> Bool { @merchant is none or @merchant == labels.merchant }
@@ -155,6 +159,15 @@ pub fn counts_from(collector: Collector) -> sql.Writable<MinuteCounts, sql.Every
 pub fn counts_in(scope: Scope) -> sql.Rows<MinuteCounts> {
   merchant = scope.merchant else return MinuteCounts.rows().read_only()
   MinuteCounts.rows().where("merchant = {merchant}").read_only()
+}
+
+// The other merchants' counts, or none if the scope isn't compared with them.
+pub fn counts_beside(scope: Scope) -> sql.Rows<MinuteCounts> {
+  if scope.is_compared and scope.merchant is some(merchant) {
+    return MinuteCounts.rows().where("merchant <> {merchant}").read_only()
+  }
+
+  MinuteCounts.rows().where("false").read_only()
 }
 
 pub type Incidents {}

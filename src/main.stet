@@ -5,7 +5,7 @@
 // rows. The rest of an explanation is pure: history says which earlier counts are used, baseline
 // what's usual, suspects which slices may be blamed, ranking which comes next, and explanation
 // accounts for the failures. The claims about what the caller is sent are on `report.of`, and
-// outages says which ones are proved to be found.
+// outages says which ones are proved to be found. Then comparison adds the other merchants' sums.
 
 import cores
 import keys
@@ -23,6 +23,7 @@ import ./uploads
 
 // No other route reads the counts, so `explain_window`'s claims cover all that a merchant is shown.
 claim never uses access.counts_in except [queries.explain_window]
+claim never uses access.counts_beside except [queries.explain_window]
 claim never uses access.incidents_in except [queries.explain_window]
 
 fn add_routes(edit router: http.Router<Text>) {

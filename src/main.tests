@@ -12,6 +12,7 @@ import server/two_worlds
 import ./labels { Labels }
 import ./model { Count, Model, Question }
 import ./report
+import ./samples
 
 with scenarios
 
@@ -324,7 +325,8 @@ test "a merchant examines their own traffic, and nobody else's" {
     expect own.json_at("slices.0.labels") == `{"bank":"ICICI"}`
     expect bolt.get("{noon_hour}&merchant=bolt").body == own.body
     expect bolt.get("{noon_hour}&merchant=").body == own.body
-    expect eve.get("{noon_hour}&merchant=bolt").body == own.body
+    expect eve.get("{noon_hour}&merchant=bolt").body
+      == own.body.replace(`"elsewhere":null`, `"elsewhere":{"attempts":0,"failures":0}`)
 
     expect bolt.get("{noon_hour}&merchant=acme").status() == 403
     expect bolt.get("{noon_hour}&merchant=nobody").status() == 403
@@ -983,5 +985,121 @@ test "engineers change incidents at once, and a question sees each change whole"
     last = versions.find_where(body => listed.json_at("items.0") == with_id(1, body))
       else panic("one of them was saved last")
     expect listed.int_at("items.size") == 3 and answer(eve) == answers[last]
+  })
+}
+
+// ## The same slice at the other merchants
+
+// Three merchants have 5,000 attempts for each bank and method, of which 5% failed last week.
+fn three_merchants(percent_failing: fn(Labels) -> Int) -> List<Text> {
+  var counts = List<Text>()
+  for merchant in ["acme", "bolt", "cask"] {
+    for bank in ["SBI", "HDFC"] {
+      for method in ["upi", "card"] {
+        values = [method, bank, "MH", "5.1", merchant]
+        percent = percent_failing(samples.labels_of(values.join(" ")))
+        counts.push(count_of(december(25, "12:00"), values, 5_000, 250))
+        counts.push(count_of("2027-01-01T12:00:00Z", values, 5_000, 50 * percent))
+      }
+    }
+  }
+
+  counts
+}
+
+fn sbi_down_for_acme() -> List<Text> {
+  three_merchants(labels => if labels.bank == "SBI" and labels.merchant == "acme" { 35 } else { 5 })
+}
+
+fn sbi_down_for_all() -> List<Text> {
+  three_merchants(labels => if labels.bank == "SBI" { 35 } else { 5 })
+}
+
+// Each entry, and then the attempts and failures of its `elsewhere`.
+fn compared(caller: TestClient, merchant: Str = "acme") -> List<Text> {
+  reply = caller.get("{new_year}&weeks=1&merchant={merchant}")
+  var lines = entries(reply)
+  for at, edit line in lines {
+    path = "slices.{at}.elsewhere"
+    line += if reply.json_at(path) == "null" {
+      ", null"
+    } else {
+      ", {reply.int_at("{path}.attempts")} {reply.int_at("{path}.failures")}"
+    }
+  }
+
+  lines
+}
+
+const acme_sbi: Str = `{"bank":"SBI"} 10000 3500 500 3000`
+
+test "a bank that fails for one merchant is healthy elsewhere" {
+  with_counts(sbi_down_for_acme(), eve => expect compared(eve) == ["{acme_sbi}, 20000 1000"])
+}
+
+test "a bank that's down for everyone fails elsewhere too, whatever the incidents" {
+  with_counts(sbi_down_for_all(), eve => {
+    expect compared(eve) == ["{acme_sbi}, 20000 7000"]
+
+    _ = record(eve, incident(sbi, "2027-01-01T12:00:00Z", "2027-01-01T13:00:00Z"))
+    expect compared(eve) == ["{acme_sbi}, 20000 7000"]
+
+    _ = record(eve, incident(sbi, to: "2027-01-01T13:00:00Z"))
+    expect compared(eve) == ["{acme_sbi}, 20000 7000"]
+  })
+}
+
+test "an explanation of all merchants has no comparison" {
+  with_counts(sbi_down_for_all(), eve => {
+    expect compared(eve, merchant: "") == [`{"bank":"SBI"} 30000 10500 1500 9000, null`]
+  })
+}
+
+test "a merchant's own account gets no comparison" {
+  with_counts(sbi_down_for_all(), _ => {
+    acme = add_account("acme", "merchant")
+    for merchant in ["", "acme"] { expect compared(acme, merchant) == ["{acme_sbi}, null"] }
+  })
+}
+
+test "all of a merchant's traffic is compared with all of the others'" {
+  with_counts(three_merchants(_ => 35), eve => {
+    expect compared(eve) == [`{} 20000 7000 1000 6000, 40000 14000`]
+  })
+}
+
+test "a comparison leaves out what belongs under an entry above" {
+  (upi_percent, second) = each(
+    (5, `{"method":"card"} 5000 1250 250 1000, 10000 2500`),
+    (25, `{} 10000 2500 500 2000, 20000 5000`),
+  )
+  counts = three_merchants(labels => {
+    if labels.bank == "SBI" { 85 } else if labels.method == "card" { 25 } else { upi_percent }
+  })
+
+  with_counts(counts, eve => {
+    expect compared(eve) == [`{"bank":"SBI"} 10000 8500 500 8000, 20000 17000`, second]
+  })
+}
+
+test "a slice that the others have no counts for has zeros, even if they have none at all" {
+  missing = each("SBI", "MH")
+  counts = sbi_down_for_acme()
+    .filter(each => each.contains("acme") or each.contains("12-25") or not each.contains(missing))
+  with_counts(counts, eve => expect compared(eve) == ["{acme_sbi}, 0 0"])
+}
+
+test "a comparison has just the window's minutes, from every collector and merchant" {
+  with_counts(sbi_down_for_acme(), eve => {
+    more = [("11:59", "bolt"), ("12:00", "bolt"), ("13:00", "bolt"), ("12:59", "dune")].map(
+      ((minute, merchant)) => count("2027-01-01T{minute}:00Z", "SBI", 100, 40, merchant)
+    )
+    expect upload(add_account("west", "collector"), more).status() == 200
+    expect compared(eve) == ["{acme_sbi}, 20200 1080"]
+
+    // The others' counts aren't history.
+    for merchant in ["dune", "nobody"] {
+      expect eve.get("{new_year}&merchant={merchant}").text_at("code") == "no_history"
+    }
   })
 }

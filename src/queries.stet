@@ -6,6 +6,7 @@ import server/http
 import server/slots
 import server/verbs { Verbs }
 import ./access { Analyst, Scope }
+import ./comparison { Comparison }
 import ./explanation { NoHistory }
 import ./history { Combination, Incident, Piece, Used }
 import ./labels { Labels, SomeLabels }
@@ -43,16 +44,9 @@ data Question is http.Query {
 const week = 168h
 
 fn explain_window(analyst: Analyst, request: http.Request, question: Question) -> Report {
-  // The reply is the report of the cells that were read for this question.
+  // The reply is the answer to this question.
   claim if succeeds {
-    any read_cells(_, asked, _) returned used {
-      asked == question and any report.of(given, limit, summary) returned made {
-        given == used.cells
-          and summary == used.summary
-          and limit == question.limit
-          and identical(made, result)
-      }
-    }
+    any answer(_, asked, _) returned made { asked == question and identical(made, result) }
   }
 
   // A merchant's report, or refusal for lack of history, is made from their own cells alone.
@@ -61,7 +55,7 @@ fn explain_window(analyst: Analyst, request: http.Request, question: Question) -
   }
 
   // A merchant's question is about their own traffic, and an engineer's about what they asked for.
-  claim before read_cells(scope, _, _) {
+  claim before answer(scope, _, _) {
     scope.merchant
         == (if analyst.only_merchant is none { question.merchant } else { analyst.only_merchant })
       and (question.merchant is none or question.merchant == scope.merchant)
@@ -69,7 +63,7 @@ fn explain_window(analyst: Analyst, request: http.Request, question: Question) -
 
   // A window that's empty or overlaps its own history is never read. Any other gets in line.
   spec is_valid = question.from < question.to and question.to - question.from <= 168h
-  claim before read_cells(_, _, _) { is_valid }
+  claim before answer(_, _, _) { is_valid }
   claim if is_valid {
     after Analyst.scope(_, _) returned _ { slots.run_when_free called }
   }
@@ -85,11 +79,76 @@ fn explain_window(analyst: Analyst, request: http.Request, question: Question) -
     () => max_running,
     30s,
     max_per_tenant: max_running_per_caller,
-    () => {
-      used = read_cells(scope, question, request)
-      request.compute(() => explain_cells(used, question.limit))
-    },
+    () => answer(scope, question, request),
   ) else fail error.unavailable("too many explanations are running", code: "busy")
+}
+
+fn answer(scope: Scope, question: Question, request: http.Request) -> Report {
+  // The counts are read in stretches that were cut for the incidents that were read.
+  claim before counts_query(_, _, wanted) {
+    any stretches.of(_, _, given) returned made {
+      wanted == made and any read_incidents(_, _) returned found { given == found }
+    }
+  }
+
+  claim before explain_counts(all, given, limit, _) {
+    all.all(((key, _)) => scope.has(key))
+      and limit == question.limit
+      and any read_incidents(_, _) returned found { given == found }
+  }
+
+  // Apart from `elsewhere`, it's the report of the scope's own counts.
+  claim if succeeds {
+    any explain_counts(_, _, _, _) returned made { result.is_same_apart_from_elsewhere(made) }
+  }
+
+  window = question.hours(weeks_ago: 0)
+  earlier = List.filled_by(question.weeks, at => question.hours(weeks_ago: at + 1))
+  incidents = read_incidents(scope, earlier)
+  query = counts_query(scope, window, stretches.of(window, earlier, incidents))
+
+  // The other merchants' rows come last, and may be too many to keep. So the entries are chosen as
+  // soon as the first of them arrives.
+  var found = Map<Labels, Combination>(), summed_rows = 0, compared: Comparison? = none
+  db.each_batch(query, rows => {
+    invariant every at in 0..found.size { scope.has(found.key_at(at)) }
+
+    if edit compared is some(so_far) { return add_others(edit so_far, rows, scope) }
+
+    own_rows = rows.find_where(row => row.is_elsewhere) else rows.size
+    add_batch(edit found, edit summed_rows, rows[..own_rows], scope)
+    if own_rows < rows.size {
+      all = replace(edit found, Map()).into_list()
+      var started = Comparison(explain_counts(all, incidents, question.limit, request))
+      add_others(edit started, rows[own_rows..], scope)
+      compared = started
+    }
+  })
+
+  if compared is some(finished) { return finished.report() }
+
+  own = explain_counts(found.into_list(), incidents, question.limit, request)
+  if scope.is_compared { Comparison(own).report() } else { own }
+}
+
+fn explain_counts(
+  take all: List<(Labels, Combination)>,
+  incidents: [Incident],
+  limit: MaxSlices,
+  request: http.Request,
+) -> Report {
+  // It's the report of the cells that these counts and incidents give.
+  claim before used_cells(counts, given, _) { identical(counts, old all) and given == incidents }
+  claim if succeeds {
+    any used_cells(_, _, _) returned used {
+      any report.of(given, most, summary) returned made {
+        given == used.cells and summary == used.summary and most == limit and identical(made, result)
+      }
+    }
+  }
+
+  used = used_cells(all, incidents, request)
+  request.compute(() => explain_cells(used, limit))
 }
 
 fn explain_cells(used: Used, limit: MaxSlices) -> Report {
@@ -98,28 +157,21 @@ fn explain_cells(used: Used, limit: MaxSlices) -> Report {
   }
 }
 
-fn read_cells(scope: Scope, question: Question, request: http.Request) -> Used {
-  claim if succeeds { result.cells.all(cell => scope.has(cell.labels)) }
+fn used_cells(
+  take all: List<(Labels, Combination)>,
+  incidents: [Incident],
+  request: http.Request,
+) -> Used {
+  claim if succeeds {
+    every cell in result.cells { (old all).any(((key, _)) => key == cell.labels) }
+  }
+
   claim if succeeds {
     every at in 1..result.cells.size { result.cells[at - 1].labels <= result.cells[at].labels }
   }
 
-  // The counts are read in stretches that were cut for the incidents that were read.
-  claim before read_counts(_, wanted) {
-    any stretches.of(_, _, given) returned made {
-      wanted == made and any read_incidents(_, _) returned found { given == found }
-    }
-  }
-
-  // The cells are all that the incidents leave of the counts that were read.
-  claim before leave_out(given, _, _) {
-    any read_counts(_, _) returned found { identical(given, found) }
-  }
-
-  claim before leave_out(_, given, _) {
-    any read_incidents(_, _) returned found { given == found }
-  }
-
+  // The cells are all that the incidents leave of the counts.
+  claim before leave_out(counts, given, _) { identical(counts, old all) and given == incidents }
   claim if succeeds {
     any leave_out(_, _, _) returned left {
       is_permutation(result.cells, left.cells) and result.summary == left.summary
@@ -128,9 +180,6 @@ fn read_cells(scope: Scope, question: Question, request: http.Request) -> Used {
 
   claim if succeeds { result.cells.size <= 500_000 }
 
-  earlier = List.filled_by(question.weeks, at => question.hours(weeks_ago: at + 1))
-  incidents = read_incidents(scope, earlier)
-  all = read_counts(scope, stretches.of(question.hours(weeks_ago: 0), earlier, incidents))
   var used = leave_out(all, incidents, request)
   check_size(used.cells.size)
 
@@ -214,7 +263,11 @@ fn read_incidents(scope: Scope, periods: [Period]) -> List<Incident> {
 
 // A count from an incident's stretch, which starts at `stretch_start`. If that's none, it's the sum
 // of a combination's counts in all of the other stretches.
+//
+// A row that `is_elsewhere` adds up the window's counts at all of the other merchants. It has one
+// of their labels, so it could never pass for the merchant's own.
 data CountsRow is Row {
+  is_elsewhere: Bool,
   labels: Labels,
   stretch_start: Moment?,
   attempts: Int,
@@ -223,27 +276,30 @@ data CountsRow is Row {
   earlier_failures: Int,
 }
 
-// It's one statement, so it sees each upload whole or not at all.
-fn read_counts(scope: Scope, wanted: [Stretch]) -> List<(Labels, Combination)> {
-  claim if succeeds { result.all(((key, _)) => scope.has(key)) }
+type RowOrder {}
 
+// It's one statement, so it sees each upload whole or not at all.
+fn counts_query(scope: Scope, window: Period, wanted: [Stretch]) -> sql.Statement<CountsRow> {
   (starts, ends) = in_seconds(wanted.map(stretch => stretch.period))
   kinds = wanted.map(stretch => stretch.kind.name)
+
+  // Postgres doesn't sort by a constant, so only a comparison pays for this.
+  order: sql.Fragment<RowOrder> = if scope.is_compared { "is_elsewhere" } else { "null::boolean" }
 
   // `offset 0` has Postgres look up each stretch by itself. If it could merge that into a join, it
   // might read all of a merchant's counts, however old. The incidents' stretches come as they're
   // stored, since Postgres takes several times as long to group them or to match their labels.
-  var found = Map<Labels, Combination>(), summed_rows = 0
-  db.each_batch<CountsRow>(
-    """
-      with counted as not materialized (
-        select stretch.since, stretch.kind, one_stretch.*
-        from unnest({starts}::bigint[], {ends}::bigint[], {kinds}::text[])
-          stretch (since, until, kind), lateral (
-            select * from {access.counts_in(scope)}
-            where minute >= to_timestamp(stretch.since) and minute < to_timestamp(stretch.until)
-            offset 0) one_stretch)
-      select method, bank, region, app_version, merchant, null::timestamptz as stretch_start,
+  """
+    with counted as not materialized (
+      select stretch.since, stretch.kind, one_stretch.*
+      from unnest({starts}::bigint[], {ends}::bigint[], {kinds}::text[])
+        stretch (since, until, kind), lateral (
+          select * from {access.counts_in(scope)}
+          where minute >= to_timestamp(stretch.since) and minute < to_timestamp(stretch.until)
+          offset 0) one_stretch)
+    select * from (
+      select false as is_elsewhere, method, bank, region, app_version, merchant,
+        null::timestamptz as stretch_start,
         sum(case when kind = 'window' then attempts else 0 end)::bigint as attempts,
         sum(case when kind = 'window' then failures else 0 end)::bigint as failures,
         sum(case when kind = 'quiet' then attempts else 0 end)::bigint as earlier_attempts,
@@ -251,18 +307,29 @@ fn read_counts(scope: Scope, wanted: [Stretch]) -> List<(Labels, Combination)> {
       from counted where kind <> 'incident'
       group by method, bank, region, app_version, merchant
       union all
-      select method, bank, region, app_version, merchant, to_timestamp(since),
+      select false, method, bank, region, app_version, merchant, to_timestamp(since),
         0, 0, attempts, failures
       from counted where kind = 'incident'
-      """,
-    rows => {
-      invariant every at in 0..found.size { scope.has(found.key_at(at)) }
+      union all
+      select true, method, bank, region, app_version, min(merchant), null,
+        sum(attempts)::bigint, sum(failures)::bigint, 0, 0
+      from {access.counts_beside(scope)}
+      where minute >= {window.from} and minute < {window.to}
+      group by method, bank, region, app_version) all_rows
+    order by {order}
+    """
+}
 
-      add_batch(edit found, edit summed_rows, rows, scope)
-    },
-  )
+fn add_others(edit compared: Comparison, rows: [CountsRow], scope: Scope) {
+  // No proof can see what a statement returns.
+  if not scope.is_compared { panic("the statement read another merchant's counts") }
+  if rows.any(row => scope.has(row.labels)) {
+    panic("the statement read the merchant's own counts among the others'")
+  }
 
-  found.into_list()
+  for row in rows {
+    compared.add(row.labels, Counts { attempts: row.attempts, failures: row.failures })
+  }
 }
 
 fn add_batch(

@@ -36,6 +36,14 @@ pub data ListedSlice {
 
 pub ListedSlice is Json { writes_null = true }
 
+pub spec fn Report.is_same_apart_from_elsewhere(self, other: Report) -> Bool {
+  identical(Report { ..self, slices: other.slices }, other)
+    and @slices.size == other.slices.size
+    and every at, entry in other.slices {
+      identical(ListedSlice { ..@slices[at], elsewhere: entry.elsewhere }, entry)
+    }
+}
+
 // What a reader takes an entry's labels to mean. It shares nothing with `Slice.covers`, which the
 // search uses, so that a slip there can't change the claims too.
 spec fn selects(shown: Map<Text, Text>, labels: Labels) -> Bool {
