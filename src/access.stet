@@ -124,7 +124,9 @@ pub fn Analyst.scope(self, asked_for: Text?) -> Scope {
   }
 
   // A merchant gets no comparison, since even a sum may be all one competitor's.
-  claim if succeeds { result.is_compared == (@only_merchant is none and asked_for is not none) }
+  claim if succeeds {
+    result.is_compared == (@only_merchant is none and asked_for is not none)
+  }
 
   own = @only_merchant else return Scope { merchant: asked_for, is_compared: asked_for is not none }
   if asked_for is some(other) and other != own {

@@ -476,6 +476,7 @@ test "no reply to a merchant depends on another's traffic" {
       count(last_week, "HDFC", 9_000, 90),
       count(last_week, "SBI", 9_000, 4_500),
       count(noon, "HDFC", 9_000, 8_000),
+      count(noon, "SBI", 9_000, 4_500),
       count(noon, "Yes", 9_000, 90),
     ]))
     worlds.also_get(
@@ -576,7 +577,12 @@ test "each reply is the report of the cells that a plain list of the uploads giv
         expect reply.text_at("code") == "no_history"
       } else {
         (kept, summary) = saved.apply_incidents(question)
-        expect reply.body == json.encode(report.of(kept.cells(question), limit, summary))
+        var expected = report.of(kept.cells(question), limit, summary)
+        expect reply.body == json.encode(expected)
+
+        sums = saved.elsewhere(question, expected.slices.map(entry => entry.labels))
+        for at, edit entry in expected.slices { entry.elsewhere = sums[at] }
+        expect eve.get("{path}&merchant={question.merchant else ""}").body == json.encode(expected)
       }
     }
   })
@@ -1101,5 +1107,43 @@ test "a comparison has just the window's minutes, from every collector and merch
     for merchant in ["dune", "nobody"] {
       expect eve.get("{new_year}&merchant={merchant}").text_at("code") == "no_history"
     }
+  })
+}
+
+test "a comparison is whole when its rows take several batches" {
+  set_time_limit(120s)
+  var counts = sbi_down_for_acme()
+  for region in 0..600 {
+    for (merchant, attempts) in [("acme", 0), ("bolt", 10)] {
+      values = ["upi", "SBI", "{region}".pad_start(100, 'x'), "5.1", merchant]
+      counts.push(count_of("2027-01-01T12:00:00Z", values, attempts, attempts / 10))
+    }
+  }
+
+  with_counts(counts, eve => expect compared(eve) == ["{acme_sbi}, 26000 1600"])
+}
+
+test "a comparison that races uploads has each on both sides or on neither" {
+  set_time_limit(120s)
+  versions = [
+    sbi_down_for_all(),
+    three_merchants(labels => if labels.bank == "SBI" { 85 } else { 5 }),
+  ]
+  answers: List<List<Text>> = [
+    ["{acme_sbi}, 20000 7000"],
+    [`{"bank":"SBI"} 10000 8500 500 8000, 20000 17000`],
+  ]
+  with_server(() => {
+    (east, eve) = (add_account("east", "collector"), add_account("eve", "engineer"))
+    _ = upload(east, versions[0])
+    tasks.each_index(3, task => {
+      for turn in 1..=4 {
+        if task == 0 {
+          expect upload(east, versions[turn % 2]).status() == 200
+        } else {
+          expect answers.has(compared(eve))
+        }
+      }
+    })
   })
 }

@@ -95,3 +95,26 @@ pub fn Model.apply_incidents(self, question: Question) -> (Model, Summary) {
     @saved.filter(((_, count)) => not (is_earlier(count, question) and is_covered(count, applied)))
   (Model { saved }, summary)
 }
+
+// Each entry's `elsewhere`, when an engineer asks. The entries are given by their labels.
+pub fn Model.elsewhere(self, question: Question, entries: [Map<Text, Text>]) -> List<Counts?> {
+  merchant = question.merchant else return List.filled(entries.size, none)
+  var left = @saved
+    .map(((_, count)) => count)
+    .filter(
+      count => count.labels.merchant != merchant and question.from <= count.minute < question.to
+    )
+  var sums = List<Counts?>()
+  for labels in entries {
+    wanted = labels.filter((name, _) => name != "merchant")
+    same = left.filter(count => has_labels(count, wanted))
+    sums.push(Counts {
+      attempts: same.sum(count => count.attempts),
+      failures: same.sum(count => count.failures),
+    })
+
+    left.retain(count => not has_labels(count, wanted))
+  }
+
+  sums
+}

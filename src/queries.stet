@@ -142,7 +142,10 @@ fn explain_counts(
   claim if succeeds {
     any used_cells(_, _, _) returned used {
       any report.of(given, most, summary) returned made {
-        given == used.cells and summary == used.summary and most == limit and identical(made, result)
+        given == used.cells
+          and summary == used.summary
+          and most == limit
+          and identical(made, result)
       }
     }
   }
