@@ -164,12 +164,10 @@ pub fn counts_in(scope: Scope) -> sql.Rows<MinuteCounts> {
 }
 
 // The other merchants' counts, or none if the scope isn't compared with them.
-pub fn counts_beside(scope: Scope) -> sql.Rows<MinuteCounts> {
-  if scope.is_compared and scope.merchant is some(merchant) {
-    return MinuteCounts.rows().where("merchant <> {merchant}").read_only()
-  }
-
-  MinuteCounts.rows().where("false").read_only()
+pub fn counts_beside(scope: Scope) -> sql.Rows<MinuteCounts>? {
+  if not scope.is_compared { return none }
+  merchant = try scope.merchant
+  MinuteCounts.rows().where("merchant <> {merchant}").read_only()
 }
 
 pub type Incidents {}

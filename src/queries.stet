@@ -115,7 +115,7 @@ fn answer(scope: Scope, question: Question, request: http.Request) -> Report {
 
     if edit compared is some(so_far) { return add_others(edit so_far, rows, scope) }
 
-    own_rows = rows.find_where(row => row.is_elsewhere) else rows.size
+    own_rows = rows.find_where(row => not scope.has(row.labels)) else rows.size
     add_batch(edit found, edit summed_rows, rows[..own_rows], scope)
     if own_rows < rows.size {
       all = replace(edit found, Map()).into_list()
@@ -267,10 +267,8 @@ fn read_incidents(scope: Scope, periods: [Period]) -> List<Incident> {
 // A count from an incident's stretch, which starts at `stretch_start`. If that's none, it's the sum
 // of a combination's counts in all of the other stretches.
 //
-// A row that `is_elsewhere` adds up the window's counts at all of the other merchants. It has one
-// of their labels, so it could never pass for the merchant's own.
+// Another merchant's row is one of their counts in the window.
 data CountsRow is Row {
-  is_elsewhere: Bool,
   labels: Labels,
   stretch_start: Moment?,
   attempts: Int,
@@ -279,15 +277,28 @@ data CountsRow is Row {
   earlier_failures: Int,
 }
 
-type RowOrder {}
-
 // It's one statement, so it sees each upload whole or not at all.
 fn counts_query(scope: Scope, window: Period, wanted: [Stretch]) -> sql.Statement<CountsRow> {
+  own = own_counts(scope, wanted)
+  others = access.counts_beside(scope) else return "select * from {own}"
+
+  // The others' counts come as they're stored, and an order by `ordinality` takes no sort. So
+  // Postgres needs no temporary files for them, however many there are.
+  """
+    select one_side.*
+    from unnest(array['own', 'others']) with ordinality side (whose, turn), lateral (
+      select * from {own} where side.whose = 'own'
+      union all
+      select method, bank, region, app_version, merchant, null, attempts, failures, 0, 0
+      from {others}
+      where side.whose = 'others' and minute >= {window.from} and minute < {window.to}) one_side
+    order by side.turn
+    """
+}
+
+fn own_counts(scope: Scope, wanted: [Stretch]) -> sql.Rows<CountsRow> {
   (starts, ends) = in_seconds(wanted.map(stretch => stretch.period))
   kinds = wanted.map(stretch => stretch.kind.name)
-
-  // Postgres doesn't sort by a constant, so only a comparison pays for this.
-  order: sql.Fragment<RowOrder> = if scope.is_compared { "is_elsewhere" } else { "null::boolean" }
 
   // `offset 0` has Postgres look up each stretch by itself. If it could merge that into a join, it
   // might read all of a merchant's counts, however old. The incidents' stretches come as they're
@@ -300,26 +311,17 @@ fn counts_query(scope: Scope, window: Period, wanted: [Stretch]) -> sql.Statemen
           select * from {access.counts_in(scope)}
           where minute >= to_timestamp(stretch.since) and minute < to_timestamp(stretch.until)
           offset 0) one_stretch)
-    select * from (
-      select false as is_elsewhere, method, bank, region, app_version, merchant,
-        null::timestamptz as stretch_start,
-        sum(case when kind = 'window' then attempts else 0 end)::bigint as attempts,
-        sum(case when kind = 'window' then failures else 0 end)::bigint as failures,
-        sum(case when kind = 'quiet' then attempts else 0 end)::bigint as earlier_attempts,
-        sum(case when kind = 'quiet' then failures else 0 end)::bigint as earlier_failures
-      from counted where kind <> 'incident'
-      group by method, bank, region, app_version, merchant
-      union all
-      select false, method, bank, region, app_version, merchant, to_timestamp(since),
-        0, 0, attempts, failures
-      from counted where kind = 'incident'
-      union all
-      select true, method, bank, region, app_version, min(merchant), null,
-        sum(attempts)::bigint, sum(failures)::bigint, 0, 0
-      from {access.counts_beside(scope)}
-      where minute >= {window.from} and minute < {window.to}
-      group by method, bank, region, app_version) all_rows
-    order by {order}
+    select method, bank, region, app_version, merchant, null::timestamptz as stretch_start,
+      sum(case when kind = 'window' then attempts else 0 end)::bigint as attempts,
+      sum(case when kind = 'window' then failures else 0 end)::bigint as failures,
+      sum(case when kind = 'quiet' then attempts else 0 end)::bigint as earlier_attempts,
+      sum(case when kind = 'quiet' then failures else 0 end)::bigint as earlier_failures
+    from counted where kind <> 'incident'
+    group by method, bank, region, app_version, merchant
+    union all
+    select method, bank, region, app_version, merchant, to_timestamp(since),
+      0, 0, attempts, failures
+    from counted where kind = 'incident'
     """
 }
 
