@@ -49,6 +49,7 @@
 - Expected failures are rounded up to a whole number.
 - A merchant's explanation uses only their own history. Asking about another merchant gets 403.
 - An upload that arrives during a question is in both an entry's own numbers and its `elsewhere`, or in neither.
+- If the other merchants' counts haven't all been read 115 seconds into a request's 120, every `elsewhere` is null, and the rest of the reply is still sent.
 - The admin only manages accounts. A revoked collector's counts stay.
 - If the earlier weeks have no attempts in those hours, the reply is 422 `no_history`, and not an empty list.
 - A window and its history may have 500,000 combinations of labels, besides any whose counts are all left out. With more, the reply is 422 `too_many_combinations`. One that needs over 1 GiB, as when nearly all of its labels are distinct, gets 507. Left-out combinations take memory too, while they're read. The other merchants' combinations in `elsewhere` count toward neither limit.

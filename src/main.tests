@@ -6,7 +6,7 @@ import tasks
 import time
 import server/access_test { Customer }
 import server/db { Schema }
-import server/scenarios { Reply, TestClient, anonymous, as_user, kill, start }
+import server/scenarios { Reply, TestClient, anonymous, as_user, kill, start, wait }
 import server/test_db
 import server/two_worlds
 import ./labels { Labels }
@@ -1110,8 +1110,8 @@ test "a comparison has just the window's minutes, from every collector and merch
   })
 }
 
-test "a comparison is whole when its rows take several batches" {
-  set_time_limit(120s)
+// Long labels make acme's rows, and the others', take several batches.
+fn several_batches() -> List<Text> {
   var counts = sbi_down_for_acme()
   for region in 0..600 {
     for (merchant, attempts) in [("acme", 0), ("bolt", 10)] {
@@ -1120,7 +1120,39 @@ test "a comparison is whole when its rows take several batches" {
     }
   }
 
-  with_counts(counts, eve => expect compared(eve) == ["{acme_sbi}, 26000 1600"])
+  counts
+}
+
+test "a comparison is whole when its rows take several batches" {
+  set_time_limit(120s)
+  with_counts(several_batches(), eve => {
+    expect compared(eve, "cask") == []
+    expect compared(eve) == ["{acme_sbi}, 26000 1600"]
+  })
+}
+
+// It locks them again every second, since an idle transaction would be ended.
+fn lock_counts(seconds: Int) {
+  with db.Pool = db.new_pool(), db.Db = test_db.of_scene() {
+    tasks.limit_waits(5m, () => db.transaction_no_retry(tx => {
+      for _ in 0..seconds {
+        _ = tx.execute_and_count("lock table minute_count")
+        wait(1s)
+      }
+    }))
+  }
+}
+
+test "a comparison that runs out of time is null, and the entries are still sent" {
+  set_time_limit(120s)
+  (seconds, elsewhere) = each((114, "26000 1600"), (118, "null"))
+  with_counts(several_batches(), eve => {
+    tasks.each_index(2, task => {
+      if task == 0 { return lock_counts(seconds) }
+      wait(1s)
+      expect compared(eve.with_timeout(130s)) == ["{acme_sbi}, {elsewhere}"]
+    })
+  })
 }
 
 test "a comparison that races uploads has each on both sides or on neither" {

@@ -1,6 +1,7 @@
 // Engineers and merchants ask why payments failed in a window.
 import error
 import sql { Row }
+import tasks
 import server/db
 import server/http
 import server/slots
@@ -83,6 +84,12 @@ fn explain_window(analyst: Analyst, request: http.Request, question: Question) -
   ) else fail error.unavailable("too many explanations are running", code: "busy")
 }
 
+// A comparison is given up this long before the request's time limit, so that the size of the other
+// merchants' traffic can't cost the caller the rest of the reply.
+const time_to_reply = 5s
+
+data StopComparing {}
+
 fn answer(scope: Scope, question: Question, request: http.Request) -> Report {
   // The counts are read in stretches that were cut for the incidents that were read.
   claim before counts_query(_, _, wanted) {
@@ -113,7 +120,13 @@ fn answer(scope: Scope, question: Question, request: http.Request) -> Report {
   db.each_batch(query, rows => {
     invariant every at in 0..found.size { scope.has(found.key_at(at)) }
 
-    if edit compared is some(so_far) { return add_others(edit so_far, rows, scope) }
+    if edit compared is some(so_far) {
+      if so_far.own.slices.is_empty() or tasks.deadline_left() < time_to_reply {
+        fail StopComparing {}
+      }
+
+      return add_others(edit so_far, rows, scope)
+    }
 
     own_rows = rows.find_where(row => not scope.has(row.labels)) else rows.size
     add_batch(edit found, edit summed_rows, rows[..own_rows], scope)
@@ -123,7 +136,9 @@ fn answer(scope: Scope, question: Question, request: http.Request) -> Report {
       add_others(edit started, rows[own_rows..], scope)
       compared = started
     }
-  })
+  }) catch StopComparing(_) {
+    return compared?.own else panic("only a comparison that has started is stopped")
+  }
 
   if compared is some(finished) { return finished.report() }
 
