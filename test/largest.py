@@ -76,7 +76,10 @@ def check_largest_explanation(collector, engineer):
     assert explain(left_out_attempts=len(cells) * 10**9 + 1) == listed
 
     check_one_more_is_refused(NOON)
-    assert call(QUESTION + "&merchant=merchant-7", engineer)[1]["attempts"] == 10_000 * 10**9
+    one_merchant = call(QUESTION + "&merchant=merchant-7", engineer)[1]
+    assert one_merchant["attempts"] == 10_000 * 10**9
+    others = {"attempts": 490_000 * 10**9 + 1, "failures": 490_000 * (10**7 + 10**8)}
+    assert [each["elsewhere"] for each in one_merchant["slices"]] == [others]
 
 
 with running_server():

@@ -46,13 +46,13 @@ def store_incidents():
           select timestamptz '2025-01-01Z' + (n / 10 * 24 + n % 10) * interval '1 hour') t (starts_at)""")
 
 
-def rows_read_by(token, weeks, table="minute_count"):
+def rows_read_by(token, weeks, table="minute_count", merchant=""):
     """The average of several calls, since Postgres may change its plan after the fifth."""
     calls = 8
     before = rows_read_so_far(table)
     with running_server():
         for _ in range(calls):
-            status, reply = call(f"{QUESTION}&weeks={weeks}", token)
+            status, reply = call(f"{QUESTION}&weeks={weeks}&merchant={merchant}", token)
             assert status == 200, reply
     return (rows_read_so_far(table) - before) // calls
 
@@ -71,6 +71,11 @@ for merchants, banks in [(1, 20), (20, 2), (100, 1)]:
         assert read > 0, "Postgres isn't counting its reads"
         if read > in_those_hours + READ_WHILE_PLANNING:
             wasteful.append(f"{role}, {merchants} merchants, {weeks} weeks: {read} > {in_those_hours}")
+
+    # A comparison reads the window once more.
+    read = rows_read_by(tokens["engineer"], 4, merchant="m1")
+    if read > (4 + 2) * 6 * merchants * banks + READ_WHILE_PLANNING:
+        wasteful.append(f"a comparison, {merchants} merchants: {read}")
 
 store_incidents()
 for (role, token), weeks in itertools.product(tokens.items(), [1, 12]):
