@@ -163,10 +163,11 @@ pub fn counts_in(scope: Scope) -> sql.Rows<MinuteCounts> {
   MinuteCounts.rows().where("merchant = {merchant}").read_only()
 }
 
-// The other merchants' counts, or none if the scope isn't compared with them.
-pub fn counts_beside(scope: Scope) -> sql.Rows<MinuteCounts>? {
-  if not scope.is_compared { return none }
-  merchant = try scope.merchant
+// The other merchants' counts.
+pub fn counts_beside(scope: Scope) -> sql.Rows<MinuteCounts> {
+  proved require scope.is_compared
+
+  merchant = scope.merchant else panic("only one merchant's traffic is compared")
   MinuteCounts.rows().where("merchant <> {merchant}").read_only()
 }
 

@@ -55,6 +55,11 @@ fn explain_window(analyst: Analyst, request: http.Request, question: Question) -
     if analyst.only_merchant is some(own) { cells.all(cell => cell.labels.merchant == own) }
   }
 
+  // Only an engineer who asks about one merchant is shown anything of the others.
+  claim if succeeds and (analyst.only_merchant is not none or question.merchant is none) {
+    result.has_no_comparison()
+  }
+
   // A merchant's question is about their own traffic, and an engineer's about what they asked for.
   claim before answer(scope, _, _) {
     scope.merchant
@@ -84,66 +89,43 @@ fn explain_window(analyst: Analyst, request: http.Request, question: Question) -
   ) else fail error.unavailable("too many explanations are running", code: "busy")
 }
 
-// A comparison is given up this long before the request's time limit, so that the size of the other
-// merchants' traffic can't cost the caller the rest of the reply.
-const time_to_reply = 5s
-
-data StopComparing {}
-
 fn answer(scope: Scope, question: Question, request: http.Request) -> Report {
   // The counts are read in stretches that were cut for the incidents that were read.
-  claim before counts_query(_, _, wanted) {
+  claim before own_counts(_, wanted) {
     any stretches.of(_, _, given) returned made {
       wanted == made and any read_incidents(_, _) returned found { given == found }
     }
   }
 
-  claim before explain_counts(all, given, limit, _) {
-    all.all(((key, _)) => scope.has(key))
-      and limit == question.limit
-      and any read_incidents(_, _) returned found { given == found }
+  claim before explain_counts(_, given, limit, _) {
+    limit == question.limit and any read_incidents(_, _) returned found { given == found }
   }
 
-  // Apart from `elsewhere`, it's the report of the scope's own counts.
-  claim if succeeds {
-    any explain_counts(_, _, _, _) returned made { result.is_same_apart_from_elsewhere(made) }
+  claim before report.of(cells, _, _) { cells.all(cell => scope.has(cell.labels)) }
+
+  // With no comparison, it's the report of all the counts that were read.
+  claim before explain_counts(given, _, _, _) {
+    scope.is_compared or any read_counts(_, _) returned found { identical(given, found) }
+  }
+
+  claim if succeeds and not scope.is_compared {
+    result.has_no_comparison()
+      and any explain_counts(_, _, _, _) returned made { identical(made, result) }
+  }
+
+  claim if succeeds and scope.is_compared {
+    any explain_and_compare returned made { identical(made, result) }
   }
 
   window = question.hours(weeks_ago: 0)
   earlier = List.filled_by(question.weeks, at => question.hours(weeks_ago: at + 1))
   incidents = read_incidents(scope, earlier)
-  query = counts_query(scope, window, stretches.of(window, earlier, incidents))
-
-  // The other merchants' rows come last, and may be too many to keep. So the entries are chosen as
-  // soon as the first of them arrives.
-  var found = Map<Labels, Combination>(), summed_rows = 0, compared: Comparison? = none
-  db.each_batch(query, rows => {
-    invariant every at in 0..found.size { scope.has(found.key_at(at)) }
-
-    if edit compared is some(so_far) {
-      if so_far.own.slices.is_empty() or tasks.deadline_left() < time_to_reply {
-        fail StopComparing {}
-      }
-
-      return add_others(edit so_far, rows, scope)
-    }
-
-    own_rows = rows.find_where(row => not scope.has(row.labels)) else rows.size
-    add_batch(edit found, edit summed_rows, rows[..own_rows], scope)
-    if own_rows < rows.size {
-      all = replace(edit found, Map()).into_list()
-      var started = Comparison(explain_counts(all, incidents, question.limit, request))
-      add_others(edit started, rows[own_rows..], scope)
-      compared = started
-    }
-  }) catch StopComparing(_) {
-    return compared?.own else panic("only a comparison that has started is stopped")
+  own = own_counts(scope, stretches.of(window, earlier, incidents))
+  if scope.is_compared {
+    explain_and_compare(scope, with_others(scope, own, window), incidents, question.limit, request)
+  } else {
+    explain_counts(read_counts(scope, own), incidents, question.limit, request)
   }
-
-  if compared is some(finished) { return finished.report() }
-
-  own = explain_counts(found.into_list(), incidents, question.limit, request)
-  if scope.is_compared { Comparison(own).report() } else { own }
 }
 
 fn explain_counts(
@@ -163,6 +145,11 @@ fn explain_counts(
           and identical(made, result)
       }
     }
+  }
+
+  claim if succeeds { result.has_no_comparison() }
+  claim before report.of(cells, _, _) {
+    every cell in cells { (old all).any(((key, _)) => key == cell.labels) }
   }
 
   used = used_cells(all, incidents, request)
@@ -292,25 +279,6 @@ data CountsRow is Row {
   earlier_failures: Int,
 }
 
-// It's one statement, so it sees each upload whole or not at all.
-fn counts_query(scope: Scope, window: Period, wanted: [Stretch]) -> sql.Statement<CountsRow> {
-  own = own_counts(scope, wanted)
-  others = access.counts_beside(scope) else return "select * from {own}"
-
-  // The others' counts come as they're stored, and an order by `ordinality` takes no sort. So
-  // Postgres needs no temporary files for them, however many there are.
-  """
-    select one_side.*
-    from unnest(array['own', 'others']) with ordinality side (whose, turn), lateral (
-      select * from {own} where side.whose = 'own'
-      union all
-      select method, bank, region, app_version, merchant, null, attempts, failures, 0, 0
-      from {others}
-      where side.whose = 'others' and minute >= {window.from} and minute < {window.to}) one_side
-    order by side.turn
-    """
-}
-
 fn own_counts(scope: Scope, wanted: [Stretch]) -> sql.Rows<CountsRow> {
   (starts, ends) = in_seconds(wanted.map(stretch => stretch.period))
   kinds = wanted.map(stretch => stretch.kind.name)
@@ -340,16 +308,18 @@ fn own_counts(scope: Scope, wanted: [Stretch]) -> sql.Rows<CountsRow> {
     """
 }
 
-fn add_others(edit compared: Comparison, rows: [CountsRow], scope: Scope) {
-  // No proof can see what a statement returns.
-  if not scope.is_compared { panic("the statement read another merchant's counts") }
-  if rows.any(row => scope.has(row.labels)) {
-    panic("the statement read the merchant's own counts among the others'")
-  }
+// It's one statement, so it sees each upload whole or not at all.
+fn read_counts(scope: Scope, own: sql.Rows<CountsRow>) -> List<(Labels, Combination)> {
+  claim if succeeds { result.all(((key, _)) => scope.has(key)) }
 
-  for row in rows {
-    compared.add(row.labels, Counts { attempts: row.attempts, failures: row.failures })
-  }
+  var found = Map<Labels, Combination>(), summed_rows = 0
+  db.each_batch<CountsRow>("select * from {own}", rows => {
+    invariant every at in 0..found.size { scope.has(found.key_at(at)) }
+
+    add_batch(edit found, edit summed_rows, rows, scope)
+  })
+
+  found.into_list()
 }
 
 fn add_batch(
@@ -432,5 +402,119 @@ fn add_rows(edit found: Map<Labels, Combination>, rows: [CountsRow]) {
     } else {
       combination.add_sums(Counts { attempts: row.attempts, failures: row.failures }, earlier)
     }
+  }
+}
+
+// ## Comparing one merchant with the others
+
+// The merchant's own rows, and then the others'. It's still one statement, so an upload is on both
+// sides of a comparison or on neither.
+fn with_others(scope: Scope, own: sql.Rows<CountsRow>, window: Period) -> sql.Statement<CountsRow> {
+  proved require scope.is_compared
+
+  // The others' counts come as they're stored, and an order by `ordinality` takes no sort. So
+  // Postgres needs no temporary files for them, however many there are.
+  """
+    select one_side.*
+    from unnest(array['own', 'others']) with ordinality side (whose, turn), lateral (
+      select * from {own} where side.whose = 'own'
+      union all
+      select method, bank, region, app_version, merchant, null, attempts, failures, 0, 0
+      from {access.counts_beside(scope)}
+      where side.whose = 'others' and minute >= {window.from} and minute < {window.to}) one_side
+    order by side.turn
+    """
+}
+
+// A comparison is given up shortly before the request's time limit, so that the size of the other
+// merchants' traffic doesn't cost the caller the rest of the reply.
+fn is_short_of_time() -> Bool { tasks.deadline_left() < 5s }
+
+data StopComparing {}
+
+// The other merchants' rows may be too many to keep, so the entries are chosen as soon as the first
+// of them arrives.
+fn explain_and_compare(
+  scope: Scope,
+  query: sql.Statement<CountsRow>,
+  incidents: [Incident],
+  limit: MaxSlices,
+  request: http.Request,
+) -> Report {
+  claim before explain_counts(all, given, most, _) {
+    all.all(((key, _)) => scope.has(key)) and given == incidents and most == limit
+  }
+
+  claim before report.of(cells, _, _) { cells.all(cell => scope.has(cell.labels)) }
+
+  // What's compared is the report of the merchant's own counts. That only changes `elsewhere`.
+  claim before Comparison.new(own) {
+    any explain_counts(_, _, _, _) returned made { identical(made, own) }
+  }
+
+  claim if succeeds {
+    any Comparison.report(_) returned made { identical(made, result) }
+      or any Comparison.give_up(_) returned made { identical(made, result) }
+  }
+
+  // Each entry gets its sums, unless time runs out.
+  claim if succeeds {
+    result.slices.all(entry => entry.elsewhere is not none)
+      or (result.has_no_comparison() and is_short_of_time returned true)
+  }
+
+  // None of the merchant's own counts is in any `elsewhere`.
+  claim before Comparison.add(_, labels, _) { scope.merchant != labels.merchant }
+
+  var found = Map<Labels, Combination>(), summed_rows = 0, compared: Comparison? = none
+  db.each_batch(query, rows => {
+    invariant every at in 0..found.size { scope.has(found.key_at(at)) }
+
+    if edit compared is some(so_far) {
+      if so_far.own.slices.is_empty() or is_short_of_time() { fail StopComparing {} }
+      return add_others(edit so_far, rows, scope)
+    }
+
+    own_rows = rows.find_where(row => not scope.has(row.labels)) else rows.size
+    add_batch(edit found, edit summed_rows, rows[..own_rows], scope)
+    if own_rows < rows.size {
+      all = replace(edit found, Map()).into_list()
+      var started = Comparison(explain_counts(all, incidents, limit, request))
+      add_others(edit started, rows[own_rows..], scope)
+      compared = started
+    }
+  }) catch StopComparing(_) {
+    stopped = compared else panic("only a comparison that has started is stopped")
+    return stopped.give_up()
+  }
+
+  // It hasn't started if the other merchants have no counts in the window.
+  finished = compared else Comparison(explain_counts(found.into_list(), incidents, limit, request))
+  finished.report()
+}
+
+// Each entry's sums have gained just the rows that belong under it.
+spec fn are_compared(rows: [CountsRow], before: Comparison, after: Comparison) -> Bool {
+  after.sums.size == before.sums.size and every at, sum in before.sums {
+    under = rows.filter(row => comparison.belongs_under(before.own.slices, at, row.labels))
+    after.sums[at].attempts == sum.attempts + under.sum(row => row.attempts)
+      and after.sums[at].failures == sum.failures + under.sum(row => row.failures)
+  }
+}
+
+fn add_others(edit compared: Comparison, rows: [CountsRow], scope: Scope) {
+  claim identical(compared.own, old compared.own)
+  claim are_compared(rows, old compared, compared)
+
+  // No proof can see what a statement returns.
+  if rows.any(row => scope.has(row.labels)) {
+    panic("the statement read the merchant's own counts among the others'")
+  }
+
+  for at, row in rows {
+    invariant identical(compared.own, old compared.own)
+    invariant are_compared(rows[..at], old compared, compared)
+
+    compared.add(row.labels, Counts { attempts: row.attempts, failures: row.failures })
   }
 }

@@ -36,6 +36,10 @@ pub data ListedSlice {
 
 pub ListedSlice is Json { writes_null = true }
 
+pub spec fn Report.has_no_comparison(self) -> Bool {
+  every entry in @slices { entry.elsewhere is none }
+}
+
 pub spec fn Report.is_same_apart_from_elsewhere(self, other: Report) -> Bool {
   identical(Report { ..self, slices: other.slices }, other)
     and @slices.size == other.slices.size
@@ -106,6 +110,7 @@ pub fn of(cells: [Cell], max_slices: Size, summary: Summary) -> Report {
   claim fails == cells.all(cell => cell.history.attempts == 0)
   claim if succeeds { result.slices.size <= max_slices }
   claim if succeeds { result.history == summary }
+  claim if succeeds { result.has_no_comparison() }
 
   // The numbers that the caller gets add up, both for all failures and for the extra ones.
   claim if succeeds {
