@@ -279,6 +279,7 @@ fn search(shortlist: Shortlist, unclaimed: [RatedCell]) -> Suspect? {
       contrast.stands_apart(suspect.unclaimed, all)
     }
   } by {
+    // If its cells stand apart, so does their tally.
     tally_stands_apart(unclaimed, suspect.slice, suspect.unclaimed, all)
   }
 
