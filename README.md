@@ -29,7 +29,7 @@ HDFC has the most failures, but only because its traffic grew. So the reply name
 
     {"attempts": 10000, "failures": 1350, "expected_failures": 950, "extra_failures": 400,
      "slices": [{"labels": {"bank": "SBI"}, "attempts": 1000, "failures": 450,
-                 "expected_failures": 50, "explained_failures": 400}],
+                 "expected_failures": 50, "explained_failures": 400, "elsewhere": null}],
      "explained_failures": 400, "leftover_failures": 950, "leftover_extra_failures": 0,
      "history": {"attempts": 2000, "failures": 150, "left_out_attempts": 0,
                  "left_out_failures": 0, "passed_over_attempts": 0}}
@@ -60,7 +60,7 @@ Now the reply names SBI:
 
     {"attempts": 2000, "failures": 300, "expected_failures": 150, "extra_failures": 150,
      "slices": [{"labels": {"bank": "SBI"}, "attempts": 1000, "failures": 200,
-                 "expected_failures": 50, "explained_failures": 150}],
+                 "expected_failures": 50, "explained_failures": 150, "elsewhere": null}],
      "explained_failures": 150, "leftover_failures": 150, "leftover_extra_failures": 0,
      "history": {"attempts": 11000, "failures": 1050, "left_out_attempts": 1000,
                  "left_out_failures": 450, "passed_over_attempts": 0}}
@@ -73,6 +73,21 @@ An incident covers each count that has all of its `labels`, from `from` up to bu
 - `attempts` and `failures` are those that were used.
 - `left_out_attempts` and `left_out_failures` are all the others.
 - `passed_over_attempts` are those that an incident covers, but that were used.
+
+### Is it failing elsewhere too?
+
+When an engineer asks about one merchant, each entry's `elsewhere` has the `attempts` and `failures` of the same slice at all of the other merchants together. Here SBI fails 35% for acme and 5% for the rest, so look at acme's setup before you call the bank:
+
+    {"labels": {"bank": "SBI"}, "attempts": 10000, "failures": 3500,
+     "expected_failures": 500, "explained_failures": 3000,
+     "elsewhere": {"attempts": 20000, "failures": 1000}}
+
+It adds up their counts in the window that have the entry's labels, apart from any merchant label, and that don't belong under an entry above. So for `{}` it has all the rest. If there are no such counts, both numbers are 0. History and incidents play no part.
+
+`elsewhere` is null where no comparison can be given:
+- In an explanation of all merchants.
+- **When a merchant's own account asks,** since a merchant sees nothing of another's traffic.
+- If the others' counts can't all be read in the request's two minutes. Each million in the window takes about a second.
 
 ### When everything fails more
 
@@ -120,7 +135,7 @@ Their failures are still in `leftover_failures`.
 | `DELETE /accounts/:id/token` | Admin | Revokes it |
 | `GET /healthz` | Anyone | Says that the server is up |
 
-Times are RFC 3339, on a whole minute. In a query, write India's offset as `%2B05:30`. A window is a week at most. `/explanation` also takes `weeks` of history (1 to 12, 4 by default), a `limit` on slices (1 to 10, 5 by default), and a `merchant`, with which an engineer sees what that merchant would.
+Times are RFC 3339, on a whole minute. In a query, write India's offset as `%2B05:30`. A window is a week at most. `/explanation` also takes `weeks` of history (1 to 12, 4 by default), a `limit` on slices (1 to 10, 5 by default), and a `merchant`, with which an engineer sees what that merchant would, and `elsewhere` too.
 
 NOTES.md has the finer rules, such as when a slice may be blamed.
 
@@ -153,6 +168,11 @@ Of the incidents and counts that were read:
 - No incident changes the window's attempts or failures, or causes `no_history`.
 - The earlier hours are cut into stretches that have each minute once, and no incident starts or ends inside one. That the database returns each stretch's own counts is only tested.
 
+Of `elsewhere`:
+- It's null unless an engineer asks about one merchant. Then every entry has it, or none does because time ran short.
+- Each row of a batch of the other merchants' counts is added to the first entry that has its labels, apart from any merchant label, and to no other. So none is in two entries. That every batch is added, and only once, is only tested.
+- The entries are chosen from the merchant's own counts alone, and comparing a report changes nothing else in it.
+
 Of the steps around the explanation:
 - Each row of a batch is added to the combination that has its labels, and to no other. That every batch is kept is only tested. The reply is the explanation of what was read for that question, with its `limit`.
 - A window that's empty, or longer than a week, is never read, and no other is refused for its length.
@@ -161,7 +181,8 @@ Of the steps around the explanation:
 
 ### Checked at run time
 
-- **Each row that's read for a merchant is checked to have their label,** and any other ends the request with 500. It's proved that their explanation, and a `no_history` or `too_many_combinations` refusal, comes only from rows that passed. The compiler checks that no other route uses the function through which analysts read counts.
+- **Each row that's read for a merchant is checked to have their label,** and any other ends the request with 500. It's proved that their explanation, and a `no_history` or `too_many_combinations` refusal, comes only from rows that passed. The compiler checks that no other route uses the functions through which analysts read counts.
+- Each row that's added to an `elsewhere` is checked not to have the merchant's label, and one that has it ends the request with 500.
 - The database checks on every write that a count has no more failures than attempts, that a collector has one for each minute and labels, that just the merchants' accounts have a label, and that an incident ends after it starts.
 
 ### Only tested
@@ -169,12 +190,13 @@ Of the steps around the explanation:
 - Which slice is named, the ranking, smaller outages, and windows with a short history. So are the rules that noise isn't blamed, and that no label or pair is blamed when all of the traffic gets worse alike. The tests use worked examples, the edges of the thresholds, and randomly drawn traffic with planted outages, for six merchants and for 1,000.
 - The estimated rate of a combination that has little history, including a new app version's. So is the rule that nothing is blamed when traffic moves to a new version at its usual rates.
 - That new or surging traffic doesn't hide an outage that hit it too, or get it pinned on a part of its slice.
-- Saving counts and incidents, picking out those in the window and the earlier weeks, and adding them up. Drawn uploads, incidents and questions are compared with a plain list.
+- Saving counts and incidents, picking out those in the window and the earlier weeks, and adding them up. That goes for the other merchants' counts too. Drawn uploads, incidents and questions are compared with a plain list.
 - That no incident changes a stored count.
 - That a question reads only the counts and incidents in its own hours, however many others are stored.
 - That a token leads to the right account, and who may call what.
 - That the SQL picks out just a merchant's own rows, and that no route's reply to a merchant changes with another's traffic. How long a reply takes, and `busy`, do depend on other callers.
-- That an upload is saved whole and counted once, through races, crashes and retries.
+- That an upload is saved whole and counted once, through races, crashes and retries, and is on both sides of a comparison or on neither.
 - How many explanations run at once.
 - The largest upload, and an explanation of 500,000 combinations, which took 6 to 10 seconds. With 100,000 merchants among them and ten entries, one took 10 to 29. Uncertain traffic needs a second search, which nearly doubles the time.
 - The same with 100 incidents in its hours, which took up to about one and a half times as long. Each is compared with each combination, so 1,000 took twice as long, and 10,000 took two minutes.
+- A comparison with a million other combinations, and that one which runs out of time still sends the entries. Measured by hand, three million with long labels took 2 to 4 seconds and under 1 MB more memory.
