@@ -141,16 +141,19 @@ NOTES.md has the finer rules, such as when a slice may be blamed.
 
 ## What's proved, and what's tested
 
-No proof can see what a SQL statement does. So the proofs start at the counts and incidents that the database returns, and end at the reply just before it's written as JSON. They cover every explanation that's returned, and don't rule out a panic or a timeout.
+No proof can see what a SQL statement does. So the proofs start at the counts and incidents that the database returns, and end at the reply just before it's written as JSON. They cover every explanation that's returned, and don't rule out a panic or a timeout. The counts arrive in batches of rows. What's done with each batch is proved, but that every batch is used, and only once, is only tested.
+
+Below, a combination is the traffic that has the same five labels.
 
 ### Proved
 
-Of the reply's own labels and numbers, where `{}` is an entry too, and the earlier weeks are the part of them that's used:
+Of the reply's own labels and numbers. Here `{}` is an entry too, and the earlier weeks don't include what incidents leave out.
 - No failure is claimed twice. An entry's attempts and failures are exactly those that have its labels and are in no entry above it. It explains at least one of those failures, and the rest are its expected ones.
 - The window's attempts and failures are those of all the rows. Explained and leftover failures add up exactly to that total, and so do the extra ones.
-- Expected failures, of the window and of each entry, are what each combination's own earlier rate gives, to a millionth, added and rounded up. Where some combination has too little history for a rate of its own, as it usually will if there are many merchants, it's only proved that they're no fewer than the others give.
-- A label or pair is never listed if its failure rate is no higher than in the earlier weeks, however much its traffic grew. That holds for any history but one or two failures in under ten attempts. The rate is that of the whole slice, including what it shares with those above. That the pairs which it grew into aren't listed in its place is only tested.
-- Nor is any slice listed, `{}` included, if only its size or mix changed, so that each combination of labels in it, outside the slices above, failed at no more than its own earlier rate.
+- Expected failures, of the window and of each entry, are what each combination's own earlier rate gives, added and rounded up. That needs each combination to have 100 earlier attempts, or as many as in the window, which is rare if there are many merchants. Otherwise it's only proved that they're at least what the combinations with that much history give.
+- A label or pair is never listed if its failure rate is no higher than in the earlier weeks, however much its traffic grew. That holds for any history but one or two failures in under ten attempts. The rate is that of the whole slice, including what it shares with those above.
+- No entry is listed, `{}` included, if each of its combinations failed at no more than its own earlier rate, however their sizes changed. This doesn't cover an entry in which a new combination has a failure.
+- **So it isn't proved that growth never gets a different slice blamed.** For a label that grows into new combinations, that's only tested. For a pair, it can happen (REVIEWS.md, bug 1).
 - A label or pair is never listed if it has all of the window's attempts, or all that the entries above it leave.
 - There are at most `limit` entries, each has at most two labels, and nothing is listed after `{}`.
 
@@ -170,11 +173,11 @@ Of the incidents and counts that were read:
 
 Of `elsewhere`:
 - It's null unless an engineer asks about one merchant. Then every entry has it, or none does because time ran short.
-- Each row of a batch of the other merchants' counts is added to the first entry that has its labels, apart from any merchant label, and to no other. So none is in two entries. That every batch is added, and only once, is only tested.
+- Each of the other merchants' counts is added to the first entry that has its labels, apart from any merchant label, and to no other. So none is in two entries.
 - The entries are chosen from the merchant's own counts alone, and comparing a report changes nothing else in it.
 
 Of the steps around the explanation:
-- Each row of a batch is added to the combination that has its labels, and to no other. That every batch is kept is only tested. The reply is the explanation of what was read for that question, with its `limit`.
+- Each row is added to the combination that has its labels, and to no other. The reply is the explanation of what was read for that question, with its `limit`.
 - A window that's empty, or longer than a week, is never read, and no other is refused for its length.
 - Sorting an upload loses no count, and refuses it just if two have the same minute and labels.
 - Only an engineer's account may ask about other traffic than its own label's. A merchant who names another is refused before any counts are read.
