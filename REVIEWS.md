@@ -45,7 +45,7 @@ These are as README.md or NOTES.md says, but could hurt someone. I saw each.
 
 ### Tried, with nothing wrong
 - 300 drawn questions against a separate model of `history`, incidents, rule 11 and `elsewhere`, with two collectors and counts at the window's edges. Each merchant's own reply was the engineer's, without `elsewhere`.
-- 2,400 small companies with no noise, and a planted outage of one slice, two, everything or nothing. Also 600 noisy ones with sales, rollouts and growth, of which 593 got just the planted answer. The other seven had a faint outage or a short history.
+- 2,400 small companies with no noise, and a planted outage of one slice, two, everything or nothing. Also 600 noisy ones with sales, rollouts and growth, of which 593 got just the planted answer. In the other seven, five outages got no entry and two healthy slices got one. Those look like the documented limits of faint outages and short histories, but I didn't trace them.
 - `elsewhere` over 60 million counts, which was exact in 65 to 88 s, and for a merchant with 486,000 combinations and ten entries.
 - Labels with NUL, quotes, a newline, emoji and 100 bytes. The years 0 and 9999. Each role, and a stranger, on each kind of route.
 - Twelve of the largest uploads at once, to the same rows and to different ones. One idempotency key from two collectors. A second server killed during uploads, which were then retried.
