@@ -51,3 +51,68 @@ These are as README.md or NOTES.md says, but could hurt someone. I saw each.
 - Twelve of the largest uploads at once, to the same rows and to different ones. One idempotency key from two collectors. A second server killed during uploads, which were then retried.
 
 Not tried: a comparison that runs out of time on the real clock, and 10,000 incidents in one question.
+
+## 2027-01-08, of e1fe4fb
+
+Three more bugs. The code is as it was in the review above, whose two bugs I didn't try again.
+
+In bugs 1 and 2, all counts are for upi, MH and 5.1. They're in one minute and in the same minute a week before, and the question is about that minute, with `weeks=1`.
+
+### 1. A small merchant whose few earlier payments all succeeded is told that everything broke
+
+Merchant acme, at SBI, had 20 attempts and no failures. Now it has 2,000 attempts and 100 failures, and asks with its own account.
+
+**Right answer:** no entry. Traffic that always fails 5% has no failures in 20 attempts 36% of the time, so this is growth and chance. Rules 6 and 8 of NOTES.md say that neither is blamed, and README.md that uncertain traffic "has to pass its own wider margin and chance".
+
+**What it did:** listed `{}`, with 0 expected failures and 100 explained. So it did with 1, 29, 30, 50 and 99 earlier attempts. With 100 and no failures, which is better evidence of a rise, it listed nothing.
+
+I also drew one merchant's traffic over 30 combinations, with 1,000 attempts in the window and the same failure rate in both weeks. Of 100 draws, this many got an entry:
+
+| Earlier attempts | Always fails 2% | 5% | 10% |
+|-|-|-|-|
+| 10 | 81 | 56 | 37 |
+| 20 | 70 | 34 | 12 |
+| 40 | 42 | 13 | 2 |
+| 80 | 17 | 2 | 0 |
+
+### 2. One bank is blamed though the other fails just as much
+
+An engineer asks about all merchants.
+
+| Traffic | Earlier attempts, failures | Window's attempts, failures |
+|-|-|-|
+| Each of the merchants m0 to m99, at SBI | 100, 5 | 100, 90 |
+| Each of them at HDFC | 80, 4 | 100, 90 |
+| Merchant tiny, at each of the two banks | 20, 1 | 20, 1 |
+
+**Right answer:** the one entry `{}`, with 20,040 attempts, 18,002 failures, 1,002 expected and 17,000 explained. Each bank went from 5% to 9,001 failures in 10,020 attempts, so SBI wasn't hit harder, and the traffic outside it wasn't spared. NOTES.md also says that more than ten labels that are hit equally are `{}`, even if another was spared.
+
+**What it did:** listed `{"bank": "SBI"}`, explaining 8,500, and then the merchants m0, m1, m10 and m11, explaining 85 each. Neither HDFC nor `{}` is listed, and 8,160 extra failures are left over. The same five are listed for a rise to 35%, if tiny has 60 attempts and 3 failures. The answer is `{}` without tiny, or if the earlier counts at HDFC are 100 and 5.
+
+### 3. Recording small incidents makes a question fail with 507
+
+Store 100,000 combinations for January 1 (UTC), and for the same day in the four earlier weeks. Combination n, from 0, has method `n%4`, bank `n/4%25`, region `n/7%20`, version 5.1 and merchant `n/100`. It has a count in each minute m of the day where `m%20` is `n%20`, which makes 36 million counts. Each has 20 attempts and 1 failure, except that bank 3 has 8 on January 1. I inserted them by SQL, and ran `vacuum analyze`.
+
+On each of the four earlier days, record 50 incidents. Incident i, from 0, is for merchant i alone, starts at minute 28i and lasts 42 minutes. An engineer asks about all of January 1, for all merchants.
+
+**Right answer:** bank 3, as it gave in 28 s with no incidents. The 200 incidents cover about 0.15% of the history, and there are a fifth as many combinations as are allowed. NOTES.md does allow 507 over 1 GiB, but only warns of distinct labels and left-out combinations, and README.md tells of 10,000 incidents with 500,000 combinations.
+
+**What it did:** **507** after 37 s, both times that I asked. With 100 incidents that were twice as long and twice as far apart, it answered in 44 s.
+
+### For the owner to decide
+
+I saw each of these.
+- **A new version is judged by all older versions together, even another platform's.** Take 20,000 attempts each for `android-5.1`, which fails 10%, and `ios-5.1`, which fails 2%. If Android moves to `android-5.2` and still fails 10%, that version is blamed for 800. If iOS moves to `ios-5.2` and triples to 6%, there's no entry, and `extra_failures` is 0. NOTES.md gives the pooled rate, but rule 8 promises more.
+- **In noise, a moderate rise in everything is sometimes pinned on a label,** though rule 7 makes no exception for chance. When all traffic went from 5% to between 6.5% and 10%, with 2,000 to 40,000 attempts, a label or pair was listed in 48 of 1,391 draws, and in 9 of 100 at worst. One reply had version 5.1 at 9.2%, and then `{}` at 9.0%.
+- **"More than ten labels that are hit about equally are `{}`" only holds if little else is healthy.** With 20 of 22 equal merchants going from 5% to 35%, it's `{}`. With 20 of 25, it's the first ten by name, with `limit=10`. That may be the better answer, but it isn't what NOTES.md says.
+
+### Tried, with nothing wrong
+- 1,400 noisy draws, with 3 or 100 merchants and traffic from a tenth of its history to 20 times it, or in a rollout. Each had no outage, or 25 points more for a bank, a pair or everything. All but three got just the planted answer. One listed two banks before `{}`, and two listed a healthy merchant. I didn't trace those.
+- A retry storm at a failing bank, a bank whose traffic stops, an outage of three labels together, and up to six banks down at once.
+- A comparison that runs out of time on the real clock, behind a table lock. At 115 s it sent the entry, with `elsewhere` null.
+- Callers who hang up on a long question, which frees their places and stops their statements. A database connection cut during a question, which gets 503, and the next is answered. The same question seven times, with no slowing.
+- 480 uploads from 16 collectors at once, into a window that was being explained. All were saved, once each.
+- An idempotency key with another body, after a refusal, and after the token was replaced. Paging through 250 incidents while deleting some.
+- Repeated JSON names and query parameters, a body that's cut short or doubled, odd numbers and times, and one minute written with two offsets.
+
+Not tried: 10,000 incidents in one question.
