@@ -970,3 +970,14 @@ test "noise, growth and a sale are not blamed among many merchants" {
     Change { traffic: growth * method_growth, usual_risk: 3.0 }
   }) == Set.of([Text("")])
 }
+
+// ## Chance in a short history
+
+test "a small merchant isn't told that everything broke because its few earlier payments went well" {
+  (failures, history) = each((100, (0, 20)), (100, (0, 1)), (100, (0, 50)), (200, (1, 20)))
+  expect entries([cell("upi SBI", (failures, 2_000), history)]) == []
+}
+
+test "a rise that's far beyond the chance in a short history is listed" {
+  expect entries([cell("upi SBI", (1_200, 2_000), (0, 20))]) == ["all 2000 1200 0 1200"]
+}
