@@ -124,3 +124,28 @@ fn draw_counts(edit rng: Rng, mean_attempts: F64, rate: F64) -> (Int, Int) {
     if rng.chance(rate) { failures += 1 }
   }
 }
+
+// One merchant's attempts, each in any of 30 combinations. `window` and `history` are each (percent
+// failing, attempts).
+pub fn draw_merchant(seed: Int, name: Str, window: (Int, Int), history: (Int, Int)) -> List<Cell> {
+  var rng = random.new(seed)
+  var cells = List.filled_by(30, n => {
+    cell("method{n % 2} bank{n % 5} region{n % 3} 5.1 {name}", (0, 0), (0, 0))
+  })
+
+  for _ in 0..history.1 {
+    edit drawn = cells[rng.below(cells.size)]
+    drawn.history = drawn.history.plus(draw_attempt(edit rng, history.0))
+  }
+
+  for _ in 0..window.1 {
+    edit drawn = cells[rng.below(cells.size)]
+    drawn.window = drawn.window.plus(draw_attempt(edit rng, window.0))
+  }
+
+  cells
+}
+
+fn draw_attempt(edit rng: Rng, percent_failing: Int) -> Counts {
+  Counts { attempts: 1, failures: if rng.below(100) < percent_failing { 1 } else { 0 } }
+}

@@ -981,3 +981,28 @@ test "a small merchant isn't told that everything broke because its few earlier 
 test "a rise that's far beyond the chance in a short history is listed" {
   expect entries([cell("upi SBI", (1_200, 2_000), (0, 20))]) == ["all 2000 1200 0 1200"]
 }
+
+// How many of the same 100 draws get an entry.
+fn draws_listed(draw: fn(Int) -> List<Cell>) -> Int {
+  List.filled_by(100, seed => names(draw(seed))).count(found => not found.is_empty())
+}
+
+test "chance in a merchant's short history seldom gets an entry" {
+  (earlier, percent) = (each(1, 3, 10, 20, 40, 80), each(2, 5, 10, 30, 60, 90))
+  expect draws_listed(seed => {
+    company.draw_merchant(seed, "acme", (percent, 1_000), (percent, earlier))
+  }) <= 5
+}
+
+test "a large rise nearly always gets an entry, though the history is short" {
+  expect draws_listed(seed => company.draw_merchant(seed, "acme", (60, 1_000), (5, 40))) >= 90
+}
+
+// With under ten earlier attempts it would be judged as a new merchant, by the other's rate.
+test "chance in a short history seldom gets an entry, beside a merchant who fails less" {
+  (earlier, percent, other_percent) = (each(10, 20, 40, 80), each(2, 5, 15, 60), each(0, 1))
+  other = company.draw_merchant(0, "acme", (other_percent, 5_000), (other_percent, 20_000))
+  expect draws_listed(seed => {
+    other + company.draw_merchant(seed, "bolt", (percent, 5_000), (percent, earlier))
+  }) <= 5
+}
