@@ -9,7 +9,7 @@
 3. A label or pair whose traffic grew at its usual failure rate is never blamed.
 4. A merchant sees nothing of another merchant's traffic.
 5. An upload is counted whole or not at all, and only once, however often it's sent.
-6. A real outage is named by the slice where it happened, and chance alone seldom names one.
+6. A real outage is named by the slice where it happened. Chance alone, even in a short history, seldom gets an entry, `{}` included.
 7. When all of the traffic gets worse alike, no label or pair is blamed for it.
 8. Nothing is blamed, `{}` included, when traffic only grew, changed its mix or moved to a new version at its usual failure rates.
 9. A label or pair is never listed if it has all of the attempts that no entry above it has.
@@ -35,7 +35,8 @@
 - Such a version's own history only moves that rate if it has 30 attempts, and is three standard deviations from the other versions'. The margin is then at least half of that difference, and four standard errors of that history.
 - A slice is listed only if its extra failures exceed a margin plus what chance allows for the number of slices tried. The margin is a tenth of its expected failures.
 - The margin is at least half for a rough estimate. That's one for a combination that has 30 attempts, a label with under 30 earlier attempts, or a label or pair that has more than doubled its share of the traffic. The pair also needs 30 attempts. An app version and its pairs never make an estimate rough, and a rate that's taken from other versions isn't.
-- A version that's rolling out, or a label with under 30 earlier attempts that now has 30 and more than twice its share, may fail at up to its own usual rate without any of it being blamed. So may a version whose rise is within chance of 30 or more earlier attempts. The margin of its estimates covers that much, both as a share of each rate and as added points.
+- A version that's rolling out, or a label that now has 30 attempts and more than twice its share, may fail at up to its own usual rate without any of it being blamed. The margin of its estimates covers that much, both as a share of each rate and as added points.
+- That covers a rise within chance too. For a version, that's two standard deviations, from 30 earlier attempts. Another label needs ten, and its rise is within chance if its present rate could give so good a history one time in twenty. So a merchant with no failures in 20 may grow and fail 13%.
 - A label or pair with 30 or more earlier attempts also needs its overall failure rate to have risen by two standard deviations. With fewer, any rise will do.
 - Traffic gets worse "alike" if each rate gains the same points, or loses the same share of the payments that would have succeeded. So if all rates triple, a bank that goes from 10% to 30% is listed before the rest, which go from 3% to 9%.
 - More than ten labels that are hit about equally are `{}`, even if another was spared.

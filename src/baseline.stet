@@ -2,6 +2,7 @@
 // its own rate, so a shift toward traffic that always fails more creates no extra failures.
 part rollouts
 
+import ./chance
 import ./outages { most_attempts }
 import ./slices { Shape, SliceKey }
 import ./traffic { Cell, Counts }
@@ -152,7 +153,7 @@ fn expectation_of(cell: Cell, estimate: Estimate) -> Expectation {
     failures,
     margin: max(as_failures(failures) * error, F64(window.attempts) * estimate.least_margin),
     variance: count_variance(window, failures) * (1.0 + (estimate.older_growth else 0.0))
-      + as_failures(estimated) * estimate.growth,
+      + estimate.history_variance(window, estimated),
     excused: as_failures(failures - estimated),
     uncertain_attempts,
   }
@@ -162,6 +163,16 @@ fn expectation_of(cell: Cell, estimate: Estimate) -> Expectation {
 fn Estimate.error_in(self, cell: Cell) -> F64 {
   is_rough = cell.window.attempts >= enough_for_a_slice and @older_growth is none
   if is_rough { max(@error, rough_error) } else { @error }
+}
+
+// What chance in the history adds. If that's thin, luck can make the estimate far too
+// low, or even 0, so the variance is also taken at the rate that's halfway to the actual one.
+fn Estimate.history_variance(self, window: Counts, estimated: Millionths) -> F64 {
+  halfway = count_variance(window, estimated)
+  if_lucky = halfway * (1.0 - halfway / F64(window.attempts))
+
+  // All of the slices share that luck, so half of it keeps false alarms to about one in twenty.
+  max(as_failures(estimated) * @growth, if_lucky * @thin_growth / 2.0)
 }
 
 const most_growth = 10.0
@@ -215,8 +226,10 @@ fn to_millionths(failures: F64) -> Millionths {
 // One or two failures in under ten attempts may be only a trial, so they give a slice no usual
 // rate.
 pub fn gives_usual_rate(history: Counts) -> Bool {
-  history.attempts >= 10 or (history.attempts > 0 and history.failures is not 1..=2)
+  history.attempts >= more_than_a_trial or (history.attempts > 0 and history.failures is not 1..=2)
 }
+
+const more_than_a_trial = 10
 
 // With fewer earlier attempts than this, a slice's rate says next to nothing.
 pub const enough_for_a_slice = 30
@@ -240,6 +253,7 @@ data Estimate {
   least_margin: F64 = 0.0,
 
   growth: F64 = 0.0,  // The most attempts that one of its steady labels has for each earlier one.
+  thin_growth: F64 = 0.0,  // The same, of just the thin histories, including that of all traffic.
   excusable: F64 = 0.0,  // The highest rate that one of its labels' short histories excuses.
   version: Version = Version {},
 
@@ -264,6 +278,15 @@ fn Fit.add(edit self, cell: Cell, rate: F64) {
   @expected += rate * F64(cell.window.attempts)
 }
 
+fn Fit.growth(self) -> F64 { F64(@window.attempts) / F64(@history.attempts) }
+
+const enough_earlier_failures = 10
+
+// Its history has too few attempts or failures to show how uncertain it is.
+fn Fit.is_thin(self) -> Bool {
+  @history.attempts < enough_for_a_slice or @history.failures < enough_earlier_failures
+}
+
 // The slice has more than twice its earlier share of the traffic. `growth` is that of all of it.
 fn Fit.has_surged(self, growth: F64) -> Bool {
   F64(@window.attempts) > 2.0 * growth * F64(@history.attempts)
@@ -282,21 +305,34 @@ fn Fit.excusable_rate(self) -> F64 {
   min(failures / F64(@history.attempts), F64(@window.failures) / F64(@window.attempts))
 }
 
-// How far the slice is above its estimates, as a share of them, while at a rate that its own
-// history accounts for. The slice can't be blamed for that much, so its parts mustn't be either.
-fn Fit.usual_excess(self) -> F64 {
-  if not gives_usual_rate(@history) or @expected <= 0.0 { return 0.0 }
+// The slice's rise could be just the luck of its history. A version that's rolling out is judged by
+// the older ones, so it gets less of that benefit.
+fn Fit.may_be_steady(self, is_rollout: Bool) -> Bool {
+  is_within_chance(@window, @history)
+    or (not is_rollout
+      and @history.attempts >= more_than_a_trial
+      and not chance.has_clearly_risen(@window, @history))
+}
+
+// How many failures the slice has above its estimates, while at a rate that its own history
+// accounts for. The slice isn't to blame for those, so its parts mustn't be either.
+fn Fit.usual_excess(self, is_rollout: Bool) -> F64 {
+  if not gives_usual_rate(@history) { return 0.0 }
 
   var failures = F64(@history.failures)
-  if is_within_chance(@window, @history) {
+  if @may_be_steady(is_rollout) {
     failures = max(failures, F64(@window.failures) * F64(@history.attempts) / F64(@window.attempts))
   }
 
-  usual = failures * F64(@window.attempts) / F64(@history.attempts)
-  excess = min(usual, F64(@window.failures)) / @expected - 1.0
+  var usual = min(failures * @growth(), F64(@window.failures))
 
-  // A history that was in riskier traffic accounts for less.
-  if @predicted > 0.0 { min(excess, failures / @predicted - 1.0) } else { excess }
+  // A history that was in riskier traffic accounts for less. But a thin one's own failures may be
+  // all that makes that traffic look risky, unless the older versions showed it.
+  if @predicted > 0.0 and (is_rollout or not @is_thin()) {
+    usual = min(usual, @expected * failures / @predicted)
+  }
+
+  usual - @expected
 }
 
 // Labels that go together settle in a few rounds. The limit bounds the time that it can take.
@@ -305,11 +341,12 @@ const most_refits = 10
 // Starts every cell at the overall rate. Then, for each slice in turn, scales its cells' rates to
 // predict the failures that the slice really had. This is iterative proportional fitting.
 fn estimate_rates(cells: [Cell]) -> List<Estimate> {
-  failures = cells.sum(cell => cell.history.failures)
-  earlier_attempts = F64(cells.sum(cell => cell.history.attempts))
-  growth = F64(cells.sum(cell => cell.window.attempts)) / earlier_attempts
-  rate = F64(failures) / earlier_attempts
-  var estimates = List.filled(cells.size, Estimate { rate })
+  var all = Fit {}
+  for cell in cells { all.add(cell, 0.0) }
+  growth = all.growth()
+  rate = F64(all.history.failures) / F64(all.history.attempts)
+  thin_growth = if all.is_thin() { growth } else { 0.0 }
+  var estimates = List.filled(cells.size, Estimate { rate, thin_growth })
   singles = slices.shapes.filter(shape => shape.second is none)
   older = older_versions(cells)
   for shape in singles {
@@ -389,7 +426,8 @@ fn Estimate.fit_label(edit self, shape: Shape, fit: Fit, growth: F64) {
     @error = max(@error, max(fit.four_errors(), rough_error))
     @least_margin = max(@least_margin, @rate * fit.four_errors())
   } else {
-    @growth = max(@growth, F64(fit.window.attempts) / F64(fit.history.attempts))
+    @growth = max(@growth, fit.growth())
+    if fit.is_thin() { @thin_growth = max(@thin_growth, fit.growth()) }
   }
 }
 
@@ -403,16 +441,16 @@ fn Estimate.fit_pair(edit self, shape: Shape, fit: Fit, growth: F64) {
   }
 }
 
-// A version that's rolling out, or a label that has outgrown a short history, may usually fail more
+// A version that's rolling out, or a label that has outgrown its history, may usually fail more
 // than its estimates say.
 fn Estimate.allow_usual_rate(edit self, shape: Shape, fit: Fit, growth: F64) {
-  has_outgrown =
-    fit.history.attempts < enough_for_a_slice <= fit.window.attempts and fit.has_surged(growth)
-  if not (has_outgrown or (has_version(shape) and @version.is_rolling_out)) { return }
-  allowed = fit.usual_excess() * (1.0 + drift)
-  if allowed <= drift { return }
+  has_outgrown = fit.window.attempts >= enough_for_a_slice and fit.has_surged(growth)
+  is_rollout = has_version(shape) and @version.is_rolling_out
+  if not (has_outgrown or is_rollout) { return }
+  allowed = fit.usual_excess(is_rollout) * (1.0 + drift)
+  if allowed <= fit.expected * drift { return }
 
   // The excess may multiply its cells' rates, or add the same points to each.
-  @error = max(@error, allowed)
-  @least_margin = max(@least_margin, allowed * fit.expected / F64(fit.window.attempts))
+  if fit.expected > 0.0 { @error = max(@error, allowed / fit.expected) }
+  @least_margin = max(@least_margin, allowed / F64(fit.window.attempts))
 }

@@ -1,0 +1,35 @@
+// Weighs a window's failure rate against a history of any length, even one with no failures.
+import ./traffic { Counts }
+
+// At the window's rate, chance would give so good a history less than one time in twenty. This is a
+// likelihood-ratio test, so that holds however small the counts are, and at any rate.
+pub fn has_clearly_risen(window: Counts, history: Counts) -> Bool {
+  if i128(window.failures) * history.attempts <= i128(history.failures) * window.attempts {
+    return false
+  }
+
+  if_steady = log_likelihood(window.plus(history))
+  log_likelihood(window) + log_likelihood(history) - if_steady > clear_odds.ln()
+}
+
+const clear_odds = 20.0
+
+// Of these very outcomes, at the failure rate that they show.
+fn log_likelihood(counts: Counts) -> F64 {
+  [counts.failures, counts.attempts - counts.failures].sum(count => {
+    if count == 0 { 0.0 } else { F64(count) * (F64(count) / F64(counts.attempts)).ln() }
+  })
+}
+
+test "no failures in 20 attempts could be chance at 13%, but not at 15%" {
+  history = Counts { attempts: 20 }
+  expect not has_clearly_risen(Counts { attempts: 10_000, failures: 1_300 }, history)
+  expect has_clearly_risen(Counts { attempts: 10_000, failures: 1_500 }, history)
+}
+
+test "nothing has risen if the rate fell, or either side has no attempts" {
+  (half, all) =
+    (Counts { attempts: 1_000, failures: 500 }, Counts { attempts: 1_000, failures: 1_000 })
+  (window, history) = each((half, all), (all, all), (Counts {}, half), (all, Counts {}))
+  expect not has_clearly_risen(window, history)
+}
