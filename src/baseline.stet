@@ -352,9 +352,7 @@ fn estimate_rates(cells: [Cell]) -> List<Estimate> {
   for shape in singles {
     if has_version(shape) { judge_versions(cells, older, edit estimates, growth) }
     fits = fits_by_slice(cells, estimates, shape)
-    for at, cell in cells {
-      estimates[at].fit_label(shape, fits[shape.key_of(cell.labels)], growth)
-    }
+    for at, edit estimate in estimates { estimate.fit_label(shape, fits.of_cell(at), growth) }
   }
 
   // A label that's fitted early takes on some of the failures of those that it goes with.
@@ -362,11 +360,11 @@ fn estimate_rates(cells: [Cell]) -> List<Estimate> {
     var is_settled = true
     for shape in singles {
       fits = fits_by_slice(cells, estimates, shape)
-      for at, cell in cells {
-        if estimates[at].version.ignores(shape) { continue }
-        factor = fits[shape.key_of(cell.labels)].factor(later_smoothing)
+      for at, edit estimate in estimates {
+        if estimate.version.ignores(shape) { continue }
+        factor = fits.of_cell(at).factor(later_smoothing)
         if (factor - 1.0).abs() >= drift { is_settled = false }
-        estimates[at].scale(factor)
+        estimate.scale(factor)
       }
     }
 
@@ -375,27 +373,33 @@ fn estimate_rates(cells: [Cell]) -> List<Estimate> {
 
   for shape in slices.shapes.filter(shape => shape.second is not none) {
     fits = fits_by_slice(cells, estimates, shape)
-    for at, cell in cells {
-      estimates[at].fit_pair(shape, fits[shape.key_of(cell.labels)], growth)
-    }
+    for at, edit estimate in estimates { estimate.fit_pair(shape, fits.of_cell(at), growth) }
   }
 
   for at, cell in cells { estimates[at].follow(older[at], cell) }
 
   for shape in singles {
     fits = fits_by_slice(cells, estimates, shape)
-    for at, cell in cells {
-      estimates[at].allow_usual_rate(shape, fits[shape.key_of(cell.labels)], growth)
+    for at, edit estimate in estimates {
+      estimate.allow_usual_rate(shape, fits.of_cell(at), growth)
     }
   }
 
   estimates
 }
 
-fn fits_by_slice(cells: [Cell], estimates: [Estimate], shape: Shape) -> Map<SliceKey, Fit> {
-  var fits = Map<SliceKey, Fit>()
+// `slice_at` has each cell's position in `slices`, so that its labels are only looked up once.
+data Fits { slices: List<Fit>, slice_at: List<Int> }
+
+fn Fits.of_cell(self, at: Int) -> Fit { @slices[@slice_at[at]] }
+
+fn fits_by_slice(cells: [Cell], estimates: [Estimate], shape: Shape) -> Fits {
+  var fits = Fits { slices: [], slice_at: [] }, positions = Map<SliceKey, Int>()
   for at, cell in cells {
-    fits.get_or_insert(shape.key_of(cell.labels), Fit {}).add(cell, estimates[at].rate)
+    position = positions.get_or_insert(shape.key_of(cell.labels), fits.slices.size)
+    if position == fits.slices.size { fits.slices.push(Fit {}) }
+    fits.slices[position].add(cell, estimates[at].rate)
+    fits.slice_at.push(position)
   }
 
   fits
