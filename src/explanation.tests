@@ -1006,3 +1006,21 @@ test "chance in a short history seldom gets an entry, beside a merchant who fail
     other + company.draw_merchant(seed, "bolt", (percent, 5_000), (percent, earlier))
   }) <= 5
 }
+
+// ## What a short history can hide
+
+fn after_trial(words: Str, failures: Int, trial: (Int, Int)) -> List<Cell> {
+  [cell("upi SBI", (2_000, 40_000), (4_000, 80_000)), cell(words, (failures, 40_000), trial)]
+}
+
+test "a total outage is listed, though some trial payments failed" {
+  (words, name) =
+    each(("upi SBI MH 5.2", "5.2"), ("upi SBI MH 5.1 bolt", "bolt"), ("upi HDFC", "HDFC"))
+  expect entries(after_trial(words, 40_000, (3, 10))) == ["{name} 40000 40000 12000 28000"]
+  expect entries(after_trial(words, 40_000, (7, 20))) == ["{name} 40000 40000 14000 26000"]
+}
+
+test "growth at a trial's rate isn't an outage" {
+  (failures, trial) = each((12_000, (3, 10)), (14_000, (7, 20)), (40_000, (3, 3)))
+  expect entries(after_trial("upi SBI MH 5.2", failures, trial)) == []
+}
