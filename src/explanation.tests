@@ -1024,3 +1024,51 @@ test "growth at a trial's rate isn't an outage" {
   (failures, trial) = each((12_000, (3, 10)), (14_000, (7, 20)), (40_000, (3, 3)))
   expect entries(after_trial("upi SBI MH 5.2", failures, trial)) == []
 }
+
+// 32 combinations that fail `others_percent`, where 5% is usual. Those in the slice `name` fail
+// `percent`, and all of their history is the `trial`, in one of them.
+fn grown_from(trial: (Int, Int), name: Str, percent: Int, others_percent: Int = 5) -> List<Cell> {
+  List.filled_by(32, n => {
+    words = List.filled_by(5, at => "{Dimension.all[at].name}{(n >> at) & 1}").join(" ")
+    if is_in(name, samples.labels_of(words)) {
+      cell(words, (50 * percent, 5_000), if n == 31 { trial } else { (0, 0) })
+    } else {
+      cell(words, (10 * others_percent, 1_000), (200, 4_000))
+    }
+  })
+}
+
+const each_shape: List<Text> = slices.shapes.map(shape => {
+  if shape.second is some(second) {
+    "{shape.first.name}1+{second.name}1"
+  } else {
+    "{shape.first.name}1"
+  }
+})
+
+test "a total outage is named after any history in which a payment succeeded" {
+  name = each(each_shape)
+  (earlier, percent) = (each(3, 10, 20, 30, 50, 100, 300), each(0, 10, 30, 50, 70, 90))
+  expect names(grown_from((earlier * percent / 100, earlier), name, 100)) == [name]
+}
+
+test "a total outage of everything is listed after any history in which a payment succeeded" {
+  for earlier in 1..=120 {
+    for failures in 0..earlier {
+      expect names([cell("upi", (40_000, 40_000), (failures, earlier))]) == ["all"]
+    }
+  }
+}
+
+test "a total outage after a short history comes before a milder rise in the rest" {
+  (name, trial) = (each(each_shape), each((3, 10), (7, 20), (25, 50)))
+  expect names(grown_from(trial, name, 100, others_percent: 20)) == [name, "all"]
+}
+
+test "a total outage is named though the traffic beside it has as short a history" {
+  failures = each(0..=5)
+  expect names([
+    cell("upi SBI", (40_000, 40_000), (failures, 10)),
+    cell("upi HDFC", (4_000 * failures, 40_000), (failures, 10)),
+  ]) == ["SBI"]
+}
