@@ -20,6 +20,7 @@
 14. Incidents never cause `no_history`.
 15. No count is in the `elsewhere` of two entries, and none of the merchant's own counts is in any.
 16. Apart from `elsewhere`, a reply is exactly what it would be with no comparison.
+17. However short its history, no margin hides a slice's collapse, which README.md defines.
 
 ## Other rules
 - A collector's count replaces the one that it sent for the same minute and labels. Different collectors' counts add up, so each payment has to be reported by one collector's account.
@@ -33,15 +34,16 @@
 - Each combination of all five labels is expected to fail at its own earlier rate, if it has 100 earlier attempts or as many as in the window. Otherwise its rate is estimated from its labels' histories.
 - An app version is rolling out if it has under 30 earlier attempts, or has more than doubled its share. So is a combination with 30 attempts that has more than doubled its share of those that differ only by version. If it has no rate of its own, it takes the pooled rate of the other versions on the same method, bank, region and merchant, where they have that much history.
 - Such a version's own history only moves that rate if it has 30 attempts, and is three standard deviations from the other versions'. The margin is then at least half of that difference, and four standard errors of that history.
-- A slice is listed only if its extra failures exceed a margin plus what chance allows for the number of slices tried. The margin is a tenth of its expected failures.
+- Unless it has collapsed, a slice is listed only if its extra failures exceed a margin plus what chance allows for the number of slices tried. The margin is a tenth of its expected failures.
+- A collapse has to lose more successes than chance allows for the number of slices tried, which takes a dozen or more. A label that has outgrown its history, or a combination with over ten times its own, loses none by a rise that's within chance of that history.
 - The margin is at least half for a rough estimate. That's one for a combination that has 30 attempts, a label with under 30 earlier attempts, or a label or pair that has more than doubled its share of the traffic. The pair also needs 30 attempts. An app version and its pairs never make an estimate rough, and a rate that's taken from other versions isn't.
 - A version that's rolling out, or a label that now has 30 attempts and more than twice its share, may fail at up to its own usual rate without any of it being blamed. The margin of its estimates covers that much, both as a share of each rate and as added points.
 - That covers a rise within chance too. For a version, that's two standard deviations, from 30 earlier attempts. Another label needs ten, and its rise is within chance if its present rate could give so good a history one time in twenty. So a merchant with no failures in 20 may grow and fail 13%.
-- A label or pair with 30 or more earlier attempts also needs its overall failure rate to have risen by two standard deviations. With fewer, any rise will do.
+- A label or pair with 30 or more earlier attempts also needs its overall failure rate to have risen by two standard deviations, or beyond that one time in twenty. With fewer, any rise will do.
 - Traffic gets worse "alike" if each rate gains the same points, or loses the same share of the payments that would have succeeded. So if all rates triple, a bank that goes from 10% to 30% is listed before the rest, which go from 3% to 9%.
 - More than ten labels that are hit about equally are `{}`, even if another was spared.
 - The traffic outside a slice is spared if it isn't too thin, and its own rise is within a tenth of the slice's, plus two standard deviations. Up to ten slices of the same dimensions, or ten single labels, are also judged together, by the traffic outside all of them.
-- A slice is hit clearly harder if it would still pass its margin and chance with the rise outside it counted as usual. So against 35% elsewhere, where 5% is usual, it takes 38.5% plus chance, or about 43% with 10,000 attempts on each side.
+- A slice is hit clearly harder if it would still pass its margin and chance with the rise outside it counted as usual. So against 35% elsewhere, where 5% is usual, it takes 38.5% plus chance, or about 43% with 10,000 attempts on each side. So is one that has collapsed even with twice that rise counted as usual.
 - If the outside's usual rate is estimated, it has to differ from the slice by half its own margin too, unless its measured cells are enough to tell.
 - A slice's uncertain traffic rose about as much as its well-known traffic if it rose at least a quarter as much, counting excused failures, and neither was hit clearly harder than the other. A sale that was hit clearly harder than the rest of its slice keeps its own entry.
 - A combination with a short history is excused failures up to its own earlier rate. So are all of a label's, if its short history has clearly more failures than similar traffic did, which takes at least three. Excused failures are no sign that it was spared.

@@ -1,6 +1,6 @@
 // Works out how many failures each cell would have had at its usual rate. Every cell is judged by
 // its own rate, so a shift toward traffic that always fails more creates no extra failures.
-part rollouts
+part allowances, rollouts
 
 import ./chance
 import ./outages { most_attempts }
@@ -16,6 +16,8 @@ pub data Expectation {
   margin: F64 = 0.0,  // The extra failures that a harmless error in the rate could account for.
   variance: F64 = 0.0,  // Of the difference that chance makes between actual and expected failures.
   excused: F64 = 0.0,  // The part of `failures` that only a short history gives a reason to expect.
+  // The extra failures that a label's usual rate or a lucky history could give.
+  allowed: F64 = 0.0,
   uncertain_attempts: Int = 0,  // Those whose usual rate isn't well known.
 }
 
@@ -25,6 +27,7 @@ pub fn Expectation.plus(self, other: Expectation) -> Expectation {
     margin: @margin + other.margin,
     variance: @variance + other.variance,
     excused: @excused + other.excused,
+    allowed: @allowed + other.allowed,
     uncertain_attempts: @uncertain_attempts + other.uncertain_attempts,
   }
 }
@@ -35,6 +38,7 @@ pub fn Expectation.minus(self, part: Expectation) -> Expectation {
     margin: @margin - part.margin,
     variance: max(@variance - part.variance, 0.0),  // Rounding can leave it just below 0.
     excused: @excused - part.excused,
+    allowed: @allowed - part.allowed,
     uncertain_attempts: @uncertain_attempts - part.uncertain_attempts,
   }
 }
@@ -131,7 +135,12 @@ fn expectation_of(cell: Cell, estimate: Estimate) -> Expectation {
   if window.attempts == 0 { return Expectation {} }
   uncertain_attempts = if is_uncertain(cell, estimate) { window.attempts } else { 0 }
   if is_measured(cell) {
-    return Expectation { ..measure(window, history), uncertain_attempts }
+    measured = measure(window, history)
+    return Expectation {
+      ..measured,
+      allowed: allowed_in(cell, measured.failures),
+      uncertain_attempts,
+    }
   }
 
   estimated = to_millionths(estimate.rate * F64(window.attempts))
@@ -155,6 +164,7 @@ fn expectation_of(cell: Cell, estimate: Estimate) -> Expectation {
     variance: count_variance(window, failures) * (1.0 + (estimate.older_growth else 0.0))
       + estimate.history_variance(window, estimated),
     excused: as_failures(failures - estimated),
+    allowed: allowed_in(cell, failures, estimate.highest_rate),
     uncertain_attempts,
   }
 }
@@ -235,11 +245,13 @@ const more_than_a_trial = 10
 pub const enough_for_a_slice = 30
 
 // A slice's overall rate is less than two standard deviations above its earlier one. A history
-// that's too short to say gets no such allowance.
+// that's too short to say gets no such allowance. Nor does a clear rise, since the variance is too
+// large where most attempts fail.
 pub fn is_within_chance(window: Counts, history: Counts) -> Bool {
   if history.attempts < enough_for_a_slice { return false }
   usual = measure(window, history)
   F64(window.failures) - as_failures(usual.failures) < 2.0 * usual.variance.sqrt()
+    and not chance.has_clearly_risen(window, history)
 }
 
 // How far the true rate may be above an estimate for traffic that's new, or has surged.
@@ -255,6 +267,7 @@ data Estimate {
   growth: F64 = 0.0,  // The most attempts that one of its steady labels has for each earlier one.
   thin_growth: F64 = 0.0,  // The same, of just the thin histories, including that of all traffic.
   excusable: F64 = 0.0,  // The highest rate that one of its labels' short histories excuses.
+  highest_rate: F64 = 0.0,  // The highest that one of its labels could account for, with luck.
   version: Version = Version {},
 
   // If `rate` was measured on older versions, how many times their history it's stretched over.
@@ -305,36 +318,6 @@ fn Fit.excusable_rate(self) -> F64 {
   min(failures / F64(@history.attempts), F64(@window.failures) / F64(@window.attempts))
 }
 
-// The slice's rise could be just the luck of its history. A version that's rolling out is judged by
-// the older ones, so it gets less of that benefit.
-fn Fit.may_be_steady(self, is_rollout: Bool) -> Bool {
-  is_within_chance(@window, @history)
-    or (not is_rollout
-      and @history.attempts >= more_than_a_trial
-      and not chance.has_clearly_risen(@window, @history))
-}
-
-// How many failures the slice has above its estimates, while at a rate that its own history
-// accounts for. The slice isn't to blame for those, so its parts mustn't be either.
-fn Fit.usual_excess(self, is_rollout: Bool) -> F64 {
-  if not gives_usual_rate(@history) { return 0.0 }
-
-  var failures = F64(@history.failures)
-  if @may_be_steady(is_rollout) {
-    failures = max(failures, F64(@window.failures) * F64(@history.attempts) / F64(@window.attempts))
-  }
-
-  var usual = min(failures * @growth(), F64(@window.failures))
-
-  // A history that was in riskier traffic accounts for less. But a thin one's own failures may be
-  // all that makes that traffic look risky, unless the older versions showed it.
-  if @predicted > 0.0 and (is_rollout or not @is_thin()) {
-    usual = min(usual, @expected * failures / @predicted)
-  }
-
-  usual - @expected
-}
-
 // Labels that go together settle in a few rounds. The limit bounds the time that it can take.
 const most_refits = 10
 
@@ -344,7 +327,7 @@ fn estimate_rates(cells: [Cell]) -> List<Estimate> {
   var all = Fit {}
   for cell in cells { all.add(cell, 0.0) }
   growth = all.growth()
-  rate = F64(all.history.failures) / F64(all.history.attempts)
+  rate = all.history.failure_rate()
   thin_growth = if all.is_thin() { growth } else { 0.0 }
   var estimates = List.filled(cells.size, Estimate { rate, thin_growth })
   singles = slices.shapes.filter(shape => shape.second is none)
@@ -377,13 +360,7 @@ fn estimate_rates(cells: [Cell]) -> List<Estimate> {
   }
 
   for at, cell in cells { estimates[at].follow(older[at], cell) }
-
-  for shape in singles {
-    fits = fits_by_slice(cells, estimates, shape)
-    for at, edit estimate in estimates {
-      estimate.allow_usual_rate(shape, fits.of_cell(at), growth)
-    }
-  }
+  for shape in singles { allow_usual_rates(cells, edit estimates, shape, growth) }
 
   estimates
 }
@@ -443,18 +420,4 @@ fn Estimate.fit_pair(edit self, shape: Shape, fit: Fit, growth: F64) {
       and fit.has_surged(growth) {
     @error = max(@error, rough_error)
   }
-}
-
-// A version that's rolling out, or a label that has outgrown its history, may usually fail more
-// than its estimates say.
-fn Estimate.allow_usual_rate(edit self, shape: Shape, fit: Fit, growth: F64) {
-  has_outgrown = fit.window.attempts >= enough_for_a_slice and fit.has_surged(growth)
-  is_rollout = has_version(shape) and @version.is_rolling_out
-  if not (has_outgrown or is_rollout) { return }
-  allowed = fit.usual_excess(is_rollout) * (1.0 + drift)
-  if allowed <= fit.expected * drift { return }
-
-  // The excess may multiply its cells' rates, or add the same points to each.
-  if fit.expected > 0.0 { @error = max(@error, allowed / fit.expected) }
-  @least_margin = max(@least_margin, allowed / F64(fit.window.attempts))
 }

@@ -30,7 +30,8 @@ fn View.is_spared_beside(self, part: Tally) -> Bool {
 const spared_share = 0.1
 
 // `part` stands out by its margin and `z` standard deviations, even if the outside's rise is
-// counted as usual.
+// counted as usual. Or it has collapsed, even if twice that rise is. The doubling stands in for the
+// chance in the outside's history, which would hide a total outage if that history is short.
 pub fn is_hit_harder(part: Tally, outside: Tally, z: F64) -> Bool {
   claim if result { outside.window.attempts > 0 }
 
@@ -41,7 +42,10 @@ pub fn is_hit_harder(part: Tally, outside: Tally, z: F64) -> Bool {
     variance = part.expected.variance
       + shared / 2.0
       + scale * scale * view.variance_if(extra_in(part) / scale)
-    extra_in(part) - shared >= margin + z * variance.sqrt()
+    if extra_in(part) - shared >= margin + z * variance.sqrt() { return true }
+
+    missed_if_thin = z * (scale * max(extra_in(part), 0.0)).sqrt()
+    part.has_collapsed(z, shared: 2.0 * shared + missed_if_thin)
   })
 }
 

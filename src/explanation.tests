@@ -1072,3 +1072,10 @@ test "a total outage is named though the traffic beside it has as short a histor
     cell("upi HDFC", (4_000 * failures, 40_000), (failures, 10)),
   ]) == ["SBI"]
 }
+
+test "a short history hides a loss of half of the successes, or a rise that its luck could explain" {
+  words = each("upi SBI MH 5.2", "upi SBI MH 5.1 bolt")
+  (trial, most_hidden) = each(((7, 20), 67), ((3, 10), 67), ((5, 10), 83), ((9, 10), 99))
+  expect names(after_trial(words, 400 * most_hidden, trial)) == []
+  expect names(after_trial(words, 400 * (most_hidden + 1), trial)).size == 1
+}

@@ -222,6 +222,7 @@ fn Shortlist.stands_out(self, tally: Tally) -> Bool {
   if tally.extra_failures() <= 0 { return false }
   proof doubling_is_beyond_chance(tally.window, tally.expected, @z())
   F64(tally.extra_failures()) >= tally.expected.margin + @z() * tally.expected.variance.sqrt()
+    or tally.has_collapsed(@z())
 }
 
 // ## Lemmas

@@ -91,6 +91,15 @@ pub fn Tally.expected_failures(self) -> Int { Int((@expected.failures + million 
 // Negative if there were fewer failures than usual.
 pub fn Tally.extra_failures(self) -> Int { @window.failures - @expected_failures() }
 
+// It lost over half of the payments that would usually have succeeded, and at least `z` standard
+// deviations of them. No margin hides that. `shared` is any further failures to count as usual.
+pub fn Tally.has_collapsed(self, z: F64, shared: F64 = 0.0) -> Bool {
+  successes = F64(@window.attempts - @window.failures)
+  usual =
+    F64(@window.attempts) - baseline.as_failures(@expected.failures) - @expected.allowed - shared
+  usual > 2.0 * successes and usual - successes >= z * (usual + successes).sqrt()
+}
+
 pub fn total(cells: [RatedCell]) -> Tally {
   claim result.window.failures == cells.sum(rated => rated.cell.window.failures)
   claim result.is_of(cells, :everything)

@@ -11,5 +11,11 @@ pub fn Counts.minus(self, part: Counts) -> Counts {
   Counts { attempts: @attempts - part.attempts, failures: @failures - part.failures }
 }
 
+pub fn Counts.failure_rate(self) -> F64 {
+  require @attempts > 0
+
+  F64(@failures) / F64(@attempts)
+}
+
 // One combination of all five labels. Its `history` is from the same hours of the earlier weeks.
 pub data Cell { labels: Labels, window: Counts, history: Counts }
