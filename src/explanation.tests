@@ -1079,3 +1079,28 @@ test "a short history hides a loss of half of the successes, or a rise that its 
   expect names(after_trial(words, 400 * most_hidden, trial)) == []
   expect names(after_trial(words, 400 * (most_hidden + 1), trial)).size == 1
 }
+
+// ## A rise that spares a little traffic
+
+// A hundred merchants usually fail 5%, and have less history at HDFC. So does tiny, which still
+// does.
+fn beside_tiny(sbi_failures: Int, hdfc_failures: Int, tiny: (Int, Int)) -> List<Cell> {
+  var cells = ["SBI", "HDFC"].map(bank => cell("upi {bank} MH 5.1 tiny", tiny, tiny))
+  for merchant in 0..100 {
+    cells.push(cell("upi SBI MH 5.1 m{merchant}", (sbi_failures, 100), (5, 100)))
+    cells.push(cell("upi HDFC MH 5.1 m{merchant}", (hdfc_failures, 100), (4, 80)))
+  }
+
+  cells
+}
+
+test "a bank isn't blamed if the other fails as much, though a tiny merchant was spared" {
+  expect entries(beside_tiny(90, 90, (1, 20))) == ["all 20040 18002 1002 17000"]
+  expect entries(beside_tiny(35, 35, (3, 60))) == ["all 20120 7006 1006 6000"]
+}
+
+test "a bank that fails more than the other is named, beside that tiny merchant" {
+  expect entries(beside_tiny(90, 5, (1, 20))) == ["SBI 10020 9001 501 8500"]
+  expect entries(beside_tiny(90, 35, (1, 20)))
+    == ["SBI 10020 9001 501 8500", "all 10020 3501 501 3000"]
+}
