@@ -1104,3 +1104,32 @@ test "a bank that fails more than the other is named, beside that tiny merchant"
   expect entries(beside_tiny(90, 35, (1, 20)))
     == ["SBI 10020 9001 501 8500", "all 10020 3501 501 3000"]
 }
+
+// One label's traffic has ample history. The rest has less, so its rates are estimated or
+// uncertain. There are too many merchants to list one by one.
+test "no label is singled out for a rise that all but a small merchant share, whatever their history" {
+  name = each("method0", "bank0", "merchant0", "method0+bank0")
+  (attempts, history) =
+    (each(200, 2_000), each((0, 0), (1, 10), (1, 20), (1, 40), (4, 80), (5, 100)))
+  (percent, spared_attempts) = (each(10, 15, 35, 90), each(20, 60, 400))
+  var cells = List<Cell>()
+  for n in 0..4 {
+    words = "method{n & 1} bank{n >> 1} MH 5.1"
+    spared = (spared_attempts / 20, spared_attempts)
+    cells.push(cell("{words} small", spared, spared))
+    for merchant in 0..40 {
+      hit = "{words} merchant{merchant}"
+      is_known = is_in(name, samples.labels_of(hit))
+      cells.push(
+        cell(
+          hit,
+          (attempts * percent / 100, attempts),
+          if is_known { (400, 8_000) } else { history },
+        )
+      )
+    }
+  }
+
+  found = names(cells)
+  if percent >= 35 or not found.is_empty() { expect found == ["all"] }
+}
