@@ -10,7 +10,7 @@
 4. A merchant sees nothing of another merchant's traffic.
 5. An upload is counted whole or not at all, and only once, however often it's sent.
 6. A real outage is named by the slice where it happened. Chance alone, even in a short history, seldom gets an entry, `{}` included.
-7. When all of the traffic gets worse alike, no label or pair is blamed for it.
+7. When all of the traffic gets worse alike, no label or pair is blamed for it, though noise sometimes makes a moderate rise look unequal. Nor is one singled out for a rise that nearly all of the traffic outside it shares.
 8. Nothing is blamed, `{}` included, when traffic only grew, changed its mix or moved to a new version at its usual failure rates.
 9. A label or pair is never listed if it has all of the attempts that no entry above it has.
 10. An outage that's plain in a slice's well-known traffic isn't hidden, or pinned on a part of that slice, because new or surging traffic was hit alike. Rule 3 comes first if that traffic has lowered the slice's overall rate.
@@ -45,6 +45,7 @@
 - The traffic outside a slice is spared if it isn't too thin, and its own rise is within a tenth of the slice's, plus two standard deviations. Up to ten slices of the same dimensions, or ten single labels, are also judged together, by the traffic outside all of them.
 - A slice is hit clearly harder if it would still pass its margin and chance with the rise outside it counted as usual. So against 35% elsewhere, where 5% is usual, it takes 38.5% plus chance, or about 43% with 10,000 attempts on each side. So is one that has collapsed even with twice that rise counted as usual.
 - If the outside's usual rate is estimated, it has to differ from the slice by half its own margin too, unless its measured cells are enough to tell.
+- The outside's measured or well-known traffic isn't enough to tell if all of the outside shares the slice's rise. That takes a tenth more failures than expected, and half of the slice's rise, counting excused failures. It also has to pass its margin and chance. But if that traffic is under a tenth of the outside, the rest need only be beyond the chance of its own history, and not even that if it's under a tenth of the slice too.
 - A slice's uncertain traffic rose about as much as its well-known traffic if it rose at least a quarter as much, counting excused failures, and neither was hit clearly harder than the other. A sale that was hit clearly harder than the rest of its slice keeps its own entry.
 - A combination with a short history is excused failures up to its own earlier rate. So are all of a label's, if its short history has clearly more failures than similar traffic did, which takes at least three. Excused failures are no sign that it was spared.
 - A label with no history, such as a new app version or merchant, has no usual rate. Nor has a label or pair with one or two failures in under ten earlier attempts. It's blamed if it fails clearly more than similar traffic did.

@@ -1,6 +1,7 @@
 // Compares a part of the window's traffic with the traffic outside it. Neither test passes if the
 // outside is too thin to tell, or has no attempts at all.
 import ./baseline { Expectation, as_failures, million }
+import ./chance
 import ./outages
 import ./suspects
 import ./tallies { Tally }
@@ -12,7 +13,7 @@ pub fn is_spared(outside: Tally, part: Tally) -> Bool {
   claim if is_plainly_spared(outside, part) { result }
 
   proof plain_contrast_shows(outside, part)
-  views_of(outside).any(view => view.is_spared_beside(part))
+  views_of(outside, part).any(view => view.is_spared_beside(part))
 }
 
 fn View.is_spared_beside(self, part: Tally) -> Bool {
@@ -35,7 +36,7 @@ const spared_share = 0.1
 pub fn is_hit_harder(part: Tally, outside: Tally, z: F64) -> Bool {
   claim if result { outside.window.attempts > 0 }
 
-  views_of(outside).any(view => {
+  views_of(outside, part).any(view => {
     scale = view.scale_to(part) else return false
     shared = max(view.extra + view.doubt, 0.0) * scale
     margin = part.expected.margin + shared * baseline.drift
@@ -61,6 +62,29 @@ pub fn rose_alike(uncertain: Tally, known: Tally, z: F64) -> Bool {
 
 const alike_share = 0.25
 
+// The part of some traffic whose usual rate is best known.
+pub data Sample { window: Counts, history: Counts }
+
+// It can't stand for an outside that shows half of `part`'s rise, counting excused failures. The
+// smaller it is, the less evidence of that rise it takes.
+pub fn Sample.can_speak_for(self, outside: Tally, part: Tally) -> Bool {
+  if @window.attempts == outside.window.attempts { return true }
+  view = view_of(outside.window, outside.expected)
+  scale = view.scale_to(part) else return true
+  shares_rise = view.extra > as_failures(outside.expected.failures) * baseline.drift
+    and (view.extra + outside.expected.excused) * scale >= extra_in(part) / 2.0
+  if not shares_rise { return true }
+  if view.extra > outside.expected.margin + 2.0 * view.variance.sqrt() { return false }
+  if not @is_sliver_beside(outside) { return true }
+
+  not @is_sliver_beside(part)
+    and not chance.has_clearly_risen(outside.window.minus(@window), outside.history.minus(@history))
+}
+
+fn Sample.is_sliver_beside(self, other: Tally) -> Bool {
+  10 * @window.attempts < other.window.attempts
+}
+
 // How far the failure rate is above what was expected.
 pub fn rise(tally: Tally) -> F64 { extra_in(tally) / F64(tally.window.attempts) }
 
@@ -82,12 +106,12 @@ fn view_of(window: Counts, expected: Expectation) -> View {
 
 // The measured cells are also tried alone, so that one rough estimate can't drown what they show.
 // Excused failures keep the outside from being blamed, but are no sign that it was spared.
-fn views_of(outside: Tally) -> [View; 2] {
+fn views_of(outside: Tally, part: Tally) -> [View; 2] {
   doubt = outside.expected.margin / 2.0 + outside.expected.excused
-  [
-    view_of(outside.measured_window, outside.measured_expected),
-    View { ..view_of(outside.window, outside.expected), doubt },
-  ]
+  whole = View { ..view_of(outside.window, outside.expected), doubt }
+  measured = Sample { window: outside.measured_window, history: outside.measured_history }
+  if not measured.can_speak_for(outside, part) { return [whole, whole] }
+  [view_of(outside.measured_window, outside.measured_expected), whole]
 }
 
 // An outage that hit both alike would give `part` this many times the extra failures. It can add
@@ -136,6 +160,7 @@ pub spec fn is_plainly_spared(outside: Tally, part: Tally) -> Bool {
     and 10 * (part.window.failures * million - part.expected.failures)
       >= part.window.attempts * million
     and part.window.attempts <= attempts <= outages.most_attempts
+    and attempts == outside.window.attempts
     and 4 * usual.failures <= attempts * million
     and 200 * (failures * million - usual.failures) <= attempts * million
     and 0.0 <= usual.variance <= F64(part.window.failures) * 1.6 + F64(attempts) * 0.6

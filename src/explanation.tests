@@ -1109,8 +1109,7 @@ test "a bank that fails more than the other is named, beside that tiny merchant"
 // uncertain. There are too many merchants to list one by one.
 test "no label is singled out for a rise that all but a small merchant share, whatever their history" {
   name = each("method0", "bank0", "merchant0", "method0+bank0")
-  (attempts, history) =
-    (each(200, 2_000), each((0, 0), (1, 10), (1, 20), (1, 40), (4, 80), (5, 100)))
+  (attempts, earlier) = (each(200, 2_000), each(0, 10, 20, 40, 80, 100))
   (percent, spared_attempts) = (each(10, 15, 35, 90), each(20, 60, 400))
   var cells = List<Cell>()
   for n in 0..4 {
@@ -1119,14 +1118,9 @@ test "no label is singled out for a rise that all but a small merchant share, wh
     cells.push(cell("{words} small", spared, spared))
     for merchant in 0..40 {
       hit = "{words} merchant{merchant}"
-      is_known = is_in(name, samples.labels_of(hit))
-      cells.push(
-        cell(
-          hit,
-          (attempts * percent / 100, attempts),
-          if is_known { (400, 8_000) } else { history },
-        )
-      )
+      short = ((merchant + 1) * earlier / 20 - merchant * earlier / 20, earlier)  // 5% overall
+      history = if is_in(name, samples.labels_of(hit)) { (400, 8_000) } else { short }
+      cells.push(cell(hit, (attempts * percent / 100, attempts), history))
     }
   }
 

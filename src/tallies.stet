@@ -42,6 +42,7 @@ pub data Tally {
 
   // The same, of just the cells whose usual rates were measured and not estimated.
   measured_window: Counts = Counts {},
+  measured_history: Counts = Counts {},
   measured_expected: Expectation = Expectation {},
 } where measured_window.attempts <= window.attempts
 
@@ -68,6 +69,7 @@ pub fn Tally.plus(self, rated: RatedCell) -> Tally {
   sum.expected = @expected.plus(rated.expected)
   if baseline.is_measured(rated.cell) {
     sum.measured_window = @measured_window.plus(rated.cell.window)
+    sum.measured_history = @measured_history.plus(rated.cell.history)
     sum.measured_expected = @measured_expected.plus(rated.expected)
   }
 
@@ -81,6 +83,7 @@ pub fn Tally.minus(self, part: Tally) -> Tally {
     history: @history.minus(part.history),
     expected: @expected.minus(part.expected),
     measured_window: @measured_window.minus(part.measured_window),
+    measured_history: @measured_history.minus(part.measured_history),
     measured_expected: @measured_expected.minus(part.measured_expected),
   }
 }

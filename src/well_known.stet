@@ -1,8 +1,8 @@
 // Traffic whose usual rate is uncertain, as in a sale, brings a wide margin or a large variance to
 // every slice that it's in or beside. So the well-known traffic is also searched by itself.
-import ./contrast { is_hit_harder, is_spared, rose_alike }
+import ./contrast { Sample, is_hit_harder, is_spared, rose_alike }
 import ./ranking
-import ./slices
+import ./slices { Label }
 import ./spread
 import ./suspects { Shortlist, Suspect }
 import ./tallies { RatedCell, Tally, attempts_in }
@@ -18,29 +18,35 @@ pub fn better_suspect(shortlist: Shortlist, unclaimed: [RatedCell], chosen: Susp
   uncertain = unclaimed.filter(rated => rated.is_uncertain())
   if uncertain.is_empty() { return none }
   known = unclaimed.filter(rated => rated.cell.window.attempts > 0 and not rated.is_uncertain())
-  found = try search(shortlist, known, uncertain)
+  total = tallies.total(unclaimed)
+  found = try search(shortlist, known, uncertain, total)
 
   whole = tallies.total_in(unclaimed, found.slice)
-  is_all = whole.window.attempts == tallies.total(unclaimed).window.attempts
+  is_all = whole.window.attempts == total.window.attempts
   if whole.extra_failures() <= 0 or (is_all and found.slice is not :everything) { return none }
   if chosen is some(other) and not is_better(found, whole, other, shortlist.z()) { return none }
   Suspect { slice: found.slice, unclaimed: whole }
 }
 
-// The suspect's tally is of its well-known traffic.
-fn search(shortlist: Shortlist, known: [RatedCell], uncertain: [RatedCell]) -> Suspect? {
+// The suspect's tally is of its well-known traffic. `total` has both kinds.
+fn search(
+  shortlist: Shortlist,
+  known: [RatedCell],
+  uncertain: [RatedCell],
+  total: Tally,
+) -> Suspect? {
   claim if result is some(found) { shortlist.has(found.slice) and found.slice.is_well_formed() }
 
   (all, z) = (tallies.total(known), shortlist.z())
   suspects = shortlist.suspects_in(known)
   widest = suspects.filter(suspect => suspect.unclaimed.window.attempts == all.window.attempts)
   found = spread.of(suspects, known, all, z)
-  alike = hit_alike(found.singled_out, uncertain, z)
+  alike = hit_alike(found.singled_out, uncertain, all, total, z)
   if ranking.choose(alike, found.shared_rise) is some(at) { return alike[at] }
 
   // If a slice has all of the well-known traffic, only uncertain traffic can have been spared.
   all_uncertain = tallies.total(uncertain)
-  for suspect in hit_alike(widest, uncertain, z) {
+  for suspect in hit_alike(widest, uncertain, all, total, z) {
     outside = all_uncertain.minus(tallies.total_in(uncertain, suspect.slice))
     if is_spared(outside, all) { return suspect }
   }
@@ -50,19 +56,39 @@ fn search(shortlist: Shortlist, known: [RatedCell], uncertain: [RatedCell]) -> S
 
 // The suspects whose `uncertain` traffic, if any, rose about as much. Those with the most of it
 // come first, so that of two with the same well-known traffic, the whole outage is chosen.
-fn hit_alike(suspects: [Suspect], uncertain: [RatedCell], z: F64) -> List<Suspect> {
+fn hit_alike(
+  suspects: [Suspect],
+  uncertain: [RatedCell],
+  known: Tally,
+  total: Tally,
+  z: F64,
+) -> List<Suspect> {
   claim every suspect in result {
     any given in suspects { identical(given, suspect) }
   }
 
-  var kept = List<(Int, Int)>()
+  var kept = List<(Int, Int)>(), shared = Set<Label>()
   for shape in slices.shapes {
     if not suspects.any(suspect => suspect.slice.shape() == shape) { continue }
     parts = tallies.by_slice(uncertain, shape)
     for at, suspect in suspects {
       if suspect.slice.shape() != shape { continue }
       part = parts.get(suspect.slice.key()) else Tally {}
-      if rose_alike(part, suspect.unclaimed, z) { kept.push((part.window.attempts, at)) }
+      if not rose_alike(part, suspect.unclaimed, z) { continue }
+
+      // Only well-known traffic has singled it out, or the label that it's part of. The uncertain
+      // traffic may show that the rise is shared after all.
+      beside = known.minus(suspect.unclaimed)
+      outside = total.minus(suspect.unclaimed).minus(part)
+      is_shared = suspect.slice.labels().any(label => shared.has(label))
+        or not Sample { window: beside.window, history: beside.history }.can_speak_for(
+          outside, suspect.unclaimed,
+        )
+      if not is_shared or is_hit_harder(suspect.unclaimed, outside, z) {
+        kept.push((part.window.attempts, at))
+      } else if suspect.slice is :single(label) {
+        shared.add(label)
+      }
     }
   }
 
