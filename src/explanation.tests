@@ -1127,3 +1127,31 @@ test "no label is singled out for a rise that all but a small merchant share, wh
   found = names(cells)
   if percent >= 35 or not found.is_empty() { expect found == ["all"] }
 }
+
+// ## A pair that spreads
+
+// Card at SBI has traffic in MH, and 5,000 new attempts with the labels `spread_to`. The rest fails
+// 5%.
+fn card_at_sbi(percent: Int, earlier: Int, spread_to: Str) -> List<Cell> {
+  var cells: List<Cell> = [
+    cell("card SBI MH", (earlier * percent / 100, earlier), (earlier * 40 / 100, earlier)),
+    cell("card SBI {spread_to}", (50 * percent, 5_000), (0, 0)),
+  ]
+  for pair in ["upi SBI", "upi HDFC", "card HDFC"] {
+    for region in ["MH", "KA"] {
+      cells.push(cell("{pair} {region}", (500, 10_000), (500, 10_000)))
+    }
+  }
+
+  cells
+}
+
+test "nothing is blamed when a pair spreads at its usual rate" {
+  expect entries(card_at_sbi(40, each(300, 100), each("KA", "MH 5.1 bolt"))) == []
+}
+
+test "a pair that spreads and gets worse is named" {
+  [cause] = explain(card_at_sbi(90, 300, "KA"), 5).causes else panic("there should be one entry")
+  expect name_of(cause.slice) == "card+SBI"
+  expect cause.window == Counts { attempts: 5_300, failures: 4_770 }
+}
