@@ -1025,11 +1025,16 @@ test "growth at a trial's rate isn't an outage" {
   expect entries(after_trial("upi SBI MH 5.2", failures, trial)) == []
 }
 
+// Each of n's five bits gives a label, as in "method1 bank0 region0 app_version0 merchant1".
+fn numbered_labels(n: Int) -> Text {
+  List.filled_by(5, at => "{Dimension.all[at].name}{(n >> at) & 1}").join(" ")
+}
+
 // 32 combinations that fail `others_percent`, where 5% is usual. Those in the slice `name` fail
 // `percent`, and all of their history is the `trial`, in one of them.
 fn grown_from(trial: (Int, Int), name: Str, percent: Int, others_percent: Int = 5) -> List<Cell> {
   List.filled_by(32, n => {
-    words = List.filled_by(5, at => "{Dimension.all[at].name}{(n >> at) & 1}").join(" ")
+    words = numbered_labels(n)
     if is_in(name, samples.labels_of(words)) {
       cell(words, (50 * percent, 5_000), if n == 31 { trial } else { (0, 0) })
     } else {
@@ -1154,4 +1159,29 @@ test "a pair that spreads and gets worse is named" {
   [cause] = explain(card_at_sbi(90, 300, "KA"), 5).causes else panic("there should be one entry")
   expect name_of(cause.slice) == "card+SBI"
   expect cause.window == Counts { attempts: 5_300, failures: 4_770 }
+}
+
+// Of 32 combinations, those in the slice always fail `percent`. Its history is in the last one, or
+// also in each that differs from that by one label. Those keep their size, and the others are new.
+test "nothing is blamed when any label or pair spreads into new combinations at its usual rate" {
+  (name, has_neighbors) = (each(each_shape), each(false, true))
+  (earlier, attempts) = (each(10, 30, 100, 300, 10_000), each(100, 5_000))
+  (percent, others_percent) = (each(20, 40, 100), each(0, 5))
+  cells = List.filled_by(32, n => {
+    words = numbered_labels(n)
+    if not is_in(name, samples.labels_of(words)) {
+      usual = (100 * others_percent, 10_000)
+      return cell(words, usual, usual)
+    }
+
+    usual = (earlier * percent / 100, earlier)
+    is_old = words.count("0") <= if has_neighbors { 1 } else { 0 }
+    if is_old {
+      cell(words, usual, usual)
+    } else {
+      cell(words, (attempts * percent / 100, attempts), (0, 0))
+    }
+  })
+
+  expect listed(cells) == []
 }
