@@ -11,7 +11,7 @@
 5. An upload is counted whole or not at all, and only once, however often it's sent.
 6. A real outage is named by the slice where it happened. Chance alone, even in a short history, seldom gets an entry, `{}` included.
 7. When all of the traffic gets worse alike, no label or pair is blamed for it, though noise sometimes makes a moderate rise look unequal. Nor is one singled out for a rise that nearly all of the traffic outside it shares.
-8. Nothing is blamed, `{}` included, when traffic only grew, changed its mix or moved to a new version at its usual failure rates.
+8. Nothing is blamed, `{}` included, when traffic only grew or changed its mix at its usual failure rates, even into new combinations. Nor is it when traffic moved to a new version at the rate of all of the older ones together.
 9. A label or pair is never listed if it has all of the attempts that no entry above it has.
 10. An outage that's plain in a slice's well-known traffic isn't hidden, or pinned on a part of that slice, because new or surging traffic was hit alike. Rule 3 comes first if that traffic has lowered the slice's overall rate.
 11. Apart from `history`, an explanation is exactly what it would be with no incidents, had the left-out counts never been uploaded. So the other rules' history, earlier attempts and usual rates are those that were used.
@@ -37,8 +37,10 @@
 - Unless it has collapsed, a slice is listed only if its extra failures exceed a margin plus what chance allows for the number of slices tried. The margin is a tenth of its expected failures.
 - A collapse has to lose more successes than chance allows for the number of slices tried, which takes a dozen or more. A label that has outgrown its history, or a combination with over ten times its own, loses none by a rise that's within chance of that history.
 - The margin is at least half for a rough estimate. That's one for a combination that has 30 attempts, a label with under 30 earlier attempts, or a label or pair that has more than doubled its share of the traffic. The pair also needs 30 attempts. An app version and its pairs never make an estimate rough, and a rate that's taken from other versions isn't.
-- A version that's rolling out, or a label that now has 30 attempts and more than twice its share, may fail at up to its own usual rate without any of it being blamed. The margin of its estimates covers that much, both as a share of each rate and as added points.
-- That covers a rise within chance too. For a version, that's two standard deviations, from 30 earlier attempts. Another label needs ten, and its rise is within chance if its present rate could give so good a history one time in twenty. So a merchant with no failures in 20 may grow and fail 13%.
+- A version that's rolling out, or a label or pair that now has 30 attempts and more than twice its share, may fail at up to its own usual rate without any of it being blamed. The margin of its estimates covers that much, both as a share of each rate and as added points.
+- That covers a rise within chance too. For a version, that's two standard deviations, from 30 earlier attempts. Another label, a pair, or a version that was clearly worse than the older ones needs ten, and its rise is within chance if its present rate could give so good a history one time in twenty. So a merchant with no failures in 20 may grow and fail 13%.
+- A pair gets none of that in the traffic of such a version or label, unless it has a risk of its own. That's a history three standard deviations worse than its labels predict. With three times the predicted failures, two will do, or a window that's no worse.
+- Even if it hasn't surged, a label or pair with 30 attempts may fail anywhere at its own earlier rate, if it has such a risk. With 30 earlier attempts, it may do so at the rate of its safest earlier combination, except where the older versions give one.
 - A label or pair with 30 or more earlier attempts also needs its overall failure rate to have risen by two standard deviations, or beyond that one time in twenty. With fewer, any rise will do.
 - Traffic gets worse "alike" if each rate gains the same points, or loses the same share of the payments that would have succeeded. So if all rates triple, a bank that goes from 10% to 30% is listed before the rest, which go from 3% to 9%.
 - More than ten labels that are hit about equally are `{}`, even if another was spared.

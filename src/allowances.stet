@@ -13,17 +13,78 @@ data Allowance {
   highest_rate: F64 = 0.0,
 }
 
-// `growth` is that of all of the traffic.
-fn allow_usual_rates(cells: [Cell], edit estimates: [Estimate], shape: Shape, growth: F64) {
-  fits = fits_by_slice(cells, estimates, shape)
-  for is_rollout in [false, true] {
-    if is_rollout and not has_version(shape) { continue }
-    allowances = fits.slices.map(fit => fit.allowance(is_rollout, growth))
-    for at, edit estimate in estimates {
-      if has_version(shape) and estimate.version.is_rolling_out != is_rollout { continue }
+// `all` has all of the traffic.
+fn allow_for_labels(cells: [Cell], edit estimates: [Estimate], shape: Shape, all: Fit) {
+  fits = fits_by_slice(cells, shape, at => estimates[at].rate)
+  steady = fits.slices.map(fit => fit.allowance(all, is_rollout: false))
+  rolling_out = fits.slices.map(fit => fit.allowance(all, is_rollout: true))
+  for at, edit estimate in estimates {
+    (fit, slice) = (fits.of_cell(at), fits.slice_at[at])
+    is_rollout = has_version(shape) and estimate.version.is_rolling_out
+    estimate.allow(if is_rollout { rolling_out[slice] } else { steady[slice] })
+    if not is_rollout { estimate.allow_rate(fit.rate_anywhere(estimate)) }
+    if fit.history.attempts > 0 and (is_rollout or fit.has_outgrown(all)) {
+      estimate.has_grown_label = true
+    }
+  }
+}
+
+// When a label grows, so do all of its pairs, and each has only a part of its history. The luck in
+// those parts would hide the label's own rise, so they get no allowance for it.
+fn allow_for_pairs(
+  cells: [Cell],
+  older: [Older],
+  edit estimates: [Estimate],
+  shape: Shape,
+  all: Fit,
+) {
+  fits = fits_by_slice(cells, shape, at => {
+    if has_version(shape) { estimates[at].rate_beside(older[at]) } else { estimates[at].rate }
+  })
+
+  allowances = fits.slices.map(fit => {
+    if fit.has_outgrown(all) and gives_usual_rate(fit.history) {
+      fit.allowance(all, is_rollout: false)
+    } else {
+      Allowance {}
+    }
+  })
+
+  for at, edit estimate in estimates {
+    fit = fits.of_cell(at)
+    estimate.allow_rate(fit.rate_anywhere(estimate))
+    if not estimate.has_grown_label or fit.has_own_risk() {
       estimate.allow(allowances[fits.slice_at[at]])
     }
   }
+}
+
+// Its history was worse than its estimates predict. Of so many pairs, some are by chance, so this
+// takes three standard deviations, or three times the failures and some other sign.
+fn Fit.has_own_risk(self) -> Bool {
+  if @is_worse_than_predicted(deviations: 3.0) { return true }
+  gives_usual_rate(@history)
+    and F64(@history.failures) > 3.0 * @predicted
+    and (@is_worse_than_predicted() or not chance.has_risen(@window, @history))
+}
+
+fn Estimate.allow_rate(edit self, usual_rate: F64) {
+  points = if usual_rate > @rate * (1.0 + drift) { usual_rate - @rate } else { 0.0 }
+  @allow(Allowance { points, highest_rate: usual_rate })
+}
+
+// A rate that the slice may have in any of its cells, even if it hasn't surged. The labels that its
+// history went with take on some of its failures, which leaves its estimates too low elsewhere.
+fn Fit.rate_anywhere(self, estimate: Estimate) -> F64 {
+  if @window.attempts < enough_for_a_slice { return 0.0 }
+  if @has_own_risk() { return min(@history.failure_rate(), @window.failure_rate()) }
+  if @history.attempts < enough_for_a_slice
+      or @predicted <= 0.0
+      or estimate.older_growth is not none {
+    return 0.0
+  }
+
+  @safest_rate * F64(@history.failures) / @predicted
 }
 
 fn Estimate.allow(edit self, allowance: Allowance) {
@@ -34,23 +95,28 @@ fn Estimate.allow(edit self, allowance: Allowance) {
   @highest_rate = max(@highest_rate, max(usual_rate, highest_rate))
 }
 
-fn Fit.allowance(self, is_rollout: Bool, growth: F64) -> Allowance {
+fn Fit.has_outgrown(self, all: Fit) -> Bool {
+  @window.attempts >= enough_for_a_slice and @has_surged(all.growth())
+}
+
+fn Fit.allowance(self, all: Fit, is_rollout: Bool) -> Allowance {
   if @history.attempts == 0 or @window.attempts == 0 { return Allowance {} }
-  has_outgrown = is_rollout or (@window.attempts >= enough_for_a_slice and @has_surged(growth))
+  has_outgrown = is_rollout or @has_outgrown(all)
   if not has_outgrown and @window.attempts <= @history.attempts { return Allowance {} }
 
   may_be_luck = not chance.has_clearly_risen(@window, @history)
   highest_rate = @usual_rate(is_steady: may_be_luck)
   if not (has_outgrown and gives_usual_rate(@history)) { return Allowance { highest_rate } }
 
-  // A version is judged by the older ones, and a trial by similar traffic, so luck excuses less.
-  is_steady = if is_rollout {
+  // A trial is judged by similar traffic, so luck doesn't excuse it. A version is judged by the
+  // older ones unless its history was clearly worse, so luck excuses less.
+  is_steady = if is_rollout and not @is_worse_than_predicted() {
     is_within_chance(@window, @history)
   } else {
     may_be_luck and @history.attempts >= more_than_a_trial
   }
 
-  excess = @excess_at(@usual_rate(is_steady), is_rollout)
+  excess = @excess_at(@usual_rate(is_steady), all, is_rollout)
   if excess * (1.0 + drift) <= @expected * drift { return Allowance { highest_rate } }
   share = if @expected > 0.0 { excess / @expected } else { 0.0 }
   Allowance { share, points: excess / F64(@window.attempts), highest_rate }
@@ -66,12 +132,13 @@ fn Fit.usual_rate(self, is_steady: Bool) -> F64 {
 }
 
 // How many of its failures above the estimates that rate accounts for.
-fn Fit.excess_at(self, usual_rate: F64, is_rollout: Bool) -> F64 {
+fn Fit.excess_at(self, usual_rate: F64, all: Fit, is_rollout: Bool) -> F64 {
   var usual = min(usual_rate * F64(@window.attempts), F64(@window.failures))
 
-  // A history that was in riskier traffic accounts for less. But a thin one's own failures may be
-  // all that makes that traffic look risky, unless the older versions showed it.
-  if @predicted > 0.0 and (is_rollout or not @is_thin()) {
+  // A history that was in riskier traffic accounts for less. But its own failures may be all that
+  // makes that traffic look risky, unless the older versions showed it.
+  may_be_the_risk = @is_thin() or @history.failure_rate() > 2.0 * all.history.failure_rate()
+  if @predicted > 0.0 and (is_rollout or not may_be_the_risk) {
     usual = min(usual, @expected * usual_rate * F64(@history.attempts) / @predicted)
   }
 

@@ -268,6 +268,7 @@ data Estimate {
   thin_growth: F64 = 0.0,  // The same, of just the thin histories, including that of all traffic.
   excusable: F64 = 0.0,  // The highest rate that one of its labels' short histories excuses.
   highest_rate: F64 = 0.0,  // The highest that one of its labels could account for, with luck.
+  has_grown_label: Bool = false,  // One of its labels has outgrown its history.
   version: Version = Version {},
 
   // If `rate` was measured on older versions, how many times their history it's stretched over.
@@ -282,6 +283,7 @@ data Fit {
   history: Counts = Counts {},
   predicted: F64 = 0.0,
   expected: F64 = 0.0,
+  safest_rate: F64 = 1.0,  // The lowest estimate among its cells that have history.
 }
 
 fn Fit.add(edit self, cell: Cell, rate: F64) {
@@ -289,6 +291,7 @@ fn Fit.add(edit self, cell: Cell, rate: F64) {
   @history = @history.plus(cell.history)
   @predicted += rate * F64(cell.history.attempts)
   @expected += rate * F64(cell.window.attempts)
+  if cell.history.attempts > 0 { @safest_rate = min(@safest_rate, rate) }
 }
 
 fn Fit.growth(self) -> F64 { F64(@window.attempts) / F64(@history.attempts) }
@@ -308,14 +311,17 @@ fn Fit.has_surged(self, growth: F64) -> Bool {
 // Four standard errors of the slice's earlier rate, as a share of it.
 fn Fit.four_errors(self) -> F64 { 4.0 / (F64(@history.failures) + 1.0).sqrt() }
 
+fn Fit.is_worse_than_predicted(self, deviations: F64 = 2.0) -> Bool {
+  failures = F64(@history.failures)
+  failures - @predicted > deviations * ((failures + @predicted) / 2.0).sqrt()
+}
+
 // A short history moves an estimate too little, or not at all. So if it has clearly more failures
 // than predicted, it excuses failures as a cell's does: up to its own rate, and what happened.
 fn Fit.excusable_rate(self) -> F64 {
-  failures = F64(@history.failures)
   is_short = @history.attempts < enough_for_a_slice or @predicted < 2.0
-  is_clearly_worse = failures - @predicted > 2.0 * ((failures + @predicted) / 2.0).sqrt()
-  if not (is_short and is_clearly_worse and @window.attempts > 0) { return 0.0 }
-  min(failures / F64(@history.attempts), F64(@window.failures) / F64(@window.attempts))
+  if not (is_short and @is_worse_than_predicted() and @window.attempts > 0) { return 0.0 }
+  min(@history.failure_rate(), @window.failure_rate())
 }
 
 // Labels that go together settle in a few rounds. The limit bounds the time that it can take.
@@ -331,10 +337,11 @@ fn estimate_rates(cells: [Cell]) -> List<Estimate> {
   thin_growth = if all.is_thin() { growth } else { 0.0 }
   var estimates = List.filled(cells.size, Estimate { rate, thin_growth })
   singles = slices.shapes.filter(shape => shape.second is none)
+  pairs = slices.shapes.filter(shape => shape.second is not none)
   older = older_versions(cells)
   for shape in singles {
     if has_version(shape) { judge_versions(cells, older, edit estimates, growth) }
-    fits = fits_by_slice(cells, estimates, shape)
+    fits = fits_by_slice(cells, shape, at => estimates[at].rate)
     for at, edit estimate in estimates { estimate.fit_label(shape, fits.of_cell(at), growth) }
   }
 
@@ -342,7 +349,7 @@ fn estimate_rates(cells: [Cell]) -> List<Estimate> {
   for _ in 0..most_refits {
     var is_settled = true
     for shape in singles {
-      fits = fits_by_slice(cells, estimates, shape)
+      fits = fits_by_slice(cells, shape, at => estimates[at].rate)
       for at, edit estimate in estimates {
         if estimate.version.ignores(shape) { continue }
         factor = fits.of_cell(at).factor(later_smoothing)
@@ -354,13 +361,14 @@ fn estimate_rates(cells: [Cell]) -> List<Estimate> {
     if is_settled { break }
   }
 
-  for shape in slices.shapes.filter(shape => shape.second is not none) {
-    fits = fits_by_slice(cells, estimates, shape)
+  for shape in pairs {
+    fits = fits_by_slice(cells, shape, at => estimates[at].rate)
     for at, edit estimate in estimates { estimate.fit_pair(shape, fits.of_cell(at), growth) }
   }
 
   for at, cell in cells { estimates[at].follow(older[at], cell) }
-  for shape in singles { allow_usual_rates(cells, edit estimates, shape, growth) }
+  for shape in singles { allow_for_labels(cells, edit estimates, shape, all) }
+  for shape in pairs { allow_for_pairs(cells, older, edit estimates, shape, all) }
 
   estimates
 }
@@ -370,12 +378,12 @@ data Fits { slices: List<Fit>, slice_at: List<Int> }
 
 fn Fits.of_cell(self, at: Int) -> Fit { @slices[@slice_at[at]] }
 
-fn fits_by_slice(cells: [Cell], estimates: [Estimate], shape: Shape) -> Fits {
+fn fits_by_slice(cells: [Cell], shape: Shape, rate_at: fn(Int) -> F64) -> Fits {
   var fits = Fits { slices: [], slice_at: [] }, positions = Map<SliceKey, Int>()
   for at, cell in cells {
     position = positions.get_or_insert(shape.key_of(cell.labels), fits.slices.size)
     if position == fits.slices.size { fits.slices.push(Fit {}) }
-    fits.slices[position].add(cell, estimates[at].rate)
+    fits.slices[position].add(cell, rate_at(at))
     fits.slice_at.push(position)
   }
 

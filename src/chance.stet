@@ -1,13 +1,14 @@
 // Weighs a window's failure rate against a history of any length, even one with no failures.
 import ./traffic { Counts }
 
+pub fn has_risen(window: Counts, history: Counts) -> Bool {
+  i128(window.failures) * history.attempts > i128(history.failures) * window.attempts
+}
+
 // At the window's rate, chance would give so good a history less than one time in twenty. This is a
 // likelihood-ratio test, so that holds however small the counts are, and at any rate.
 pub fn has_clearly_risen(window: Counts, history: Counts) -> Bool {
-  if i128(window.failures) * history.attempts <= i128(history.failures) * window.attempts {
-    return false
-  }
-
+  if not has_risen(window, history) { return false }
   if_steady = log_likelihood(window.plus(history))
   log_likelihood(window) + log_likelihood(history) - if_steady > clear_odds.ln()
 }

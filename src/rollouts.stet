@@ -80,6 +80,12 @@ fn Fit.as_version(self, growth: F64) -> Version {
   Version { is_rolling_out, effect: @factor(smoothing: 1.0), error }
 }
 
+// The cell's rate if its version differed from the older ones there only as it does overall.
+fn Estimate.rate_beside(self, older: Older) -> F64 {
+  rate = older.rate_for(enough_for_a_cell) else return @rate
+  min(rate * (@version.effect else 1.0), 1.0)
+}
+
 // If the cell is part of a rollout, replaces what its labels gave with the older versions' rate.
 fn Estimate.follow(edit self, older: Older, cell: Cell) {
   if older.history.attempts == 0 { return }
