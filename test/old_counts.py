@@ -1,28 +1,18 @@
 #!/usr/bin/env python3
 """Counts and incidents are kept for years, so a question mustn't read those outside its hours."""
 import itertools
-import time
 
-from serving import add_account, call, psql, require_psql, running_server
+from serving import add_account, call, psql, require_psql, running_server, statistic
 
 QUESTION = "/explanation?from=2027-02-26T12:00:00Z&to=2027-02-26T13:00:00Z"
 READ_WHILE_PLANNING = 10
 ROWS_READ = """
     select seq_tup_read + (select sum(idx_tup_read) from pg_stat_user_indexes where relid = t.relid)
     from pg_stat_user_tables t where relname = '{table}'"""
-OTHER_SESSIONS = """
-    select count(*) from pg_stat_activity
-    where datname = current_database() and usename = current_user and pid <> pg_backend_pid()"""
 
 
 def rows_read_so_far(table):
-    """Postgres adds a session's reads to its totals when the session ends."""
-    for _ in range(100):
-        if psql(OTHER_SESSIONS) == "0":
-            time.sleep(0.2)
-            return int(psql(ROWS_READ.format(table=table)))
-        time.sleep(0.1)
-    raise SystemExit("the server's sessions never ended")
+    return statistic(ROWS_READ.format(table=table))
 
 
 def store_counts(merchants, banks):

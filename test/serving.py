@@ -10,6 +10,9 @@ import urllib.request
 
 ADMIN_TOKEN = "the-admin-token-for-this-script"
 PSQL = ["psql", "--no-psqlrc", "--quiet", "--tuples-only", os.environ["DATABASE_URL"]]
+OTHER_SESSIONS = """
+    select count(*) from pg_stat_activity
+    where datname = current_database() and usename = current_user and pid <> pg_backend_pid()"""
 
 
 def call(path, token, body=None):
@@ -64,3 +67,13 @@ def require_psql():
 
 def psql(command):
     return subprocess.check_output(PSQL + ["--command", command], text=True).strip()
+
+
+def statistic(query):
+    """Postgres adds a session's work to its totals when the session ends."""
+    for _ in range(100):
+        if psql(OTHER_SESSIONS) == "0":
+            time.sleep(0.2)
+            return int(psql(query))
+        time.sleep(0.1)
+    raise SystemExit("the server's sessions never ended")
