@@ -281,30 +281,34 @@ data CountsRow is Row {
 
 fn own_counts(scope: Scope, wanted: [Stretch]) -> sql.Rows<CountsRow> {
   (starts, ends) = in_seconds(wanted.map(stretch => stretch.period))
-  kinds = wanted.map(stretch => stretch.kind.name)
+  are_window = wanted.map(stretch => stretch.kind == :window)
+  are_incident = wanted.map(stretch => stretch.kind == :incident)
 
   // `offset 0` has Postgres look up each stretch by itself. If it could merge that into a join, it
   // might read all of a merchant's counts, however old. The incidents' stretches come as they're
   // stored, since Postgres takes several times as long to group them or to match their labels.
+  //
+  // Postgres can't tell how many counts a stretch has, so it may choose to sort millions of them.
+  // An `xid` can be hashed but not sorted, so grouping by a constant one rules that plan out.
   """
     with counted as not materialized (
-      select stretch.since, stretch.kind, one_stretch.*
-      from unnest({starts}::bigint[], {ends}::bigint[], {kinds}::text[])
-        stretch (since, until, kind), lateral (
+      select stretch.since, stretch.is_window, stretch.is_incident, one_stretch.*
+      from unnest({starts}::bigint[], {ends}::bigint[], {are_window}::bool[], {are_incident}::bool[])
+        stretch (since, until, is_window, is_incident), lateral (
           select * from {access.counts_in(scope)}
           where minute >= to_timestamp(stretch.since) and minute < to_timestamp(stretch.until)
           offset 0) one_stretch)
     select method, bank, region, app_version, merchant, null::timestamptz as stretch_start,
-      sum(case when kind = 'window' then attempts else 0 end)::bigint as attempts,
-      sum(case when kind = 'window' then failures else 0 end)::bigint as failures,
-      sum(case when kind = 'quiet' then attempts else 0 end)::bigint as earlier_attempts,
-      sum(case when kind = 'quiet' then failures else 0 end)::bigint as earlier_failures
-    from counted where kind <> 'incident'
-    group by method, bank, region, app_version, merchant
+      coalesce(sum(attempts) filter (where is_window), 0)::bigint as attempts,
+      coalesce(sum(failures) filter (where is_window), 0)::bigint as failures,
+      coalesce(sum(attempts) filter (where not is_window), 0)::bigint as earlier_attempts,
+      coalesce(sum(failures) filter (where not is_window), 0)::bigint as earlier_failures
+    from counted where not is_incident
+    group by method, bank, region, app_version, merchant, '0'::xid
     union all
     select method, bank, region, app_version, merchant, to_timestamp(since),
       0, 0, attempts, failures
-    from counted where kind = 'incident'
+    from counted where is_incident
     """
 }
 
