@@ -103,7 +103,11 @@ fn answer(scope: Scope, question: Question, request: http.Request) -> Report {
 
   claim before report.of(cells, _, _) { cells.all(cell => scope.has(cell.labels)) }
 
-  // With no comparison, it's the report of all the counts that were read.
+  // With or without a comparison, it's the report of all the counts that were read.
+  claim before explain_counts(given, _, _, _) {
+    any Sums.into_list(_, _) returned all { identical(given, all) }
+  }
+
   claim before explain_counts(given, _, _, _) {
     scope.is_compared or any read_counts(_, _) returned found { identical(given, found) }
   }
@@ -315,15 +319,60 @@ fn own_counts(scope: Scope, wanted: [Stretch]) -> sql.Rows<CountsRow> {
 // It's one statement, so it sees each upload whole or not at all.
 fn read_counts(scope: Scope, own: sql.Rows<CountsRow>) -> List<(Labels, Combination)> {
   claim if succeeds { result.all(((key, _)) => scope.has(key)) }
+  claim if succeeds {
+    any Sums.into_list(_, _) returned all { identical(result, all) }
+  }
 
-  var found = Map<Labels, Combination>(), summed_rows = 0
-  db.each_batch<CountsRow>("select * from {own}", rows => {
-    invariant every at in 0..found.size { scope.has(found.key_at(at)) }
+  var sums = Sums(scope)
+  db.each_batch<CountsRow>("select * from {own}", rows => sums.add(rows, rows.size, scope))
+  sums.into_list(scope)
+}
 
-    add_batch(edit found, edit summed_rows, rows, scope)
-  })
+// The scope's counts, as they're read. `received` has every row so far, including other merchants'.
+// The methods take the scope again, since a proof can't carry it through `each_batch`'s closure.
+type Sums {
+  scope: Scope,
+  found: Map<Labels, Combination>,
+  summed_rows: Int = 0,
+  received: ProofOnly<List<CountsRow>> = proof_only([]),
+}
+  claim are_sums_of(@found, @received, @scope)
 
-  found.into_list()
+// They have just the scope's combinations, and each of their rows is counted once.
+spec fn are_sums_of(found: Map<Labels, Combination>, rows: [CountsRow], scope: Scope) -> Bool {
+  opaque
+
+  every key: Labels {
+    found.has(key) == (scope.has(key) and rows.any(row => row.labels == key))
+      and every number: Number {
+        if scope.has(key) {
+          number.in_combination(found.get(key)) == number.in_rows(rows, key)
+        }
+      }
+  }
+}
+
+fn Sums.new(scope: Scope) -> Sums { Sums { scope, found: Map() } }
+
+// The first `own_rows` are the scope's.
+fn Sums.add(edit self, rows: [CountsRow], own_rows: Int, scope: Scope) {
+  require @scope.merchant == scope.merchant
+  proved require 0 <= own_rows <= rows.size
+    and rows[own_rows..].all(row => not scope.has(row.labels))
+  claim @received == old @received + rows
+
+  @received = proof_only(@received + rows)
+  add_batch(edit @found, edit @summed_rows, rows[..own_rows], scope)
+}
+
+fn Sums.into_list(take self, scope: Scope) -> List<(Labels, Combination)> {
+  require @scope.merchant == scope.merchant
+  claim result.size == old @found.size
+  claim every at, (key, sums) in result {
+    key == (old @found).key_at(at) and (old @found).get(key) == sums and scope.has(key)
+  }
+
+  (take @found).into_list()
 }
 
 fn add_batch(
@@ -333,6 +382,10 @@ fn add_batch(
   scope: Scope,
 ) {
   claim rows.all(row => scope.has(row.labels))
+  claim every key: Labels {
+    found.has(key) == ((old found).has(key) or rows.any(row => row.labels == key))
+  }
+
   claim are_added(rows, old found, found)
   claim fails == (old summed_rows + rows.count(row => row.stretch_start is none) > 500_000)
 
@@ -362,6 +415,10 @@ spec fn Number.in_row(self, row: CountsRow) -> Int {
   }
 }
 
+spec fn Number.in_rows(self, rows: [CountsRow], key: Labels) -> Int {
+  rows.sum(row => if row.labels == key { @in_row(row) } else { 0 })
+}
+
 spec fn Number.in_combination(self, found: read Combination?) -> Int {
   each = found else return 0
   match self {
@@ -382,8 +439,7 @@ spec fn are_added(
   every key: Labels {
     every number: Number {
       number.in_combination(after.get(key))
-        == number.in_combination(before.get(key))
-          + rows.sum(row => if row.labels == key { number.in_row(row) } else { 0 })
+        == number.in_combination(before.get(key)) + number.in_rows(rows, key)
     }
   }
 }
@@ -451,6 +507,11 @@ fn explain_and_compare(
 
   claim before report.of(cells, _, _) { cells.all(cell => scope.has(cell.labels)) }
 
+  // The entries are chosen from all of the merchant's counts that were read.
+  claim before explain_counts(given, _, _, _) {
+    any Sums.into_list(_, _) returned all { identical(given, all) }
+  }
+
   // What's compared is the report of the merchant's own counts. That only changes `elsewhere`.
   claim before Comparison.new(own) {
     any explain_counts(_, _, _, _) returned made { identical(made, own) }
@@ -470,19 +531,17 @@ fn explain_and_compare(
   // None of the merchant's own counts is in any `elsewhere`.
   claim before Comparison.add(_, labels, _) { scope.merchant != labels.merchant }
 
-  var found = Map<Labels, Combination>(), summed_rows = 0, compared: Comparison? = none
+  var sums = Sums(scope), compared: Comparison? = none
   db.each_batch(query, rows => {
-    invariant every at in 0..found.size { scope.has(found.key_at(at)) }
-
     if edit compared is some(so_far) {
       if so_far.own.slices.is_empty() or is_short_of_time() { fail StopComparing {} }
       return add_others(edit so_far, rows, scope)
     }
 
-    own_rows = rows.find_where(row => not scope.has(row.labels)) else rows.size
-    add_batch(edit found, edit summed_rows, rows[..own_rows], scope)
+    own_rows = rows.find_last_where(row => scope.has(row.labels)).map(last => last + 1) else 0
+    sums.add(rows, own_rows, scope)
     if own_rows < rows.size {
-      all = replace(edit found, Map()).into_list()
+      all = replace(edit sums, Sums(scope)).into_list(scope)
       var started = Comparison(explain_counts(all, incidents, limit, request))
       add_others(edit started, rows[own_rows..], scope)
       compared = started
@@ -493,7 +552,8 @@ fn explain_and_compare(
   }
 
   // It hasn't started if the other merchants have no counts in the window.
-  finished = compared else Comparison(explain_counts(found.into_list(), incidents, limit, request))
+  finished =
+    compared else Comparison(explain_counts(sums.into_list(scope), incidents, limit, request))
   finished.report()
 }
 
