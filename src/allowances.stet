@@ -84,7 +84,7 @@ fn Fit.rate_anywhere(self, estimate: Estimate) -> F64 {
     return 0.0
   }
 
-  @safest_rate * F64(@history.failures) / @predicted
+  min(@safest_rate * F64(@history.failures) / @predicted, 1.0)
 }
 
 fn Estimate.allow(edit self, allowance: Allowance) {
@@ -145,13 +145,13 @@ fn Fit.excess_at(self, usual_rate: F64, all: Fit, is_rollout: Bool) -> F64 {
   usual - @expected
 }
 
-// The failures beyond the `expected` ones that its labels' `highest_rate` accounts for, or luck in
-// a history that the cell has far outgrown.
+// The failures beyond the `expected` ones that its labels' `highest_rate` accounts for. If the cell
+// has far outgrown a history of its own, that decides whether its rise could be luck.
 fn allowed_in(cell: Cell, expected: Millionths, highest_rate: F64 = 0.0) -> F64 {
   Cell { window, history, .. } = cell
   var usual = highest_rate * F64(window.attempts)
-  if 0.0 < most_growth * F64(history.attempts) < F64(window.attempts)
-      and not chance.has_clearly_risen(window, history) {
+  if 0.0 < most_growth * F64(history.attempts) < F64(window.attempts) {
+    if chance.has_clearly_risen(window, history) { return 0.0 }
     usual = max(usual, F64(window.failures))
   }
 

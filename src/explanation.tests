@@ -1078,6 +1078,15 @@ test "a total outage is named though the traffic beside it has as short a histor
   ]) == ["SBI"]
 }
 
+test "a total outage isn't put down to its labels' usual rates if its own history shows otherwise" {
+  expect names([
+    cell("card SBI KA 5.1 bolt", (1_000, 1_000), (35, 50)),
+    cell("upi HDFC MH 5.2 bolt", (50, 1_000), (1, 20)),
+    cell("card HDFC MH 5.2 acme", (100, 1_000), (2, 20)),
+    cell("upi HDFC MH 5.1 acme", (50, 1_000), (50, 1_000)),
+  ]) == ["SBI"]
+}
+
 test "a short history hides a loss of half of the successes, or a rise that its luck could explain" {
   words = each("upi SBI MH 5.2", "upi SBI MH 5.1 bolt")
   (trial, most_hidden) = each(((7, 20), 67), ((3, 10), 67), ((5, 10), 83), ((9, 10), 99))

@@ -2,7 +2,7 @@
 // - As a whole, its failure rate has risen. All of the traffic is exempt, since a change of mix can
 //   hide its outage, and there's no wider slice to list in its place.
 // - The part of it that no listed slice has claimed has more failures than its cells' usual rates
-//   and chance can account for.
+//   and chance can account for, or has collapsed.
 import ./baseline { Expectation, as_failures, million }
 import ./outages { enough_failures }
 import ./slices { Slice }
