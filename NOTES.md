@@ -1,7 +1,7 @@
 # Notes
 
 ## Open questions
-- **Should a merchant's own account see `elsewhere`?** It would break rule 4, which the ticket doesn't name: where one other merchant has a slice, the sums are exactly that merchant's counts. So a merchant gets null, and only an engineer who asks about one merchant gets the numbers.
+- **Is a label with nearly all of the traffic still named if the rest was spared?** "One label isn't singled out for a rise that nearly all traffic shares alike" could forbid that. An earlier ticket asked for it, so it's still named, and rule 7 goes by the traffic outside the label.
 
 ## Rules that must always hold
 1. No failure is claimed by two slices.
@@ -10,7 +10,7 @@
 4. A merchant sees nothing of another merchant's traffic.
 5. An upload is counted whole or not at all, and only once, however often it's sent.
 6. A real outage is named by the slice where it happened. Chance alone, even in a short history, seldom gets an entry, `{}` included.
-7. When all of the traffic gets worse alike, no label or pair is blamed for it, though noise sometimes makes a moderate rise look unequal. Nor is one singled out for a rise that nearly all of the traffic outside it shares.
+7. When all of the traffic gets worse alike, no label or pair is blamed for it, unless noise or a short history makes the rise look unequal. Nor is one singled out for a rise that nearly all of the traffic outside it shares.
 8. Nothing is blamed, `{}` included, when traffic only grew or changed its mix at its usual failure rates, even into new combinations. Nor is it when traffic moved to a new version at the rate of all of the older ones together.
 9. A label or pair is never listed if it has all of the attempts that no entry above it has.
 10. An outage that's plain in a slice's well-known traffic isn't hidden, or pinned on a part of that slice, because new or surging traffic was hit alike. Rule 3 comes first if that traffic has lowered the slice's overall rate.
@@ -20,7 +20,7 @@
 14. Incidents never cause `no_history`.
 15. No count is in the `elsewhere` of two entries, and none of the merchant's own counts is in any.
 16. Apart from `elsewhere`, a reply is exactly what it would be with no comparison.
-17. However short its history, no margin hides a slice's collapse, which README.md defines.
+17. However short its history, no margin hides a slice's collapse, which README.md defines. A history in which every payment failed leaves no successes to lose.
 
 ## Other rules
 - A collector's count replaces the one that it sent for the same minute and labels. Different collectors' counts add up, so each payment has to be reported by one collector's account.
@@ -28,10 +28,12 @@
 - Counts may be for any minute, past or future. A minute that was never uploaded counts as no traffic.
 - Labels are compared exactly as they're spelled, so "upi" and "UPI" differ.
 - Counts are never deleted.
+- On the same stored counts, a question with fewer `weeks` takes no longer than one with more.
 - Weeks are 168 hours apart, since India's clocks don't change. The earlier weeks are pooled, so an outage in one of them counts as usual, unless an incident leaves it out.
-- A count that two incidents cover is left out if either of them applies, even if the other is passed over. A count of no attempts doesn't keep an incident from being passed over.
+- A count that two incidents cover is left out if either of them applies, even if the other is passed over. A count of no attempts doesn't keep an incident from being passed over, but a single attempt does.
 - An incident's label can't be null. The `from` and `to` of `GET /incidents` are separate filters, so they may be equal or in either order. Its times come back in UTC, and `DELETE` returns 204.
 - Each combination of all five labels is expected to fail at its own earlier rate, if it has 100 earlier attempts or as many as in the window. Otherwise its rate is estimated from its labels' histories.
+- An estimate's chance includes that of the history behind it. If that has under 30 attempts or ten failures, it's also worked out at a rate halfway to the window's, so a history with no failures still has some.
 - An app version is rolling out if it has under 30 earlier attempts, or has more than doubled its share. So is a combination with 30 attempts that has more than doubled its share of those that differ only by version. If it has no rate of its own, it takes the pooled rate of the other versions on the same method, bank, region and merchant, where they have that much history.
 - Such a version's own history only moves that rate if it has 30 attempts, and is three standard deviations from the other versions'. The margin is then at least half of that difference, and four standard errors of that history.
 - Unless it has collapsed, a slice is listed only if its extra failures exceed a margin plus what chance allows for the number of slices tried. The margin is a tenth of its expected failures.
@@ -43,7 +45,7 @@
 - Even if it hasn't surged, a label or pair with 30 attempts may fail anywhere at its own earlier rate, if it has such a risk. With 30 earlier attempts, it may do so at the rate of its safest earlier combination, except where the older versions give one.
 - A label or pair with 30 or more earlier attempts also needs its overall failure rate to have risen by two standard deviations, or beyond that one time in twenty. With fewer, any rise will do.
 - Traffic gets worse "alike" if each rate gains the same points, or loses the same share of the payments that would have succeeded. So if all rates triple, a bank that goes from 10% to 30% is listed before the rest, which go from 3% to 9%.
-- More than ten labels that are hit about equally are `{}`, even if another was spared.
+- More than ten labels that are hit about equally are `{}` if little else was spared. If much else is healthy, they may be listed one by one.
 - The traffic outside a slice is spared if it isn't too thin, and its own rise is within a tenth of the slice's, plus two standard deviations. Up to ten slices of the same dimensions, or ten single labels, are also judged together, by the traffic outside all of them.
 - A slice is hit clearly harder if it would still pass its margin and chance with the rise outside it counted as usual. So against 35% elsewhere, where 5% is usual, it takes 38.5% plus chance, or about 43% with 10,000 attempts on each side. So is one that has collapsed even with twice that rise counted as usual.
 - If the outside's usual rate is estimated, it has to differ from the slice by half its own margin too, unless its measured cells are enough to tell.
@@ -58,5 +60,5 @@
 - If the other merchants' counts haven't all been read 115 seconds into a request's 120, every `elsewhere` is null, and the rest of the reply is still sent.
 - The admin only manages accounts. A revoked collector's counts stay.
 - If the earlier weeks have no attempts in those hours, the reply is 422 `no_history`, and not an empty list.
-- A window and its history may have 500,000 combinations of labels, besides any whose counts are all left out. With more, the reply is 422 `too_many_combinations`. One that needs over 1 GiB, as when nearly all of its labels are distinct, gets 507. Left-out combinations take memory too, while they're read. The other merchants' combinations in `elsewhere` count toward neither limit.
-- A server runs four explanations at once, and two for one account. One that has waited 30 seconds gets 503 `busy`.
+- A window and its history may have 500,000 combinations of labels, besides any whose counts are all left out. With more, the reply is 422 `too_many_combinations`. One that needs over 1 GiB, as when nearly all of its labels are distinct or a very large one has hundreds of small incidents, gets 507. Left-out combinations take memory too, while they're read. The other merchants' combinations in `elsewhere` count toward neither limit.
+- A server runs four explanations at once, and two for one account, so two accounts can take every place. One that has waited 30 seconds gets 503 `busy`.

@@ -97,6 +97,14 @@ A label or pair is only listed if other traffic was spared, or if it was hit cle
 
 **Traffic that's too thin to tell doesn't count as spared,** so the entry is `{}`. The traffic outside a slice is too thin unless its failures are at least three standard deviations below what the slice's rise would have given it. For a rise from 5% to 35%, that takes about 40 attempts.
 
+**A little spared traffic doesn't speak for the rest.** If both banks fail alike at every merchant but a tiny one, the entry is `{}`, even if one bank has less history.
+
+### After a short history
+
+Chance in a short history counts, even if it has no failures. A merchant who had none in 20 payments and now fails 5% gets no entry, and one who now fails 60% does. A label or pair may also spread into new combinations at its usual rate, and nothing is blamed for that.
+
+**A short history can hide the loss of at most half of the payments that would usually have succeeded, unless chance explains the loss.** A slice that loses more has *collapsed*, and no margin hides it. Chance explains it if the present rate could give so good a history one time in twenty, or if only a handful of payments were lost. So a version that failed 3 of 10 trial payments, and now has thousands, is listed by the time it fails 68%. One that failed 9 of 10 is only listed when practically all fail.
+
 ### During a rollout
 
 A new app version is expected to fail as the older ones did on the same method, bank, region and merchant. Its being new, or gaining share, doesn't widen the ordinary margin of a tenth, though chance in a short history still counts. Other new labels have a margin of half.
@@ -105,19 +113,31 @@ A new app version is expected to fail as the older ones did on the same method, 
 
 **A combination of labels is well known if it has at most ten times the attempts of the history that its usual rate comes from, and is held to the ordinary margin of a tenth. The rest is uncertain.** So a small merchant's sale is uncertain. So is a new merchant, and a combination whose short history could excuse more failures than its estimate.
 
-If a slice's well-known traffic is enough to show an outage, and its uncertain traffic rose about as much, the whole slice is listed. That goes for `{}` too. A rise in the uncertain traffic alone has to pass its own wider margin and chance.
+If a slice's well-known traffic is enough to show an outage, and its uncertain traffic rose about as much, the whole slice is listed. That goes for `{}` too. A rise in the uncertain traffic alone has to pass its own wider margin and chance, or be a collapse.
 
 ### Outages that get no entry
 
-Their failures are still in `leftover_failures`.
+Their failures are still in `leftover_failures`. A margin only hides a rise that's short of a collapse.
 
 - **A small rise:** one that's within chance plus the margin, which is ordinarily a tenth of the expected failures.
 - **A rise in uncertain traffic alone** that's within its wider margin or chance, as when a new merchant fails 14% where 10% is usual.
 - **A mild rise in all of the well-known traffic, beside a large sale that shows little of it.** The sale's history may be too short to show that it was spared, or unlucky enough to hide that it was hit.
 - **A rise that a short history excuses.** A combination that once failed one of two payments may fail half of them. A version that failed 4 of 50 may fail 14%, which is within chance of that, even if it now has all of the traffic.
+- **A total outage after a trial in which every payment failed,** such as 3 of 3. That counts as its usual rate.
 - **A rise in a label or pair whose overall rate hasn't clearly risen,** because its traffic moved to safer payments, as it can in a sale. The parts of it whose rates did rise can still be listed.
-- **An outage beside traffic that always fails,** which can't show that it was spared. It's only listed, as `{}`, if it passes the margin of all of the traffic.
+- **An outage beside traffic that always fails,** which can't show that it was spared. It's only listed, as `{}`, if all of the traffic passes its margin or has collapsed.
 - **An outage that the earlier weeks had too,** since that counts as usual, unless it's recorded as an incident that isn't passed over.
+
+### Other limits
+
+- **A new version is judged by all of the older ones together, whatever their platform.** If Android usually fails more than iOS, a healthy Android release can be blamed, and a broken iOS one missed.
+- **A small trial doesn't always show a usual rate.** A label or pair with under ten earlier attempts is mostly judged by similar traffic, and so is a version whose trial wasn't clearly worse than the older ones. If it always fails more than they do, it can be blamed for growing.
+- **In noise, a moderate rise in everything sometimes names a label.** So can any rise in everything, if the other labels' histories are so short that their estimates hide theirs.
+- **More than ten labels that are hit equally may be listed one by one,** if much else is healthy.
+- **One stray attempt keeps an incident from being passed over.** A bank that always fails more can then be blamed, since next to none of its history is left.
+- **Hundreds of small incidents can bring a very large question to 507.** A day of 100,000 combinations ran out of memory with 200 in its earlier hours.
+- **An unknown name in a query is ignored, and so is an empty `merchant`.** With `merchnt=acme`, an engineer gets the explanation of all traffic.
+- **Two accounts can take all four places** for a server's running explanations. Anyone else waits, and gets 503 `busy` after 30 seconds.
 
 ## Routes
 
@@ -153,7 +173,7 @@ Of the reply's own labels and numbers. Here `{}` is an entry too, and the earlie
 - Expected failures, of the window and of each entry, are what each combination's own earlier rate gives, added and rounded up. That needs each combination to have 100 earlier attempts, or as many as in the window, which is rare if there are many merchants. Otherwise it's only proved that they're at least what the combinations with that much history give.
 - A label or pair is never listed if its failure rate is no higher than in the earlier weeks, however much its traffic grew. That holds for any history but one or two failures in under ten attempts. The rate is that of the whole slice, including what it shares with those above.
 - No entry is listed, `{}` included, if each of its combinations failed at no more than its own earlier rate, however their sizes changed. This doesn't cover an entry in which a new combination has a failure.
-- **So it isn't proved that growth never gets a different slice blamed.** For a label that grows into new combinations, that's only tested. For a pair, it can happen (REVIEWS.md, bug 1).
+- **So it isn't proved that growth never gets a different slice blamed.** For a label or pair that grows into new combinations, that's only tested.
 - A label or pair is never listed if it has all of the window's attempts, or all that the entries above it leave.
 - There are at most `limit` entries, each has at most two labels, and nothing is listed after `{}`.
 
@@ -174,10 +194,10 @@ Of the incidents and counts that were read:
 Of `elsewhere`:
 - It's null unless an engineer asks about one merchant. Then every entry has it, or none does because time ran short.
 - Each of the other merchants' counts is added to the first entry that has its labels, apart from any merchant label, and to no other. So none is in two entries.
-- The entries are chosen from the merchant's own counts alone, and comparing a report changes nothing else in it.
+- The entries are chosen from all of the merchant's own counts that were read, and from no others, and comparing a report changes nothing else in it.
 
 Of the steps around the explanation:
-- Each row is added to the combination that has its labels, and to no other. The reply is the explanation of what was read for that question, with its `limit`.
+- Each row is added to the combination that has its labels, and to no other. No combination is then dropped or changed. With or without `elsewhere`, the reply is the explanation of all that was read for that question, with its `limit`.
 - A window that's empty, or longer than a week, is never read, and no other is refused for its length.
 - Sorting an upload loses no count, and refuses it just if two have the same minute and labels.
 - Only an engineer's account may ask about other traffic than its own label's. A merchant who names another is refused before any counts are read.
@@ -191,11 +211,13 @@ Of the steps around the explanation:
 ### Only tested
 
 - Which slice is named, the ranking, smaller outages, and windows with a short history. So are the rules that noise isn't blamed, and that no label or pair is blamed when all of the traffic gets worse alike. The tests use worked examples, the edges of the thresholds, and randomly drawn traffic with planted outages, for six merchants and for 1,000.
+- That chance in a short history gets an entry in at most 5 of 100 draws, that a collapse is listed, and that a little spared traffic doesn't get a label singled out.
 - The estimated rate of a combination that has little history, including a new app version's. So is the rule that nothing is blamed when traffic moves to a new version at its usual rates.
 - That new or surging traffic doesn't hide an outage that hit it too, or get it pinned on a part of its slice.
 - Saving counts and incidents, picking out those in the window and the earlier weeks, and adding them up. That goes for the other merchants' counts too. Drawn uploads, incidents and questions are compared with a plain list.
 - That no incident changes a stored count.
 - That a question reads only the counts and incidents in its own hours, however many others are stored.
+- That Postgres adds up the counts without sorting them, so that less history takes less time. In slow/busy_day.py, which is run by hand, a day of 6,000 combinations a minute took 10 seconds with `weeks=1`, and 20 with 4.
 - That a token leads to the right account, and who may call what.
 - That the SQL picks out just a merchant's own rows, and that no route's reply to a merchant changes with another's traffic. How long a reply takes, and `busy`, do depend on other callers.
 - That an upload is saved whole and counted once, through races, crashes and retries, and is on both sides of a comparison or on neither.
