@@ -20,10 +20,10 @@ NUMBERS = ["attempts", "failures", "expected_failures", "explained_failures"]
 def store_day(weeks_ago):
     psql(f"""
         insert into minute_count
-        select timestamptz '2027-01-01Z' + (row / 6000 - {weeks_ago} * 168 * 60) * interval '1 minute', 1,
+        select timestamptz '2027-01-01Z' + (nth / 6000 - {weeks_ago} * 168 * 60) * interval '1 minute', 1,
           'method' || n / 7 % 4, 'bank' || n / 11 % 30, 'region' || n / 13 % 20, 'v' || n / 1000,
           'merchant' || n % 1000, 20, case when {weeks_ago} = 0 and n / 11 % 30 = 3 then 8 else 1 end
-        from generate_series(0, 1440 * 6000 - 1) row, lateral (select row % 6000) combination (n)""")
+        from generate_series(0, 1440 * 6000 - 1) nth, lateral (select nth % 6000) combination (n)""")
 
 
 with running_server():
