@@ -93,7 +93,7 @@ It adds up their counts in the window that have the entry's labels, apart from a
 
 An entry whose `labels` is `{}` is all of the traffic that isn't in an entry above it, as when your own gateway breaks. In a merchant's explanation, it's all of their own. It has the same numbers as any slice and counts toward `limit`. Nothing is listed after it. It has to pass its margin and chance against what its present mix would usually give, so it can be listed when a move to safer traffic has lowered the overall failure rate.
 
-A label or pair is only listed if other traffic was spared, or if it was hit clearly harder than the rest. So a label that all of the window's traffic has is never listed.
+A label or pair is only listed if other traffic was spared, or if it was hit clearly harder than the rest. So a label that all of the window's traffic has is never listed, but one with nearly all of it is, if the rest was spared.
 
 **Traffic that's too thin to tell doesn't count as spared,** so the entry is `{}`. The traffic outside a slice is too thin unless its failures are at least three standard deviations below what the slice's rise would have given it. For a rise from 5% to 35%, that takes about 40 attempts.
 
@@ -137,7 +137,7 @@ Their failures are still in `leftover_failures`. A margin only hides a rise that
 - **One stray attempt keeps an incident from being passed over.** A bank that always fails more can then be blamed, since next to none of its history is left.
 - **Hundreds of small incidents can bring a very large question to 507.** A day of 100,000 combinations ran out of memory with 200 in its earlier hours.
 - **An unknown name in a query is ignored, and so is an empty `merchant`.** With `merchnt=acme`, an engineer gets the explanation of all traffic.
-- **Two accounts can take all four places** for a server's running explanations. Anyone else waits, and gets 503 `busy` after 30 seconds.
+- **Two accounts can take all four places** for a server's running explanations, since each may have two. Anyone else waits, and gets 503 `busy` after 30 seconds.
 
 ## Routes
 
