@@ -1179,3 +1179,107 @@ test "a comparison that races uploads has each on both sides or on neither" {
     })
   })
 }
+
+// ## Documented limits, and other answers at the edges
+
+const christmas_noon: Str = "2026-12-25T12:00:00Z"
+const new_year_noon: Str = "2027-01-01T12:00:00Z"
+
+test "traffic that usually fails 90% is listed once it has lost over half of its successes" {
+  (failures, listed) = each((9_400, List<Text>()), (9_600, [`{} 10000 9600 9000 600`]))
+  counts = [
+    count(christmas_noon, "SBI", 10_000, 9_000),
+    count(new_year_noon, "SBI", 10_000, failures),
+  ]
+  with_counts(counts, eve => expect entries(eve.get("{new_year}&weeks=1")) == listed)
+}
+
+// README.md gives this as a limit.
+test "a new version is judged by all of the older ones, whatever their platform" {
+  counts = [
+    (christmas_noon, "ios-5.1", 400),
+    (new_year_noon, "ios-5.1", 400),
+    (christmas_noon, "android-5.1", 2_000),
+    (new_year_noon, "android-5.2", 2_000),
+  ].map(((minute, version, failures)) => {
+    count_of(minute, ["upi", "SBI", "MH", version, "acme"], 20_000, failures)
+  })
+
+  with_counts(counts, eve => {
+    expect entries(eve.get("{new_year}&weeks=1"))
+      == [`{"app_version":"android-5.2"} 20000 2000 1200 800`]
+  })
+}
+
+// README.md gives this as a limit.
+test "one stray attempt keeps an incident from being passed over" {
+  with_server(() => {
+    (east, eve) = (add_account("east", "collector"), add_account("eve", "engineer"))
+    _ = upload(east, [
+      count(christmas_noon, "SBI", 1_000, 350),
+      count(christmas_noon, "HDFC", 1_000, 50),
+      count(new_year_noon, "SBI", 1_000, 300),
+      count(new_year_noon, "HDFC", 1_000, 50),
+    ])
+    _ = record(eve, incident(sbi, to: december(25, "12:01")))
+    expect answer(eve, "weeks=1") == ["2000 400 0 0 1000"]
+
+    _ = upload(east, [count(december(25, "12:01"), "SBI", 1, 0)])
+    expect answer(eve, "weeks=1") == [`{"bank":"SBI"} 1000 300 50 250`, "1001 50 1000 350 0"]
+  })
+}
+
+// Each merchant had 50 failures in 1,000 attempts, and bolt now has 450. acme has no count yet.
+fn bolt_down() -> List<Text> {
+  [
+    count(christmas_noon, "SBI", 1_000, 50, "acme"),
+    count(christmas_noon, "SBI", 1_000, 50, "bolt"),
+    count(new_year_noon, "SBI", 1_000, 450, "bolt"),
+  ]
+}
+
+test "a misspelled filter is ignored, and shows a merchant nothing of another" {
+  with_counts(bolt_down() + [count(new_year_noon, "SBI", 1_000, 50, "acme")], eve => {
+    all = eve.get("{new_year}&weeks=1&merchnt=acme")
+    expect all.int_at("attempts") == 2_000
+    expect entries(all) == [`{"merchant":"bolt"} 1000 450 50 400`]
+    expect all.json_at("slices.0.elsewhere") == "null"
+
+    own = add_account("acme", "merchant").get("{new_year}&weeks=1&merchnt=bolt")
+    expect own.int_at("attempts") == 1_000 and own.int_at("failures") == 50
+    expect entries(own) == []
+  })
+}
+
+test "a merchant with history and no traffic in the window gets zeros" {
+  with_counts(bolt_down(), eve => {
+    for caller in [eve, add_account("acme", "merchant")] {
+      reply = caller.get("{new_year}&weeks=1&merchant=acme")
+      expect reply.status() == 200
+      expect reply.body
+        == `{"attempts":0,"failures":0,"expected_failures":0,"extra_failures":0,"slices":[],`
+          + `"explained_failures":0,"leftover_failures":0,"leftover_extra_failures":0,`
+          + `"history":{"attempts":1000,"failures":50,`
+          + `"left_out_attempts":0,"left_out_failures":0,"passed_over_attempts":0}}`
+    }
+  })
+}
+
+test "a revoked collector that's given a new token still replaces its own counts" {
+  with_server(() => {
+    revoked = add_account("east", "collector")
+    counts = [count(christmas_noon, "SBI", 1_000, 50), count(new_year_noon, "SBI", 1_000, 450)]
+    expect upload(revoked, counts).status() == 200
+    expect admin().delete("/accounts/1/token").status() == 204
+    renewal = admin().post("/accounts/1/token", "")
+    expect renewal.status() == 201
+
+    correction = [count(new_year_noon, "SBI", 1_000, 50)]
+    expect upload(revoked, correction).status() == 401
+    expect upload(with_token("east", renewal.text_at("token")), correction).status() == 200
+
+    reply = add_account("eve", "engineer").get("{new_year}&weeks=1")
+    expect reply.int_at("attempts") == 1_000 and reply.int_at("failures") == 50
+    expect entries(reply) == []
+  })
+}
