@@ -111,7 +111,7 @@ fn Fit.allowance(self, all: Fit, is_rollout: Bool) -> Allowance {
   // A trial is judged by similar traffic, so luck doesn't excuse it. A version is judged by the
   // older ones unless its history was clearly worse, so luck excuses less.
   is_steady = if is_rollout and not @is_worse_than_predicted() {
-    is_within_chance(@window, @history)
+    chance.is_within_chance(@window, @history)
   } else {
     may_be_luck and @history.attempts >= more_than_a_trial
   }

@@ -2,7 +2,7 @@
 // its own rate, so a shift toward traffic that always fails more creates no extra failures.
 part allowances, rollouts
 
-import ./chance
+import ./chance { enough_for_a_slice }
 import ./outages { most_attempts }
 import ./slices { Shape, SliceKey }
 import ./traffic { Cell, Counts }
@@ -241,19 +241,6 @@ pub fn gives_usual_rate(history: Counts) -> Bool {
 
 const more_than_a_trial = 10
 
-// With fewer earlier attempts than this, a slice's rate says next to nothing.
-pub const enough_for_a_slice = 30
-
-// A slice's overall rate is less than two standard deviations above its earlier one. A history
-// that's too short to say gets no such allowance. Nor does a clear rise, since the variance is too
-// large where most attempts fail.
-pub fn is_within_chance(window: Counts, history: Counts) -> Bool {
-  if history.attempts < enough_for_a_slice { return false }
-  usual = measure(window, history)
-  F64(window.failures) - as_failures(usual.failures) < 2.0 * usual.variance.sqrt()
-    and not chance.has_clearly_risen(window, history)
-}
-
 // How far the true rate may be above an estimate for traffic that's new, or has surged.
 const rough_error = 0.5
 
@@ -311,9 +298,12 @@ fn Fit.has_surged(self, growth: F64) -> Bool {
 // Four standard errors of the slice's earlier rate, as a share of it.
 fn Fit.four_errors(self) -> F64 { 4.0 / (F64(@history.failures) + 1.0).sqrt() }
 
+// How many more failures its history had than were predicted, and that number's standard deviation.
+fn Fit.gap(self) -> F64 { F64(@history.failures) - @predicted }
+fn Fit.deviation(self) -> F64 { ((F64(@history.failures) + @predicted) / 2.0).sqrt() }
+
 fn Fit.is_worse_than_predicted(self, deviations: F64 = 2.0) -> Bool {
-  failures = F64(@history.failures)
-  failures - @predicted > deviations * ((failures + @predicted) / 2.0).sqrt()
+  @gap() > deviations * @deviation()
 }
 
 // A short history moves an estimate too little, or not at all. So if it has clearly more failures

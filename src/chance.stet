@@ -1,16 +1,32 @@
-// Weighs a window's failure rate against a history of any length, even one with no failures.
+// Says whether a window's failure rate has risen above that of its history: at all, by less than
+// chance could give, or clearly.
+import ./baseline { as_failures }
 import ./traffic { Counts }
 
+// By any amount. It hasn't if either side has no attempts.
 pub fn has_risen(window: Counts, history: Counts) -> Bool {
   i128(window.failures) * history.attempts > i128(history.failures) * window.attempts
+}
+
+// With fewer earlier attempts than this, a slice's rate says next to nothing.
+pub const enough_for_a_slice = 30
+
+// The window's rate is less than two standard deviations above the earlier one. A history that's
+// too short to say gets no such allowance. Nor does a clear rise, since the variance is too large
+// where most attempts fail.
+pub fn is_within_chance(window: Counts, history: Counts) -> Bool {
+  if history.attempts < enough_for_a_slice { return false }
+  usual = baseline.measure(window, history)
+  F64(window.failures) - as_failures(usual.failures) < 2.0 * usual.variance.sqrt()
+    and not has_clearly_risen(window, history)
 }
 
 // At the window's rate, chance would give so good a history less than one time in twenty. This is a
 // likelihood-ratio test, so that holds however small the counts are, and at any rate.
 pub fn has_clearly_risen(window: Counts, history: Counts) -> Bool {
   if not has_risen(window, history) { return false }
-  if_steady = log_likelihood(window.plus(history))
-  log_likelihood(window) + log_likelihood(history) - if_steady > clear_odds.ln()
+  if_unchanged = log_likelihood(window.plus(history))
+  log_likelihood(window) + log_likelihood(history) - if_unchanged > clear_odds.ln()
 }
 
 const clear_odds = 20.0

@@ -35,7 +35,7 @@ fn older_versions(cells: [Cell]) -> List<Older> {
 // Their failure rate, if they have enough history to measure it for this many attempts.
 fn Older.rate_for(self, attempts: Int) -> F64? {
   if @history.attempts == 0 or @history.attempts < min(attempts, enough_for_a_cell) { return none }
-  F64(@history.failures) / F64(@history.attempts)
+  @history.failure_rate()
 }
 
 // A version is taken to be like the older ones, unless its own history clearly shows otherwise.
@@ -71,12 +71,11 @@ fn Fit.as_version(self, growth: F64) -> Version {
   if @history.attempts < enough_for_a_slice { return Version { is_rolling_out: true } }
 
   is_rolling_out = @has_surged(growth)
-  failures = F64(@history.failures)
-  gap = (failures - @predicted).abs()
-  if gap <= 3.0 * ((failures + @predicted) / 2.0).sqrt() { return Version { is_rolling_out } }
+  gap = @gap().abs()
+  if gap <= 3.0 * @deviation() { return Version { is_rolling_out } }
 
   // Some of the gap may be chance, or may belong to the labels that the version was tried on.
-  error = max(drift, max(@four_errors(), rough_error * gap / max(failures, gap)))
+  error = max(drift, max(@four_errors(), rough_error * gap / max(F64(@history.failures), gap)))
   Version { is_rolling_out, effect: @factor(smoothing: 1.0), error }
 }
 
@@ -91,9 +90,7 @@ fn Estimate.follow(edit self, older: Older, cell: Cell) {
   if older.history.attempts == 0 { return }
 
   rate = older.rate_for(older.attempts) else {
-    if @version.is_rolling_out {
-      @older_excusable = F64(older.history.failures) / F64(older.history.attempts)
-    }
+    if @version.is_rolling_out { @older_excusable = older.history.failure_rate() }
 
     return
   }

@@ -4,6 +4,7 @@
 // - The part of it that no listed slice has claimed has more failures than its cells' usual rates
 //   and chance can account for, or has collapsed.
 import ./baseline { Expectation, as_failures, million }
+import ./chance
 import ./outages { enough_failures }
 import ./slices { Slice }
 import ./tallies { RatedCell, Tally, are_sharp, attempts_in, failures_in, sum_in }
@@ -84,7 +85,7 @@ pub fn shortlist(cells: [RatedCell]) -> Shortlist {
 
       if tally.window.attempts == 0 { continue }
       slices_tried += 1
-      if has_risen(tally.window, tally.history) { risen.add(shape.slice_at(key)) }
+      if is_shortlisted(tally.window, tally.history) { risen.add(shape.slice_at(key)) }
     }
   }
 
@@ -186,19 +187,17 @@ pub spec fn is_clear(tally: Tally, steps: Int) -> Bool {
     and tally.window.failures * million >= 2 * tally.expected.failures
 }
 
-// A slice with no usual rate, such as a new app version, has nothing to excuse it.
-fn has_risen(window: Counts, history: Counts) -> Bool {
+// The first test. A slice with no usual rate, such as a new app version, has nothing to excuse it.
+fn is_shortlisted(window: Counts, history: Counts) -> Bool {
   claim if has_doubled(window, history) { result }
 
   if not baseline.gives_usual_rate(history) { return true }
-  if i128(window.failures) * history.attempts <= i128(history.failures) * window.attempts {
-    return false
-  }
+  if not chance.has_risen(window, history) { return false }
 
   spec usual = baseline.measure(window, history)
   prove if has_doubled(window, history) { 2 * usual.failures <= window.failures * million }
   proof doubling_is_beyond_chance(window, usual, 2.0)
-  not baseline.is_within_chance(window, history)
+  not chance.is_within_chance(window, history)
 }
 
 // How often chance alone may put some slice on a window's list.

@@ -56,7 +56,7 @@ test "no window has enough slices for z to reach its cap" {
 
 fn rises(window: (Int, Int), history: (Int, Int)) -> Bool {
   both = cell("upi", window, history)
-  has_risen(both.window, both.history)
+  is_shortlisted(both.window, both.history)
 }
 
 test "a slice's overall rate has to rise by two standard deviations" {
