@@ -16,14 +16,14 @@ data Allowance {
 // `all` has all of the traffic.
 fn allow_for_labels(cells: [Cell], edit estimates: [Estimate], shape: Shape, all: Fit) {
   fits = fits_by_slice(cells, shape, at => estimates[at].rate)
-  steady = fits.slices.map(fit => fit.allowance(all, is_rollout: false))
+  ordinary = fits.slices.map(fit => fit.allowance(all, is_rollout: false))
   rolling_out = fits.slices.map(fit => fit.allowance(all, is_rollout: true))
   for at, edit estimate in estimates {
     (fit, slice) = (fits.of_cell(at), fits.slice_at[at])
     is_rollout = has_version(shape) and estimate.version.is_rolling_out
-    estimate.allow(if is_rollout { rolling_out[slice] } else { steady[slice] })
+    estimate.allow(if is_rollout { rolling_out[slice] } else { ordinary[slice] })
     if not is_rollout { estimate.allow_rate(fit.rate_anywhere(estimate)) }
-    if fit.history.attempts > 0 and (is_rollout or fit.has_outgrown(all)) {
+    if fit.history.attempts > 0 and (is_rollout or fit.has_surged(all.growth())) {
       estimate.has_grown_label = true
     }
   }
@@ -43,7 +43,7 @@ fn allow_for_pairs(
   })
 
   allowances = fits.slices.map(fit => {
-    if fit.has_outgrown(all) and gives_usual_rate(fit.history) {
+    if fit.has_surged(all.growth()) and gives_usual_rate(fit.history) {
       fit.allowance(all, is_rollout: false)
     } else {
       Allowance {}
@@ -95,36 +95,32 @@ fn Estimate.allow(edit self, allowance: Allowance) {
   @highest_rate = max(@highest_rate, max(usual_rate, highest_rate))
 }
 
-fn Fit.has_outgrown(self, all: Fit) -> Bool {
-  @window.attempts >= enough_for_a_slice and @has_surged(all.growth())
-}
-
 fn Fit.allowance(self, all: Fit, is_rollout: Bool) -> Allowance {
   if @history.attempts == 0 or @window.attempts == 0 { return Allowance {} }
-  has_outgrown = is_rollout or @has_outgrown(all)
-  if not has_outgrown and @window.attempts <= @history.attempts { return Allowance {} }
+  has_gained_share = is_rollout or @has_surged(all.growth())
+  if not has_gained_share and @window.attempts <= @history.attempts { return Allowance {} }
 
   may_be_luck = not chance.has_clearly_risen(@window, @history)
-  highest_rate = @usual_rate(is_steady: may_be_luck)
-  if not (has_outgrown and gives_usual_rate(@history)) { return Allowance { highest_rate } }
+  highest_rate = @usual_rate(is_put_down_to_luck: may_be_luck)
+  if not (has_gained_share and gives_usual_rate(@history)) { return Allowance { highest_rate } }
 
   // A trial is judged by similar traffic, so luck doesn't excuse it. A version is judged by the
   // older ones unless its history was clearly worse, so luck excuses less.
-  is_steady = if is_rollout and not @is_worse_than_predicted() {
+  is_put_down_to_luck = if is_rollout and not @is_worse_than_predicted() {
     chance.is_within_chance(@window, @history)
   } else {
     may_be_luck and @history.attempts >= more_than_a_trial
   }
 
-  excess = @excess_at(@usual_rate(is_steady), all, is_rollout)
+  excess = @excess_at(@usual_rate(is_put_down_to_luck), all, is_rollout)
   if excess * (1.0 + drift) <= @expected * drift { return Allowance { highest_rate } }
   share = if @expected > 0.0 { excess / @expected } else { 0.0 }
   Allowance { share, points: excess / F64(@window.attempts), highest_rate }
 }
 
-// If the slice `is_steady`, any rise is put down to a lucky history.
-fn Fit.usual_rate(self, is_steady: Bool) -> F64 {
-  if is_steady {
+// Its earlier rate, or the window's if the rise to that is put down to a lucky history.
+fn Fit.usual_rate(self, is_put_down_to_luck: Bool) -> F64 {
+  if is_put_down_to_luck {
     max(@history.failure_rate(), @window.failure_rate())
   } else {
     @history.failure_rate()
@@ -146,11 +142,11 @@ fn Fit.excess_at(self, usual_rate: F64, all: Fit, is_rollout: Bool) -> F64 {
 }
 
 // The failures beyond the `expected` ones that its labels' `highest_rate` accounts for. If the cell
-// has far outgrown a history of its own, that decides whether its rise could be luck.
+// has outgrown a history of its own, that decides whether its rise could be luck.
 fn allowed_in(cell: Cell, expected: Millionths, highest_rate: F64 = 0.0) -> F64 {
   Cell { window, history, .. } = cell
   var usual = highest_rate * F64(window.attempts)
-  if 0.0 < most_growth * F64(history.attempts) < F64(window.attempts) {
+  if has_outgrown_history(cell) {
     if chance.has_clearly_risen(window, history) { return 0.0 }
     usual = max(usual, F64(window.failures))
   }

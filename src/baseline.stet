@@ -1,6 +1,6 @@
 // Works out how many failures each cell would have had at its usual rate. Every cell is judged by
 // its own rate, so a shift toward traffic that always fails more creates no extra failures.
-part allowances, rollouts
+part allowances, fits, rollouts
 
 import ./chance { enough_for_a_slice }
 import ./outages { most_attempts }
@@ -187,19 +187,21 @@ fn Estimate.history_variance(self, window: Counts, estimated: Millionths) -> F64
 
 const most_growth = 10.0
 
+// The cell has a history of its own, but over ten times as many attempts in the window.
+fn has_outgrown_history(cell: Cell) -> Bool {
+  0.0 < most_growth * F64(cell.history.attempts) < F64(cell.window.attempts)
+}
+
 // The cell has outgrown the history that its usual rate comes from, or a short history entitles it
 // to more than the ordinary margin. An excuse counts whether or not it was needed, or the rest of
 // the traffic would be a biased sample.
 fn is_uncertain(cell: Cell, estimate: Estimate) -> Bool {
-  earlier_attempts = F64(cell.history.attempts)
-  if is_measured(cell) {
-    return F64(cell.window.attempts) > most_growth * earlier_attempts
-  }
+  if is_measured(cell) { return has_outgrown_history(cell) }
 
   (estimate.older_growth else estimate.growth) > most_growth
     or estimate.error_in(cell) > drift
     or max(estimate.excusable, estimate.older_excusable) > estimate.rate
-    or F64(cell.history.failures) > estimate.rate * earlier_attempts
+    or F64(cell.history.failures) > estimate.rate * F64(cell.history.attempts)
 }
 
 // Real rates drift from week to week, so in a large slice even a harmless rise is beyond chance.
@@ -251,59 +253,16 @@ data Estimate {
   // A floor under that, as a rate, since labels can share one lucky history and each lower `rate`.
   least_margin: F64 = 0.0,
 
-  growth: F64 = 0.0,  // The most attempts that one of its steady labels has for each earlier one.
+  growth: F64 = 0.0,  // The most attempts that one of its other labels has for each earlier one.
   thin_growth: F64 = 0.0,  // The same, of just the thin histories, including that of all traffic.
   excusable: F64 = 0.0,  // The highest rate that one of its labels' short histories excuses.
   highest_rate: F64 = 0.0,  // The highest that one of its labels could account for, with luck.
-  has_grown_label: Bool = false,  // One of its labels has outgrown its history.
+  has_grown_label: Bool = false,  // One of its labels has surged, or is rolling out.
   version: Version = Version {},
 
   // If `rate` was measured on older versions, how many times their history it's stretched over.
   older_growth: F64? = none,
   older_excusable: F64 = 0.0,  // Their rate, if their history is too short for that.
-}
-
-// A slice's traffic, and the failures that the estimates so far would give it: `predicted` in the
-// earlier weeks, and `expected` in the window.
-data Fit {
-  window: Counts = Counts {},
-  history: Counts = Counts {},
-  predicted: F64 = 0.0,
-  expected: F64 = 0.0,
-  safest_rate: F64 = 1.0,  // The lowest estimate among its cells that have history.
-}
-
-fn Fit.add(edit self, cell: Cell, rate: F64) {
-  @window = @window.plus(cell.window)
-  @history = @history.plus(cell.history)
-  @predicted += rate * F64(cell.history.attempts)
-  @expected += rate * F64(cell.window.attempts)
-  if cell.history.attempts > 0 { @safest_rate = min(@safest_rate, rate) }
-}
-
-fn Fit.growth(self) -> F64 { F64(@window.attempts) / F64(@history.attempts) }
-
-const enough_earlier_failures = 10
-
-// Its history has too few attempts or failures to show how uncertain it is.
-fn Fit.is_thin(self) -> Bool {
-  @history.attempts < enough_for_a_slice or @history.failures < enough_earlier_failures
-}
-
-// The slice has more than twice its earlier share of the traffic. `growth` is that of all of it.
-fn Fit.has_surged(self, growth: F64) -> Bool {
-  F64(@window.attempts) > 2.0 * growth * F64(@history.attempts)
-}
-
-// Four standard errors of the slice's earlier rate, as a share of it.
-fn Fit.four_errors(self) -> F64 { 4.0 / (F64(@history.failures) + 1.0).sqrt() }
-
-// How many more failures its history had than were predicted, and that number's standard deviation.
-fn Fit.gap(self) -> F64 { F64(@history.failures) - @predicted }
-fn Fit.deviation(self) -> F64 { ((F64(@history.failures) + @predicted) / 2.0).sqrt() }
-
-fn Fit.is_worse_than_predicted(self, deviations: F64 = 2.0) -> Bool {
-  @gap() > deviations * @deviation()
 }
 
 // A short history moves an estimate too little, or not at all. So if it has clearly more failures
@@ -363,23 +322,6 @@ fn estimate_rates(cells: [Cell]) -> List<Estimate> {
   estimates
 }
 
-// `slice_at` has each cell's position in `slices`, so that its labels are only looked up once.
-data Fits { slices: List<Fit>, slice_at: List<Int> }
-
-fn Fits.of_cell(self, at: Int) -> Fit { @slices[@slice_at[at]] }
-
-fn fits_by_slice(cells: [Cell], shape: Shape, rate_at: fn(Int) -> F64) -> Fits {
-  var fits = Fits { slices: [], slice_at: [] }, positions = Map<SliceKey, Int>()
-  for at, cell in cells {
-    position = positions.get_or_insert(shape.key_of(cell.labels), fits.slices.size)
-    if position == fits.slices.size { fits.slices.push(Fit {}) }
-    fits.slices[position].add(cell, rate_at(at))
-    fits.slice_at.push(position)
-  }
-
-  fits
-}
-
 // Adding `smoothing` to both sides of the ratio keeps a small count from moving the rate far.
 fn Fit.factor(self, smoothing: F64) -> F64 {
   if @history.attempts < enough_for_a_slice { return 1.0 }
@@ -401,7 +343,7 @@ fn Estimate.fit_label(edit self, shape: Shape, fit: Fit, growth: F64) {
     @error = max(@error, @version.error)
   } else if fit.history.attempts < enough_for_a_slice {
     @error = max(@error, rough_error)
-  } else if fit.has_surged(growth) {
+  } else if fit.has_doubled_share(growth) {
     @error = max(@error, max(fit.four_errors(), rough_error))
     @least_margin = max(@least_margin, @rate * fit.four_errors())
   } else {
@@ -410,12 +352,7 @@ fn Estimate.fit_label(edit self, shape: Shape, fit: Fit, growth: F64) {
   }
 }
 
-// A pair with only a few attempts often doubles its share by chance.
 fn Estimate.fit_pair(edit self, shape: Shape, fit: Fit, growth: F64) {
   if not @version.ignores(shape) { @scale(fit.factor(later_smoothing)) }
-  if not has_version(shape)
-      and fit.window.attempts >= enough_for_a_slice
-      and fit.has_surged(growth) {
-    @error = max(@error, rough_error)
-  }
+  if not has_version(shape) and fit.has_surged(growth) { @error = max(@error, rough_error) }
 }

@@ -70,7 +70,7 @@ fn judge_versions(cells: [Cell], older: [Older], edit estimates: [Estimate], gro
 fn Fit.as_version(self, growth: F64) -> Version {
   if @history.attempts < enough_for_a_slice { return Version { is_rolling_out: true } }
 
-  is_rolling_out = @has_surged(growth)
+  is_rolling_out = @has_doubled_share(growth)
   gap = @gap().abs()
   if gap <= 3.0 * @deviation() { return Version { is_rolling_out } }
 
@@ -95,10 +95,10 @@ fn Estimate.follow(edit self, older: Older, cell: Cell) {
     return
   }
 
-  // A version that's steady overall can still be rolling out in one place, such as a region.
+  // A version that has kept its share overall can still be rolling out in one place, such as a
+  // region.
   growth = F64(older.attempts) / F64(older.history.attempts + cell.history.attempts)
-  has_moved_here = cell.window.attempts >= enough_for_a_slice
-    and Fit { window: cell.window, history: cell.history }.has_surged(growth)
+  has_moved_here = Fit { window: cell.window, history: cell.history }.has_surged(growth)
   if not (@version.is_rolling_out or has_moved_here) { return }
 
   effect = @version.effect else 1.0
