@@ -50,6 +50,13 @@ fn Fit.is_worse_than_predicted(self, deviations: F64 = 2.0) -> Bool {
   @gap() > deviations * @deviation()
 }
 
+// What to scale its cells' rates by. Adding `smoothing` to both sides of the ratio keeps a small
+// count from moving them far.
+fn Fit.factor(self, smoothing: F64) -> F64 {
+  if @history.attempts < enough_for_a_slice { return 1.0 }
+  (F64(@history.failures) + smoothing) / (@predicted + smoothing)
+}
+
 // `slice_at` has each cell's position in `slices`, so that its labels are only looked up once.
 data Fits { slices: List<Fit>, slice_at: List<Int> }
 

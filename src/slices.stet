@@ -69,6 +69,9 @@ pub data Shape { first: Dimension, second: Dimension? }
 // The five single labels, and then the ten pairs.
 pub const shapes: List<Shape> = all_shapes()
 
+pub const single_shapes: List<Shape> = shapes.filter(shape => shape.second is none)
+pub const pair_shapes: List<Shape> = shapes.filter(shape => shape.second is not none)
+
 fn all_shapes() -> List<Shape> {
   var all = Dimension.all.map(first => Shape { first, second: none })
   for at, first in Dimension.all {
