@@ -13,7 +13,7 @@ pub fn is_spared(outside: Tally, part: Tally) -> Bool {
   claim if is_plainly_spared(outside, part) { result }
 
   proof plain_contrast_shows(outside, part)
-  views_of(outside, part).any(view => view.is_spared_beside(part))
+  in_any_view(outside, part, view => view.is_spared_beside(part))
 }
 
 fn View.is_spared_beside(self, part: Tally) -> Bool {
@@ -23,12 +23,19 @@ fn View.is_spared_beside(self, part: Tally) -> Bool {
   scale = @scale_to(part) else return false
   extra_if_hit = extra_in(part) / scale
   proof equal_hit_would_show(self, hit, scale, extra_if_hit)
-  @extra <= extra_if_hit * spared_share + 2.0 * @variance.sqrt()
-    and extra_if_hit - @extra >= @doubt + 3.0 * @variance_if(extra_if_hit).sqrt()
+  @extra <= extra_if_hit * spared_share + noise_deviations * @variance.sqrt()
+    and extra_if_hit - @extra >= @doubt + telling_deviations * @variance_if(extra_if_hit).sqrt()
 }
 
 // Rates drift, so traffic with up to this share of an outage's rise still counts as spared.
 const spared_share = 0.1
+
+// A rise in the outside of up to this many standard deviations may be noise.
+const noise_deviations = 2.0
+
+// The outside is too thin to tell unless it's this many below what an equal hit would have given
+// it.
+const telling_deviations = 3.0
 
 // `part` stands out by its margin and `z` standard deviations, even if the outside's rise is
 // counted as usual. Or it has collapsed, even if twice that rise is. The doubling stands in for the
@@ -36,7 +43,7 @@ const spared_share = 0.1
 pub fn is_hit_harder(part: Tally, outside: Tally, z: F64) -> Bool {
   claim if result { outside.window.attempts > 0 }
 
-  views_of(outside, part).any(view => {
+  in_any_view(outside, part, view => {
     scale = view.scale_to(part) else return false
     shared = max(view.extra + view.doubt, 0.0) * scale
     margin = part.expected.margin + shared * baseline.drift
@@ -62,33 +69,55 @@ pub fn rose_alike(uncertain: Tally, known: Tally, z: F64) -> Bool {
 
 const alike_share = 0.25
 
-// The part of some traffic whose usual rate is best known.
-pub data Sample { window: Counts, history: Counts }
-
-// It can't stand for an outside that shows half of `part`'s rise, counting excused failures. The
-// smaller it is, the less evidence of that rise it takes.
-pub fn Sample.can_speak_for(self, outside: Tally, part: Tally) -> Bool {
-  if @window.attempts == outside.window.attempts { return true }
-  view = view_of(outside.window, outside.expected)
-  scale = view.scale_to(part) else return true
-  shares_rise = view.extra > as_failures(outside.expected.failures) * baseline.drift
-    and (view.extra + outside.expected.excused) * scale >= extra_in(part) / 2.0
-  if not shares_rise { return true }
-  if view.extra > outside.expected.margin + 2.0 * view.variance.sqrt() { return false }
-  if not @is_sliver_beside(outside) { return true }
-
-  not @is_sliver_beside(part)
-    and not chance.has_clearly_risen(outside.window.minus(@window), outside.history.minus(@history))
-}
-
-fn Sample.is_sliver_beside(self, other: Tally) -> Bool {
-  10 * @window.attempts < other.window.attempts
-}
-
 // How far the failure rate is above what was expected.
 pub fn rise(tally: Tally) -> F64 { extra_in(tally) / F64(tally.window.attempts) }
 
 fn extra_in(tally: Tally) -> F64 { view_of(tally.window, tally.expected).extra }
+
+// ## When some of the outside can speak for all of it
+
+// The part of the outside whose usual rate is best known.
+pub data Sample { window: Counts, history: Counts }
+
+// It can, unless all of the outside shares `part`'s rise. The smaller the sample is, the less
+// evidence of that it takes.
+pub fn Sample.can_speak_for(self, outside: Tally, part: Tally) -> Bool {
+  is_all = @window.attempts == outside.window.attempts
+  is_all or not (seems_to_share_rise(outside, part) and @is_outweighed_by(outside, part))
+}
+
+// The outside has risen by more than rates drift, and by half as much as `part`, counting excused
+// failures.
+fn seems_to_share_rise(outside: Tally, part: Tally) -> Bool {
+  view = view_of(outside.window, outside.expected)
+  scale = view.scale_to(part) else return false
+  view.extra > as_failures(outside.expected.failures) * baseline.drift
+    and (view.extra + outside.expected.excused) * scale >= extra_in(part) * least_shared_rise
+}
+
+const least_shared_rise = 0.5  // As a share of `part`'s.
+
+fn Sample.is_outweighed_by(self, outside: Tally, part: Tally) -> Bool {
+  if is_beyond_margin(outside) { return true }
+  @is_sliver_beside(outside) and (@is_sliver_beside(part) or @rest_has_clearly_risen(outside))
+}
+
+fn is_beyond_margin(tally: Tally) -> Bool {
+  extra_in(tally) > tally.expected.margin + noise_deviations * tally.expected.variance.sqrt()
+}
+
+fn Sample.rest_has_clearly_risen(self, outside: Tally) -> Bool {
+  chance.has_clearly_risen(outside.window.minus(@window), outside.history.minus(@history))
+}
+
+// A sample is a sliver beside traffic that has over this many times its attempts.
+const sliver_ratio = 10
+
+fn Sample.is_sliver_beside(self, other: Tally) -> Bool {
+  sliver_ratio * @window.attempts < other.window.attempts
+}
+
+// ## Views
 
 // Some traffic, for comparing. `extra` isn't rounded, since a fraction of a failure matters in thin
 // traffic, and `doubt` is how much more of it an estimate that's too high could be hiding.
@@ -104,14 +133,15 @@ fn view_of(window: Counts, expected: Expectation) -> View {
   }
 }
 
-// The measured cells are also tried alone, so that one rough estimate can't drown what they show.
-// Excused failures keep the outside from being blamed, but are no sign that it was spared.
-fn views_of(outside: Tally, part: Tally) -> [View; 2] {
-  doubt = outside.expected.margin / 2.0 + outside.expected.excused
-  whole = View { ..view_of(outside.window, outside.expected), doubt }
+// Tries all of the outside, and its measured cells alone if they can speak for it, so that one
+// rough estimate can't drown what they show. Excused failures keep the outside from being blamed,
+// but are no sign that it was spared.
+fn in_any_view(outside: Tally, part: Tally, passes: fn(View) -> Bool) -> Bool {
   measured = Sample { window: outside.measured_window, history: outside.measured_history }
-  if not measured.can_speak_for(outside, part) { return [whole, whole] }
-  [view_of(outside.measured_window, outside.measured_expected), whole]
+  doubt = outside.expected.margin / 2.0 + outside.expected.excused
+  (measured.can_speak_for(outside, part)
+      and passes(view_of(outside.measured_window, outside.measured_expected)))
+    or passes(View { ..view_of(outside.window, outside.expected), doubt })
 }
 
 // An outage that hit both alike would give `part` this many times the extra failures. It can add

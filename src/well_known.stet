@@ -1,5 +1,6 @@
 // Traffic whose usual rate is uncertain, as in a sale, brings a wide margin or a large variance to
-// every slice that it's in or beside. So the well-known traffic is also searched by itself.
+// every slice that it's in or beside. So the well-known traffic is also searched by itself. What
+// that finds only stands if the uncertain traffic bears it out, both inside the slice and outside.
 import ./contrast { Sample, is_hit_harder, is_spared, rose_alike }
 import ./ranking
 import ./slices { Label }
@@ -41,12 +42,12 @@ fn search(
   suspects = shortlist.suspects_in(known)
   widest = suspects.filter(suspect => suspect.unclaimed.window.attempts == all.window.attempts)
   found = spread.of(suspects, known, all, z)
-  alike = hit_alike(found.singled_out, uncertain, all, total, z)
-  if ranking.choose(alike, found.shared_rise) is some(at) { return alike[at] }
+  kept = confirmed(found.singled_out, uncertain, all, total, z)
+  if ranking.choose(kept, found.shared_rise) is some(at) { return kept[at] }
 
   // If a slice has all of the well-known traffic, only uncertain traffic can have been spared.
   all_uncertain = tallies.total(uncertain)
-  for suspect in hit_alike(widest, uncertain, all, total, z) {
+  for suspect in confirmed(widest, uncertain, all, total, z) {
     outside = all_uncertain.minus(tallies.total_in(uncertain, suspect.slice))
     if is_spared(outside, all) { return suspect }
   }
@@ -54,9 +55,11 @@ fn search(
   if rose_alike(all_uncertain, all, z) { shortlist.everything_in(all) } else { none }
 }
 
-// The suspects whose `uncertain` traffic, if any, rose about as much. Those with the most of it
-// come first, so that of two with the same well-known traffic, the whole outage is chosen.
-fn hit_alike(
+// Well-known traffic alone has singled these suspects out. Returns those that the `uncertain`
+// traffic bears out: it rose about as much inside them, and doesn't show that the outside shares
+// their rise. Those with the most of it come first, so that of two with the same well-known
+// traffic, the whole outage is chosen.
+fn confirmed(
   suspects: [Suspect],
   uncertain: [RatedCell],
   known: Tally,
@@ -67,7 +70,7 @@ fn hit_alike(
     any given in suspects { identical(given, suspect) }
   }
 
-  var kept = List<(Int, Int)>(), shared = Set<Label>()
+  var candidates = List<Candidate>()
   for shape in slices.shapes {
     if not suspects.any(suspect => suspect.slice.shape() == shape) { continue }
     parts = tallies.by_slice(uncertain, shape)
@@ -75,25 +78,53 @@ fn hit_alike(
       if suspect.slice.shape() != shape { continue }
       part = parts.get(suspect.slice.key()) else Tally {}
       if not rose_alike(part, suspect.unclaimed, z) { continue }
-
-      // Only well-known traffic has singled it out, or the label that it's part of. The uncertain
-      // traffic may show that the rise is shared after all.
-      beside = known.minus(suspect.unclaimed)
-      outside = total.minus(suspect.unclaimed).minus(part)
-      is_shared = suspect.slice.labels().any(label => shared.has(label))
-        or not Sample { window: beside.window, history: beside.history }.can_speak_for(
-          outside, suspect.unclaimed,
-        )
-      if not is_shared or is_hit_harder(suspect.unclaimed, outside, z) {
-        kept.push((part.window.attempts, at))
-      } else if suspect.slice is :single(label) {
-        shared.add(label)
-      }
+      standing = standing_of(suspect.unclaimed, part, known, total, z)
+      candidates.push(Candidate { at, uncertain_attempts: part.window.attempts, standing })
     }
   }
 
-  kept.sort_by(((attempts, _)) => -attempts)
-  kept.map(((_, at)) => suspects[at])
+  var kept = without_shared_rises(candidates, suspects)
+  kept.sort_by(candidate => -candidate.uncertain_attempts)
+  kept.map(candidate => suspects[candidate.at])
+}
+
+// A suspect whose uncertain traffic, if any, rose alike. `at` is its position among the suspects.
+data Candidate { at: Int, uncertain_attempts: Int, standing: Standing }
+
+// How a suspect's rise compares with that of all of the traffic outside it, of both kinds.
+type Standing = hit_harder | apart | shared
+
+// `inside` and `uncertain_inside` are the suspect's two kinds of traffic.
+fn standing_of(
+  inside: Tally,
+  uncertain_inside: Tally,
+  known: Tally,
+  total: Tally,
+  z: F64,
+) -> Standing {
+  outside = total.minus(inside).minus(uncertain_inside)
+  if is_hit_harder(inside, outside, z) { return :hit_harder }
+
+  known_outside = known.minus(inside)
+  sample = Sample { window: known_outside.window, history: known_outside.history }
+  if sample.can_speak_for(outside, inside) { :apart } else { :shared }
+}
+
+// A pair may have been singled out only as a part of its label. So if the label's rise is shared,
+// the pair goes with it, unless it was hit harder.
+fn without_shared_rises(candidates: [Candidate], suspects: [Suspect]) -> List<Candidate> {
+  var shared_labels = Set<Label>()
+  for candidate in candidates {
+    if candidate.standing is :shared and suspects[candidate.at].slice is :single(label) {
+      shared_labels.add(label)
+    }
+  }
+
+  candidates.filter(candidate => match candidate.standing {
+    :hit_harder => true
+    :apart => not suspects[candidate.at].slice.labels().any(label => shared_labels.has(label))
+    :shared => false
+  })
 }
 
 // `found` has just the well-known part of `whole`, and `chosen` has all of its own traffic.
