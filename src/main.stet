@@ -2,10 +2,13 @@
 // database. NOTES.md lists the rules that must always hold.
 //
 // accounts, uploads, incidents and queries have the routes, and access says who may reach which
-// rows. The rest of an explanation is pure: history says which earlier counts are used, baseline
-// what's usual, suspects which slices may be blamed, ranking which comes next, and explanation
-// accounts for the failures. The claims about what the caller is sent are on `report.of`, and
-// outages says which ones are proved to be found. Then comparison adds the other merchants' sums.
+// rows. For a question, statements has the SQL, sums adds up its rows, and reporting makes the
+// reply. If it's about one merchant, elsewhere and comparison then add the others' sums.
+//
+// The rest of an explanation is pure: history says which earlier counts are used, baseline what's
+// usual, suspects which slices may be blamed, spread which of those stand out from the rest,
+// ranking which comes next, and explanation accounts for the failures. The claims about what the
+// caller is sent are on `report.of`, and outages says which ones are proved to be found.
 
 import cores
 import keys
