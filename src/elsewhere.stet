@@ -12,7 +12,6 @@ import ./report { Report }
 import ./reporting
 import ./statements { CountsRow }
 import ./sums { Sums }
-import ./traffic { Counts }
 
 // A comparison is given up shortly before the request's time limit, so that the size of the other
 // merchants' traffic doesn't cost the caller the rest of the reply.
@@ -66,7 +65,10 @@ pub fn explain_and_compare(
       return add_others(edit so_far, rows, scope)
     }
 
-    own_rows = rows.find_last_where(row => scope.has(row.labels)).map(last => last + 1) else 0
+    own_rows = rows
+        .find_last_where(row => row.content(scope) is not :others_count(_))
+        .map(last => last + 1)
+      else 0
     sums.add(rows, own_rows, scope)
     if own_rows < rows.size {
       all = replace(edit sums, Sums(scope)).into_list(scope)
@@ -98,15 +100,13 @@ fn add_others(edit compared: Comparison, rows: [CountsRow], scope: Scope) {
   claim identical(compared.own, old compared.own)
   claim are_compared(rows, old compared, compared)
 
-  // No proof can see what a statement returns.
-  if rows.any(row => scope.has(row.labels)) {
-    panic("the statement read the merchant's own counts among the others'")
-  }
-
   for at, row in rows {
     invariant identical(compared.own, old compared.own)
     invariant are_compared(rows[..at], old compared, compared)
 
-    compared.add(row.labels, Counts { attempts: row.attempts, failures: row.failures })
+    // No proof can see what a statement returns.
+    :others_count(counts) = row.content(scope)
+      else panic("the statement read the merchant's own counts among the others'")
+    compared.add(row.labels, counts)
   }
 }

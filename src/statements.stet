@@ -2,10 +2,11 @@
 import sql { Row }
 import server/db
 import ./access { Scope }
-import ./history { Incident }
+import ./history { Incident, Piece }
 import ./labels { Labels, SomeLabels }
 import ./minutes { Period }
 import ./stretches { Stretch }
+import ./traffic { Counts }
 
 // The starts and the ends. Postgres refuses a list of Moments if one is before the year 1.
 fn in_seconds(periods: [Period]) -> (List<Int>, List<Int>) {
@@ -31,10 +32,8 @@ pub fn read_incidents(scope: Scope, periods: [Period]) -> List<Incident> {
   })
 }
 
-// A count from an incident's stretch, which starts at `stretch_start`. If that's none, it's the sum
-// of a combination's counts in all of the other stretches.
-//
-// Another merchant's row is one of their counts in the window.
+// The counts are read by one statement, so these columns have to serve three kinds of row. Code
+// reads them through `content`, which says which kind it is.
 pub data CountsRow is Row {
   labels: Labels,
   stretch_start: Moment?,
@@ -44,6 +43,26 @@ pub data CountsRow is Row {
   earlier_failures: Int,
 }
 
+pub type Content =
+  // A combination's counts in the window, and in the earlier stretches that had no incident.
+  | totals(window: Counts, quiet: Counts)
+  // One count from an incident's stretch.
+  | piece(Piece)
+  // One of another merchant's counts in the window.
+  | others_count(Counts)
+
+// Whose row it is goes by its label, and not by the part of the statement that it came from. So a
+// slip in the SQL can't pass one merchant's count off as another's.
+pub fn CountsRow.content(self, scope: Scope) -> Content {
+  window = Counts { attempts: @attempts, failures: @failures }
+  if not scope.has(@labels) { return :others_count(window) }
+
+  earlier = Counts { attempts: @earlier_attempts, failures: @earlier_failures }
+  start = @stretch_start else return :totals(window: window, quiet: earlier)
+  :piece(Piece { start, counts: earlier })
+}
+
+// Each combination's totals, and the pieces.
 pub fn own_counts(scope: Scope, wanted: [Stretch]) -> sql.Rows<CountsRow> {
   (starts, ends) = in_seconds(wanted.map(stretch => stretch.period))
   are_window = wanted.map(stretch => stretch.kind == :window)

@@ -2,11 +2,10 @@
 import sql
 import server/db
 import ./access { Scope }
-import ./history { Combination, Piece }
+import ./history { Combination }
 import ./labels { Labels }
 import ./query_limits
 import ./statements { CountsRow }
-import ./traffic { Counts }
 
 // It's one statement, so it sees each upload whole or not at all.
 pub fn read_counts(scope: Scope, own: sql.Rows<CountsRow>) -> List<(Labels, Combination)> {
@@ -29,20 +28,6 @@ pub type Sums {
   received: ProofOnly<List<CountsRow>> = proof_only([]),
 }
   claim are_sums_of(@found, @received, @scope)
-
-// They have just the scope's combinations, and each of their rows is counted once.
-spec fn are_sums_of(found: Map<Labels, Combination>, rows: [CountsRow], scope: Scope) -> Bool {
-  opaque
-
-  every key: Labels {
-    found.has(key) == (scope.has(key) and rows.any(row => row.labels == key))
-      and every number: Number {
-        if scope.has(key) {
-          number.in_combination(found.get(key)) == number.in_rows(rows, key)
-        }
-      }
-  }
-}
 
 pub fn Sums.new(scope: Scope) -> Sums { Sums { scope, found: Map() } }
 
@@ -74,6 +59,8 @@ fn add_batch(
   scope: Scope,
 ) {
   claim rows.all(row => scope.has(row.labels))
+
+  // Each row's numbers are added to the combination that has its labels, and to no other.
   claim every key: Labels {
     found.has(key) == ((old found).has(key) or rows.any(row => row.labels == key))
   }
@@ -81,17 +68,42 @@ fn add_batch(
   claim are_added(rows, old found, found)
   claim fails == (old summed_rows + rows.count(row => row.stretch_start is none) > 500_000)
 
-  // No proof can see what a statement returns. This comes first, so that nobody else's rows count
-  // toward the limit.
-  if not rows.all(row => scope.has(row.labels)) {
-    panic("the statement read another merchant's counts")
+  for at, row in rows {
+    invariant are_added(rows[..at], old found, found)
+
+    edit combination = found.get_or_insert(row.labels, Combination {})
+    match row.content(scope) {
+      :totals(window, quiet) => {
+        combination.add_sums(window, quiet)
+        summed_rows += 1
+      }
+      :piece(piece) => combination.add_piece(piece)
+
+      // No proof can see what a statement returns.
+      :others_count(_) => panic("the statement read another merchant's counts")
+    }
   }
 
-  add_rows(edit found, rows)
-
-  // Each of these is a combination that no incident can drop, so there's no need to read on.
-  summed_rows += rows.count(row => row.stretch_start is none)
+  // No incident can drop a combination that has totals, so there's no need to read on. This comes
+  // last, so that nobody else's rows count toward the limit.
   query_limits.check_size(summed_rows)
+}
+
+// ## Terms for the claims
+// They read the columns themselves, so that a slip in `CountsRow.content` can't change them too.
+
+// They have just the scope's combinations, and each of their rows is counted once.
+spec fn are_sums_of(found: Map<Labels, Combination>, rows: [CountsRow], scope: Scope) -> Bool {
+  opaque
+
+  every key: Labels {
+    found.has(key) == (scope.has(key) and rows.any(row => row.labels == key))
+      and every number: Number {
+        if scope.has(key) {
+          number.in_combination(found.get(key)) == number.in_rows(rows, key)
+        }
+      }
+  }
 }
 
 // One of a combination's numbers. An earlier one is of the stretch that starts then, or else of the
@@ -132,27 +144,6 @@ spec fn are_added(
     every number: Number {
       number.in_combination(after.get(key))
         == number.in_combination(before.get(key)) + number.in_rows(rows, key)
-    }
-  }
-}
-
-fn add_rows(edit found: Map<Labels, Combination>, rows: [CountsRow]) {
-  // Each row's numbers are added to the combination that has its labels, and to no other.
-  claim every key: Labels {
-    found.has(key) == ((old found).has(key) or rows.any(row => row.labels == key))
-  }
-
-  claim are_added(rows, old found, found)
-
-  for at, row in rows {
-    invariant are_added(rows[..at], old found, found)
-
-    edit combination = found.get_or_insert(row.labels, Combination {})
-    earlier = Counts { attempts: row.earlier_attempts, failures: row.earlier_failures }
-    if row.stretch_start is some(start) {
-      combination.add_piece(Piece { start, counts: earlier })
-    } else {
-      combination.add_sums(Counts { attempts: row.attempts, failures: row.failures }, earlier)
     }
   }
 }
