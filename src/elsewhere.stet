@@ -1,5 +1,6 @@
 // Answers an engineer's question about one merchant, whose entries are compared with the same
 // slices at the other merchants.
+import error
 import sql
 import tasks
 import server/db
@@ -13,14 +14,7 @@ import ./reporting
 import ./statements { CountsRow }
 import ./sums { Sums }
 
-// A comparison is given up shortly before the request's time limit, so that the size of the other
-// merchants' traffic doesn't cost the caller the rest of the reply.
-fn is_short_of_time() -> Bool { tasks.deadline_left() < 5s }
-
-data StopComparing {}
-
-// The other merchants' rows may be too many to keep, so the entries are chosen as soon as the first
-// of them arrives.
+// `query` returns the merchant's own rows, and then the others'.
 pub fn explain_and_compare(
   scope: Scope,
   query: sql.Statement<CountsRow>,
@@ -58,34 +52,61 @@ pub fn explain_and_compare(
   // None of the merchant's own counts is in any `elsewhere`.
   claim before Comparison.add(_, labels, _) { scope.merchant != labels.merchant }
 
-  var sums = Sums(scope), compared: Comparison? = none
+  var progress = Progress { sums: Sums(scope) }
   db.each_batch(query, rows => {
-    if edit compared is some(so_far) {
-      if so_far.own.slices.is_empty() or is_short_of_time() { fail StopComparing {} }
-      return add_others(edit so_far, rows, scope)
+    progress.check_worth_reading()
+    others = rows[progress.add_own(rows, scope)..]
+    if not others.is_empty() {
+      add_others(edit progress.comparison(scope, incidents, limit, request), others, scope)
     }
-
-    own_rows = rows
-        .find_last_where(row => row.content(scope) is not :others_count(_))
-        .map(last => last + 1)
-      else 0
-    sums.add(rows, own_rows, scope)
-    if own_rows < rows.size {
-      all = replace(edit sums, Sums(scope)).into_list(scope)
-      var started = Comparison(reporting.explain_counts(all, incidents, limit, request))
-      add_others(edit started, rows[own_rows..], scope)
-      compared = started
-    }
-  }) catch StopComparing(_) {
-    stopped = compared else panic("only a comparison that has started is stopped")
-    return stopped.give_up()
+  }) catch StopComparing(stopped) {
+    return stopped.comparison.give_up()
   }
 
-  // It hasn't started if the other merchants have no counts in the window.
-  finished = compared
-    else Comparison(reporting.explain_counts(sums.into_list(scope), incidents, limit, request))
-  finished.report()
+  progress.comparison(scope, incidents, limit, request).report()
 }
+
+// The other merchants' rows may be too many to keep. So only the merchant's own go into `sums`, and
+// the rest are added to `started` as they arrive.
+type Progress { sums: Sums, started: Comparison? = none }
+
+// Adds the merchant's own rows, and returns how many there were.
+fn Progress.add_own(edit self, rows: [CountsRow], scope: Scope) -> Int {
+  if @started is not none { return 0 }
+  last = rows.find_last_where(row => row.content(scope) is not :others_count(_))
+  own_rows = last.map(at => at + 1) else 0
+  @sums.add(rows, own_rows, scope)
+  own_rows
+}
+
+// The first call explains the merchant's counts, so it has to wait until they've all been added.
+fn Progress.comparison(
+  edit self,
+  scope: Scope,
+  incidents: [Incident],
+  limit: MaxSlices,
+  request: http.Request,
+) -> edit Comparison fails error.Error {
+  if @started is none {
+    all = replace(edit @sums, Sums(scope)).into_list(scope)
+    @started = Comparison(reporting.explain_counts(all, incidents, limit, request))
+  }
+
+  @started else panic("it has just been started")
+}
+
+// There's no use in reading on if it has no entries. It's also given up shortly before the
+// request's time limit, so that the size of the other merchants' traffic doesn't cost the caller
+// the rest of the reply.
+fn Progress.check_worth_reading(self) {
+  if @started is some(comparison) and (comparison.own.slices.is_empty() or is_short_of_time()) {
+    fail StopComparing { comparison }
+  }
+}
+
+fn is_short_of_time() -> Bool { tasks.deadline_left() < 5s }
+
+data StopComparing { comparison: Comparison }
 
 // Each entry's sums have gained just the rows that belong under it.
 spec fn are_compared(rows: [CountsRow], before: Comparison, after: Comparison) -> Bool {
