@@ -10,9 +10,11 @@ import server/scenarios { Reply, TestClient, anonymous, as_user, kill, start, wa
 import server/test_db
 import server/two_worlds
 import ./labels { Labels }
-import ./model { Count, Model, Question }
+import ./model { Model, Question }
 import ./report
-import ./samples
+import ./sample_counts {
+  Count, RawLabels, count, count_of, december, grid, january, last_week, noon, two_weeks,
+}
 
 with scenarios
 
@@ -85,30 +87,8 @@ test "the admin lists accounts, and a token stops working once it's replaced or 
 
 // ## Uploads
 
-const noon: Str = "2027-02-26T12:00:00Z"
-
-// One count of UPI payments, as JSON.
-fn count(minute: Str, bank: Str, attempts: Int, failures: Int, merchant: Str = "acme") -> Text {
-  count_of(minute, ["upi", bank, "MH", "5.1", merchant], attempts, failures)
-}
-
-fn count_of(minute: Str, values: [Str], attempts: Int, failures: Int) -> Text {
-  labels = json.object()
-    .text("method", values[0])
-    .text("bank", values[1])
-    .text("region", values[2])
-    .text("app_version", values[3])
-    .text("merchant", values[4])
-  json.object()
-    .text("minute", minute)
-    .object("labels", labels)
-    .int("attempts", attempts)
-    .int("failures", failures)
-    .finish()
-}
-
-fn upload(collector: TestClient, counts: [Text]) -> Reply {
-  collector.post("/counts", `{"counts":[` + counts.join(",") + "]}")
+fn upload(collector: TestClient, counts: [Count]) -> Reply {
+  collector.post("/counts", `{"counts":` + json.encode(counts) + "}")
 }
 
 // Each stored count, as "failures/attempts".
@@ -135,7 +115,7 @@ test "a collector's count replaces its own, and not another's" {
     expect upload(east, [count(noon, "SBI", 20, 2), count(noon, "HDFC", 10, 1)]).int_at("saved")
       == 2
     expect upload(west, [count(noon, "HDFC", 30, 3)]).int_at("saved") == 1
-    expect upload(east, [count("2027-02-26T17:30:00+05:30", "HDFC", 8, 4)]).int_at("saved") == 1
+    expect upload(east, [count("2027-01-01T17:30:00+05:30", "HDFC", 8, 4)]).int_at("saved") == 1
     expect upload(east, []).int_at("saved") == 0
     expect stored() == ["4/8", "2/20", "3/30"]
   })
@@ -152,8 +132,8 @@ test "one bad count refuses the whole upload" {
       count(noon, "", 10, 1),
       count(noon, "x".repeat(101), 10, 1),
       count(noon, "S\0BI", 10, 1),
-      count("2027-02-26T12:00:30Z", "SBI", 10, 1),
-      count("2027-02-26", "SBI", 10, 1),
+      count("2027-01-01T12:00:30Z", "SBI", 10, 1),
+      count("2027-01-01", "SBI", 10, 1),
       count(noon, "HDFC", 20, 2),
     ] {
       expect upload(east, [good, bad]).status() == 400
@@ -166,7 +146,7 @@ test "one bad count refuses the whole upload" {
 test "uploads that race are each saved whole" {
   with_server(() => {
     (east, west) = (add_account("east", "collector"), add_account("west", "collector"))
-    batches: List<(TestClient, List<Text>)> = [
+    batches: List<(TestClient, List<Count>)> = [
       (east, [count(noon, "HDFC", 10, 1), count(noon, "SBI", 10, 1)]),
       (east, [count(noon, "SBI", 20, 2), count(noon, "HDFC", 20, 2)]),
       (west, [count(noon, "HDFC", 30, 3)]),
@@ -232,8 +212,7 @@ test "the database itself refuses a bad count or account" {
 
 // ## Explanations
 
-const noon_hour: Str = "/explanation?from=2027-02-26T12:00:00Z&to=2027-02-26T13:00:00Z"
-const last_week: Str = "2027-02-19T12:00:00Z"
+const noon_hour: Str = "/explanation?from=2027-01-01T12:00:00Z&to=2027-01-01T13:00:00Z"
 
 // SBI fails for acme, and ICICI for bolt.
 fn upload_two_outages() {
@@ -270,7 +249,7 @@ test "an engineer gets a ranked explanation of all of the traffic" {
 
 test "five slices are listed unless another limit is asked for" {
   with_server(() => {
-    var counts = List<Text>()
+    var counts = List<Count>()
     for bank in 0..7 {
       counts.push(count(last_week, "{bank}", 1_000, 50))
       counts.push(count(noon, "{bank}", 1_000, 50 + 100 * bank))
@@ -285,12 +264,9 @@ test "five slices are listed unless another limit is asked for" {
 
 test "a pair is listed with both of its labels" {
   with_server(() => {
-    var counts = List<Text>()
-    for (bank, merchant) in [("SBI", "acme"), ("SBI", "bolt"), ("HDFC", "acme"), ("HDFC", "bolt")] {
-      failures = if bank == "SBI" and merchant == "bolt" { 500 } else { 50 }
-      counts.push(count(last_week, bank, 1_000, 50, merchant))
-      counts.push(count(noon, bank, 1_000, failures, merchant))
-    }
+    counts = two_weeks("upi SBI,HDFC MH 5.1 acme,bolt", 1_000, labels => {
+      if labels.bank == "SBI" and labels.merchant == "bolt" { 50 } else { 5 }
+    })
 
     _ = upload(add_account("east", "collector"), counts)
     expect add_account("eve", "engineer").get(noon_hour).json_at("slices.0.labels")
@@ -350,15 +326,20 @@ test "a window is compared with just the same minutes of the earlier weeks" {
       add_account("east", "collector"),
       [
         count(noon, "HDFC", 1_000, 0),
-        count("2027-02-26T12:59:00Z", "HDFC", 1_000, 0),
+        count(january(1, "12:59"), "HDFC", 1_000, 0),
         count(last_week, "HDFC", 500, 40),
-        count("2027-02-19T12:59:00Z", "HDFC", 500, 60),
-        count("2027-01-29T12:30:00Z", "HDFC", 1_000, 300),  // Four weeks earlier.
-        count("2027-01-22T12:30:00Z", "HDFC", 1_000, 800),
+        count(december(25, "12:59"), "HDFC", 500, 60),
+        count(december(4, "12:30"), "HDFC", 1_000, 300),  // Four weeks earlier.
+        count("2026-11-27T12:30:00Z", "HDFC", 1_000, 800),
       ]
         + [
-          "02-26T11:59", "02-26T13:00", "02-25T12:30", "02-19T11:59", "02-19T13:00", "03-05T12:30",
-        ].map(outside => count("2027-{outside}:00Z", "HDFC", 777, 777)),
+          january(1, "11:59"),
+          january(1, "13:00"),
+          december(31, "12:30"),
+          december(25, "11:59"),
+          december(25, "13:00"),
+          january(8, "12:30"),
+        ].map(outside => count(outside, "HDFC", 777, 777)),
     )
 
     eve = add_account("eve", "engineer")
@@ -372,8 +353,20 @@ test "a window is compared with just the same minutes of the earlier weeks" {
       expect reply.int_at("attempts") == 6_000 and reply.int_at("expected_failures") == expected
     }
 
-    in_india = "/explanation?from=2027-02-26T17:30:00%2B05:30&to=2027-02-26T18:30:00%2B05:30"
+    in_india = "/explanation?from=2027-01-01T17:30:00%2B05:30&to=2027-01-01T18:30:00%2B05:30"
     expect eve.get(in_india).body == eve.get(noon_hour).body
+  })
+}
+
+// The server's clock is in March 2027.
+test "counts may be for minutes that are still to come" {
+  counts = [
+    count("2030-01-01T12:00:00Z", "SBI", 1_000, 50),
+    count("2030-01-08T12:00:00Z", "SBI", 1_000, 450),
+  ]
+  with_counts(counts, eve => {
+    reply = eve.get("/explanation?from=2030-01-08T12:00:00Z&to=2030-01-08T13:00:00Z")
+    expect entries(reply) == [`{} 1000 450 50 400`]
   })
 }
 
@@ -384,8 +377,8 @@ test "a window has to be whole minutes, and a week at most" {
       ("from={noon}", 400),
       ("from={noon}&to={noon}", 400),
       ("from={noon}&to={last_week}", 400),
-      ("from={noon}&to=2027-02-26T12:30:01Z", 400),
-      ("from={last_week}&to=2027-02-26T12:01:00Z", 400),
+      ("from={noon}&to=2027-01-01T12:30:01Z", 400),
+      ("from={last_week}&to=2027-01-01T12:01:00Z", 400),
       ("from={last_week}&to={noon}&weeks=0", 400),
       ("from={last_week}&to={noon}&weeks=13", 400),
       ("from={last_week}&to={noon}&limit=11", 400),
@@ -472,7 +465,7 @@ test "no reply to a merchant depends on another's traffic" {
     // It's passed over for bolt, though acme's HDFC would have history left.
     _ = record(add_account("eve", "engineer"), incident(`{"bank":"HDFC"}`, last_week, noon))
     _ = worlds.secretly(owner: acme, outsiders: [bolt, chai, anonymous()], () => upload(east, [
-      count("2027-02-12T12:00:00Z", "HDFC", 9_000, 90),
+      count(december(18, "12:00"), "HDFC", 9_000, 90),
       count(last_week, "HDFC", 9_000, 90),
       count(last_week, "SBI", 9_000, 4_500),
       count(noon, "HDFC", 9_000, 8_000),
@@ -494,7 +487,7 @@ fn draw_minute(edit rng: Rng, weeks_ago: Int) -> Moment {
   (time.parse(noon) else panic("noon is a time")) - 168h * weeks_ago + 1m * (rng.below(5) - 2)
 }
 
-fn draw_count(edit rng: Rng) -> Count {
+fn draw_count(edit rng: Rng) -> model.Count {
   values = ["upi card", "HDFC hdfc", "MH KA", "5.1 5.10", "acme Acme"].map(
     choices => choices.words().list()[rng.below(2)]
   )
@@ -508,7 +501,7 @@ fn draw_count(edit rng: Rng) -> Count {
 
   weeks_ago = if rng.chance(0.7) { rng.below(3) } else { rng.below(15) - 1 }
   attempts = [0, 7, 1_000, 1_000_000_000][rng.below(4)]
-  Count {
+  model.Count {
     minute: draw_minute(edit rng, weeks_ago),
     labels,
     attempts,
@@ -536,7 +529,7 @@ fn draw_incident(edit rng: Rng) -> model.Incident {
   model.Incident { from, to: from + length, labels }
 }
 
-fn json_of(drawn: Count) -> Text {
+fn as_uploaded(drawn: model.Count) -> Count {
   Labels { method, bank, region, app_version, merchant } = drawn.labels
   count_of(
     "{drawn.minute}",
@@ -560,7 +553,7 @@ test "each reply is the report of the cells that a plain list of the uploads giv
       }
 
       by = rng.below(2)
-      expect upload(collectors[by], counts.map(json_of)).status()
+      expect upload(collectors[by], counts.map(as_uploaded)).status()
         == if saved.upload(by, counts) { 200 } else { 400 }
 
       for _ in 0..rng.below(3) {
@@ -591,26 +584,15 @@ test "each reply is the report of the cells that a plain list of the uploads giv
 // ## Wide outages
 
 // 48 combinations, of which 5% failed last week. Each had 4,000 attempts on 5.2, or 1,000 on 5.1.
-fn upload_grid(percent_failing: fn(Labels) -> Int, growth: Int = 1) {
-  var counts = List<Text>()
-  for method in ["upi", "card"] {
-    for bank in ["HDFC", "SBI", "ICICI"] {
-      for region in ["MH", "KA"] {
-        for (app_version, attempts) in [("5.1", 1_000), ("5.2", 4_000)] {
-          for merchant in ["acme", "bolt"] {
-            values = [method, bank, region, app_version, merchant]
-            percent = percent_failing(Labels { method, bank, region, app_version, merchant })
-            counts.push(count_of(last_week, values, attempts, attempts * 5 / 100))
-            counts.push(
-              count_of(noon, values, attempts * growth, attempts * growth * percent / 100)
-            )
-          }
-        }
-      }
-    }
-  }
-
-  expect upload(add_account("east", "collector"), counts).status() == 200
+fn wide_grid(percent_failing: fn(RawLabels) -> Int, growth: Int = 1) -> List<Count> {
+  [("5.1", 1_000), ("5.2", 4_000)].flat_map(((version, attempts)) => {
+    two_weeks(
+      "upi,card HDFC,SBI,ICICI MH,KA {version} acme,bolt",
+      attempts,
+      percent_failing,
+      growth,
+    )
+  })
 }
 
 // Each entry's labels, and then its attempts, failures, expected failures and explained failures.
@@ -623,9 +605,7 @@ fn entries(reply: Reply) -> List<Text> {
 }
 
 test "an outage that hits every payment is listed as all of the traffic" {
-  with_server(() => {
-    upload_grid(_ => 35)
-    eve = add_account("eve", "engineer")
+  with_counts(wide_grid(_ => 35), eve => {
     reply = eve.get(noon_hour)
     expect entries(reply) == [`{} 120000 42000 6000 36000`]
     expect reply.int_at("leftover_failures") == 6_000
@@ -639,27 +619,24 @@ test "an outage that hits every payment is listed as all of the traffic" {
 }
 
 test "a bank that's hit harder is listed before the rest of the traffic" {
-  with_server(() => {
-    upload_grid(labels => if labels.bank == "ICICI" { 90 } else { 15 })
-    reply = add_account("eve", "engineer").get(noon_hour)
+  with_counts(wide_grid(labels => if labels.bank == "ICICI" { 90 } else { 15 }), eve => {
+    reply = eve.get(noon_hour)
     expect entries(reply) == [`{"bank":"ICICI"} 40000 36000 2000 34000`, `{} 80000 12000 4000 8000`]
     expect reply.int_at("leftover_extra_failures") == 0
   })
 }
 
 test "an app version with most of the payments is named if the other is spared" {
-  with_server(() => {
-    upload_grid(labels => if labels.app_version == "5.2" { 35 } else { 5 })
-    reply = add_account("eve", "engineer").get(noon_hour)
+  with_counts(wide_grid(labels => if labels.app_version == "5.2" { 35 } else { 5 }), eve => {
+    reply = eve.get(noon_hour)
     expect entries(reply) == [`{"app_version":"5.2"} 96000 33600 4800 28800`]
     expect reply.int_at("leftover_extra_failures") == 0
   })
 }
 
 test "two banks with most of the payments are named if the third is spared" {
-  with_server(() => {
-    upload_grid(labels => if labels.bank == "ICICI" { 5 } else { 35 })
-    reply = add_account("eve", "engineer").get(noon_hour)
+  with_counts(wide_grid(labels => if labels.bank == "ICICI" { 5 } else { 35 }), eve => {
+    reply = eve.get(noon_hour)
     expect entries(reply)
       == [`{"bank":"HDFC"} 40000 14000 2000 12000`, `{"bank":"SBI"} 40000 14000 2000 12000`]
     expect reply.int_at("leftover_extra_failures") == 0
@@ -667,9 +644,8 @@ test "two banks with most of the payments are named if the third is spared" {
 }
 
 test "one merchant's outage is named, and another merchant sees nothing wrong" {
-  with_server(() => {
-    upload_grid(labels => if labels.merchant == "acme" { 35 } else { 5 })
-    reply = add_account("eve", "engineer").get(noon_hour)
+  with_counts(wide_grid(labels => if labels.merchant == "acme" { 35 } else { 5 }), eve => {
+    reply = eve.get(noon_hour)
     expect entries(reply) == [`{"merchant":"acme"} 60000 21000 3000 18000`]
     expect reply.int_at("leftover_extra_failures") == 0
 
@@ -679,9 +655,8 @@ test "one merchant's outage is named, and another merchant sees nothing wrong" {
 }
 
 test "all of the traffic isn't blamed for growing" {
-  with_server(() => {
-    upload_grid(_ => 5, growth: 3)
-    reply = add_account("eve", "engineer").get(noon_hour)
+  with_counts(wide_grid(_ => 5, growth: 3), eve => {
+    reply = eve.get(noon_hour)
     expect entries(reply) == [] and reply.int_at("leftover_failures") == 18_000
     expect reply.int_at("leftover_extra_failures") == 0
   })
@@ -691,12 +666,10 @@ test "all of the traffic isn't blamed for growing" {
 
 const sbi: Str = `{"bank":"SBI"}`
 
-fn december(day: Int, time_of_day: Str) -> Text { "2026-12-{day}T{time_of_day}:00Z" }
-
 // An incident as JSON, which `labels` already is.
 fn incident(
   labels: Str,
-  from: Str = "2026-12-25T12:00:00Z",
+  from: Str = last_week,
   to: Str = "2026-12-25T13:00:00Z",
   title: Str = "An outage",
 ) -> Text {
@@ -830,28 +803,21 @@ test "an incident's times come back in UTC, even past the year 9999" {
 
 // ## Leaving incidents out
 
-const new_year: Str = "/explanation?from=2027-01-01T12:00:00Z&to=2027-01-01T13:00:00Z"
-
 // At 12:00 and at 12:30, each bank has 5,000 attempts for each merchant.
-fn day_of(date: Str, sbi_percent: Int, hdfc_percent: Int = 5, version: Str = "5.1") -> List<Text> {
-  var counts = List<Text>()
-  for minute in ["{date}T12:00:00Z", "{date}T12:30:00Z"] {
-    for (bank, percent) in [("SBI", sbi_percent), ("HDFC", hdfc_percent)] {
-      for merchant in ["acme", "bolt"] {
-        counts.push(count_of(minute, ["upi", bank, "MH", version, merchant], 5_000, 50 * percent))
-      }
-    }
-  }
-
-  counts
+fn day_of(date: Str, sbi_percent: Int, hdfc_percent: Int = 5, version: Str = "5.1") -> List<Count> {
+  ["{date}T12:00:00Z", "{date}T12:30:00Z"].flat_map(minute => {
+    grid(minute, "upi SBI,HDFC MH {version} acme,bolt", 5_000, labels => {
+      if labels.bank == "SBI" { sbi_percent } else { hdfc_percent }
+    })
+  })
 }
 
-fn repeated_outage() -> List<Text> {
+fn repeated_outage() -> List<Count> {
   day_of("2026-12-18", 5) + day_of("2026-12-25", 70) + day_of("2027-01-01", 20)
 }
 
 // Gives the scene an engineer.
-fn with_counts(counts: [Text], scene: fn(TestClient)) {
+fn with_counts(counts: [Count], scene: fn(TestClient)) {
   with_server(() => {
     expect upload(add_account("east", "collector"), counts).status() == 200
     scene(add_account("eve", "engineer"))
@@ -860,7 +826,7 @@ fn with_counts(counts: [Text], scene: fn(TestClient)) {
 
 // The entries, and then the five numbers of `history`.
 fn answer(caller: TestClient, query: Str = "weeks=2") -> List<Text> {
-  reply = caller.get("{new_year}&{query}")
+  reply = caller.get("{noon_hour}&{query}")
   fields = [
     "attempts", "failures", "left_out_attempts", "left_out_failures", "passed_over_attempts",
   ]
@@ -887,7 +853,7 @@ test "last week's outage hides this week's, except while it's recorded" {
 
     expect add_account("raj", "engineer").delete("/incidents/1").status() == 204
     expect answer(eve) == ["80000 17000 0 0 0"]
-    expect eve.get("{new_year}&weeks=2").int_at("extra_failures") == -3_500
+    expect eve.get("{noon_hour}&weeks=2").int_at("extra_failures") == -3_500
   })
 }
 
@@ -897,10 +863,10 @@ test "an incident covers the minutes before its end, but none of the window's" {
     expect answer(eve) == ["70000 10000 10000 7000 0"]
 
     before = stored()
-    for to in ["2026-12-25T12:31:00Z", "2027-01-01T13:00:00Z"] {
+    for to in [december(25, "12:31"), january(1, "13:00")] {
       expect eve.put(path, incident(sbi, to: to)).status() == 200
       expect answer(eve) == [sbi_entry, "60000 3000 20000 14000 0"]
-      reply = eve.get("{new_year}&weeks=2")
+      reply = eve.get("{noon_hour}&weeks=2")
       expect reply.int_at("attempts") == 40_000 and reply.int_at("failures") == 5_000
     }
 
@@ -950,7 +916,8 @@ test "two incidents are passed over together, and a third still applies" {
 }
 
 test "a merchant's own traffic decides whether an incident is passed over for them" {
-  counts = repeated_outage().filter(each => not (each.contains("12-18") and each.contains("bolt")))
+  acme_alone = day_of("2026-12-18", 5).filter(each => each.labels.merchant == "acme")
+  counts = acme_alone + day_of("2026-12-25", 70) + day_of("2027-01-01", 20)
   with_counts(counts, eve => {
     _ = record(eve, incident(sbi))
     expect answer(eve) == [sbi_entry, "40000 2000 20000 14000 0"]
@@ -997,33 +964,21 @@ test "engineers change incidents at once, and a question sees each change whole"
 // ## The same slice at the other merchants
 
 // Three merchants have 5,000 attempts for each bank and method, of which 5% failed last week.
-fn three_merchants(percent_failing: fn(Labels) -> Int) -> List<Text> {
-  var counts = List<Text>()
-  for merchant in ["acme", "bolt", "cask"] {
-    for bank in ["SBI", "HDFC"] {
-      for method in ["upi", "card"] {
-        values = [method, bank, "MH", "5.1", merchant]
-        percent = percent_failing(samples.labels_of(values.join(" ")))
-        counts.push(count_of(december(25, "12:00"), values, 5_000, 250))
-        counts.push(count_of("2027-01-01T12:00:00Z", values, 5_000, 50 * percent))
-      }
-    }
-  }
-
-  counts
+fn three_merchants(percent_failing: fn(RawLabels) -> Int) -> List<Count> {
+  two_weeks("upi,card SBI,HDFC MH 5.1 acme,bolt,cask", 5_000, percent_failing)
 }
 
-fn sbi_down_for_acme() -> List<Text> {
+fn sbi_down_for_acme() -> List<Count> {
   three_merchants(labels => if labels.bank == "SBI" and labels.merchant == "acme" { 35 } else { 5 })
 }
 
-fn sbi_down_for_all() -> List<Text> {
+fn sbi_down_for_all() -> List<Count> {
   three_merchants(labels => if labels.bank == "SBI" { 35 } else { 5 })
 }
 
 // Each entry, and then the attempts and failures of its `elsewhere`.
 fn compared(caller: TestClient, merchant: Str = "acme") -> List<Text> {
-  reply = caller.get("{new_year}&weeks=1&merchant={merchant}")
+  reply = caller.get("{noon_hour}&weeks=1&merchant={merchant}")
   var lines = entries(reply)
   for at, edit line in lines {
     path = "slices.{at}.elsewhere"
@@ -1047,10 +1002,10 @@ test "a bank that's down for everyone fails elsewhere too, whatever the incident
   with_counts(sbi_down_for_all(), eve => {
     expect compared(eve) == ["{acme_sbi}, 20000 7000"]
 
-    _ = record(eve, incident(sbi, "2027-01-01T12:00:00Z", "2027-01-01T13:00:00Z"))
+    _ = record(eve, incident(sbi, noon, january(1, "13:00")))
     expect compared(eve) == ["{acme_sbi}, 20000 7000"]
 
-    _ = record(eve, incident(sbi, to: "2027-01-01T13:00:00Z"))
+    _ = record(eve, incident(sbi, to: january(1, "13:00")))
     expect compared(eve) == ["{acme_sbi}, 20000 7000"]
   })
 }
@@ -1089,34 +1044,37 @@ test "a comparison leaves out what belongs under an entry above" {
 }
 
 test "a slice that the others have no counts for has zeros, even if they have none at all" {
-  missing = each("SBI", "MH")
-  counts = sbi_down_for_acme()
-    .filter(each => each.contains("acme") or each.contains("12-25") or not each.contains(missing))
+  others_have_hdfc = each(true, false)
+  counts = sbi_down_for_acme().filter(each => {
+    is_others_window = each.labels.merchant != "acme" and each.minute == noon
+    not is_others_window or (others_have_hdfc and each.labels.bank == "HDFC")
+  })
+
   with_counts(counts, eve => expect compared(eve) == ["{acme_sbi}, 0 0"])
 }
 
 test "a comparison has just the window's minutes, from every collector and merchant" {
   with_counts(sbi_down_for_acme(), eve => {
     more = [("11:59", "bolt"), ("12:00", "bolt"), ("13:00", "bolt"), ("12:59", "dune")].map(
-      ((minute, merchant)) => count("2027-01-01T{minute}:00Z", "SBI", 100, 40, merchant)
+      ((minute, merchant)) => count(january(1, minute), "SBI", 100, 40, merchant)
     )
     expect upload(add_account("west", "collector"), more).status() == 200
     expect compared(eve) == ["{acme_sbi}, 20200 1080"]
 
     // The others' counts aren't history.
     for merchant in ["dune", "nobody"] {
-      expect eve.get("{new_year}&merchant={merchant}").text_at("code") == "no_history"
+      expect eve.get("{noon_hour}&merchant={merchant}").text_at("code") == "no_history"
     }
   })
 }
 
 // Long labels make acme's rows, and the others', take several batches.
-fn several_batches() -> List<Text> {
+fn several_batches() -> List<Count> {
   var counts = sbi_down_for_acme()
   for region in 0..600 {
     for (merchant, attempts) in [("acme", 0), ("bolt", 10)] {
       values = ["upi", "SBI", "{region}".pad_start(100, 'x'), "5.1", merchant]
-      counts.push(count_of("2027-01-01T12:00:00Z", values, attempts, attempts / 10))
+      counts.push(count_of(noon, values, attempts, attempts / 10))
     }
   }
 
@@ -1182,31 +1140,25 @@ test "a comparison that races uploads has each on both sides or on neither" {
 
 // ## Documented limits, and other answers at the edges
 
-const christmas_noon: Str = "2026-12-25T12:00:00Z"
-const new_year_noon: Str = "2027-01-01T12:00:00Z"
-
 test "traffic that usually fails 90% is listed once it has lost over half of its successes" {
   (failures, listed) = each((9_400, List<Text>()), (9_600, [`{} 10000 9600 9000 600`]))
-  counts = [
-    count(christmas_noon, "SBI", 10_000, 9_000),
-    count(new_year_noon, "SBI", 10_000, failures),
-  ]
-  with_counts(counts, eve => expect entries(eve.get("{new_year}&weeks=1")) == listed)
+  counts = [count(last_week, "SBI", 10_000, 9_000), count(noon, "SBI", 10_000, failures)]
+  with_counts(counts, eve => expect entries(eve.get("{noon_hour}&weeks=1")) == listed)
 }
 
 // README.md gives this as a limit.
 test "a new version is judged by all of the older ones, whatever their platform" {
   counts = [
-    (christmas_noon, "ios-5.1", 400),
-    (new_year_noon, "ios-5.1", 400),
-    (christmas_noon, "android-5.1", 2_000),
-    (new_year_noon, "android-5.2", 2_000),
+    (last_week, "ios-5.1", 400),
+    (noon, "ios-5.1", 400),
+    (last_week, "android-5.1", 2_000),
+    (noon, "android-5.2", 2_000),
   ].map(((minute, version, failures)) => {
     count_of(minute, ["upi", "SBI", "MH", version, "acme"], 20_000, failures)
   })
 
   with_counts(counts, eve => {
-    expect entries(eve.get("{new_year}&weeks=1"))
+    expect entries(eve.get("{noon_hour}&weeks=1"))
       == [`{"app_version":"android-5.2"} 20000 2000 1200 800`]
   })
 }
@@ -1216,10 +1168,10 @@ test "one stray attempt keeps an incident from being passed over" {
   with_server(() => {
     (east, eve) = (add_account("east", "collector"), add_account("eve", "engineer"))
     _ = upload(east, [
-      count(christmas_noon, "SBI", 1_000, 350),
-      count(christmas_noon, "HDFC", 1_000, 50),
-      count(new_year_noon, "SBI", 1_000, 300),
-      count(new_year_noon, "HDFC", 1_000, 50),
+      count(last_week, "SBI", 1_000, 350),
+      count(last_week, "HDFC", 1_000, 50),
+      count(noon, "SBI", 1_000, 300),
+      count(noon, "HDFC", 1_000, 50),
     ])
     _ = record(eve, incident(sbi, to: december(25, "12:01")))
     expect answer(eve, "weeks=1") == ["2000 400 0 0 1000"]
@@ -1230,22 +1182,22 @@ test "one stray attempt keeps an incident from being passed over" {
 }
 
 // Each merchant had 50 failures in 1,000 attempts, and bolt now has 450. acme has no count yet.
-fn bolt_down() -> List<Text> {
+fn bolt_down() -> List<Count> {
   [
-    count(christmas_noon, "SBI", 1_000, 50, "acme"),
-    count(christmas_noon, "SBI", 1_000, 50, "bolt"),
-    count(new_year_noon, "SBI", 1_000, 450, "bolt"),
+    count(last_week, "SBI", 1_000, 50, "acme"),
+    count(last_week, "SBI", 1_000, 50, "bolt"),
+    count(noon, "SBI", 1_000, 450, "bolt"),
   ]
 }
 
 test "a misspelled filter is ignored, and shows a merchant nothing of another" {
-  with_counts(bolt_down() + [count(new_year_noon, "SBI", 1_000, 50, "acme")], eve => {
-    all = eve.get("{new_year}&weeks=1&merchnt=acme")
+  with_counts(bolt_down() + [count(noon, "SBI", 1_000, 50, "acme")], eve => {
+    all = eve.get("{noon_hour}&weeks=1&merchnt=acme")
     expect all.int_at("attempts") == 2_000
     expect entries(all) == [`{"merchant":"bolt"} 1000 450 50 400`]
     expect all.json_at("slices.0.elsewhere") == "null"
 
-    own = add_account("acme", "merchant").get("{new_year}&weeks=1&merchnt=bolt")
+    own = add_account("acme", "merchant").get("{noon_hour}&weeks=1&merchnt=bolt")
     expect own.int_at("attempts") == 1_000 and own.int_at("failures") == 50
     expect entries(own) == []
   })
@@ -1254,7 +1206,7 @@ test "a misspelled filter is ignored, and shows a merchant nothing of another" {
 test "a merchant with history and no traffic in the window gets zeros" {
   with_counts(bolt_down(), eve => {
     for caller in [eve, add_account("acme", "merchant")] {
-      reply = caller.get("{new_year}&weeks=1&merchant=acme")
+      reply = caller.get("{noon_hour}&weeks=1&merchant=acme")
       expect reply.status() == 200
       expect reply.body
         == `{"attempts":0,"failures":0,"expected_failures":0,"extra_failures":0,"slices":[],`
@@ -1268,17 +1220,17 @@ test "a merchant with history and no traffic in the window gets zeros" {
 test "a revoked collector that's given a new token still replaces its own counts" {
   with_server(() => {
     revoked = add_account("east", "collector")
-    counts = [count(christmas_noon, "SBI", 1_000, 50), count(new_year_noon, "SBI", 1_000, 450)]
+    counts = [count(last_week, "SBI", 1_000, 50), count(noon, "SBI", 1_000, 450)]
     expect upload(revoked, counts).status() == 200
     expect admin().delete("/accounts/1/token").status() == 204
     renewal = admin().post("/accounts/1/token", "")
     expect renewal.status() == 201
 
-    correction = [count(new_year_noon, "SBI", 1_000, 50)]
+    correction = [count(noon, "SBI", 1_000, 50)]
     expect upload(revoked, correction).status() == 401
     expect upload(with_token("east", renewal.text_at("token")), correction).status() == 200
 
-    reply = add_account("eve", "engineer").get("{new_year}&weeks=1")
+    reply = add_account("eve", "engineer").get("{noon_hour}&weeks=1")
     expect reply.int_at("attempts") == 1_000 and reply.int_at("failures") == 50
     expect entries(reply) == []
   })
