@@ -9,6 +9,10 @@ import server/db { Schema }
 import server/scenarios { Reply, TestClient, anonymous, as_user, kill, start, wait }
 import server/test_db
 import server/two_worlds
+import ./clients {
+  add_account, admin, admin_token, entries, incident, noon_hour, record, sbi, stored, upload,
+  with_counts, with_token,
+}
 import ./labels { Labels }
 import ./model { Model, Question }
 import ./report
@@ -18,27 +22,13 @@ import ./sample_counts {
 
 with scenarios
 
-const admin_token: Str = "the admin's token for tests"
-
 // The test database accepts any client, so its password is empty.
 with Keys, KeyChecks =
   FakeKeys.with_keys([("DATABASE_URL", "".bytes), ("ADMIN_TOKEN", admin_token.bytes)])
 
-fn with_server(scene: fn()) { test_db.run(main, database.Migrations.steps, scene) }
+pub fn with_server(scene: fn()) { test_db.run(main, database.Migrations.steps, scene) }
 
 // ## Accounts
-
-fn with_token(name: Str, token: Str) -> TestClient {
-  as_user(name).with_header("authorization", "Bearer {token}")
-}
-
-fn admin() -> TestClient { with_token("admin", admin_token) }
-
-fn add_account(name: Str, role: Str) -> TestClient {
-  var body = json.object().text("name", name).text("role", role)
-  if role == "merchant" { body = body.text("merchant", name) }
-  with_token(name, admin().post("/accounts", body.finish()).text_at("token"))
-}
 
 test "only the admin adds accounts" {
   with_server(() => {
@@ -86,16 +76,6 @@ test "the admin lists accounts, and a token stops working once it's replaced or 
 }
 
 // ## Uploads
-
-fn upload(collector: TestClient, counts: [Count]) -> Reply {
-  collector.post("/counts", `{"counts":` + json.encode(counts) + "}")
-}
-
-// Each stored count, as "failures/attempts".
-fn stored() -> List<Text> {
-  test_db.rows("select failures || '/' || attempts from minute_count order by collector_id, bank")
-    .map(row => row[0] else panic("counts aren't null"))
-}
 
 test "only collectors upload" {
   with_server(() => {
@@ -195,8 +175,7 @@ test "a revoked collector's counts stay" {
 }
 
 test "the database itself refuses a bad count or account" {
-  with_server(() => {
-    _ = upload(add_account("east", "collector"), [count(noon, "HDFC", 10, 1)])
+  with_counts([count(noon, "HDFC", 10, 1)], _ => {
     with db.Pool = db.new_pool(), db.Db = test_db.of_scene() {
       expect db.execute("update minute_count set failures = 10") succeeds
       expect db.execute("update minute_count set failures = 11") fails _
@@ -212,11 +191,9 @@ test "the database itself refuses a bad count or account" {
 
 // ## Explanations
 
-const noon_hour: Str = "/explanation?from=2027-01-01T12:00:00Z&to=2027-01-01T13:00:00Z"
-
 // SBI fails for acme, and ICICI for bolt.
-fn upload_two_outages() {
-  expect upload(add_account("east", "collector"), [
+fn two_outages() -> List<Count> {
+  [
     count(last_week, "HDFC", 1_000, 50),
     count(last_week, "SBI", 1_000, 50),
     count(last_week, "HDFC", 2_000, 200, "bolt"),
@@ -225,13 +202,11 @@ fn upload_two_outages() {
     count(noon, "SBI", 1_000, 550),
     count(noon, "HDFC", 6_000, 600, "bolt"),
     count(noon, "ICICI", 1_000, 400, "bolt"),
-  ]).status() == 200
+  ]
 }
 
 test "an engineer gets a ranked explanation of all of the traffic" {
-  with_server(() => {
-    upload_two_outages()
-    eve = add_account("eve", "engineer")
+  with_counts(two_outages(), eve => {
     expect eve.get(noon_hour).body
       == `{"attempts":9000,"failures":1610,"expected_failures":800,"extra_failures":810,"slices":[`
         + `{"labels":{"bank":"SBI"},"attempts":1000,"failures":550,`
@@ -248,54 +223,49 @@ test "an engineer gets a ranked explanation of all of the traffic" {
 }
 
 test "five slices are listed unless another limit is asked for" {
-  with_server(() => {
-    var counts = List<Count>()
-    for bank in 0..7 {
-      counts.push(count(last_week, "{bank}", 1_000, 50))
-      counts.push(count(noon, "{bank}", 1_000, 50 + 100 * bank))
-    }
+  var counts = List<Count>()
+  for bank in 0..7 {
+    counts.push(count(last_week, "{bank}", 1_000, 50))
+    counts.push(count(noon, "{bank}", 1_000, 50 + 100 * bank))
+  }
 
-    _ = upload(add_account("east", "collector"), counts)
-    eve = add_account("eve", "engineer")
+  with_counts(counts, eve => {
     expect eve.get(noon_hour).int_at("slices.size") == 5
     expect eve.get("{noon_hour}&limit=10").int_at("slices.size") == 6
   })
 }
 
 test "a pair is listed with both of its labels" {
-  with_server(() => {
-    counts = two_weeks("upi SBI,HDFC MH 5.1 acme,bolt", 1_000, labels => {
-      if labels.bank == "SBI" and labels.merchant == "bolt" { 50 } else { 5 }
-    })
+  counts = two_weeks("upi SBI,HDFC MH 5.1 acme,bolt", 1_000, labels => {
+    if labels.bank == "SBI" and labels.merchant == "bolt" { 50 } else { 5 }
+  })
 
-    _ = upload(add_account("east", "collector"), counts)
-    expect add_account("eve", "engineer").get(noon_hour).json_at("slices.0.labels")
-      == `{"bank":"SBI","merchant":"bolt"}`
+  with_counts(counts, eve => {
+    expect eve.get(noon_hour).json_at("slices.0.labels") == `{"bank":"SBI","merchant":"bolt"}`
   })
 }
 
 test "an uploaded label comes back under its own name" {
   names = ["method", "bank", "region", "app_version", "merchant"]
   at = each(0..names.size)
-  with_server(() => {
-    healthy = ["a", "b", "c", "d", "e"]
-    var failing = copy healthy
-    failing[at] = "down"
-    _ = upload(add_account("east", "collector"), [
-      count_of(last_week, healthy, 1_000, 50),
-      count_of(last_week, failing, 1_000, 50),
-      count_of(noon, healthy, 1_000, 50),
-      count_of(noon, failing, 1_000, 500),
-    ])
-    expect add_account("eve", "engineer").get(noon_hour).json_at("slices.0.labels")
+  healthy = ["a", "b", "c", "d", "e"]
+  var failing = copy healthy
+  failing[at] = "down"
+  counts = [
+    count_of(last_week, healthy, 1_000, 50),
+    count_of(last_week, failing, 1_000, 50),
+    count_of(noon, healthy, 1_000, 50),
+    count_of(noon, failing, 1_000, 500),
+  ]
+  with_counts(counts, eve => {
+    expect eve.get(noon_hour).json_at("slices.0.labels")
       == json.object().text(names[at], "down").finish()
   })
 }
 
 test "a merchant examines their own traffic, and nobody else's" {
-  with_server(() => {
-    upload_two_outages()
-    (bolt, eve) = (add_account("bolt", "merchant"), add_account("eve", "engineer"))
+  with_counts(two_outages(), eve => {
+    bolt = add_account("bolt", "merchant")
     own = bolt.get(noon_hour)
     expect own.int_at("attempts") == 7_000 and own.int_at("slices.size") == 1
     expect own.json_at("slices.0.labels") == `{"bank":"ICICI"}`
@@ -320,29 +290,25 @@ test "only engineers and merchants get explanations" {
 }
 
 test "a window is compared with just the same minutes of the earlier weeks" {
-  with_server(() => {
-    _ = upload(add_account("west", "collector"), [count(noon, "HDFC", 4_000, 0)])
-    _ = upload(
-      add_account("east", "collector"),
-      [
-        count(noon, "HDFC", 1_000, 0),
-        count(january(1, "12:59"), "HDFC", 1_000, 0),
-        count(last_week, "HDFC", 500, 40),
-        count(december(25, "12:59"), "HDFC", 500, 60),
-        count(december(4, "12:30"), "HDFC", 1_000, 300),  // Four weeks earlier.
-        count("2026-11-27T12:30:00Z", "HDFC", 1_000, 800),
-      ]
-        + [
-          january(1, "11:59"),
-          january(1, "13:00"),
-          december(31, "12:30"),
-          december(25, "11:59"),
-          december(25, "13:00"),
-          january(8, "12:30"),
-        ].map(outside => count(outside, "HDFC", 777, 777)),
-    )
+  inside = [
+    count(noon, "HDFC", 1_000, 0),
+    count(january(1, "12:59"), "HDFC", 1_000, 0),
+    count(last_week, "HDFC", 500, 40),
+    count(december(25, "12:59"), "HDFC", 500, 60),
+    count(december(4, "12:30"), "HDFC", 1_000, 300),  // Four weeks earlier.
+    count("2026-11-27T12:30:00Z", "HDFC", 1_000, 800),
+  ]
+  outside = [
+    january(1, "11:59"),
+    january(1, "13:00"),
+    december(31, "12:30"),
+    december(25, "11:59"),
+    december(25, "13:00"),
+    january(8, "12:30"),
+  ].map(minute => count(minute, "HDFC", 777, 777))
 
-    eve = add_account("eve", "engineer")
+  with_counts(inside + outside, eve => {
+    _ = upload(add_account("west", "collector"), [count(noon, "HDFC", 4_000, 0)])
     for (weeks, expected) in [
       ("&weeks=1", 600),
       ("&weeks=3", 600),
@@ -407,13 +373,8 @@ test "an explanation that races an upload sees all of it or none" {
 }
 
 test "callers who ask at once each get their own answer" {
-  with_server(() => {
-    upload_two_outages()
-    callers = [
-      add_account("acme", "merchant"),
-      add_account("bolt", "merchant"),
-      add_account("eve", "engineer"),
-    ]
+  with_counts(two_outages(), eve => {
+    callers = [add_account("acme", "merchant"), add_account("bolt", "merchant"), eve]
     attempts = tasks.map_index(12, i => callers[i % 3].get(noon_hour).int_at("attempts"))
     for i, seen in attempts { expect seen == [2_000, 7_000, 9_000][i % 3] }
   })
@@ -595,15 +556,6 @@ fn wide_grid(percent_failing: fn(RawLabels) -> Int, growth: Int = 1) -> List<Cou
   })
 }
 
-// Each entry's labels, and then its attempts, failures, expected failures and explained failures.
-fn entries(reply: Reply) -> List<Text> {
-  List.filled_by(reply.int_at("slices.size"), at => {
-    ["labels", "attempts", "failures", "expected_failures", "explained_failures"]
-      .map(field => reply.json_at("slices.{at}.{field}"))
-      .join(" ")
-  })
-}
-
 test "an outage that hits every payment is listed as all of the traffic" {
   with_counts(wide_grid(_ => 35), eve => {
     reply = eve.get(noon_hour)
@@ -663,25 +615,6 @@ test "all of the traffic isn't blamed for growing" {
 }
 
 // ## Recording incidents
-
-const sbi: Str = `{"bank":"SBI"}`
-
-// An incident as JSON, which `labels` already is.
-fn incident(
-  labels: Str,
-  from: Str = last_week,
-  to: Str = "2026-12-25T13:00:00Z",
-  title: Str = "An outage",
-) -> Text {
-  "\{\"title\":{json.quote(title)},\"from\":\"{from}\",\"to\":\"{to}\",\"labels\":{labels}}"
-}
-
-// Returns the new incident's path.
-fn record(engineer: TestClient, body: Str) -> Text {
-  reply = engineer.post("/incidents", body)
-  expect reply.status() == 201
-  "/incidents/{reply.int_at("id")}"
-}
 
 fn with_id(id: Int, body: Str) -> Text { "\{\"id\":{id},{body[1..]}" }
 
@@ -814,14 +747,6 @@ fn day_of(date: Str, sbi_percent: Int, hdfc_percent: Int = 5, version: Str = "5.
 
 fn repeated_outage() -> List<Count> {
   day_of("2026-12-18", 5) + day_of("2026-12-25", 70) + day_of("2027-01-01", 20)
-}
-
-// Gives the scene an engineer.
-fn with_counts(counts: [Count], scene: fn(TestClient)) {
-  with_server(() => {
-    expect upload(add_account("east", "collector"), counts).status() == 200
-    scene(add_account("eve", "engineer"))
-  })
 }
 
 // The entries, and then the five numbers of `history`.
