@@ -2,7 +2,7 @@
 import json
 import server/scenarios { Reply, TestClient, as_user }
 import server/test_db
-import ./main { with_server }
+import ../main { admin_token, with_server }
 import ./sample_counts { Count, last_week }
 
 // Starts the server, has a collector upload the counts, and gives the scene an engineer.
@@ -14,8 +14,6 @@ pub fn with_counts(counts: [Count], scene: fn(TestClient)) {
 }
 
 // ## Accounts
-
-pub const admin_token: Str = "the admin's token for tests"
 
 pub fn with_token(name: Str, token: Str) -> TestClient {
   as_user(name).with_header("authorization", "Bearer {token}")
@@ -74,3 +72,6 @@ pub fn record(engineer: TestClient, body: Str) -> Text {
   expect reply.status() == 201
   "/incidents/{reply.int_at("id")}"
 }
+
+// An incident as the server returns it.
+pub fn with_id(id: Int, body: Str) -> Text { "\{\"id\":{id},{body[1..]}" }
