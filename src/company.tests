@@ -2,7 +2,7 @@
 // an attempt or two, and each label has its own effect on the failure rate.
 import random { Rng }
 import ./labels { Labels }
-import ./samples { cell }
+import ./samples { cell, labels_of }
 import ./traffic { Cell, Counts }
 
 // A label's share of the traffic, and what it multiplies the failure rate by.
@@ -52,7 +52,7 @@ pub fn draw(seed: Int, change: fn(Labels) -> Change) -> List<Cell> {
 
   var cells = List<Cell>()
   for (words, size, normal_rate) in mixes {
-    changed = change(cell(words, (0, 0), (0, 0)).labels)
+    changed = change(labels_of(words))
     rate = min(normal_rate * changed.usual_risk, 1.0)
     window = draw_counts(edit rng, size * changed.traffic, rate + (1.0 - rate) * changed.outage)
     cells.push(
@@ -125,22 +125,29 @@ fn draw_counts(edit rng: Rng, mean_attempts: F64, rate: F64) -> (Int, Int) {
   }
 }
 
-// One merchant's attempts, each in any of 30 combinations. `window` and `history` are each (percent
-// failing, attempts).
-pub fn draw_merchant(seed: Int, name: Str, window: (Int, Int), history: (Int, Int)) -> List<Cell> {
+// One merchant's attempts, each in any of 30 combinations. In the window, `rise` points more of
+// them fail than usual.
+pub fn draw_merchant(
+  seed: Int,
+  name: Str,
+  usual_percent: Int,
+  attempts: Int,
+  earlier_attempts: Int,
+  rise: Int = 0,
+) -> List<Cell> {
   var rng = random.new(seed)
   var cells = List.filled_by(30, n => {
     cell("method{n % 2} bank{n % 5} region{n % 3} 5.1 {name}", (0, 0), (0, 0))
   })
 
-  for _ in 0..history.1 {
+  for _ in 0..earlier_attempts {
     edit drawn = cells[rng.below(cells.size)]
-    drawn.history = drawn.history.plus(draw_attempt(edit rng, history.0))
+    drawn.history = drawn.history.plus(draw_attempt(edit rng, usual_percent))
   }
 
-  for _ in 0..window.1 {
+  for _ in 0..attempts {
     edit drawn = cells[rng.below(cells.size)]
-    drawn.window = drawn.window.plus(draw_attempt(edit rng, window.0))
+    drawn.window = drawn.window.plus(draw_attempt(edit rng, usual_percent + rise))
   }
 
   cells

@@ -1,7 +1,12 @@
 import ./company { Change }
 import ./labels { Labels }
-import ./samples { cell, name_of }
+import ./samples { cell, each_shape, failing, grid, is_in, labels_of, name_of, numbered_labels }
 import ./slices { Dimension }
+
+// Each cause's name.
+fn names(cells: [Cell], max_causes: Size = 5) -> List<Text> {
+  explain(cells, max_causes).causes.map(cause => name_of(cause.slice))
+}
 
 // Each cause, as its name and the failures that it explains.
 fn listed(cells: [Cell], max_causes: Size = 5) -> List<Text> {
@@ -14,22 +19,6 @@ fn entries(cells: [Cell]) -> List<Text> {
     Counts { attempts, failures } = cause.window
     "{name_of(cause.slice)} {attempts} {failures} {failures - cause.explained} {cause.explained}"
   })
-}
-
-// 36 cells, with 1,000 attempts each, of which 50 usually fail.
-fn grid(extra_failures: fn(Labels) -> Int) -> List<Cell> {
-  var cells = List<Cell>()
-  for method in ["upi", "card", "wallet"] {
-    for bank in ["HDFC", "SBI", "ICICI"] {
-      for rest in ["MH 5.1", "MH 5.2", "KA 5.1", "KA 5.2"] {
-        words = "{method} {bank} {rest}"
-        extra = extra_failures(cell(words, (0, 0), (0, 0)).labels)
-        cells.push(cell(words, (50 + extra, 1_000), (200, 4_000)))
-      }
-    }
-  }
-
-  cells
 }
 
 test "a usual window has no causes, and all of its failures are left over" {
@@ -199,14 +188,10 @@ test "all of the traffic is listed in place of a label that the whole window has
 
 test "a label with nearly all of the traffic is named, unless the rest is too thin to tell" {
   (attempts, name) = each((1, "all"), (20, "all"), (40, "upi"), (1_000, "upi"))
-  causes = explain(
-    [
-      cell("upi", (350_000, 1_000_000), (50_000, 1_000_000)),
-      cell("card", (attempts / 20, attempts), (50, 1_000)),
-    ],
-    5,
-  ).causes
-  expect causes.map(cause => name_of(cause.slice)) == [name]
+  expect names([
+    cell("upi", (350_000, 1_000_000), (50_000, 1_000_000)),
+    cell("card", (attempts / 20, attempts), (50, 1_000)),
+  ]) == [name]
 }
 
 test "banks with nearly all of the traffic are named if a small one is spared" {
@@ -284,7 +269,7 @@ test "a new version whose few earlier payments all failed doesn't hide a bank's 
     cells.push(cell("upi {bank} MH 5.2", (failures, 10_000), earlier))
   }
 
-  expect explain(cells, 5).causes.map(cause => name_of(cause.slice)) == ["SBI"]
+  expect names(cells) == ["SBI"]
 }
 
 test "a rise too small to blame on all of the traffic isn't blamed on a label that seldom fails" {
@@ -306,9 +291,7 @@ test "one failure in two earlier attempts excuses that combination, and no other
   healthy = cell("upi HDFC MH 5.1", (500, 10_000), (2_000, 40_000))
   tried = cell("upi HDFC MH 5.2", (4_500, 10_000), (1, 2))
   expect listed([healthy, tried]) == []
-
-  causes = explain([healthy, tried, cell("upi SBI MH 5.2", (4_500, 10_000), (0, 0))], 5).causes
-  expect causes.map(cause => name_of(cause.slice)) == ["SBI"]
+  expect names([healthy, tried, cell("upi SBI MH 5.2", (4_500, 10_000), (0, 0))]) == ["SBI"]
 }
 
 test "the rest of the traffic isn't blamed for growing beside an outage" {
@@ -347,14 +330,6 @@ fn rollout(percent_failing: fn(Labels) -> Int, moved_to: Str = "5.2 acme") -> Li
   }
 
   failing(cells, percent_failing)
-}
-
-fn failing(take cells: List<Cell>, percent: fn(Labels) -> Int) -> List<Cell> {
-  for edit each in cells {
-    each.window.failures = each.window.attempts * percent(each.labels) / 100
-  }
-
-  cells
 }
 
 test "a bank's outage isn't blamed on its old app version during a rollout" {
@@ -398,12 +373,6 @@ fn moved_grid(percent: Int, trial: (Int, Int)) -> List<Cell> {
   cells
 }
 
-// `name` is as `name_of` gives it.
-fn is_in(name: Str, labels: Labels) -> Bool {
-  name == "all"
-    or name.split('+').all(value => Dimension.all.any(each => each.value_in(labels) == value))
-}
-
 test "a mild outage is named whole, however far a rollout has got, and whatever its trial showed" {
   name = each("all", "method1", "bank0", "region1", "merchant0", "method1+bank1")
   percent = each(20, 80, 100)
@@ -417,11 +386,11 @@ test "a mild outage is named whole, however far a rollout has got, and whatever 
 }
 
 test "a version that's rolling out in one region has the ordinary margin there" {
-  (percent, names) = each((10, List<Text>()), (14, ["SBI 4000"]))
+  (percent, expected) = each((10, List<Text>()), (14, ["SBI 4000"]))
   var cells =
     rollout(labels => if labels.bank == "SBI" and labels.region == "MH" { percent } else { 10 })
   cells.push(cell("upi Axis KA 5.2", (30_000, 300_000), (30_000, 300_000)))
-  expect listed(cells) == names
+  expect listed(cells) == expected
 }
 
 test "a rollout isn't blamed for a rise that chance in a short history could give" {
@@ -502,10 +471,6 @@ fn beside_surge(surge: Str, history: (Int, Int)) -> List<Cell> {
   }
 
   cells
-}
-
-fn names(cells: [Cell]) -> List<Text> {
-  explain(cells, 5).causes.map(cause => name_of(cause.slice))
 }
 
 test "an outage is named whole, whatever new or surging traffic it hit too" {
@@ -701,14 +666,15 @@ test "growth into new combinations at a label's usual rate is never blamed" {
 test "a label or pair that failed one or two of under ten trial payments is judged as a new one" {
   (place, is_pair) = (each(0..5), each(false, true))
   (earlier, earlier_failures) = (each(2, 5, 9), each(1, 2))
-  other = (place + 1) % 5
+  (first, second) = (Dimension.all[place].name, Dimension.all[(place + 1) % 5].name)
+  name = if is_pair { "{first}1+{second}1" } else { "{first}1" }
 
   var cells = List<Cell>()
   for n in 0..32 {
-    var words = List.filled_by(5, at => "{Dimension.all[at].name}{(n >> at) & 1}")
-    is_hit = words[place].ends_with("1") and (not is_pair or words[other].ends_with("1"))
+    words = numbered_labels(n)
+    is_hit = is_in(name, labels_of(words))
     (window, history) = if is_hit { ((350, 1_000), (0, 0)) } else { ((50, 1_000), (200, 4_000)) }
-    cells.push(cell(words.join(" "), window, history))
+    cells.push(cell(words, window, history))
   }
 
   as_new = explain(cells, 5).causes.map(cause => cause.slice)
@@ -740,7 +706,7 @@ test "when all of the traffic gets worse alike, no label or pair is blamed" (
   percent: Percent,
 ) {
   cells = ([first] + others).map(drawn => drawn.worsened(how, percent))
-  expect explain(cells, 10).causes.all(cause => name_of(cause.slice) == "all")
+  expect names(cells, max_causes: 10).all(name => name == "all")
 }
 
 // All of the traffic usually fails 5% of the time. Some of it has only a few earlier attempts, of
@@ -754,7 +720,7 @@ test "no label or pair is blamed for a shared rise, whatever chance did to a sho
         cell("upi", (100 * percent, 10_000), (2_000, 40_000)),
         cell(words, (attempts * percent / 100, attempts), (earlier_failures, earlier)),
       ]
-      expect explain(cells, 5).causes.all(cause => cause.slice is :everything)
+      expect names(cells).all(name => name == "all")
     }
   }
 }
@@ -786,13 +752,10 @@ test "whatever the mix does, all of the traffic is listed just if each part's ra
 // Each test draws the same twenty companies every time.
 
 fn names_in_each_company(change: fn(Labels) -> Change) -> List<Text> {
-  List.filled_by(20, seed => {
-    causes = explain(company.draw(seed, change), 5).causes
-    causes.map(cause => name_of(cause.slice)).sorted().join(" ")
-  })
+  List.filled_by(20, seed => names(company.draw(seed, change)).sorted().join(" "))
 }
 
-fn every_time(names: Text) -> List<Text> { List.filled(20, names) }
+fn every_time(found: Text) -> List<Text> { List.filled(20, found) }
 
 fn outage(is_hit: Bool, share: F64) -> Change {
   Change { outage: if is_hit { share } else { 0.0 } }
@@ -876,7 +839,7 @@ test "a version that broke after its trial is named, or nothing is" {
 
 test "a rough estimate doesn't get a label blamed for an outage of all of the traffic" {
   (share, is_sale) = (each(0.05, 0.3), each(false, true))
-  names = names_in_each_company(labels => {
+  found = names_in_each_company(labels => {
     change = outage(true, share)
     if is_sale and labels.merchant == "fab" { return sale(change) }
     if not is_sale and labels.app_version == "5.2" {
@@ -886,7 +849,7 @@ test "a rough estimate doesn't get a label blamed for an outage of all of the tr
     change
   })
 
-  expect names.filter(name => name != "" and name != "all") == []
+  expect found.filter(name => name != "" and name != "all") == []
 }
 
 fn sale(change: Change) -> Change {
@@ -927,10 +890,7 @@ test "a sale at a small merchant whose payments often fail is not blamed on anyt
 // Each test draws the same four companies every time.
 
 fn names_among_many_merchants(change: fn(Labels) -> Change) -> Set<Text> {
-  Set.of(List.filled_by(4, seed => {
-    causes = explain(company.draw_with_many_merchants(seed, change), 5).causes
-    causes.map(cause => name_of(cause.slice)).join(" ")
-  }))
+  Set.of(List.filled_by(4, seed => names(company.draw_with_many_merchants(seed, change)).join(" ")))
 }
 
 test "an outage is named among many merchants, though most combinations have no history" {
@@ -990,20 +950,29 @@ fn draws_listed(draw: fn(Int) -> List<Cell>) -> Int {
 test "chance in a merchant's short history seldom gets an entry" {
   (earlier, percent) = (each(1, 3, 10, 20, 40, 80), each(2, 5, 10, 30, 60, 90))
   expect draws_listed(seed => {
-    company.draw_merchant(seed, "acme", (percent, 1_000), (percent, earlier))
+    company.draw_merchant(seed, "acme", percent, attempts: 1_000, earlier_attempts: earlier)
   }) <= 5
 }
 
 test "a large rise nearly always gets an entry, though the history is short" {
-  expect draws_listed(seed => company.draw_merchant(seed, "acme", (60, 1_000), (5, 40))) >= 90
+  expect draws_listed(seed => {
+    company.draw_merchant(
+      seed,
+      "acme",
+      usual_percent: 5,
+      attempts: 1_000,
+      earlier_attempts: 40,
+      rise: 55,
+    )
+  }) >= 90
 }
 
 // With under ten earlier attempts it would be judged as a new merchant, by the other's rate.
 test "chance in a short history seldom gets an entry, beside a merchant who fails less" {
   (earlier, percent, other_percent) = (each(10, 20, 40, 80), each(2, 5, 15, 60), each(0, 1))
-  other = company.draw_merchant(0, "acme", (other_percent, 5_000), (other_percent, 20_000))
+  other = company.draw_merchant(0, "acme", other_percent, attempts: 5_000, earlier_attempts: 20_000)
   expect draws_listed(seed => {
-    other + company.draw_merchant(seed, "bolt", (percent, 5_000), (percent, earlier))
+    other + company.draw_merchant(seed, "bolt", percent, attempts: 5_000, earlier_attempts: earlier)
   }) <= 5
 }
 
@@ -1025,31 +994,18 @@ test "growth at a trial's rate isn't an outage" {
   expect entries(after_trial("upi SBI MH 5.2", failures, trial)) == []
 }
 
-// Each of n's five bits gives a label, as in "method1 bank0 region0 app_version0 merchant1".
-fn numbered_labels(n: Int) -> Text {
-  List.filled_by(5, at => "{Dimension.all[at].name}{(n >> at) & 1}").join(" ")
-}
-
 // 32 combinations that fail `others_percent`, where 5% is usual. Those in the slice `name` fail
 // `percent`, and all of their history is the `trial`, in one of them.
 fn grown_from(trial: (Int, Int), name: Str, percent: Int, others_percent: Int = 5) -> List<Cell> {
   List.filled_by(32, n => {
     words = numbered_labels(n)
-    if is_in(name, samples.labels_of(words)) {
+    if is_in(name, labels_of(words)) {
       cell(words, (50 * percent, 5_000), if n == 31 { trial } else { (0, 0) })
     } else {
       cell(words, (10 * others_percent, 1_000), (200, 4_000))
     }
   })
 }
-
-const each_shape: List<Text> = slices.shapes.map(shape => {
-  if shape.second is some(second) {
-    "{shape.first.name}1+{second.name}1"
-  } else {
-    "{shape.first.name}1"
-  }
-})
 
 test "a total outage is named after any history in which a payment succeeded" {
   name = each(each_shape)
@@ -1133,7 +1089,7 @@ test "no label is singled out for a rise that all but a small merchant share, wh
     for merchant in 0..40 {
       hit = "{words} merchant{merchant}"
       short = ((merchant + 1) * earlier / 20 - merchant * earlier / 20, earlier)  // 5% overall
-      history = if is_in(name, samples.labels_of(hit)) { (400, 8_000) } else { short }
+      history = if is_in(name, labels_of(hit)) { (400, 8_000) } else { short }
       cells.push(cell(hit, (attempts * percent / 100, attempts), history))
     }
   }
@@ -1178,7 +1134,7 @@ test "nothing is blamed when any label or pair spreads into new combinations at 
   (percent, others_percent) = (each(20, 40, 100), each(0, 5))
   cells = List.filled_by(32, n => {
     words = numbered_labels(n)
-    if not is_in(name, samples.labels_of(words)) {
+    if not is_in(name, labels_of(words)) {
       usual = (100 * others_percent, 10_000)
       return cell(words, usual, usual)
     }
