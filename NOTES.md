@@ -31,17 +31,19 @@ README.md explains the terms, such as slice, combination, margin and collapse.
 - If the earlier weeks have no attempts in those hours, the reply is 422 `no_history`, and not an empty list.
 - A window and its history may have 500,000 combinations of labels. With more, the reply is 422 `too_many_combinations`. One that needs over 1 GiB, as when nearly all of its labels are distinct, gets 507.
 - A combination whose counts are all left out doesn't count toward the 500,000, but takes memory while it's read. The other merchants' combinations in `elsewhere` count toward neither limit.
+- An entry's `elsewhere` is 0 and 0 if the other merchants have no such counts. History and incidents play no part in it.
 - A comparison with the other merchants is given up 115 seconds into a request's 120. Every `elsewhere` is then null, and the rest of the reply is still sent.
 
 ### Incidents
+- An incident covers counts whenever they were uploaded, and incidents may overlap or repeat.
+- An incident's app version is ignored in deciding whether it's passed over, since a version can be judged by the older ones. A merchant's question decides that from their own traffic alone.
 - A count that two incidents cover is left out if either of them applies, even if the other is passed over. A count of no attempts doesn't keep an incident from being passed over.
 - An incident's label can't be null. The `from` and `to` of `GET /incidents` are separate filters, so they may be equal or in either order. Its times come back in UTC, and `DELETE` returns 204.
 
 ### Estimated rates
-- A combination with no rate of its own has one estimated from its labels' histories.
 - An app version is rolling out if it has under 30 earlier attempts, or has more than doubled its share. So is a combination with 30 attempts that has more than doubled its share of those that differ only by version. If it has no rate of its own, it takes the pooled rate of the other versions on the same method, bank, region and merchant, where they have that much history.
 - Such a version's own history only moves that rate if it has 30 attempts, and is three standard deviations from the other versions'. The margin is then at least half of that difference, and four standard errors of that history.
-- A combination with a short history is excused failures up to its own earlier rate. So are all of a label's, if its short history has clearly more failures than similar traffic did, which takes at least three. Excused failures are no sign that it was spared.
+- A combination with a short history is excused failures up to its own earlier rate. So are all of a label's, if its short history has clearly more failures than similar traffic did, which takes at least three. Excused failures are no sign that it was spared. A combination is uncertain if a short history could excuse more than its estimate.
 - A label with no history, such as a new app version or merchant, has no usual rate. Nor has a label or pair with one or two failures in under ten earlier attempts. It's blamed if it fails clearly more than similar traffic did.
 
 ### Margins and chance
@@ -57,8 +59,11 @@ A label or pair has *surged* if it now has 30 attempts, and more than twice its 
 - A label or pair with 30 or more earlier attempts also needs its overall failure rate to have risen by two standard deviations, or beyond that one time in twenty. With fewer, any rise will do.
 
 ### Which slice is named
+- Slices are ranked by their extra failures times the rise in their failure rate, so a sharp outage can come before a wider, milder one that explains more. A rise that all of the traffic shares is left out of that.
+- `{}` is judged by what its present mix would usually give, so it can be listed when a move to safer traffic has lowered the overall failure rate.
 - Traffic gets worse "alike" if each rate gains the same points, or loses the same share of the payments that would have succeeded. So if all rates triple, a bank that goes from 10% to 30% is listed before the rest, which go from 3% to 9%.
-- The traffic outside a slice is spared if it isn't too thin, and its own rise is within a tenth of the slice's, plus two standard deviations. Up to ten slices of the same dimensions, or ten single labels, are also judged together, by the traffic outside all of them. So more than ten that are hit about equally are `{}` if little else was spared.
+- The traffic outside a slice is too thin to tell unless its failures are at least three standard deviations below what the slice's rise would have given it. For a rise from 5% to 35%, that takes about 40 attempts. With that many spared, even a label that has nearly all of the traffic is named.
+- That traffic is spared if it isn't too thin, and its own rise is within a tenth of the slice's, plus two standard deviations. Up to ten slices of the same dimensions, or ten single labels, are also judged together, by the traffic outside all of them. So more than ten that are hit about equally are `{}` if little else was spared.
 - A slice is hit clearly harder if it would still pass its margin and chance with the rise outside it counted as usual. So against 35% elsewhere, where 5% is usual, it takes 38.5% plus chance, or about 43% with 10,000 attempts on each side. So is one that has collapsed even with twice that rise counted as usual.
 - If the outside's usual rate is estimated, it has to differ from the slice by half its own margin too, unless its combinations that have their own rates are enough to tell.
 - Those, or its well-known traffic, aren't enough to tell if all of the outside shares the slice's rise. That takes a tenth more failures than expected, and half of the slice's rise, counting excused failures. It also has to pass its margin and chance. But if that traffic is under a tenth of the outside, the rest need only be beyond the chance of its own history, and not even that if it's under a tenth of the slice too.

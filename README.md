@@ -1,31 +1,37 @@
 # Where payments started failing
 
-An HTTP service on Postgres that finds the few slices of traffic behind a drop in successful payments. Collectors upload attempts and failures per minute, labeled by method, bank, region, app version and merchant. Ask about a window, and the service compares it with the same hours in earlier weeks, tests every single label and pair, and lists those that explain the extra failures, or says that all of the traffic got worse.
+This is an HTTP service for the engineers at a payments company. When the success rate dips, it tells them which traffic is behind the dip, so that they don't have to try filters by hand. A merchant can ask the same about their own traffic.
 
-## Running it
+Collectors upload the attempts and failures of each minute, with five labels: method, bank, region, app version and merchant. You ask about a window of time, and the service compares it with the same hours in earlier weeks. It replies with a short list of the *slices* that explain the extra failures. A slice is the traffic that has one label, such as a bank, or a pair of labels, or else all of the traffic.
 
-It needs Postgres 14 or later, and creates its own tables. Point `DATABASE_URL` at an empty database, and then:
+## Find an outage
 
-    stet build
+You need Stet, Postgres 14 or later, and curl. From this folder, choose a token for the admin and start the service, which starts a database of its own. It's ready when the last line prints `ok`, and server.log says why if it never is:
+
     export ADMIN_TOKEN=$(openssl rand -hex 16)
-    tmp/main &
+    stet run > server.log 2>&1 &
+    until curl -sf 127.0.0.1:8080/healthz; do sleep 1; done
 
-It listens on 127.0.0.1:8080, unless you set `HOST` or `PORT`. Add a collector and an engineer, upload some counts, and ask about an hour:
+As the admin, add a collector to upload counts and an engineer to ask about them:
 
-    token() { curl -s 127.0.0.1:8080/accounts -H "Authorization: Bearer $ADMIN_TOKEN" --json "$1" | sed 's/.*"token":"\([^"]*\)".*/\1/'; }
+    post() { curl -s "127.0.0.1:8080/$1" -H "Authorization: Bearer $2" -H 'Content-Type: application/json' -d "$3"; }
+    token() { post accounts "$ADMIN_TOKEN" "$1" | sed 's/.*"token":"\([^"]*\)".*/\1/'; }
     COLLECTOR=$(token '{"name": "gateway-1", "role": "collector"}')
     ENGINEER=$(token '{"name": "asha", "role": "engineer"}')
 
+Upload two banks' counts for noon on December 25 and January 1, and ask about the later hour:
+
     REST='"method": "upi", "region": "MH", "app_version": "5.1", "merchant": "acme"'
-    curl -s 127.0.0.1:8080/counts -H "Authorization: Bearer $COLLECTOR" --json '{"counts": [
+    post counts "$COLLECTOR" '{"counts": [
       {"minute": "2026-12-25T12:00:00Z", "labels": {"bank": "HDFC", '"$REST"'}, "attempts": 1000, "failures": 100},
       {"minute": "2026-12-25T12:00:00Z", "labels": {"bank": "SBI", '"$REST"'}, "attempts": 1000, "failures": 50},
       {"minute": "2027-01-01T12:00:00Z", "labels": {"bank": "HDFC", '"$REST"'}, "attempts": 9000, "failures": 900},
       {"minute": "2027-01-01T12:00:00Z", "labels": {"bank": "SBI", '"$REST"'}, "attempts": 1000, "failures": 450}]}'
 
-    curl -s '127.0.0.1:8080/explanation?from=2027-01-01T12:00:00Z&to=2027-01-01T13:00:00Z' -H "Authorization: Bearer $ENGINEER"
+    ask() { curl -s "127.0.0.1:8080/explanation?from=${1}T12:00:00Z&to=${1}T13:00:00Z" -H "Authorization: Bearer $ENGINEER"; }
+    ask 2027-01-01
 
-HDFC has the most failures, but only because its traffic grew. So the reply names SBI:
+HDFC has the most failures, but only because its traffic grew. SBI went from 5% to 45%, so the reply names SBI:
 
     {"attempts": 10000, "failures": 1350, "expected_failures": 950, "extra_failures": 400,
      "slices": [{"labels": {"bank": "SBI"}, "attempts": 1000, "failures": 450,
@@ -34,92 +40,129 @@ HDFC has the most failures, but only because its traffic grew. So the reply name
      "history": {"attempts": 2000, "failures": 150, "left_out_attempts": 0,
                  "left_out_failures": 0, "passed_over_attempts": 0}}
 
-- `explained_failures` + `leftover_failures` = `failures`.
-- `explained_failures` + `leftover_extra_failures` = `extra_failures`. The two extra counts are negative if the traffic that they cover did better than usual.
-- A slice's numbers leave out the traffic of the slices above it.
-- Slices are ranked by extra failures times the rise in failure rate, so a sharp outage can come before a wider, milder one that explains more. A rise that all of the traffic shares is left out of that.
+- The expected failures are what this traffic would have had at its usual rates. The extra failures are the rest, and are negative if it did better than usual.
+- Each *entry* in `slices` explains its own extra failures, and leaves out the traffic of the entries above it. Sharper and larger outages come first.
+- An entry whose `labels` is `{}` is all of the remaining traffic, as when your own gateway breaks.
+- `leftover_failures` are those that no entry explains, and `leftover_extra_failures` are the extra ones that none does.
+- `history` has the counts of the earlier weeks.
 
-### Keeping an outage out of what's usual
+When you've finished, `kill %1` stops the service. Its data is kept, so remove the folder that server.log names before you try the example again.
 
-A week later, SBI fails 20%:
+To use a database of your own, point `DATABASE_URL` at an empty one, and the service creates its tables there. `stet build` writes the program to tmp/main, and `HOST` and `PORT` change where it listens.
 
-    curl -s 127.0.0.1:8080/counts -H "Authorization: Bearer $COLLECTOR" --json '{"counts": [
+## Routes
+
+| Route | Who may call it | What it does |
+|-|-|-|
+| `POST /counts` | Collector | Saves up to 10,000 counts in 8 MiB. A count has up to a billion attempts, and each label has 1 to 100 bytes |
+| `GET /explanation` | Engineer, merchant | Explains the minutes from `from` up to `to`, which is left out. A merchant gets only their own traffic |
+| `POST /incidents` | Engineer | Takes a `title` of 1 to 200 characters, `from`, a later `to` and `labels`, and returns them with an `id` |
+| `GET /incidents` | Engineer | Lists incidents by id, in pages as accounts are. An optional `from` keeps those that end after it, and `to` those that start before it |
+| `PUT /incidents/:id` | Engineer | Replaces all four fields of anyone's incident |
+| `DELETE /incidents/:id` | Engineer | Removes it |
+| `POST /accounts` | Admin | Takes a `name` and a `role` of `collector`, `engineer` or `merchant`, and returns an `id` and a `token`. A merchant's also takes the `merchant` label |
+| `GET /accounts` | Admin | Lists accounts. Pass a page's `next` as `after` |
+| `POST /accounts/:id/token` | Admin | Gives the account a new token, in place of any that it had |
+| `DELETE /accounts/:id/token` | Admin | Revokes its token |
+| `GET /healthz` | Anyone | Says that the server is up |
+
+Times are RFC 3339, on a whole minute. In a query, write India's offset as `%2B05:30`. A window is a week at most. `/explanation` also takes `weeks` of history (1 to 12, 4 by default), a `limit` on entries (1 to 10, 5 by default), and a `merchant` to ask about.
+
+### Keep an old outage out of what's usual
+
+An outage in the earlier weeks counts as usual, and can hide the next one. To go on with the example, SBI fails 20% a week later and gets no entry. Once you record its first outage as an *incident*, it's named again, and explains 150 failures:
+
+    post counts "$COLLECTOR" '{"counts": [
       {"minute": "2027-01-08T12:00:00Z", "labels": {"bank": "HDFC", '"$REST"'}, "attempts": 1000, "failures": 100},
       {"minute": "2027-01-08T12:00:00Z", "labels": {"bank": "SBI", '"$REST"'}, "attempts": 1000, "failures": 200}]}'
+    ask 2027-01-08
 
-    ask() { curl -s '127.0.0.1:8080/explanation?from=2027-01-08T12:00:00Z&to=2027-01-08T13:00:00Z' -H "Authorization: Bearer $ENGINEER"; }
-    ask
+    post incidents "$ENGINEER" '{"title": "SBI was down", "labels": {"bank": "SBI"},
+      "from": "2027-01-01T12:00:00Z", "to": "2027-01-01T13:00:00Z"}'
+    ask 2027-01-08
 
-Its first outage has made 25% look usual, so `slices` is empty. Record that outage as an incident, and ask again:
+An incident covers the counts that have all of its labels, from `from` up to `to`, and `{}` covers all traffic. Every explanation leaves those counts out of its earlier weeks, and never out of its window. But an incident is *passed over* if, with every incident applied, no earlier attempt with its labels would be left. Otherwise a bank that always fails more than the others would be blamed.
 
-    curl -s 127.0.0.1:8080/incidents -H "Authorization: Bearer $ENGINEER" --json '{"title": "SBI was down",
-      "from": "2027-01-01T12:00:00Z", "to": "2027-01-01T13:00:00Z", "labels": {"bank": "SBI"}}'
-    ask
+In `history`, `attempts` and `failures` are those that were used, and the left-out ones are all the others. `passed_over_attempts` are those that an incident covers, but that were used.
 
-Now the reply names SBI:
+### See whether other merchants have the same trouble
 
-    {"attempts": 2000, "failures": 300, "expected_failures": 150, "extra_failures": 150,
-     "slices": [{"labels": {"bank": "SBI"}, "attempts": 1000, "failures": 200,
-                 "expected_failures": 50, "explained_failures": 150, "elsewhere": null}],
-     "explained_failures": 150, "leftover_failures": 150, "leftover_extra_failures": 0,
-     "history": {"attempts": 11000, "failures": 1050, "left_out_attempts": 1000,
-                 "left_out_failures": 450, "passed_over_attempts": 0}}
+When an engineer asks about one `merchant`, they see what that merchant would. Each entry's `elsewhere` also has the window's `attempts` and `failures` for the same slice at all of the other merchants together. If a bank fails 35% for acme and 5% elsewhere, look at acme's setup before you call the bank.
 
-An incident covers each count that has all of its `labels`, from `from` up to but not including `to`, whenever it was uploaded. It may have any of the five labels, and `{}` means all traffic. Every explanation, a merchant's too, leaves the covered counts out of its earlier weeks, and never out of its window. Incidents may overlap or repeat.
+`elsewhere` is null in an explanation of all merchants, and when a merchant's own account asks. It's also null if the others' counts can't be read in the request's two minutes. Each million takes about a second.
 
-**An incident is passed over if, with every incident applied, no earlier attempt with its labels would be left.** Otherwise a bank that always fails more than the others would be blamed. Its app version is ignored in that test, since a version can be judged by the older ones. A merchant's question decides this from their own traffic alone.
+## How it decides
 
-`history` is about the earlier weeks of the traffic that was asked about:
-- `attempts` and `failures` are those that were used.
-- `left_out_attempts` and `left_out_failures` are all the others.
-- `passed_over_attempts` are those that an incident covers, but that were used.
+A *combination* is the traffic that has the same five labels. Each is expected to fail at its own earlier rate, or at an estimate from similar traffic if it has little history. A new app version is expected to fail as the older ones did.
 
-### Is it failing elsewhere too?
+Rates drift from week to week, so a slice is only listed if its extra failures are more than chance plus a *margin*. The margin is ordinarily a tenth of its expected failures. It's half or more for a rough estimate, such as a new merchant's.
 
-When an engineer asks about one merchant, each entry's `elsewhere` has the `attempts` and `failures` of the same slice at all of the other merchants together. Here SBI fails 35% for acme and 5% for the rest, so look at acme's setup before you call the bank:
+A combination is *well known* if it has the ordinary margin, and at most ten times the attempts of the history behind its usual rate. The rest, such as a small merchant's sale, is *uncertain*. An outage that shows in a slice's well-known traffic is listed whole if its uncertain traffic rose about as much.
 
-    {"labels": {"bank": "SBI"}, "attempts": 10000, "failures": 3500,
-     "expected_failures": 500, "explained_failures": 3000,
-     "elsewhere": {"attempts": 20000, "failures": 1000}}
+A label or pair is only listed if other traffic was spared, or if it was hit clearly harder than the rest. Otherwise the entry is `{}`. NOTES.md has the finer rules.
 
-It adds up their counts in the window that have the entry's labels, apart from any merchant label, and that don't belong under an entry above. So for `{}` it has all the rest. If there are no such counts, both numbers are 0. History and incidents play no part.
+## What's proved, and what's only tested
 
-`elsewhere` is null where no comparison can be given:
-- In an explanation of all merchants.
-- **When a merchant's own account asks,** since a merchant sees nothing of another's traffic.
-- If the others' counts can't all be read in the request's two minutes. Each million in the window takes about a second.
+A proof holds for every input, and a test for the inputs that it tries. No proof can see what a SQL statement does, so the proofs start at the rows that the database returns, and end just before the reply is written as JSON. They cover every explanation that's returned, but don't rule out a panic or a timeout. Below, the earlier weeks don't include what incidents leave out.
 
-### When everything fails more
+### Proved
 
-An entry whose `labels` is `{}` is all of the traffic that isn't in an entry above it, as when your own gateway breaks. In a merchant's explanation, it's all of their own. It has the same numbers as any slice and counts toward `limit`. Nothing is listed after it. It has to pass its margin and chance against what its present mix would usually give, so it can be listed when a move to safer traffic has lowered the overall failure rate.
+**The numbers add up.**
+- No failure is claimed twice. An entry has exactly the attempts and failures that have its labels and are in no entry above it. It explains at least one of those failures, and the rest are its expected ones.
+- Each row is added to the combination that has its labels, and the reply explains all that was added. Explained and leftover failures add up exactly to the window's total, and so do the extra ones.
+- Expected failures are what each combination's own earlier rate gives, added and rounded up, if each has 100 earlier attempts or as many as in the window. That's rare with many merchants. Otherwise it's only proved that they're at least what the combinations with that much history give.
+- There are at most `limit` entries, each has at most two labels, and nothing is listed after `{}`.
 
-A label or pair is only listed if other traffic was spared, or if it was hit clearly harder than the rest. So a label that all of the window's traffic has is never listed, but one with nearly all of it is, if the rest was spared.
+**Growth isn't blamed.**
+- A label or pair is never listed if its overall failure rate is no higher than before, however much its traffic grew. That holds for any history but none at all, or one or two failures in under ten attempts.
+- No entry is listed, `{}` included, if each of its combinations failed at no more than its own earlier rate. This doesn't cover an entry in which a new combination has a failure.
+- A label or pair is never listed if it has all of the attempts that the entries above it leave.
 
-**Traffic that's too thin to tell doesn't count as spared,** so the entry is `{}`. The traffic outside a slice is too thin unless its failures are at least three standard deviations below what the slice's rise would have given it. For a rise from 5% to 35%, that takes about 40 attempts.
+**A clear outage gets an entry,** though it isn't proved which, and [other outages may get none](#outages-that-get-no-entry). This holds for a window of up to ten billion attempts, in which no combination has more attempts than in the earlier weeks together, so none is new. If the list is shorter than `limit`, the traffic that's in no entry has neither of these:
+- A clear outage of all of it, which is 1,000 failures or more, and twice as many as expected.
+- A clear outage of one label or pair that also fails ten points more than usual, and whose overall rate has at least doubled. The rest of that traffic has to have at least as many attempts, usually fail at most 25% of them, and be no more than half a point worse.
 
-**A little spared traffic doesn't speak for the rest.** If both banks fail alike at every merchant but a tiny one, the entry is `{}`, even if one bank has less history.
+**Incidents only leave out history.**
+- Just the counts that an incident covers are left out, unless it's passed over. `history` has the counts that were used. With the left-out ones they add up exactly to the earlier weeks' totals, and `passed_over_attempts` is as described above.
+- No incident changes the window's attempts or failures, or leaves a question with no history.
+- The earlier hours are read in stretches that have each minute once, and no incident starts or ends inside one.
 
-### After a short history
+**Merchants are kept apart.**
+- Only an engineer may ask about traffic other than their own. A merchant who names another is refused before any counts are read.
+- `elsewhere` is null unless an engineer asks about one merchant. Then every entry has it, or none does because time ran short, and it changes nothing else in the reply.
+- Each count that's added to `elsewhere` goes to just the first entry that has its labels, apart from any merchant label.
 
-Chance in a short history counts, even if it has no failures. A merchant who had none in 20 payments and now fails 5% gets no entry, and one who now fails 60% does. A label or pair may also spread into new combinations at its usual rate, and nothing is blamed for that.
+It's also proved that a window is refused for its length just if it's empty or longer than a week. Sorting an upload loses no count, and refuses it just if two have the same minute and labels.
+
+### Checked as it runs
+
+- Each row that's read as a merchant's own is checked to have their label, and each in an `elsewhere` is checked not to. Any other ends the request with 500. It's proved that their explanation comes only from rows that passed, and the compiler checks that no other route uses the functions through which a question reads counts.
+- The database checks on every write that a count has no more failures than attempts, that a collector has one for each minute and labels, that just the merchants' accounts have a label, and that an incident ends after it starts.
+
+### Only tested
+
+- **Which slice is named is only tested,** and so is the ranking. So is finding a smaller outage, a collapse, or any outage in a window that has a new combination or a short history. The tests use worked examples, and random traffic with planted outages for up to 1,000 merchants.
+- **It's only tested that growth into new combinations gets no other slice blamed.** The same goes for estimated rates, rollouts, sales, noise and a rise that all of the traffic shares. Chance in a short history may get an entry in at most 5 of 100 draws.
+- **All of the SQL is only tested.** Tests compare it with a plain list, on random uploads, incidents and questions. They also check that every batch of rows is used once, that no incident changes a stored count, and that a question reads only its own hours.
+- Tests check that a token leads to the right account, who may call what, and that no reply to a merchant changes with another's traffic. How long a reply takes, and `busy`, do depend on other callers.
+- Tests check that an upload is saved whole and counted once, through races, crashes and retries, and that it's on both sides of a comparison or on neither. A comparison that runs out of time has to send its entries all the same.
+- Scripts try the largest upload, 500,000 combinations, a comparison with a million others, and how many explanations run at once. They also check that Postgres doesn't sort the counts, so that a question with fewer `weeks` takes no longer.
+
+To check all of this, run `stet prove --thorough` and then `stet test --thorough --scripts`.
+
+## Limits
+
+### What a short history can hide
 
 **A short history can hide the loss of at most half of the payments that would usually have succeeded, unless chance explains the loss.** A slice that loses more has *collapsed*, and no margin hides it. Chance explains it if the present rate could give so good a history one time in twenty, or if only a handful of payments were lost. So a version that failed 3 of 10 trial payments, and now has thousands, is listed by the time it fails 68%. One that failed 9 of 10 is only listed when practically all fail.
 
-### During a rollout
-
-A new app version is expected to fail as the older ones did on the same method, bank, region and merchant. Its being new, or gaining share, doesn't widen the ordinary margin of a tenth, though chance in a short history still counts. Other new labels have a margin of half.
-
-### During a sale
-
-**A combination of labels is well known if it has at most ten times the attempts of the history that its usual rate comes from, and is held to the ordinary margin of a tenth. The rest is uncertain.** So a small merchant's sale is uncertain. So is a new merchant, and a combination whose short history could excuse more failures than its estimate.
-
-If a slice's well-known traffic is enough to show an outage, and its uncertain traffic rose about as much, the whole slice is listed. That goes for `{}` too. A rise in the uncertain traffic alone has to pass its own wider margin and chance, or be a collapse.
+Chance counts even if the history has no failures. A merchant who had none in 20 payments and now fails 5% gets no entry, and one who now fails 60% does.
 
 ### Outages that get no entry
 
-Their failures are still in `leftover_failures`. A margin only hides a rise that's short of a collapse.
+These outages aren't listed, though their failures are still in `leftover_failures`.
 
-- **A small rise:** one that's within chance plus the margin, which is ordinarily a tenth of the expected failures.
+- **A small rise,** which is within chance plus the margin, and short of a collapse.
 - **A rise in uncertain traffic alone** that's within its wider margin or chance, as when a new merchant fails 14% where 10% is usual.
 - **A mild rise in all of the well-known traffic, beside a large sale that shows little of it.** The sale's history may be too short to show that it was spared, or unlucky enough to hide that it was hit.
 - **A rise that a short history excuses.** A combination that once failed one of two payments may fail half of them. A version that failed 4 of 50 may fail 14%, which is within chance of that, even if it now has all of the traffic.
@@ -139,89 +182,12 @@ Their failures are still in `leftover_failures`. A margin only hides a rise that
 - **An unknown name in a query is ignored, and so is an empty `merchant`.** With `merchnt=acme`, an engineer gets the explanation of all traffic.
 - **Two accounts can take all four places** for a server's running explanations, since each may have two. Anyone else waits, and gets 503 `busy` after 30 seconds.
 
-## Routes
+### How long it takes
 
-| Route | Who | What it does |
-|-|-|-|
-| `POST /counts` | Collector | Saves up to 10,000 counts in 8 MiB. A count has up to a billion attempts, and each label has 1 to 100 bytes |
-| `GET /explanation` | Engineer, merchant | Explains the minutes from `from` up to `to`, which is left out. A merchant gets only their own traffic |
-| `POST /incidents` | Engineer | Takes a `title` of 1 to 200 characters, `from`, a later `to` and `labels`, and returns them with an `id` |
-| `GET /incidents` | Engineer | Lists incidents by id, in pages as accounts are. An optional `from` keeps those that end after it, and `to` those that start before it |
-| `PUT /incidents/:id` | Engineer | Replaces all four fields of anyone's incident |
-| `DELETE /incidents/:id` | Engineer | Removes it |
-| `POST /accounts` | Admin | Takes a `name` and a `role` of `collector`, `engineer` or `merchant`, and returns an `id` and a `token`. A merchant's also takes the `merchant` label |
-| `GET /accounts` | Admin | Lists accounts. Pass a page's `next` as `after` |
-| `POST /accounts/:id/token` | Admin | Replaces the account's token |
-| `DELETE /accounts/:id/token` | Admin | Revokes it |
-| `GET /healthz` | Anyone | Says that the server is up |
+- An explanation of 500,000 combinations took 6 to 10 seconds. With 100,000 merchants among them and ten entries, it took 10 to 29. Uncertain traffic nearly doubles the time.
+- With 100 incidents in its hours, that took up to half as long again. With 1,000 it took twice as long, and with 10,000 two minutes.
+- A day of 6,000 combinations a minute took 10 seconds with `weeks=1`, and 20 with 4. slow/busy_day.py measures that.
 
-Times are RFC 3339, on a whole minute. In a query, write India's offset as `%2B05:30`. A window is a week at most. `/explanation` also takes `weeks` of history (1 to 12, 4 by default), a `limit` on slices (1 to 10, 5 by default), and a `merchant`, with which an engineer sees what that merchant would, and `elsewhere` too.
+## Changing it
 
-NOTES.md has the finer rules, such as when a slice may be blamed.
-
-## What's proved, and what's tested
-
-No proof can see what a SQL statement does. So the proofs start at the counts and incidents that the database returns, and end at the reply just before it's written as JSON. They cover every explanation that's returned, and don't rule out a panic or a timeout. The counts arrive in batches of rows. What's done with each batch is proved, but that every batch is used, and only once, is only tested.
-
-Below, a combination is the traffic that has the same five labels.
-
-### Proved
-
-Of the reply's own labels and numbers. Here `{}` is an entry too, and the earlier weeks don't include what incidents leave out.
-- No failure is claimed twice. An entry's attempts and failures are exactly those that have its labels and are in no entry above it. It explains at least one of those failures, and the rest are its expected ones.
-- The window's attempts and failures are those of all the rows. Explained and leftover failures add up exactly to that total, and so do the extra ones.
-- Expected failures, of the window and of each entry, are what each combination's own earlier rate gives, added and rounded up. That needs each combination to have 100 earlier attempts, or as many as in the window, which is rare if there are many merchants. Otherwise it's only proved that they're at least what the combinations with that much history give.
-- A label or pair is never listed if its failure rate is no higher than in the earlier weeks, however much its traffic grew. That holds for any history but one or two failures in under ten attempts. The rate is that of the whole slice, including what it shares with those above.
-- No entry is listed, `{}` included, if each of its combinations failed at no more than its own earlier rate, however their sizes changed. This doesn't cover an entry in which a new combination has a failure.
-- **So it isn't proved that growth never gets a different slice blamed.** For a label or pair that grows into new combinations, that's only tested.
-- A label or pair is never listed if it has all of the window's attempts, or all that the entries above it leave.
-- There are at most `limit` entries, each has at most two labels, and nothing is listed after `{}`.
-
-**A clear outage gets an entry.** This is proved for a window of up to ten billion attempts, in which no combination has more attempts than in the earlier weeks together. One new combination puts a window outside that, so with many merchants, finding an outage is only tested.
-
-If the list is shorter than `limit`, then the traffic that's in no entry has neither of these:
-- A clear outage of all of it. That's 1,000 failures or more, and twice as many as expected, whatever the overall rate did.
-- A clear outage of any one label or pair, which also fails ten points more than usual, and whose overall rate has at least doubled. The rest of that traffic has to have at least as many attempts, usually fail at most 25% of them, and be no more than half a point worse.
-
-That doesn't say which entry it gets. Outside those conditions, [some outages get none](#outages-that-get-no-entry).
-
-Of the incidents and counts that were read:
-- Just the counts that an incident covers are left out, unless the rule above passes it over. The explanation is made from the rest alone, and a combination with nothing left is dropped.
-- `history` has the counts that the explanation used. With the left-out ones they add up exactly to the earlier weeks' totals, and `passed_over_attempts` are the used ones that some incident covers.
-- No incident changes the window's attempts or failures, or causes `no_history`.
-- The earlier hours are cut into stretches that have each minute once, and no incident starts or ends inside one. That the database returns each stretch's own counts is only tested.
-
-Of `elsewhere`:
-- It's null unless an engineer asks about one merchant. Then every entry has it, or none does because time ran short.
-- Each of the other merchants' counts is added to the first entry that has its labels, apart from any merchant label, and to no other. So none is in two entries.
-- The entries are chosen from all of the merchant's own counts that were read, and from no others, and comparing a report changes nothing else in it.
-
-Of the steps around the explanation:
-- Each row is added to the combination that has its labels, and to no other. No combination is then dropped or changed. With or without `elsewhere`, the reply is the explanation of all that was read for that question, with its `limit`.
-- A window that's empty, or longer than a week, is never read, and no other is refused for its length.
-- Sorting an upload loses no count, and refuses it just if two have the same minute and labels.
-- Only an engineer's account may ask about other traffic than its own label's. A merchant who names another is refused before any counts are read.
-
-### Checked at run time
-
-- **Each row that's read for a merchant is checked to have their label,** and any other ends the request with 500. It's proved that their explanation, and a `no_history` or `too_many_combinations` refusal, comes only from rows that passed. The compiler checks that no other route uses the functions through which analysts read counts.
-- Each row that's added to an `elsewhere` is checked not to have the merchant's label, and one that has it ends the request with 500.
-- The database checks on every write that a count has no more failures than attempts, that a collector has one for each minute and labels, that just the merchants' accounts have a label, and that an incident ends after it starts.
-
-### Only tested
-
-- Which slice is named, the ranking, smaller outages, and windows with a short history. So are the rules that noise isn't blamed, and that no label or pair is blamed when all of the traffic gets worse alike. The tests use worked examples, the edges of the thresholds, and randomly drawn traffic with planted outages, for six merchants and for 1,000.
-- That chance in a short history gets an entry in at most 5 of 100 draws, that a collapse is listed, and that a little spared traffic doesn't get a label singled out.
-- The estimated rate of a combination that has little history, including a new app version's. So is the rule that nothing is blamed when traffic moves to a new version at its usual rates.
-- That new or surging traffic doesn't hide an outage that hit it too, or get it pinned on a part of its slice.
-- Saving counts and incidents, picking out those in the window and the earlier weeks, and adding them up. That goes for the other merchants' counts too. Drawn uploads, incidents and questions are compared with a plain list.
-- That no incident changes a stored count.
-- That a question reads only the counts and incidents in its own hours, however many others are stored.
-- That Postgres adds up the counts without sorting them, so that less history takes less time. In slow/busy_day.py, which is run by hand, a day of 6,000 combinations a minute took 10 seconds with `weeks=1`, and 20 with 4.
-- That a token leads to the right account, and who may call what.
-- That the SQL picks out just a merchant's own rows, and that no route's reply to a merchant changes with another's traffic. How long a reply takes, and `busy`, do depend on other callers.
-- That an upload is saved whole and counted once, through races, crashes and retries, and is on both sides of a comparison or on neither.
-- How many explanations run at once.
-- The largest upload, and an explanation of 500,000 combinations, which took 6 to 10 seconds. With 100,000 merchants among them and ten entries, one took 10 to 29. Uncertain traffic needs a second search, which nearly doubles the time.
-- The same with 100 incidents in its hours, which took up to about one and a half times as long. Each is compared with each combination, so 1,000 took twice as long, and 10,000 took two minutes.
-- A comparison with a million other combinations, and that one which runs out of time still sends the entries. Measured by hand, three million with long labels took 2 to 4 seconds and under 1 MB more memory.
+The top of src/main.stet says what each module does, and NOTES.md has the rules that must always hold. The tests in src/search/ are about which slices are listed, and those in src/scenes/ call the real server.
