@@ -55,7 +55,8 @@ pub fn explain_and_compare(
   var progress = Progress { sums: Sums(scope) }
   db.each_batch(query, rows => {
     progress.check_worth_reading()
-    others = rows[progress.add_own(rows, scope)..]
+    own_rows = progress.add_own(rows, scope)
+    others = rows[own_rows..]
     if not others.is_empty() {
       add_others(edit progress.comparison(scope, incidents, limit, request), others, scope)
     }

@@ -91,7 +91,8 @@ fn confirmed(
 // A suspect whose uncertain traffic, if any, rose alike. `at` is its position among the suspects.
 data Candidate { at: Int, uncertain_attempts: Int, standing: Standing }
 
-// How a suspect's rise compares with that of all of the traffic outside it, of both kinds.
+// How a suspect's rise compares with that of all of the traffic outside it, of both kinds. It still
+// stands `apart` if the well-known traffic that singled it out can speak for that outside.
 type Standing = hit_harder | apart | shared
 
 // `inside` and `uncertain_inside` are the suspect's two kinds of traffic.
